@@ -1,0 +1,41 @@
+// What a family has, as plain values. The rules in this folder work on these, and use no database.
+
+import json { Json }
+import sql { Row }
+import time { YearMonth }
+
+// Up to a million dollars.
+pub type Cents = Int where 0 <= it <= 100_000_000
+
+// How much an item matters to the member who cares most about it.
+pub type Need = unused | used | essential
+pub Need is Json
+pub Need is Row
+
+// What the family would pay for instead, if it lost an item. With `keeps_perks` it qualifies for
+// the same perks as the item did, as when a bundled service is bought by itself.
+pub data Replacement is Json { monthly_cents: Cents, keeps_perks: Bool = false }
+
+// A perk is on offer through its last month, and is had while any one of its sources is. Those are
+// the ids of items.
+pub data Condition { sources: List<Int>, last_month: YearMonth? = none }
+
+pub fn Condition.is_on_offer(self, month: YearMonth) -> Bool {
+  claim result == not (@last_month is some(last) and last < month)
+
+  last = @last_month else return true
+  month <= last
+}
+
+pub data Contract { monthly_cents: Cents }
+
+pub type Terms = contract(Contract) | perk(Condition)
+
+// Something that a member can use: a contract that's paid for, or a perk that comes free.
+pub data Item {
+  id: Int,
+  name: Text,
+  terms: Terms,
+  need: Need = :unused,
+  replacement: Replacement? = none,
+}
