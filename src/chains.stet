@@ -96,3 +96,10 @@ pub fn Chains.follow(self, start: Int, edit held: Set<Int>) {
     if held.add(id) and @perks_of.get(id) is some(perks) { waiting.extend(perks) }
   }
 }
+
+// Counts `start` and all that comes with it.
+pub fn Chains.count_from(self, start: Int) -> Size {
+  var held = Set<Int>()
+  @follow(start, edit held)
+  held.size
+}

@@ -39,3 +39,13 @@ pub data Item {
   need: Need = :unused,
   replacement: Replacement? = none,
 }
+
+// Nobody pays to replace what nobody uses.
+pub fn Item.wanted_replacement(self) -> Replacement? {
+  if @need is :unused { none } else { @replacement }
+}
+
+pub data Household { items: List<Item> }
+  where every i in 0..items.size {
+    every j in 0..items.size { i == j or items[i].id != items[j].id }
+  }

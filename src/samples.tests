@@ -1,6 +1,6 @@
 // Short ways for tests to write a household.
 import time { YearMonth }
-import ./household { Cents, Condition, Contract, Item }
+import ./household { Cents, Condition, Contract, Item, Replacement }
 
 pub fn month(text: Str) -> YearMonth { YearMonth.parse(text) else panic("that isn't a month") }
 
@@ -12,4 +12,11 @@ pub fn contract(id: Int, monthly_cents: Cents) -> Item {
 
 pub fn perk(id: Int, sources: List<Int>, last_month: YearMonth? = none) -> Item {
   Item { id, name: "perk {id}", terms: :perk(Condition { sources, last_month }) }
+}
+
+pub fn used(item: Item) -> Item { Item { ..item, need: :used } }
+pub fn essential(item: Item) -> Item { Item { ..item, need: :essential } }
+
+pub fn priced(item: Item, monthly_cents: Cents, keeps_perks: Bool = false) -> Item {
+  Item { ..item, replacement: Replacement { monthly_cents, keeps_perks } }
 }

@@ -1,0 +1,157 @@
+// What a family has in one month, once some contracts have ended and the replacements are bought.
+
+import time { YearMonth }
+import ./chains { Chains, comes_with }
+import ./household { Household, Item, Replacement }
+
+pub type Standing = paid | free | replaced(Replacement) | gone
+
+// Whether an item that stands like this qualifies the family for its perks.
+pub spec fn Standing.qualifies(self) -> Bool {
+  self is :paid or self is :free or (self is :replaced(bought) and bought.keeps_perks)
+}
+
+// The part of a month that's the same whatever is canceled, so that a ranking works it out once.
+pub type Offers {
+  pub readonly home: read Household,
+  pub readonly month: YearMonth,
+  chains: Chains,
+  buying_order: List<Item>,
+}
+  claim every source: Int, perk: Int {
+    @chains.links(source, perk)
+      == any item in @home.items { item.id == perk and comes_with(item, source, @month) }
+  }
+  claim every item in @home.items {
+    if can_be_rebought(item) { @buying_order.has(item) }
+  }
+  claim every item in @buying_order { can_be_rebought(item) and @home.items.has(item) }
+
+// Whether the family would replace the item with something that keeps its perks.
+fn can_be_rebought(item: Item) -> Bool {
+  item.wanted_replacement() is some(replacement) and replacement.keeps_perks
+}
+
+pub fn Offers.new(home: Household, month: YearMonth) -> Offers {
+  claim identical(result.home, home) and result.month == month
+
+  chains = Chains(home.items, month)
+  Offers { home, month, buying_order: buying_order(home.items, chains), chains }
+}
+
+// An item brings more than any of its own perks does, so this order buys it first, and they then
+// come free. Items that bring one another tie, and the cheapest of them is bought.
+fn buying_order(items: [Item], chains: Chains) -> List<Item> {
+  candidates = items.filter(can_be_rebought)
+  keys = Map.of(candidates, item => {
+    replacement = item.replacement else panic("what can be rebought has a replacement")
+    (item.id, (-chains.count_from(item.id), replacement.monthly_cents))
+  })
+
+  candidates.sorted_by(item => keys[item.id])
+}
+
+// `held` has each item that qualifies the family for perks, which includes all that are `rebought`.
+pub type Holdings { ended: Set<Int>, rebought: Set<Int>, held: Set<Int> }
+
+fn is_running(item: Item, ended: Set<Int>) -> Bool {
+  item.terms is :contract(_) and not ended.has(item.id)
+}
+
+pub fn Holdings.standing(self, item: Item) -> Standing {
+  // What's wanted and has a price is never gone, and nothing else is replaced.
+  claim if result is :gone { item.need is :unused or item.replacement is none }
+  claim if result is :replaced(bought) { item.need is not :unused and item.replacement == bought }
+
+  if is_running(item, @ended) { return :paid }
+  if @held.has(item.id) and not @rebought.has(item.id) { return :free }
+  :replaced(item.wanted_replacement() else return :gone)
+}
+
+// `ended` has the ids of the contracts that the family no longer pays for.
+pub fn Offers.holdings(self, ended: Set<Int>) -> Holdings {
+  // A contract is paid for until it has ended.
+  claim every item in @home.items {
+    (result.standing(item) is :paid) == (item.terms is :contract(_) and not ended.has(item.id))
+  }
+
+  // A perk survives as long as any one of its sources does.
+  claim every item in @home.items {
+    every source in @home.items {
+      if comes_with(item, source.id, @month) and result.standing(source).qualifies() {
+        result.standing(item).qualifies()
+      }
+    }
+  }
+
+  // Items that have no sources but one another are never free, unless one of them is paid for.
+  claim every ring: Set<Int> {
+    if is_unpaid_ring(ring, @home.items, @month, result) {
+      every item in @home.items {
+        if ring.has(item.id) { result.standing(item) is not :free }
+      }
+    }
+  }
+
+  var holdings = Holdings { ended, rebought: Set(), held: Set() }
+  for at, item in @home.items {
+    invariant @is_consistent(holdings)
+    invariant every done in @home.items[..at] {
+      if is_running(done, ended) { holdings.held.has(done.id) }
+    }
+
+    if is_running(item, ended) { @chains.follow(item.id, edit holdings.held) }
+  }
+
+  for at, item in @buying_order {
+    invariant @is_consistent(holdings)
+    invariant every other in @home.items {
+      if is_running(other, ended) { holdings.held.has(other.id) }
+    }
+
+    invariant every done in @buying_order[..at] { holdings.held.has(done.id) }
+
+    if not holdings.held.has(item.id) {
+      holdings.rebought.add(item.id)
+      @chains.follow(item.id, edit holdings.held)
+    }
+  }
+
+  holdings
+}
+
+// What's held has all of its perks, and leads back to something that's paid for.
+spec fn Offers.is_consistent(self, holdings: Holdings) -> Bool {
+  @chains.is_complete(holdings.held)
+    and every item in @home.items {
+      if holdings.rebought.has(item.id) { can_be_rebought(item) and holdings.held.has(item.id) }
+    }
+    and every ring: Set<Int> {
+      if @chains.is_ring(ring) and holdings.pays_for_none(ring, @home.items) {
+        every id in ring { not holdings.held.has(id) }
+      }
+    }
+}
+
+spec fn Holdings.pays_for_none(self, ids: Set<Int>, items: [Item]) -> Bool {
+  every item in items {
+    if is_running(item, @ended) or @rebought.has(item.id) { not ids.has(item.id) }
+  }
+}
+
+// The items in `ring` have no sources but one another, and no payment keeps one of them.
+spec fn is_unpaid_ring(
+  ring: Set<Int>,
+  items: [Item],
+  month: YearMonth,
+  holdings: Holdings,
+) -> Bool {
+  every item in items {
+    if ring.has(item.id) {
+      (holdings.standing(item) is :free or not holdings.standing(item).qualifies())
+        and every source: Int {
+          if comes_with(item, source, month) { ring.has(source) }
+        }
+    }
+  }
+}
