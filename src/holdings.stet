@@ -2,7 +2,7 @@
 
 import time { YearMonth }
 import ./chains { Chains, comes_with }
-import ./household { Household, Item, Replacement }
+import ./household { Condition, Household, Item, Replacement }
 
 pub type Standing = paid | free | replaced(Replacement) | gone
 
@@ -52,7 +52,16 @@ fn buying_order(items: [Item], chains: Chains) -> List<Item> {
 }
 
 // `held` has each item that qualifies the family for perks, which includes all that are `rebought`.
-pub type Holdings { ended: Set<Int>, rebought: Set<Int>, held: Set<Int> }
+pub type Holdings {
+  pub readonly month: YearMonth,
+  ended: Set<Int>,
+  rebought: Set<Int>,
+  pub readonly held: Set<Int>,
+}
+
+pub fn Holdings.meets(self, condition: Condition) -> Bool {
+  condition.is_on_offer(@month) and condition.sources.any(source => @held.has(source))
+}
 
 fn is_running(item: Item, ended: Set<Int>) -> Bool {
   item.terms is :contract(_) and not ended.has(item.id)
@@ -70,6 +79,11 @@ pub fn Holdings.standing(self, item: Item) -> Standing {
 
 // `ended` has the ids of the contracts that the family no longer pays for.
 pub fn Offers.holdings(self, ended: Set<Int>) -> Holdings {
+  claim result.month == @month
+  claim every item in @home.items {
+    result.held.has(item.id) == result.standing(item).qualifies()
+  }
+
   // A contract is paid for until it has ended.
   claim every item in @home.items {
     (result.standing(item) is :paid) == (item.terms is :contract(_) and not ended.has(item.id))
@@ -93,7 +107,7 @@ pub fn Offers.holdings(self, ended: Set<Int>) -> Holdings {
     }
   }
 
-  var holdings = Holdings { ended, rebought: Set(), held: Set() }
+  var holdings = Holdings { month: @month, ended, rebought: Set(), held: Set() }
   for at, item in @home.items {
     invariant @is_consistent(holdings)
     invariant every done in @home.items[..at] {

@@ -16,8 +16,8 @@ pub Need is Row
 // the same perks as the item did, as when a bundled service is bought by itself.
 pub data Replacement is Json { monthly_cents: Cents, keeps_perks: Bool = false }
 
-// A perk is on offer through its last month, and is had while any one of its sources is. Those are
-// the ids of items.
+// A perk or a discount is on offer through its last month, and is had while any one of its sources
+// is. Those are the ids of items.
 pub data Condition { sources: List<Int>, last_month: YearMonth? = none }
 
 pub fn Condition.is_on_offer(self, month: YearMonth) -> Bool {
@@ -27,7 +27,18 @@ pub fn Condition.is_on_offer(self, month: YearMonth) -> Bool {
   month <= last
 }
 
-pub data Contract { monthly_cents: Cents }
+pub type Hundredths = Decimal(2)
+pub type Percent = Hundredths where 0 <= it <= 100
+
+pub type Reduction = cents(Cents) | percent(Percent)
+pub data Discount { id: Int, name: Text, reduction: Reduction, condition: Condition }
+
+pub data Contract {
+  monthly_cents: Cents,
+  exit_fee_cents: Cents = 0,
+  exit_fee_last_month: YearMonth? = none,  // Leaving any later is free.
+  discounts: List<Discount> = [],
+}
 
 pub type Terms = contract(Contract) | perk(Condition)
 

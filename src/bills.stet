@@ -1,0 +1,106 @@
+// One month's bill.
+
+import json { Json }
+import time { YearMonth }
+import ./holdings { Holdings }
+import ./household { Cents, Contract, Item, Reduction }
+
+pub type Charge = contract | replacement | exit_fee
+
+// `cents` is what's paid, after `discount_cents` has come off.
+pub data Line is Json { id: Int, name: Text, charge: Charge, discount_cents: Cents, cents: Cents }
+
+pub type Bill { pub readonly total_cents: Int, pub readonly lines: List<Line> }
+  claim @total_cents == @lines.sum(line => line.cents)
+
+pub Bill is Json
+
+// `leaving` has the ids of the contracts for which this is the first month without them.
+pub fn Bill.new(items: [Item], holdings: Holdings, leaving: Set<Int>) -> Bill {
+  claim result.total_cents == items.sum(item => owed_for(item, holdings, leaving))
+
+  var lines = List<Line>()
+  for at, item in items {
+    invariant lines.sum(line => line.cents)
+      == items[..at].sum(done => owed_for(done, holdings, leaving))
+
+    add_lines(edit lines, item, holdings, leaving)
+  }
+
+  Bill { total_cents: lines.sum(line => line.cents), lines }
+}
+
+fn add_lines(edit lines: List<Line>, item: Item, holdings: Holdings, leaving: Set<Int>) {
+  claim lines.sum(line => line.cents)
+    == (old lines).sum(line => line.cents) + owed_for(item, holdings, leaving)
+
+  standing = holdings.standing(item)
+  if item.terms is :contract(contract) {
+    if standing is :paid {
+      off = discount_on(contract, holdings)
+      lines.push(line_for(item, :contract, contract.monthly_cents - off, discount_cents: off))
+    }
+
+    if leaving.has(item.id) and has_exit_fee(contract, holdings.month) {
+      lines.push(line_for(item, :exit_fee, contract.exit_fee_cents))
+    }
+  }
+
+  if standing is :replaced(bought) {
+    lines.push(line_for(item, :replacement, bought.monthly_cents))
+  }
+}
+
+fn line_for(item: Item, charge: Charge, cents: Cents, discount_cents: Cents = 0) -> Line {
+  Line { id: item.id, name: item.name, charge, discount_cents, cents }
+}
+
+// Discounts add up, each on the full price, but no provider pays the family to stay.
+fn discount_on(contract: Contract, holdings: Holdings) -> Cents {
+  claim result == min(discounts_earned(contract, holdings), contract.monthly_cents)
+
+  earned = contract.discounts.sum(discount => {
+    if holdings.meets(discount.condition) {
+      cents_off(discount.reduction, contract.monthly_cents)
+    } else {
+      0
+    }
+  })
+
+  min(earned, contract.monthly_cents)
+}
+
+// A percentage is rounded to the nearest cent, and half a cent goes to the family.
+fn cents_off(reduction: Reduction, price: Cents) -> Cents {
+  claim if reduction is :cents(cents) { result == cents }
+  claim if reduction is :percent(percent) {
+    -5_000 < result * 10_000 - price * percent.units <= 5_000
+  }
+
+  match reduction {
+    :cents(cents) => cents
+    :percent(percent) => (price * percent.units + 5_000) / 10_000
+  }
+}
+
+fn has_exit_fee(contract: Contract, month: YearMonth) -> Bool {
+  contract.exit_fee_cents > 0 and month <= (contract.exit_fee_last_month else month)
+}
+
+// What one item costs the family in a month.
+pub spec fn owed_for(item: Item, holdings: Holdings, leaving: Set<Int>) -> Int {
+  replacement = if holdings.standing(item) is :replaced(bought) { bought.monthly_cents } else { 0 }
+  :contract(contract) = item.terms else return replacement
+  price = max(contract.monthly_cents - discounts_earned(contract, holdings), 0)
+  is_fee_waived = contract.exit_fee_last_month is some(last) and last < holdings.month
+  fee = if leaving.has(item.id) and not is_fee_waived { contract.exit_fee_cents } else { 0 }
+  fee + if holdings.standing(item) is :paid { price } else { replacement }
+}
+
+spec fn discounts_earned(contract: Contract, holdings: Holdings) -> Int {
+  contract.discounts.sum(discount => {
+    is_earned = discount.condition.is_on_offer(holdings.month)
+      and any source in discount.condition.sources { holdings.held.has(source) }
+    if is_earned { cents_off(discount.reduction, contract.monthly_cents) } else { 0 }
+  })
+}
