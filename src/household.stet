@@ -33,8 +33,11 @@ pub type Percent = Hundredths where 0 <= it <= 100
 pub type Reduction = cents(Cents) | percent(Percent)
 pub data Discount { id: Int, name: Text, reduction: Reduction, condition: Condition }
 
+pub type Months = Int where 0 <= it <= 1200
+
 pub data Contract {
   monthly_cents: Cents,
+  notice_months: Months = 0,  // How many more bills there are once it's canceled.
   exit_fee_cents: Cents = 0,
   exit_fee_last_month: YearMonth? = none,  // Leaving any later is free.
   discounts: List<Discount> = [],

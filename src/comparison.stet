@@ -1,0 +1,209 @@
+// Compares the coming year with and without some contracts, month by month.
+
+import json { Json }
+import time { YearMonth }
+import ./bills { Bill }
+import ./holdings { Holdings, Offers }
+import ./household { Household, Item, Need }
+
+pub data Named is Json { id: Int, name: Text }
+
+// An item that the family has in this month if it cancels nothing, and otherwise doesn't.
+pub data Loss is Json { id: Int, name: Text, need: Need, is_replaced: Bool }
+
+pub type ComparedMonth {
+  pub readonly month: YearMonth,
+  pub readonly saving_cents: Int,
+  pub readonly if_kept: Bill,
+  pub readonly if_canceled: Bill,
+  pub readonly lost: List<Loss>,
+  pub readonly lost_discounts: List<Named>,
+}
+  claim @saving_cents == @if_kept.total_cents - @if_canceled.total_cents
+
+pub ComparedMonth is Json
+
+pub type Comparison {
+  pub readonly saving_cents: Int,
+  pub readonly if_kept_cents: Int,
+  pub readonly if_canceled_cents: Int,
+  pub readonly given_up: List<Named>,  // What someone uses, and is lost with no replacement.
+  pub readonly months: List<ComparedMonth>,
+}
+  claim @months.size == 12
+  claim @if_kept_cents == @months.sum(month => month.if_kept.total_cents)
+  claim @if_canceled_cents == @months.sum(month => month.if_canceled.total_cents)
+  claim @saving_cents == @if_kept_cents - @if_canceled_cents
+  claim @saving_cents == @months.sum(month => month.saving_cents)
+
+pub Comparison is Json
+
+// `unpriced` has the essential items that would be gone, for want of a replacement's price.
+pub type Outcome = compared(Comparison) | unpriced(List<Named>)
+
+pub type Year { pub readonly months: List<Offers> }
+  claim @months.size == 12
+
+// Returns none if the year would run past the end of the calendar.
+pub fn Year.new(home: Household, start: YearMonth) -> Year? {
+  claim if result is some(year) {
+    every elapsed, offers in year.months {
+      identical(offers.home, home) and start.plus_months(elapsed) == offers.month
+    }
+  }
+
+  var months = List<Offers>()
+  for elapsed in 0..12 { months.push(Offers(home, try start.plus_months(elapsed))) }
+  Year { months }
+}
+
+// `canceled` has the ids of the contracts on which notice is given as the year starts.
+pub fn Year.compare(self, canceled: Set<Int>) -> Outcome {
+  // A saving is stated if, and only if, nothing essential is gone in any month.
+  claim (result is :compared(_)) == every elapsed, offers in @months {
+    keeps_essentials(offers.home.items, holdings_after(offers, canceled, elapsed))
+  }
+
+  claim if result is :compared(comparison) {
+    every elapsed, offers in @months {
+      comparison.months[elapsed].has_bills_of(offers, canceled, elapsed)
+    }
+  }
+
+  var months = List<ComparedMonth>(), unpriced = Set<Named>()
+  for elapsed, offers in @months {
+    invariant unpriced.is_empty() == every earlier in 0..elapsed {
+      keeps_essentials(
+        @months[earlier].home.items,
+        holdings_after(@months[earlier], canceled, earlier),
+      )
+    }
+
+    after = holdings_after(offers, canceled, elapsed)
+    note_missing_essentials(edit unpriced, offers.home.items, after)
+    months.push(ComparedMonth(offers, after, leaving(offers.home.items, canceled, elapsed)))
+  }
+
+  if not unpriced.is_empty() { return :unpriced(unpriced.into_list()) }
+  :compared(Comparison(months))
+}
+
+fn note_missing_essentials(edit missing: Set<Named>, items: [Item], after: Holdings) {
+  claim missing.is_empty() == ((old missing).is_empty() and keeps_essentials(items, after))
+
+  for item in items {
+    if item.need is :essential and after.standing(item) is :gone {
+      missing.add(Named { id: item.id, name: item.name })
+    }
+  }
+}
+
+fn holdings_after(offers: Offers, canceled: Set<Int>, elapsed: Int) -> Holdings {
+  // Only what's canceled stops being paid for, and only once its notice is over.
+  claim every item in offers.home.items {
+    if item.terms is :contract(contract) {
+      (result.standing(item) is :paid)
+        == (not canceled.has(item.id) or elapsed < contract.notice_months)
+    }
+  }
+
+  offers.holdings(with_notice(offers.home.items, canceled, notice => notice <= elapsed))
+}
+
+fn leaving(items: [Item], canceled: Set<Int>, elapsed: Int) -> Set<Int> {
+  claim every id: Int {
+    result.has(id) == any item in items {
+      item.id == id
+        and canceled.has(id)
+        and item.terms is :contract(contract)
+        and contract.notice_months == elapsed
+    }
+  }
+
+  with_notice(items, canceled, notice => notice == elapsed)
+}
+
+fn with_notice(items: [Item], canceled: Set<Int>, fits: fn(Int) -> Bool) -> Set<Int> {
+  ending = items.filter(item => {
+    canceled.has(item.id) and item.terms is :contract(contract) and fits(contract.notice_months)
+  })
+
+  Set.of(ending.map(item => item.id))
+}
+
+fn ComparedMonth.new(offers: Offers, after: Holdings, ending: Set<Int>) -> ComparedMonth {
+  items = offers.home.items
+  before = offers.holdings(Set())
+  if_kept = Bill(items, before, Set())
+  if_canceled = Bill(items, after, ending)
+  ComparedMonth {
+    month: offers.month,
+    saving_cents: if_kept.total_cents - if_canceled.total_cents,
+    if_kept,
+    if_canceled,
+    lost: items.filter_map(item => loss_of(item, before, after)),
+    lost_discounts: items.flat_map(item => discounts_lost_on(item, before, after)),
+  }
+}
+
+fn loss_of(item: Item, before: Holdings, after: Holdings) -> Loss? {
+  if before.standing(item) is :replaced(_) | :gone { return none }
+  is_replaced = match after.standing(item) {
+    :paid | :free => return none
+    :replaced(_) => true
+    :gone => false
+  }
+
+  Loss { id: item.id, name: item.name, need: item.need, is_replaced }
+}
+
+// The discounts on a contract that has ended aren't counted, since they leave no bill higher.
+fn discounts_lost_on(item: Item, before: Holdings, after: Holdings) -> List<Named> {
+  :contract(contract) = item.terms else return []
+  if after.standing(item) is not :paid { return [] }
+  contract.discounts.filter_map(discount => {
+    if after.meets(discount.condition) or not before.meets(discount.condition) { return none }
+    Named { id: discount.id, name: discount.name }
+  })
+}
+
+fn Comparison.new(take months: List<ComparedMonth>) -> Comparison {
+  require months.size == 12
+
+  if_kept_cents = months.sum(month => month.if_kept.total_cents)
+  if_canceled_cents = months.sum(month => month.if_canceled.total_cents)
+  Comparison {
+    saving_cents: if_kept_cents - if_canceled_cents,
+    if_kept_cents,
+    if_canceled_cents,
+    given_up: given_up_in(months),
+    months,
+  }
+}
+
+fn given_up_in(months: [ComparedMonth]) -> List<Named> {
+  var given_up = Set<Named>()
+  for month in months {
+    for loss in month.lost {
+      if loss.need is not :unused and not loss.is_replaced {
+        given_up.add(Named { id: loss.id, name: loss.name })
+      }
+    }
+  }
+
+  given_up.into_list()
+}
+
+spec fn keeps_essentials(items: [Item], after: Holdings) -> Bool {
+  every item in items {
+    if item.need is :essential { after.standing(item) is not :gone }
+  }
+}
+
+spec fn ComparedMonth.has_bills_of(self, offers: Offers, canceled: Set<Int>, elapsed: Int) -> Bool {
+  items = offers.home.items
+  @month == offers.month
+    and @if_kept == Bill(items, offers.holdings(Set()), Set())
+    and @if_canceled
+      == Bill(items, holdings_after(offers, canceled, elapsed), leaving(items, canceled, elapsed))
+}

@@ -1,0 +1,93 @@
+import ./samples { contract, discounted, essential, january, month, perk, priced, used, with_terms }
+
+fn outcome(canceled: [Int], items: List<Item>) -> Outcome {
+  home = Household { items }
+  year = Year(home, january()) else panic("2027 is in the calendar")
+  year.compare(Set.of(canceled))
+}
+
+fn compared(canceled: [Int], items: List<Item>) -> Comparison {
+  :compared(comparison) = outcome(canceled, items) else panic("something essential has no price")
+  comparison
+}
+
+fn savings(comparison: Comparison) -> List<Int> { comparison.months.map(each => each.saving_cents) }
+
+// The phone plan discounts the internet, which includes video, which comes with free delivery.
+fn bundle() -> List<Item> {
+  [
+    contract(1, 4000),
+    discounted(contract(2, 6000), :cents(1000), [1]),
+    priced(used(perk(3, [2])), 1500),
+    priced(essential(perk(4, [3])), 700),
+  ]
+}
+
+test "canceling the phone plan loses the discount on the internet" {
+  comparison = compared([1], bundle())
+  expect comparison.if_kept_cents == 12 * 9000 and comparison.saving_cents == 12 * 3000
+  expect comparison.months[0].lost_discounts == [Named { id: 200, name: "discount 200" }]
+  expect comparison.months[11].month == month("2027-12")
+}
+
+test "canceling the internet has the video and the delivery replaced" {
+  comparison = compared([2], bundle())
+  expect comparison.saving_cents == 12 * (5000 - 1500 - 700)
+  expect comparison.months[0].lost.map(loss => (loss.id, loss.is_replaced))
+    == [(2, false), (3, true), (4, true)]
+  expect comparison.months[0].lost_discounts.is_empty() and comparison.given_up.is_empty()
+}
+
+test "a contract and its perks last through the notice, and the fee is paid once" {
+  gym = with_terms(contract(1, 100), terms => {
+    terms.notice_months = 2
+    terms.exit_fee_cents = 500
+  })
+
+  comparison = compared([1], [gym, priced(used(perk(2, [1])), 30)])
+  expect savings(comparison) == [0, 0, -430, 70, 70, 70, 70, 70, 70, 70, 70, 70]
+  expect comparison.saving_cents == 200
+}
+
+test "a notice of a year saves nothing in that year" {
+  gym = with_terms(essential(contract(1, 100)), terms => terms.notice_months = 12)
+  expect compared([1], [gym]).saving_cents == 0
+}
+
+test "a perk that runs out anyway is replaced in both years" {
+  video = priced(used(perk(2, [1], month("2027-03"))), 30)
+  comparison = compared([1], [contract(1, 100), video])
+  expect comparison.if_kept_cents == 1200 + 9 * 30
+  expect savings(comparison) == [70, 70, 70, 100, 100, 100, 100, 100, 100, 100, 100, 100]
+}
+
+test "what's used and has no price is named as given up" {
+  comparison = compared([1], [contract(1, 100), used(perk(2, [1])), perk(3, [1])])
+  expect comparison.saving_cents == 1200
+  expect comparison.given_up == [Named { id: 2, name: "perk 2" }]
+}
+
+test "no saving is stated if something essential has no price, however far down it is" {
+  items: List<Item> = [contract(1, 100), contract(2, 100), perk(3, [1]), essential(perk(4, [3]))]
+  expect outcome([1], items) == :unpriced([Named { id: 4, name: "perk 4" }])
+  expect outcome([2], items) is :compared(_)
+}
+
+test "nor if it runs out in the last month" {
+  items: List<Item> = [
+    contract(1, 100),
+    contract(2, 100),
+    essential(perk(3, [1], month("2027-11"))),
+  ]
+  expect outcome([2], items) is :unpriced(_)
+}
+
+test "an essential perk needs no price if a replacement brings it back" {
+  video = priced(used(perk(2, [1])), 30, keeps_perks: true)
+  expect compared([1], [contract(1, 100), video, essential(perk(3, [2]))]).saving_cents == 840
+}
+
+test "a year has to fit in the calendar" {
+  home = Household { items: [] }
+  expect Year(home, month("9999-01")) is not none and Year(home, month("9999-02")) is none
+}
