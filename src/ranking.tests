@@ -1,0 +1,39 @@
+import ./household { Household }
+import ./samples { contract, discounted, essential, january, perk, priced, used }
+
+fn ranking_of(items: List<Item>) -> Ranking {
+  home = Household { items }
+  rank(home.items, Year(home, january()) else panic("2027 is in the calendar"))
+}
+
+fn savings(ranking: Ranking) -> List<(Int, Int)> {
+  ranking.worthwhile.map(entry => (entry.id, entry.saving_cents))
+}
+
+test "the ranking goes by what's really saved, and not by price" {
+  ranking = ranking_of([contract(1, 90), priced(used(perk(2, [1])), 80), contract(3, 20)])
+  expect savings(ranking) == [(3, 240), (1, 120)]
+}
+
+test "a cancellation that saves nothing, or costs more, isn't worthwhile" {
+  ranking = ranking_of([
+    priced(used(contract(1, 50)), 50),
+    contract(2, 10),
+    discounted(priced(used(contract(3, 50)), 90), :cents(20), [2]),
+  ])
+  expect ranking == Ranking { worthwhile: [], blocked: [] }
+}
+
+test "in a tie, whichever gives up less comes first, and then the older" {
+  ranking = ranking_of([used(contract(1, 10)), contract(2, 10), contract(3, 10)])
+  expect savings(ranking) == [(2, 120), (3, 120), (1, 120)]
+}
+
+test "a contract that something essential hangs on is listed apart, with what needs a price" {
+  ranking = ranking_of([contract(1, 90), essential(perk(2, [1])), contract(3, 20)])
+  expect savings(ranking) == [(3, 240)]
+  expect ranking.blocked
+    == [Blocked { id: 1, name: "contract 1", unpriced: [Named { id: 2, name: "perk 2" }] }]
+}
+
+expect ranking_of([]) == Ranking { worthwhile: [], blocked: [] }
