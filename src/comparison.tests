@@ -1,3 +1,6 @@
+import random
+import sim
+import ./model
 import ./samples { contract, discounted, essential, january, month, perk, priced, used, with_terms }
 
 fn outcome(canceled: [Int], items: List<Item>) -> Outcome {
@@ -90,4 +93,21 @@ test "an essential perk needs no price if a replacement brings it back" {
 test "a year has to fit in the calendar" {
   home = Household { items: [] }
   expect Year(home, month("9999-01")) is not none and Year(home, month("9999-02")) is none
+}
+
+test "both years' bills are those of a plain model" (seed: sim.Seed) {
+  var rng = random.new(seed)
+  for _ in 0..100 {
+    items = model.any_items(edit rng)
+    canceled = items.filter(item => item.id == 0 or rng.chance(0.3)).map(item => item.id)
+    if_kept = List.filled_by(12, elapsed => model.bill(items, [], elapsed))
+    if_canceled = List.filled_by(12, elapsed => model.bill(items, canceled, elapsed))
+    match outcome(canceled, items) {
+      :unpriced(_) => expect if_canceled.has(none)
+      :compared(comparison) => {
+        expect comparison.months.map(each => some(each.if_kept.total_cents)) == if_kept
+        expect comparison.months.map(each => some(each.if_canceled.total_cents)) == if_canceled
+      }
+    }
+  }
 }
