@@ -1,14 +1,68 @@
 // Who is calling, and which rows they may reach. A statement takes each table from one of these
 // functions, and the library adds the family's condition, so a handler can't forget it.
 
-import uuid
+import error
+import json { Json }
+import sql { Row }
+import uuid { Uuid }
 import server/auth
 import server/db { Tx }
+import server/http { SignedIn }
 import server/owned
+import server/row_ids
 import server/tables
+import server/verbs
+
+// ## Callers
+
+pub type Role = parent | member
+pub Role is Json
+pub Role is Row
+
+data TokenOwner is Row { id: Int }
+
+// A token is stored as its hash. The role is read later, in the request's own transaction.
+pub fn sign_in(request: http.SignInRequest) -> auth.SignIn<Text> {
+  auth.by_hash(request.bearer(), hash => {
+    owner = Members.whole().find_by_token<TokenOwner>("token_hash", hash) else return :unknown
+    :found("{owner.id}", 0)
+  })
+}
 
 pub type FamilyTenant {}
 pub FamilyTenant is auth.TenantKind { name = "family" }
+
+type Family = owned.TenantOf<FamilyTenant>
+
+pub data InFamily { family: Uuid }
+
+// Anyone in the family that the path names. Others get 404, as if it didn't exist.
+pub check Relative { family: Family, me: auth.Owner, role: Role }
+
+pub Relative is verbs.Caller<Text> {
+  checks = ["in the family"]
+  fn admit(take by: SignedIn<Text>, given: InFamily, edit tx: Tx) -> Relative {
+    admit_relative(by, given, edit tx)
+  }
+}
+
+fn admit_relative(by: SignedIn<Text>, given: InFamily, edit tx: Tx) -> Relative {
+  (family, seat) = Members.admit_in(edit tx, by.owner(), "{given.family}")
+  Relative { family, me: by.owner(), role: seat.role }
+}
+
+pub check Parent { pub relative: Relative }
+
+pub Parent is verbs.Caller<Text> {
+  checks = ["in the family", "parent"]
+  fn admit(take by: SignedIn<Text>, given: InFamily, edit tx: Tx) -> Parent {
+    relative = admit_relative(by, given, edit tx)
+    if relative.role is not :parent { fail error.forbidden() }
+    Parent { relative }
+  }
+}
+
+// ## Families and members
 
 pub type Families {}
 
@@ -18,10 +72,44 @@ Families is tables.OfTenant {
   tenant_column = "id"
 }
 
-// Returns the new family's id. That's made here, so this can't reach a family that already exists.
-pub fn found_family(edit tx: Tx, name: Str) -> uuid.Uuid {
+pub type Members {}
+data Seat is Row { role: Role }
+
+Members is tables.OfTenant {
+  Tenant = FamilyTenant
+  name = "member"
+  tenant_column = "family_id"
+}
+
+Members is tables.Admits {
+  Row = Seat
+  member_column = "id"
+}
+
+pub Members is row_ids.Table {
+  Key = Int
+  fn column() -> row_ids.Column { Members.whole().ids_in("id") }
+}
+
+// Returns the new family's id, and its table of members, which is empty. The id is made here, so
+// this can't reach a family that already exists.
+pub fn found_family(edit tx: Tx, name: Str) -> (Uuid, sql.Writable<Members>) {
   id = uuid.v4(Random.bytes(16))
   family = owned.any_tenant<FamilyTenant>("{id}")
   tx.execute("insert into {Families.writable(family)} (name) values ({name})")
-  id
+  (id, Members.writable(family))
+}
+
+pub fn family_of(caller: Relative) -> sql.Rows<Families> { Families.readable(caller.family) }
+
+pub fn members(caller: Relative) -> sql.Rows<Members> { Members.readable(caller.family) }
+
+pub fn editable_members(caller: Parent) -> sql.Writable<Members> {
+  Members.writable(caller.relative.family)
+}
+
+// A parent may replace anyone's token, and others only their own.
+pub fn replace_token(caller: Relative, id: Int, hash: [u8; 32]) -> sql.Statement {
+  if caller.role is not :parent and caller.me.id != "{id}" { fail error.forbidden() }
+  "update {Members.writable(caller.family)} set token_hash = {hash} where id = {id}"
 }

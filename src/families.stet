@@ -1,22 +1,81 @@
-// The routes for families.
+// The routes for families and their members.
 import json { Json }
+import sql { Row }
 import uuid { Uuid }
+import server/auth
 import server/db { Tx }
-import server/http { Anyone, Created }
+import server/http { Anyone }
 import server/rate
+import server/row
 import server/verbs { Verbs }
-import ./access
+import ./access { Members, Parent, Relative, Role }
+import ./quotas { Name }
 
-pub fn add_routes(edit router: http.Router<Text>) { router.change("POST /families", sign_up) }
+pub fn add_routes(edit router: http.Router<Text>) {
+  router.change("POST /families", sign_up)
+  router.query("GET /families/:family", show_family)
+  router.change("POST /families/:family/members", add_member)
+  router.change("DELETE /families/:family/members/:id", remove_member)
+
+  // A token is never stored, so a retry can't be sent the same one. It gets a new one.
+  router.change("POST /families/:family/members/:id/token", replace_token, key: :ignored)
+}
 
 type SignUps {}
 SignUps is http.Limit { rate = rate.Rate { name: "sign_ups", n: 60, per: 1h } }
 
-type Name = Text where 1 <= it.char_count() <= 100
+data NewFamily is Json { name: Name, parent_name: Name }
+data Founded is Json { family_id: Uuid, member_id: Int }
 
-data NewFamily is Json { name: Name }
-data Founded is Json { family_id: Uuid }
+fn sign_up(_: Anyone<SignUps>, edit tx: Tx, new: NewFamily) -> http.Response {
+  (family_id, members) = access.found_family(edit tx, new.name)
+  token = auth.new_token()
+  member_id =
+    insert_member(edit tx, members, NewMember { name: new.parent_name, role: :parent }, token.hash)
+  http.json(201, json.encode(Founded { family_id, member_id })).with_token("token", token)
+}
 
-fn sign_up(_: Anyone<SignUps>, edit tx: Tx, new: NewFamily) -> Created<Founded> {
-  Created(Founded { family_id: access.found_family(edit tx, new.name) })
+data NewMember is Json { name: Name, role: Role }
+data Added is Json { member_id: Int }
+
+fn add_member(parent: Parent, edit tx: Tx, new: NewMember) -> http.Response {
+  members = access.editable_members(parent)
+  quotas.check_room(row.required(tx.one<Int>("select count(*) from {members}")), quotas.max_members)
+  token = auth.new_token()
+  member_id = insert_member(edit tx, members, new, token.hash)
+  http.json(201, json.encode(Added { member_id })).with_token("token", token)
+}
+
+fn insert_member(
+  edit tx: Tx,
+  members: sql.Writable<Members>,
+  new: NewMember,
+  hash: [u8; 32],
+) -> Int {
+  row.required(tx.execute_one<Int>("""
+    insert into {members} (name, role, token_hash) values ({new.name}, {new.role}, {hash})
+    returning id
+    """))
+}
+
+data Member is Json, Row { id: Int, name: Text, role: Role }
+data Family is Json { name: Text, members: List<Member> }
+
+fn show_family(caller: Relative, edit tx: Tx) -> Family {
+  Family {
+    name: row.required(tx.one<Text>("select name from {access.family_of(caller)}")),
+    members: tx.all<Member>("select id, name, role from {access.members(caller)} order by id"),
+  }
+}
+
+// The database refuses to leave a family without a parent.
+fn remove_member(parent: Parent, edit tx: Tx, id: Int) {
+  tx.must_change("delete from {access.editable_members(parent)} where id = {id}")
+}
+
+// The member's last token stops working.
+fn replace_token(caller: Relative, edit tx: Tx, id: Int) -> http.Response {
+  token = auth.new_token()
+  tx.must_change(access.replace_token(caller, id, token.hash))
+  http.json_with_token(201, "token", token)
 }

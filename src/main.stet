@@ -4,10 +4,10 @@
 import cores
 import settings
 import system
-import server/auth
 import server/config
 import server/db { Db }
 import server/http
+import ./access
 import ./database
 import ./families
 
@@ -37,7 +37,7 @@ fn main() {
         host,
         port,
         http_config,
-        _ => auth.SignIn<Text>.unknown,
+        request => access.sign_in(request),
         http.json_errors,
         add_routes,
       )

@@ -1,0 +1,14 @@
+// How much one family may store.
+
+import error
+
+pub type Name = Text where 1 <= it.char_count() <= 100
+
+pub const max_members = 50
+
+// `count` is how many the family has already.
+pub fn check_room(count: Int, most: Int) {
+  if count >= most {
+    fail error.conflict("A family can have {most} of those at most.", code: "quota")
+  }
+}
