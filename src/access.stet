@@ -113,3 +113,64 @@ pub fn replace_token(caller: Relative, id: Int, hash: [u8; 32]) -> sql.Statement
   if caller.role is not :parent and caller.me.id != "{id}" { fail error.forbidden() }
   "update {Members.writable(caller.family)} set token_hash = {hash} where id = {id}"
 }
+
+// ## Records
+// Everyone in the family reads these, and only its parents change them.
+
+pub type Items {}
+
+Items is tables.OfTenant {
+  Tenant = FamilyTenant
+  name = "item"
+  tenant_column = "family_id"
+}
+
+pub fn items(caller: Relative) -> sql.Rows<Items> { Items.readable(caller.family) }
+
+pub fn editable_items(caller: Parent) -> sql.Writable<Items> {
+  Items.writable(caller.relative.family)
+}
+
+pub type Contracts {}
+
+Contracts is tables.OfTenant {
+  Tenant = FamilyTenant
+  name = "contract"
+  tenant_column = "family_id"
+}
+
+pub fn contracts(caller: Relative) -> sql.Rows<Contracts> { Contracts.readable(caller.family) }
+
+pub fn editable_contracts(caller: Parent) -> sql.Writable<Contracts> {
+  Contracts.writable(caller.relative.family)
+}
+
+pub type Perks {}
+
+Perks is tables.OfTenant {
+  Tenant = FamilyTenant
+  name = "perk"
+  tenant_column = "family_id"
+}
+
+pub fn perks(caller: Relative) -> sql.Rows<Perks> { Perks.readable(caller.family) }
+
+pub fn editable_perks(caller: Parent) -> sql.Writable<Perks> {
+  Perks.writable(caller.relative.family)
+}
+
+pub type PerkSources {}
+
+PerkSources is tables.OfTenant {
+  Tenant = FamilyTenant
+  name = "perk_source"
+  tenant_column = "family_id"
+}
+
+pub fn perk_sources(caller: Relative) -> sql.Rows<PerkSources> {
+  PerkSources.readable(caller.family)
+}
+
+pub fn editable_perk_sources(caller: Parent) -> sql.Writable<PerkSources> {
+  PerkSources.writable(caller.relative.family)
+}

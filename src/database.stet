@@ -12,11 +12,14 @@ pub Migrations is db.Schema {
     db.app_id("8a7fba3f9eab51e0"),
     idempotency_sql.create_table,
     db.step("create_family", "create table family (id uuid primary key, name text not null)"),
+
+    // No two records of any kind share an id, so one that's sent in the wrong place finds nothing.
+    db.step("create_record_id", "create sequence record_id"),
     db.step(
       "create_member",
       """
         create table member (
-          id bigserial primary key,
+          id bigint primary key default nextval('record_id'),
           family_id uuid not null references family,
           name text not null,
           role text not null check (role in ('parent', 'member')),
@@ -29,6 +32,46 @@ pub Migrations is db.Schema {
       "family",
       "exists (select 1 from member where member.family_id = family.id and member.role = 'parent')",
       message: "A family needs a parent.",
+    ),
+    db.step(
+      "create_contract",
+      """
+        create table item (
+          id bigint primary key default nextval('record_id'),
+          family_id uuid not null references family,
+          name text not null,
+          replacement_cents bigint check (replacement_cents >= 0),
+          replacement_keeps_perks boolean not null,
+          unique (family_id, id));
+        create table contract (
+          family_id uuid not null,
+          id bigint not null,
+          monthly_cents bigint not null check (monthly_cents >= 0),
+          notice_months bigint not null check (notice_months >= 0),
+          exit_fee_cents bigint not null check (exit_fee_cents >= 0),
+          exit_fee_last_month text,
+          primary key (family_id, id),
+          foreign key (family_id, id) references item (family_id, id))
+        """,
+    ),
+    db.step(
+      "create_perk",
+      """
+        create table perk (
+          family_id uuid not null,
+          id bigint not null,
+          last_month text,
+          primary key (family_id, id),
+          foreign key (family_id, id) references item (family_id, id));
+        create table perk_source (
+          family_id uuid not null,
+          perk_id bigint not null,
+          source_id bigint not null,
+          primary key (family_id, perk_id, source_id),
+          foreign key (family_id, perk_id) references perk (family_id, id) on delete cascade,
+          foreign key (family_id, source_id) references item (family_id, id));
+        create index perk_source_by_source on perk_source (family_id, source_id)
+        """,
     ),
   ]
 }

@@ -8,11 +8,15 @@ import server/config
 import server/db { Db }
 import server/http
 import ./access
+import ./contracts
 import ./database
 import ./families
+import ./perks
 
 fn add_routes(edit router: http.Router<Text>) {
   families.add_routes(edit router)
+  contracts.add_routes(edit router)
+  perks.add_routes(edit router)
   router.health("/healthz", () => true)
 }
 

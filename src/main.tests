@@ -24,6 +24,7 @@ fn person(name: Str, home: Str, reply: Reply) -> Person {
 
 fn Person.get(self, path: Str) -> Reply { @client.get("{@home}{path}") }
 fn Person.post(self, path: Str, body: Str) -> Reply { @client.post("{@home}{path}", body) }
+fn Person.put(self, path: Str, body: Str) -> Reply { @client.put("{@home}{path}", body) }
 fn Person.delete(self, path: Str) -> Reply { @client.delete("{@home}{path}") }
 
 fn sign_up(name: Str) -> Person {
@@ -36,6 +37,11 @@ fn Person.add_member(self, name: Str, role: Str = "member") -> Person {
   body = json.object().put("name", name).put("role", role).finish()
   person(name, @home, @post("/members", body))
 }
+
+// Makes a JSON object from members whose quotes are written as apostrophes.
+fn object(members: Str) -> Text { "\{{members.replace("'", `"`)}}" }
+
+fn Person.add(self, path: Str, members: Str) -> Int { @post(path, object(members)).int_at("id") }
 
 // ## Families
 
@@ -77,12 +83,134 @@ test "a family keeps a parent, even if two remove each other or themselves at on
   })
 }
 
+// ## Contracts
+
+test "a contract reads back as it was last saved, until it's deleted" {
+  with_server(() => {
+    ann = sign_up("ann")
+    terms = `'name':'Gym','monthly_cents':3000,'notice_months':2,'exit_fee_cents':500,`
+      + `'exit_fee_last_month':'2027-09','replacement':{'monthly_cents':900,'keeps_perks':true}`
+    id = ann.add("/contracts", terms)
+    expect ann.get("/contracts").json_at("contracts.0") == object("'id':{id},{terms}")
+
+    expect ann.put("/contracts/{id}", `{"name":"Pool","monthly_cents":10}`).status() == 204
+    expect ann.add_member("kit").get("/contracts").json_at("contracts.0")
+      == object("'id':{id},'name':'Pool','monthly_cents':10,'notice_months':0,'exit_fee_cents':0")
+
+    expect ann.delete("/contracts/{id}").status() == 204
+    expect ann.delete("/contracts/{id}").status() == 404
+    expect ann.get("/contracts").int_at("contracts.size") == 0
+  })
+}
+
+test "a contract with a bad or a misspelled field is refused" {
+  with_server(() => {
+    ann = sign_up("ann")
+    for body in [
+      `{"name":"Gym"}`,
+      `{"name":"Gym","monthly_cents":-1}`,
+      `{"name":"Gym","monthly_cents":9.99}`,
+      `{"name":"Gym","monthly_cents":100000001}`,
+      `{"name":"Gym","monthly_cents":1,"exit_fee":500}`,
+      `{"name":"Gym","monthly_cents":1,"exit_fee_last_month":"2027-13"}`,
+      `{"name":"Gym","monthly_cents":1,"replacement":{}}`,
+      `{"name":"G\u0000m","monthly_cents":1}`,
+    ] {
+      expect ann.post("/contracts", body).status() == 400
+    }
+  })
+}
+
+test "a retry doesn't add a contract twice, even if a reply is lost" {
+  with_server(() => {
+    var ann = sign_up("ann")
+    ann.client = ann.client.with_header("idempotency-key", "k")
+    body = `{"name":"Gym","monthly_cents":3000}`
+    _ = simulate(only: [:lost_reply], () => ann.post("/contracts", body))
+    expect ann.post("/contracts", body).status() == 201
+    expect ann.get("/contracts").int_at("contracts.size") == 1
+  })
+}
+
+// ## Perks
+
+test "a perk reads back as it was last saved, with each source once" {
+  with_server(() => {
+    ann = sign_up("ann")
+    phone = ann.add("/contracts", "'name':'Phone','monthly_cents':4000")
+    terms = "'name':'Video','sources':[{phone}],'last_month':'2027-09',"
+      + `'replacement':{'monthly_cents':900,'keeps_perks':true}`
+    id = ann.add("/perks", terms)
+    expect ann.get("/perks").json_at("perks.0") == object("'id':{id},{terms}")
+
+    expect ann.put("/perks/{id}", object("'name':'TV','sources':[{id},{phone},{id}]")).status()
+      == 204
+    expect ann.get("/perks").json_at("perks.0")
+      == object("'id':{id},'name':'TV','sources':[{phone},{id}]")
+    expect ann.delete("/perks/{id}").status() == 204
+    expect ann.get("/perks").int_at("perks.size") == 0
+  })
+}
+
+test "a perk needs a source, which has to be the family's own" {
+  with_server(() => {
+    ann = sign_up("ann")
+    theirs = sign_up("zed").add("/contracts", "'name':'Phone','monthly_cents':4000")
+    expect ann.post("/perks", object("'name':'Video','sources':[]")).status() == 400
+    for id in [theirs, theirs + 1] {
+      expect ann.post("/perks", object("'name':'Video','sources':[{id}]")).text_at("code")
+        == "unknown_source"
+    }
+  })
+}
+
+test "a perk's id isn't a contract's, nor the other way around" {
+  with_server(() => {
+    ann = sign_up("ann")
+    contract = "'name':'Phone','monthly_cents':4000"
+    phone = ann.add("/contracts", contract)
+    perk = "'name':'Video','sources':[{phone}]"
+    video = ann.add("/perks", perk)
+    expect ann.put("/contracts/{video}", object(contract)).status() == 404
+    expect ann.put("/perks/{phone}", object(perk)).status() == 404
+    expect ann.delete("/contracts/{video}").status() == 404
+    expect ann.delete("/perks/{phone}").status() == 404
+  })
+}
+
+test "a source can't be deleted from under a perk, even as the perk is added" {
+  with_server(() => {
+    ann = sign_up("ann")
+    phone = ann.add("/contracts", "'name':'Phone','monthly_cents':4000")
+    perk = object("'name':'Video','sources':[{phone}]")
+    video = ann.post("/perks", perk).int_at("id")
+    expect ann.delete("/contracts/{phone}").text_at("code") == "still_a_source"
+    expect ann.delete("/perks/{video}").status() == 204
+
+    statuses = tasks.map_index(2, i => {
+      if i == 0 {
+        ann.post("/perks", perk).status()
+      } else {
+        ann.delete("/contracts/{phone}").status()
+      }
+    })
+
+    expect statuses == [201, 409] or statuses == [400, 204]
+  })
+}
+
 // ## Access
 
 fn set_up_family(name: Str) -> Customer {
   parent = sign_up(name)
   (child, leaver) =
     (parent.add_member("{name} junior"), parent.add_member("{name} senior", "parent"))
+  terms = "'name':'{name} phone','monthly_cents':4000,'exit_fee_last_month':'2027-09'"
+  phone = parent.add("/contracts", terms)
+  _ = parent.put("/contracts/{phone}", object(terms))
+  perk = "'name':'{name} video','sources':[{phone}],'last_month':'2027-09'"
+  video = parent.add("/perks", perk)
+  _ = parent.put("/perks/{video}", object(perk))
   Customer {
     people: [copy parent.client, copy child.client],
     refused: [(copy child.client, "POST PUT PATCH DELETE /families/:family/*")],
