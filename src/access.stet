@@ -174,3 +174,33 @@ pub fn perk_sources(caller: Relative) -> sql.Rows<PerkSources> {
 pub fn editable_perk_sources(caller: Parent) -> sql.Writable<PerkSources> {
   PerkSources.writable(caller.relative.family)
 }
+
+pub type Discounts {}
+
+Discounts is tables.OfTenant {
+  Tenant = FamilyTenant
+  name = "discount"
+  tenant_column = "family_id"
+}
+
+pub fn discounts(caller: Relative) -> sql.Rows<Discounts> { Discounts.readable(caller.family) }
+
+pub fn editable_discounts(caller: Parent) -> sql.Writable<Discounts> {
+  Discounts.writable(caller.relative.family)
+}
+
+pub type DiscountSources {}
+
+DiscountSources is tables.OfTenant {
+  Tenant = FamilyTenant
+  name = "discount_source"
+  tenant_column = "family_id"
+}
+
+pub fn discount_sources(caller: Relative) -> sql.Rows<DiscountSources> {
+  DiscountSources.readable(caller.family)
+}
+
+pub fn editable_discount_sources(caller: Parent) -> sql.Writable<DiscountSources> {
+  DiscountSources.writable(caller.relative.family)
+}

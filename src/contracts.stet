@@ -72,6 +72,7 @@ fn update(parent: Parent, edit tx: Tx, id: Int, form: Form) {
   items.update(edit tx, parent, id, form.name, form.replacement)
 }
 
+// Its discounts are deleted with it.
 fn remove(parent: Parent, edit tx: Tx, id: Int) {
   tx.must_change("delete from {access.editable_contracts(parent)} where id = {id}")
   items.remove(edit tx, parent, id)

@@ -73,5 +73,29 @@ pub Migrations is db.Schema {
         create index perk_source_by_source on perk_source (family_id, source_id)
         """,
     ),
+    db.step(
+      "create_discount",
+      """
+        create table discount (
+          id bigint primary key default nextval('record_id'),
+          family_id uuid not null,
+          name text not null,
+          contract_id bigint not null,
+          cents_off bigint check (cents_off >= 0),
+          percent_off numeric(5, 2) check (percent_off between 0 and 100),
+          last_month text,
+          check ((cents_off is null) <> (percent_off is null)),
+          unique (family_id, id),
+          foreign key (family_id, contract_id) references contract (family_id, id) on delete cascade);
+        create table discount_source (
+          family_id uuid not null,
+          discount_id bigint not null,
+          source_id bigint not null,
+          primary key (family_id, discount_id, source_id),
+          foreign key (family_id, discount_id) references discount (family_id, id) on delete cascade,
+          foreign key (family_id, source_id) references item (family_id, id));
+        create index discount_source_by_source on discount_source (family_id, source_id)
+        """,
+    ),
   ]
 }

@@ -40,12 +40,18 @@ pub fn update(edit tx: Tx, parent: Parent, id: Int, name: Str, replacement: Repl
     """)
 }
 
-// Call this once the item's row as a contract or a perk is deleted, along with its own sources.
+// Call this once the item's row as a contract or a perk is deleted. That takes its own sources and
+// discounts with it, which may name the item itself.
 pub fn remove(edit tx: Tx, parent: Parent, id: Int) {
-  perk_sources = access.perk_sources(parent.relative)
-  if tx.one<Int>("select perk_id from {perk_sources} where source_id = {id} limit 1")
-      is some(perk) {
-    fail error.conflict("It's still a source of perk {perk}.", code: "still_a_source")
+  dependent = tx.one<Int>("""
+    select perk_id from {access.perk_sources(parent.relative)} where source_id = {id}
+    union all
+    select discount_id from {access.discount_sources(parent.relative)} where source_id = {id}
+    order by 1 limit 1
+    """)
+
+  if dependent is some(other) {
+    fail error.conflict("It's still a source of perk or discount {other}.", code: "still_a_source")
   }
 
   tx.must_change("delete from {access.editable_items(parent)} where id = {id}")

@@ -10,6 +10,7 @@ import server/http
 import ./access
 import ./contracts
 import ./database
+import ./discounts
 import ./families
 import ./perks
 
@@ -17,6 +18,7 @@ fn add_routes(edit router: http.Router<Text>) {
   families.add_routes(edit router)
   contracts.add_routes(edit router)
   perks.add_routes(edit router)
+  discounts.add_routes(edit router)
   router.health("/healthz", () => true)
 }
 

@@ -199,6 +199,59 @@ test "a source can't be deleted from under a perk, even as the perk is added" {
   })
 }
 
+// ## Discounts
+
+test "a discount reads back as it was last saved, until it's deleted" {
+  with_server(() => {
+    ann = sign_up("ann")
+    phone = ann.add("/contracts", "'name':'Phone','monthly_cents':4000")
+    internet = ann.add("/contracts", "'name':'Internet','monthly_cents':6000")
+    first = "'name':'Bundle','contract_id':{internet},'cents_off':1000,'sources':[{phone}]"
+    id = ann.add("/discounts", first)
+    expect ann.get("/discounts").json_at("discounts.0") == object("'id':{id},{first}")
+
+    second = "'name':'Intro','contract_id':{phone},'percent_off':12.25,'sources':[{internet}],"
+      + "'last_month':'2027-05'"
+    expect ann.put("/discounts/{id}", object(second)).status() == 204
+    expect ann.get("/discounts").json_at("discounts.0") == object("'id':{id},{second}")
+    expect ann.delete("/discounts/{id}").status() == 204
+    expect ann.put("/discounts/{id}", object(second)).status() == 404
+  })
+}
+
+test "a discount has one amount, and is on a contract" {
+  with_server(() => {
+    ann = sign_up("ann")
+    phone = ann.add("/contracts", "'name':'Phone','monthly_cents':4000")
+    video = ann.add("/perks", "'name':'Video','sources':[{phone}]")
+    for terms in [
+      "'contract_id':{phone}",
+      "'contract_id':{phone},'cents_off':1,'percent_off':1",
+      "'contract_id':{phone},'percent_off':100.01",
+      "'contract_id':{phone},'percent_off':0.001",
+      "'contract_id':{video},'cents_off':1",
+    ] {
+      expect ann.post("/discounts", object("'name':'Deal','sources':[{phone}],{terms}")).status()
+        == 400
+    }
+  })
+}
+
+test "a contract takes its own discounts with it, but not those that it's a source of" {
+  with_server(() => {
+    ann = sign_up("ann")
+    phone = ann.add("/contracts", "'name':'Phone','monthly_cents':4000")
+    internet = ann.add("/contracts", "'name':'Internet','monthly_cents':6000")
+    _ = ann.add(
+      "/discounts",
+      "'name':'Deal','contract_id':{internet},'cents_off':1,'sources':[{phone},{internet}]",
+    )
+    expect ann.delete("/contracts/{phone}").text_at("code") == "still_a_source"
+    expect ann.delete("/contracts/{internet}").status() == 204
+    expect ann.get("/discounts").int_at("discounts.size") == 0
+  })
+}
+
 // ## Access
 
 fn set_up_family(name: Str) -> Customer {
@@ -211,6 +264,11 @@ fn set_up_family(name: Str) -> Customer {
   perk = "'name':'{name} video','sources':[{phone}],'last_month':'2027-09'"
   video = parent.add("/perks", perk)
   _ = parent.put("/perks/{video}", object(perk))
+  for amount in ["'cents_off':500", "'percent_off':10"] {
+    deal = "'name':'{name} deal','contract_id':{phone},{amount},'sources':[{video}],'last_month':'2027-09'"
+    _ = parent.put("/discounts/{parent.add("/discounts", deal)}", object(deal))
+  }
+
   Customer {
     people: [copy parent.client, copy child.client],
     refused: [(copy child.client, "POST PUT PATCH DELETE /families/:family/*")],

@@ -7,6 +7,7 @@ pub type Name = Text where 1 <= it.char_count() <= 100
 pub const max_members = 50
 pub const max_contracts = 100
 pub const max_perks = 300
+pub const max_discounts = 300
 pub const max_sources = 20  // for each perk or discount
 
 // `count` is how many the family has already.
