@@ -204,3 +204,19 @@ pub fn discount_sources(caller: Relative) -> sql.Rows<DiscountSources> {
 pub fn editable_discount_sources(caller: Parent) -> sql.Writable<DiscountSources> {
   DiscountSources.writable(caller.relative.family)
 }
+
+// ## Marks
+// Everyone in the family reads these, and each changes only their own.
+
+pub type Marks {}
+
+Marks is tables.OfAuthor {
+  Tenant = FamilyTenant
+  name = "mark"
+  tenant_column = "family_id"
+  author_column = "member_id"
+}
+
+pub fn marks(caller: Relative) -> sql.Rows<Marks> { Marks.readable(caller.family) }
+
+pub fn own_marks(caller: Relative) -> sql.Writable<Marks> { Marks.mine(caller.family, caller.me) }

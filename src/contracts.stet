@@ -73,7 +73,7 @@ fn update(parent: Parent, edit tx: Tx, id: Int, form: Form) {
 }
 
 // Its discounts are deleted with it.
-fn remove(parent: Parent, edit tx: Tx, id: Int) {
+fn remove(parent: Parent, edit tx: Tx, id: Int, removal: items.Removal) {
   tx.must_change("delete from {access.editable_contracts(parent)} where id = {id}")
-  items.remove(edit tx, parent, id)
+  items.remove(edit tx, parent, id, removal)
 }

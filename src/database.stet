@@ -97,5 +97,18 @@ pub Migrations is db.Schema {
         create index discount_source_by_source on discount_source (family_id, source_id)
         """,
     ),
+    db.step(
+      "create_mark",
+      """
+        create table mark (
+          family_id uuid not null,
+          item_id bigint not null,
+          member_id bigint not null,
+          need text not null check (need in ('used', 'essential')),
+          primary key (family_id, item_id, member_id),
+          foreign key (family_id, item_id) references item (family_id, id) on delete cascade,
+          foreign key (family_id, member_id) references member (family_id, id) on delete cascade)
+        """,
+    ),
   ]
 }

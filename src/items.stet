@@ -4,6 +4,7 @@ import error
 import json { Json }
 import sql { Row }
 import server/db { Tx }
+import server/http
 import server/row
 import ./access { Parent, Relative }
 import ./household { Cents, Replacement }
@@ -40,9 +41,11 @@ pub fn update(edit tx: Tx, parent: Parent, id: Int, name: Str, replacement: Repl
     """)
 }
 
+pub data Removal is http.Query { even_if_essential: Bool = false }
+
 // Call this once the item's row as a contract or a perk is deleted. That takes its own sources and
 // discounts with it, which may name the item itself.
-pub fn remove(edit tx: Tx, parent: Parent, id: Int) {
+pub fn remove(edit tx: Tx, parent: Parent, id: Int, removal: Removal) {
   dependent = tx.one<Int>("""
     select perk_id from {access.perk_sources(parent.relative)} where source_id = {id}
     union all
@@ -52,6 +55,12 @@ pub fn remove(edit tx: Tx, parent: Parent, id: Int) {
 
   if dependent is some(other) {
     fail error.conflict("It's still a source of perk or discount {other}.", code: "still_a_source")
+  }
+
+  essential = access.marks(parent.relative).where("item_id = {id} and need = 'essential'")
+  if not removal.even_if_essential
+      and tx.one<Int>("select member_id from {essential} limit 1") is some(member) {
+    fail error.conflict("Member {member} has marked it essential.", code: "marked_essential")
   }
 
   tx.must_change("delete from {access.editable_items(parent)} where id = {id}")

@@ -12,6 +12,7 @@ import ./contracts
 import ./database
 import ./discounts
 import ./families
+import ./marks
 import ./perks
 
 fn add_routes(edit router: http.Router<Text>) {
@@ -19,6 +20,7 @@ fn add_routes(edit router: http.Router<Text>) {
   contracts.add_routes(edit router)
   perks.add_routes(edit router)
   discounts.add_routes(edit router)
+  marks.add_routes(edit router)
   router.health("/healthz", () => true)
 }
 

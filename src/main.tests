@@ -43,6 +43,10 @@ fn object(members: Str) -> Text { "\{{members.replace("'", `"`)}}" }
 
 fn Person.add(self, path: Str, members: Str) -> Int { @post(path, object(members)).int_at("id") }
 
+fn Person.mark(self, item_id: Int, need: Str) {
+  expect @put("/marks/{item_id}", object("'need':'{need}'")).status() == 204
+}
+
 // ## Families
 
 test "a family is seen by its members, and nobody else" {
@@ -252,6 +256,47 @@ test "a contract takes its own discounts with it, but not those that it's a sour
   })
 }
 
+// ## Marks
+
+test "members mark at the same time, and each changes only their own mark" {
+  with_server(() => {
+    ann = sign_up("ann")
+    phone = ann.add("/contracts", "'name':'Phone','monthly_cents':4000")
+    kit = ann.add_member("kit")
+    _ = tasks.map_index(3, i => if i == 0 {
+      ann.mark(phone, "used")
+    } else {
+      kit.mark(phone, "essential")
+    })
+
+    expect kit.get("/marks").int_at("marks.size") == 2
+
+    ann.mark(phone, "unused")
+    expect ann.get("/marks").json_at("marks")
+      == "[{object("'item_id':{phone},'member_id':{kit.id},'need':'essential'")}]"
+    expect kit.put("/marks/{phone + 100}", `{"need":"used"}`).status() == 404
+
+    expect ann.delete("/members/{kit.id}").status() == 204
+    expect ann.get("/marks").int_at("marks.size") == 0
+  })
+}
+
+test "what's marked essential is only deleted on purpose" {
+  with_server(() => {
+    ann = sign_up("ann")
+    kit = ann.add_member("kit")
+    phone = ann.add("/contracts", "'name':'Phone','monthly_cents':4000")
+    video = ann.add("/perks", "'name':'Video','sources':[{phone}]")
+    for (id, path) in [(video, "/perks/{video}"), (phone, "/contracts/{phone}")] {
+      kit.mark(id, "essential")
+      expect ann.delete(path).text_at("code") == "marked_essential"
+      expect ann.delete("{path}?even_if_essential=true").status() == 204
+    }
+
+    expect kit.get("/marks").int_at("marks.size") == 0
+  })
+}
+
 // ## Access
 
 fn set_up_family(name: Str) -> Customer {
@@ -269,9 +314,15 @@ fn set_up_family(name: Str) -> Customer {
     _ = parent.put("/discounts/{parent.add("/discounts", deal)}", object(deal))
   }
 
+  for member in [copy parent, copy child] { member.mark(video, "used") }
   Customer {
     people: [copy parent.client, copy child.client],
-    refused: [(copy child.client, "POST PUT PATCH DELETE /families/:family/*")],
+    refused: [
+      (
+        copy child.client,
+        "POST PUT PATCH DELETE /families/:family/* except /families/:family/marks/*",
+      ),
+    ],
     leavers: [
       (
         copy leaver.client,

@@ -85,7 +85,7 @@ fn set_sources(edit tx: Tx, parent: Parent, perk_id: Int, sources: [Int]) {
   _ = tx.insert_all(links, sources.map(source_id => Link { perk_id, source_id }))
 }
 
-fn remove(parent: Parent, edit tx: Tx, id: Int) {
+fn remove(parent: Parent, edit tx: Tx, id: Int, removal: items.Removal) {
   tx.must_change("delete from {access.editable_perks(parent)} where id = {id}")
-  items.remove(edit tx, parent, id)
+  items.remove(edit tx, parent, id, removal)
 }
