@@ -1,4 +1,4 @@
-// What a family has, as plain values. The rules in this folder work on these, and use no database.
+// What a family has, as plain values, so that the rules about them need no database.
 
 import json { Json }
 import sql { Row }

@@ -14,6 +14,7 @@ import ./discounts
 import ./families
 import ./marks
 import ./perks
+import ./savings
 
 fn add_routes(edit router: http.Router<Text>) {
   families.add_routes(edit router)
@@ -21,6 +22,7 @@ fn add_routes(edit router: http.Router<Text>) {
   perks.add_routes(edit router)
   discounts.add_routes(edit router)
   marks.add_routes(edit router)
+  savings.add_routes(edit router)
   router.health("/healthz", () => true)
 }
 

@@ -297,6 +297,134 @@ test "what's marked essential is only deleted on purpose" {
   })
 }
 
+// ## Savings
+
+data Bundle { phone: Int, internet: Int, video: Int, delivery: Int }
+
+// The phone plan discounts the internet, which includes video, which comes with free delivery.
+fn Person.add_bundle(self) -> Bundle {
+  phone = @add("/contracts", "'name':'Phone','monthly_cents':4000,'exit_fee_cents':5000")
+  internet = @add("/contracts", "'name':'Internet','monthly_cents':6000")
+  _ = @add(
+    "/discounts",
+    "'name':'Deal','contract_id':{internet},'cents_off':1000,'sources':[{phone}]",
+  )
+  video = @add(
+    "/perks",
+    "'name':'Video','sources':[{internet}],'replacement':{object("'monthly_cents':1500")}",
+  )
+  Bundle {
+    phone,
+    internet,
+    video,
+    delivery: @add("/perks", "'name':'Delivery','sources':[{video}]"),
+  }
+}
+
+test "a comparison starts next month, and its saving is the difference between its bills" {
+  with_server(() => {
+    ann = sign_up("ann")
+    bundle = ann.add_bundle()
+    reply = ann.add_member("kit").get("/comparison?cancel={bundle.phone}")
+    expect reply.text_at("months.0.month") == "2027-04"
+      and reply.text_at("months.11.month") == "2028-03"
+    expect reply.text_at("months.0.lost_discounts.0.name") == "Deal"
+    expect reply.int_at("saving_cents") == 12 * 3000 - 5000
+
+    var difference = 0
+    for month in json.parse(reply.body).at("months").items() {
+      for line in month.at("if_kept").at("lines").items() { difference += line.at("cents").int() }
+      for line in month.at("if_canceled").at("lines").items() {
+        difference -= line.at("cents").int()
+      }
+    }
+
+    expect difference == 12 * 3000 - 5000
+    both =
+      ann.get("/comparison?cancel={bundle.phone}&cancel={bundle.internet}&cancel={bundle.phone}")
+    expect both.int_at("if_canceled_cents") == 5000
+  })
+}
+
+test "the strongest mark counts, and an essential holds up a saving until it's priced" {
+  with_server(() => {
+    ann = sign_up("ann")
+    (kit, bundle) = (ann.add_member("kit"), ann.add_bundle())
+    path = "/comparison?cancel={bundle.internet}"
+    expect ann.get(path).int_at("saving_cents") == 12 * 5000
+
+    kit.mark(bundle.video, "used")
+    ann.mark(bundle.delivery, "used")
+    expect ann.get(path).int_at("saving_cents") == 12 * 3500
+    expect ann.get(path).text_at("given_up.0.name") == "Delivery"
+    expect ann.get("/ranking").int_at("worthwhile.0.id") == bundle.internet
+
+    kit.mark(bundle.delivery, "essential")
+    expect ann.get(path).status() == 409
+      and ann.get(path).int_at("unpriced.0.id") == bundle.delivery
+    expect ann.get("/ranking").int_at("blocked.0.id") == bundle.internet
+
+    priced =
+      "'name':'Delivery','sources':[{bundle.video}],'replacement':{object("'monthly_cents':1000")}"
+    expect ann.put("/perks/{bundle.delivery}", object(priced)).status() == 204
+    ranked = ann.get("/ranking")
+    expect ranked.int_at("worthwhile.0.saving_cents") == 31_000
+      and ranked.int_at("blocked.size") == 0
+    expect ranked.int_at("worthwhile.1.saving_cents") == 12 * 2500
+  })
+}
+
+test "each stored term reaches the bills" {
+  with_server(() => {
+    ann = sign_up("ann")
+    gym = ann.add(
+      "/contracts",
+      `'name':'Gym','monthly_cents':1000,'notice_months':1,'exit_fee_cents':7,`
+        + `'exit_fee_last_month':'2030-02','replacement':{'monthly_cents':300,'keeps_perks':true}`,
+    )
+    sauna = ann.add(
+      "/perks",
+      "'name':'Sauna','sources':[{gym}],'last_month':'2030-03','replacement':{object("'monthly_cents':50")}",
+    )
+    _ = ann.add(
+      "/discounts",
+      "'name':'Intro','contract_id':{gym},'percent_off':12.5,'sources':[{gym}],'last_month':'2030-02'",
+    )
+    for id in [gym, sauna] { ann.mark(id, "used") }
+
+    reply = ann.get("/comparison?cancel={gym}&start=2030-01")
+    expect List.filled_by(4, at => reply.int_at("months.{at}.if_kept.total_cents"))
+      == [875, 875, 1000, 1050]
+    expect List.filled_by(4, at => reply.int_at("months.{at}.if_canceled.total_cents"))
+      == [875, 307, 300, 350]
+
+    // A month later, the notice runs past the fee.
+    expect ann.get("/comparison?cancel={gym}&start=2030-02")
+        .int_at("months.1.if_canceled.total_cents")
+      == 300
+    expect ann.get("/ranking?start=2030-01").int_at("worthwhile.0.saving_cents")
+      == reply.int_at("saving_cents")
+  })
+}
+
+test "only the family's own contracts can be canceled, in a year that exists" {
+  with_server(() => {
+    ann = sign_up("ann")
+    (bundle, theirs) = (ann.add_bundle(), sign_up("zed").add_bundle())
+    for query in [
+      "",
+      "cancel={bundle.video}",
+      "cancel={bundle.phone}&cancel={theirs.phone}",
+      "cancel={bundle.phone}&start=9999-02",
+      "cancel={bundle.phone}&start=soon",
+    ] {
+      expect ann.get("/comparison?{query}").status() == 400
+    }
+
+    expect ann.get("/ranking?start=9999-02").status() == 400
+  })
+}
+
 // ## Access
 
 fn set_up_family(name: Str) -> Customer {
@@ -315,6 +443,10 @@ fn set_up_family(name: Str) -> Customer {
   }
 
   for member in [copy parent, copy child] { member.mark(video, "used") }
+  for path in ["/comparison?cancel={phone}&start=2027-04", "/ranking?start=2027-04"] {
+    _ = parent.get(path)
+  }
+
   Customer {
     people: [copy parent.client, copy child.client],
     refused: [

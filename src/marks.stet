@@ -33,3 +33,15 @@ fn set(caller: Relative, edit tx: Tx, item_id: Int, form: Form) {
     tx.execute("insert into {mine} (item_id, need) values ({item_id}, {form.need})")
   }
 }
+
+data Marked is Row { item_id: Int, is_essential: Bool }
+
+// Returns the strongest mark on each item that has one.
+pub fn load_needs(edit tx: Tx, caller: Relative) -> Map<Int, Need> {
+  marked = tx.all<Marked>("""
+    select item_id, bool_or(need = 'essential') as is_essential
+    from {access.marks(caller)} group by item_id
+    """)
+
+  Map.of(marked, item => (item.item_id, if item.is_essential { Need.essential } else { Need.used }))
+}

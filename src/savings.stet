@@ -1,0 +1,117 @@
+// The routes that say what canceling would save. They read the family's records as they were at one
+// moment, and give the database's connection back before they work out the answer.
+import error
+import json { Json }
+import time { YearMonth }
+import server/db { Tx }
+import server/http { Request }
+import server/verbs { Verbs }
+import ./access { Relative }
+import ./comparison { Named, Year }
+import ./contracts
+import ./discounts
+import ./household { Condition, Contract, Discount, Household, Item, Need, Terms }
+import ./items { ItemRow }
+import ./marks
+import ./perks
+import ./ranking
+
+pub fn add_routes(edit router: http.Router<Text>) {
+  router.read("GET /families/:family/comparison", compare)
+  router.read("GET /families/:family/ranking", rank)
+}
+
+data Proposal is http.Query { cancel: List<Int> = [], start: YearMonth? = none }
+data Refusal is Json { error: Text, code: Text, unpriced: List<Named> }
+
+fn compare(caller: Relative, request: Request, proposal: Proposal) -> http.Response {
+  error.check(not proposal.cancel.is_empty(), "Name a contract, as in ?cancel=1.")
+  home = db.snapshot(tx => load(edit tx, caller))
+  error.check(
+    proposal.cancel.all(id => home.items.any(item => item.id == id and item.terms is :contract(_))),
+    "Only this family's contracts can be canceled.",
+    code: "unknown_contract",
+  )
+
+  start = proposal.start else next_month()
+  (status, body) = request.compute(
+    () => match year_from(start, home).compare(Set.of(proposal.cancel)) {
+      :compared(compared) => (u16(200), json.encode(compared))
+      :unpriced(unpriced) => (
+        u16(409),
+        json.encode(Refusal {
+          error: "Something essential would be lost, and it has no priced replacement.",
+          code: "essential_unpriced",
+          unpriced,
+        }),
+      )
+    }
+  )
+
+  http.json(status, body)
+}
+
+data Period is http.Query { start: YearMonth? = none }
+
+fn rank(caller: Relative, request: Request, period: Period) -> ranking.Ranking {
+  home = db.snapshot(tx => load(edit tx, caller))
+  start = period.start else next_month()
+  request.compute(() => ranking.rank(home.items, year_from(start, home)))
+}
+
+// This month's bills are taken to be due already.
+fn next_month() -> YearMonth {
+  today = time.date(Clock.now())
+  YearMonth { year: today.year, month: today.month }.plus_months(1)
+    else panic("the calendar has ended")
+}
+
+fn year_from(start: YearMonth, home: Household) -> Year {
+  error.check_field("start", Year(home, start), "leaves less than a year of the calendar")
+}
+
+// ## From rows to a household
+
+fn load(edit tx: Tx, caller: Relative) -> Household {
+  needs = marks.load_needs(edit tx, caller)
+  all_discounts = discounts.load(edit tx, caller)
+  paid = contracts.load(edit tx, caller).map(stored => {
+    item_from(stored.item, needs, :contract(contract_from(stored, all_discounts)))
+  })
+
+  free = perks.load(edit tx, caller).map(stored => {
+    condition = Condition { sources: stored.sources, last_month: stored.last_month }
+    item_from(stored.item, needs, :perk(condition))
+  })
+
+  Household { items: paid + free }
+}
+
+fn item_from(row: ItemRow, needs: Map<Int, Need>, take terms: Terms) -> Item {
+  need = needs.get(row.id) else :unused
+  Item { id: row.id, name: row.name, terms, need, replacement: row.replacement() }
+}
+
+fn contract_from(stored: contracts.Stored, all_discounts: [discounts.Stored]) -> Contract {
+  prices = stored.prices
+  Contract {
+    monthly_cents: prices.monthly_cents,
+    notice_months: prices.notice_months,
+    exit_fee_cents: prices.exit_fee_cents,
+    exit_fee_last_month: prices.exit_fee_last_month,
+    discounts: all_discounts.filter(each => each.contract_id == stored.item.id).map(discount_from),
+  }
+}
+
+fn discount_from(stored: discounts.Stored) -> Discount {
+  Discount {
+    id: stored.id,
+    name: stored.name,
+    reduction: if stored.cents_off is some(cents) {
+      :cents(cents)
+    } else {
+      :percent(stored.percent_off else panic("the table has one amount for each discount"))
+    },
+    condition: Condition { sources: stored.sources, last_month: stored.last_month },
+  }
+}
