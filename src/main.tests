@@ -444,7 +444,7 @@ fn set_up_family(name: Str) -> Customer {
 
   for member in [copy parent, copy child] { member.mark(video, "used") }
   for path in ["/comparison?cancel={phone}&start=2027-04", "/ranking?start=2027-04"] {
-    _ = parent.get(path)
+    expect parent.get(path).status() == 200
   }
 
   Customer {

@@ -1,4 +1,5 @@
-// How much one family may store.
+// How much one family may store. These also bound the work of a ranking, which test/largest.py
+// times.
 
 import error
 

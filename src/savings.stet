@@ -7,7 +7,7 @@ import server/db { Tx }
 import server/http { Request }
 import server/verbs { Verbs }
 import ./access { Relative }
-import ./comparison { Named, Year }
+import ./comparison { Named, Outcome, Year }
 import ./contracts
 import ./discounts
 import ./household { Condition, Contract, Discount, Household, Item, Need, Terms }
@@ -17,8 +17,12 @@ import ./perks
 import ./ranking
 
 pub fn add_routes(edit router: http.Router<Text>) {
-  router.read("GET /families/:family/comparison", compare)
-  router.read("GET /families/:family/ranking", rank)
+  // The largest family's ranking takes about 0.4 s. Nearly all of that is in `compute`, so other
+  // requests don't wait for it.
+  router.with(http.Options { cpu: 5s }, group => {
+    group.read("GET /families/:family/comparison", compare)
+    group.read("GET /families/:family/ranking", rank)
+  })
 }
 
 data Proposal is http.Query { cancel: List<Int> = [], start: YearMonth? = none }
@@ -34,29 +38,30 @@ fn compare(caller: Relative, request: Request, proposal: Proposal) -> http.Respo
   )
 
   start = proposal.start else next_month()
-  (status, body) = request.compute(
-    () => match year_from(start, home).compare(Set.of(proposal.cancel)) {
-      :compared(compared) => (u16(200), json.encode(compared))
-      :unpriced(unpriced) => (
-        u16(409),
-        json.encode(Refusal {
-          error: "Something essential would be lost, and it has no priced replacement.",
-          code: "essential_unpriced",
-          unpriced,
-        }),
-      )
-    }
-  )
+  (status, body) = request.compute(() => {
+    encode_outcome(year_from(start, home).compare(Set.of(proposal.cancel)))
+  })
 
   http.json(status, body)
 }
 
+fn encode_outcome(outcome: Outcome) -> (u16, Text) {
+  match outcome {
+    :compared(compared) => (200, json.encode(compared))
+    :unpriced(unpriced) => {
+      why = "Something essential would be lost, and it has no priced replacement."
+      (409, json.encode(Refusal { error: why, code: "essential_unpriced", unpriced }))
+    }
+  }
+}
+
 data Period is http.Query { start: YearMonth? = none }
 
-fn rank(caller: Relative, request: Request, period: Period) -> ranking.Ranking {
+fn rank(caller: Relative, request: Request, period: Period) -> http.Response {
   home = db.snapshot(tx => load(edit tx, caller))
   start = period.start else next_month()
-  request.compute(() => ranking.rank(home.items, year_from(start, home)))
+  body = request.compute(() => json.encode(ranking.rank(home.items, year_from(start, home))))
+  http.json(200, body)
 }
 
 // This month's bills are taken to be due already.
@@ -84,6 +89,7 @@ fn load(edit tx: Tx, caller: Relative) -> Household {
     item_from(stored.item, needs, :perk(condition))
   })
 
+  // allow(slow-guard): the quotas keep this test of the ids to a fraction of a millisecond.
   Household { items: paid + free }
 }
 

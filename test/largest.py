@@ -1,0 +1,149 @@
+#!/usr/bin/env python3
+"""Fills a family to every quota, and reads all of it back from the built program."""
+import json
+import os
+import subprocess
+import time
+import urllib.error
+import urllib.request
+from concurrent.futures import ThreadPoolExecutor
+
+MEMBERS, CONTRACTS, PERKS, DISCOUNTS, SOURCES = 50, 100, 300, 300, 20
+MOST_CENTS = 100_000_000
+NAME = "\N{TELEVISION}" * 100
+
+
+def call(token, method, path, body=None):
+    data = None if body is None else json.dumps(body).encode()
+    request = urllib.request.Request(os.environ["URL"] + path, data, method=method)
+    request.add_header("content-type", "application/json")
+    if token:
+        request.add_header("authorization", f"Bearer {token}")
+    try:
+        response = urllib.request.urlopen(request, timeout=60)
+    except urllib.error.HTTPError as refusal:
+        response = refusal
+    with response:
+        text = response.read()
+        return response.status, json.loads(text) if text else None
+
+
+def start():
+    server = subprocess.Popen([os.environ["PROGRAM"]], stderr=open("server.log", "a"))
+    for _ in range(600):
+        try:
+            urllib.request.urlopen(os.environ["URL"] + "/healthz", timeout=5).close()
+            return server
+        except OSError:
+            time.sleep(0.1)
+    server.kill()
+    raise SystemExit("the server didn't start")
+
+
+class Family:
+    def __init__(self):
+        status, reply = call(None, "POST", "/families", {"name": NAME, "parent_name": NAME})
+        assert status == 201, reply
+        self.token, self.home = reply["token"], f"/families/{reply['family_id']}"
+
+    def send(self, expected, method, path, body=None, token=None):
+        status, reply = call(token or self.token, method, self.home + path, body)
+        assert status == expected, (method, path[:80], status, str(reply)[:200])
+        return reply
+
+    def timed_get(self, path, expected=200):
+        began = time.monotonic()
+        reply = self.send(expected, "GET", path)
+        print(f"GET {path[:30] or '/'}: {time.monotonic() - began:.2f} s")
+        return reply
+
+    def fill(self, path, most, make):
+        """Adds records up to the quota, and sees that one more is refused."""
+        made = []
+        for _ in range(most):
+            made.append(self.send(201, "POST", path, {"name": NAME} | make(made)))
+        assert self.send(409, "POST", path, {"name": NAME} | make(made))["code"] == "quota"
+        return made
+
+
+def ids(records):
+    return [record["id"] for record in records]
+
+
+def build(family):
+    """Every perk hangs on the first contract, through a chain with as many links as can be."""
+    replacement = {"monthly_cents": 1000, "keeps_perks": True}
+    terms = {"monthly_cents": MOST_CENTS, "exit_fee_cents": MOST_CENTS}
+    contracts = ids(family.fill("/contracts", CONTRACTS, lambda _: terms))
+    perks = ids(family.fill("/perks", PERKS, lambda made: {
+        "sources": ids(made[-SOURCES:]) or contracts[:1],
+        "replacement": replacement,
+    }))
+
+    # This closes the chain into a ring.
+    first = {"name": NAME, "sources": contracts[:1] + perks[1 - SOURCES:], "replacement": replacement}
+    family.send(204, "PUT", f"/perks/{perks[0]}", first)
+    family.fill("/discounts", DISCOUNTS, lambda made: {
+        "contract_id": contracts[len(made) % CONTRACTS],
+        "percent_off": 1,
+        "sources": perks[-SOURCES:],
+    })
+
+    members = family.fill("/members", MEMBERS - 1, lambda _: {"role": "member"})
+    for member in members:
+        family.send(204, "PUT", f"/marks/{perks[0]}", {"need": "used"}, member["token"])
+    for perk in perks:
+        family.send(204, "PUT", f"/marks/{perk}", {"need": "essential"})
+    return contracts, perks
+
+
+def check_savings(family, contracts):
+    for path, count in [("contracts", CONTRACTS), ("perks", PERKS), ("discounts", DISCOUNTS)]:
+        assert len(family.timed_get(f"/{path}")[path]) == count
+    assert len(family.timed_get("")["members"]) == MEMBERS
+    assert len(family.timed_get("/marks")["marks"]) == PERKS + MEMBERS - 1
+
+    # One replacement brings the whole ring back.
+    each_saves = 12 * MOST_CENTS * 97 // 100 - MOST_CENTS
+    comparison = family.timed_get("/comparison?" + "&".join(f"cancel={id}" for id in contracts))
+    assert comparison["saving_cents"] == CONTRACTS * each_saves - 12 * 1000
+
+    ranking = family.timed_get("/ranking")
+    expected = [(id, each_saves) for id in contracts[1:]] + [(contracts[0], each_saves - 12 * 1000)]
+    assert [(entry["id"], entry["saving_cents"]) for entry in ranking["worthwhile"]] == expected
+    with ThreadPoolExecutor(4) as pool:
+        assert list(pool.map(family.timed_get, ["/ranking"] * 4)) == [ranking] * 4
+
+
+def expire(family, perks, more):
+    expired = {"name": NAME, "sources": perks[:SOURCES], "last_month": "2000-01"}
+    for perk in perks:
+        family.send(204, "PUT", f"/perks/{perk}", expired | more)
+
+
+def check_longest_replies(family, contracts, perks):
+    expire(family, perks, {"replacement": {"monthly_cents": MOST_CENTS}})
+    comparison = family.timed_get(f"/comparison?cancel={contracts[0]}")
+    assert comparison["if_kept_cents"] == 12 * (CONTRACTS + PERKS) * MOST_CENTS
+    assert len(family.timed_get("/ranking")["worthwhile"]) == CONTRACTS
+
+    expire(family, perks, {})
+    assert len(family.timed_get(f"/comparison?cancel={contracts[0]}", 409)["unpriced"]) == PERKS
+    blocked = family.timed_get("/ranking")["blocked"]
+    assert [len(entry["unpriced"]) for entry in blocked] == [PERKS] * CONTRACTS
+
+
+server = start()
+try:
+    family = Family()
+    contracts, perks = build(family)
+
+    # All that was answered has to outlast a crash.
+    server.kill()
+    server.wait()
+    server = start()
+    check_savings(family, contracts)
+    check_longest_replies(family, contracts, perks)
+finally:
+    server.kill()
+    server.wait()
