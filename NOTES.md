@@ -25,3 +25,16 @@ SPEC.md leaves these open. Each has the answer that the service gives today.
    my marks.
 
 ## Other rules
+- Every contract is billed monthly, and all of a family's amounts are in one currency.
+- Months are those of UTC. A `start` may be in the past, and still uses today's records.
+- A contract is held until it's canceled, even if its discounts make it free.
+- A replacement is paid for in each month that the item is missing, and gets no discounts.
+- A perk that runs out by itself is replaced in both years, if it's wanted and has a price.
+- Something that nobody uses is never bought, even if it would bring wanted perks more cheaply.
+- Of perks that would bring one another back, the cheapest is bought, and in a tie the oldest.
+- An exit fee that falls after the twelfth month isn't counted, since nothing is saved by then.
+- In a tie, the cancellation that gives up fewer things ranks first, and then the older contract.
+- Nothing can be deleted while it's a source of some other perk, or of another contract's discount.
+- Deleting a contract deletes the discounts on it. Removing a member deletes their marks.
+- A family always has a parent. A parent can replace any member's token, and so act as them.
+- One address can sign up 60 families an hour.

@@ -2,3 +2,104 @@
 
 An HTTP service on Postgres. It follows the perks and discounts that link a family's subscriptions,
 and shows what a cancellation would save once everything that depends on it unravels.
+
+## Running it
+Build it with `stet build`, and give it a database on Postgres 14 or later. It creates its own tables.
+
+    DATABASE_URL=postgres://… tmp/main
+
+It listens on 127.0.0.1:8080, unless you set HOST or PORT, and HOSTS lists the names that it answers
+to. To try it on a development database, run `kit/bin/with-database tmp/main`.
+
+## An example
+The phone plan discounts the internet, which includes video, which comes with free delivery.
+
+```sh
+field() { python3 -c "import json, sys; print(json.load(sys.stdin)['$1'])"; }
+family=$(curl -s 127.0.0.1:8080/families --json '{"name": "Okafor", "parent_name": "Ann"}')
+home=127.0.0.1:8080/families/$(echo "$family" | field family_id)
+auth="Authorization: Bearer $(echo "$family" | field token)"
+add() { curl -s "$home/$1" -H "$auth" --json "$2" | field id; }
+
+phone=$(add contracts '{"name": "Phone", "monthly_cents": 4000, "exit_fee_cents": 5000}')
+internet=$(add contracts '{"name": "Internet", "monthly_cents": 6000}')
+add discounts '{"name": "Bundle", "contract_id": '$internet', "cents_off": 1000, "sources": ['$phone']}'
+video=$(add perks '{"name": "Video", "sources": ['$internet'], "replacement": {"monthly_cents": 1500}}')
+delivery=$(add perks '{"name": "Delivery", "sources": ['$video'], "replacement": {"monthly_cents": 1000}}')
+curl -s -X PUT "$home/marks/$video" -H "$auth" --json '{"need": "used"}'
+curl -s -X PUT "$home/marks/$delivery" -H "$auth" --json '{"need": "essential"}'
+
+curl -s "$home/comparison?cancel=$internet" -H "$auth" | field saving_cents
+curl -s "$home/ranking" -H "$auth"
+```
+
+The internet's bills come to $600 a year, but canceling it saves $300, once the video and the delivery
+are paid for. So the cheaper phone plan ranks first, at $310.
+
+## The API
+Bodies are JSON, amounts are whole cents, and months look like `2027-03`. A field in brackets may be
+left out. `POST /families` takes `name` and `parent_name`, and returns `family_id`, `member_id` and a
+bearer `token`. Every other path is under `/families/FAMILY_ID`, and needs a member's token.
+
+| Route | Who | What |
+|-|-|-|
+| `GET` of the family itself | Anyone in it | Its name and members |
+| `POST /members` | A parent | Takes `name` and `role` (`parent` or `member`), and returns `member_id` and `token` |
+| `DELETE /members/ID` | A parent | Removes a member |
+| `POST /members/ID/token` | They, or a parent | Replaces a member's token |
+| `GET /contracts`, `/perks`, `/discounts`, `/marks` | Anyone | Lists them |
+| `POST /contracts`, `/perks`, `/discounts` | A parent | Adds one, and returns its `id` |
+| `PUT` or `DELETE` one of those, at `/ID` | A parent | Replaces or deletes it. Deleting what's marked essential needs `?even_if_essential=true` |
+| `PUT /marks/ID` | Anyone | Sets their own `need` for a contract or a perk: `unused`, `used` or `essential`. The family's strongest mark counts |
+| `GET /comparison?cancel=ID` | Anyone | Compares the year with and without a contract. Repeat `cancel` for several |
+| `GET /ranking` | Anyone | Ranks the contracts by what canceling each would save |
+
+- **A contract** has `name`, `monthly_cents`, [`notice_months`], [`exit_fee_cents`],
+  [`exit_fee_last_month`] and [`replacement`]. Once it's canceled, it's billed and keeps its perks for
+  `notice_months` more. The fee is due in the month after those, unless that's past its last month.
+- **A perk** is something that comes free. It has `name`, `sources`, [`last_month`] and
+  [`replacement`]. Its sources are the ids of contracts or perks, and any one of them is enough. For a
+  service that you pay for and also get free, enter a perk with both sources, and mark that.
+- **A discount** has `name`, `contract_id`, `cents_off` or `percent_off`, `sources` and [`last_month`].
+  Discounts add up, to the contract's price at most. A percentage is of the full price, to the nearest
+  cent, with a half rounded up. For an introductory price, make the contract its own source.
+- **A replacement** has `monthly_cents` and [`keeps_perks`], which says that it qualifies for the same
+  perks and discounts as what it replaces.
+
+The year starts next month, or at `?start=2027-09`, and notice is given as it starts. A comparison has
+`saving_cents`, `if_kept_cents`, `if_canceled_cents`, `given_up` (what's used, but lost with no
+replacement) and twelve `months`. Each of those has both bills line by line, its `saving_cents`, and
+what's `lost` and the `lost_discounts`. If something essential would be gone with no priced
+replacement, the reply is a 409 that lists it as `unpriced`. A ranking has the `worthwhile`
+cancellations, best first, and those that are `blocked` in that way. Their savings don't add up, since
+two contracts may share a perk, so compare them together before you cancel both.
+
+A write may have an `idempotency-key` header, so that a retry isn't done twice. A family can have 50
+members, 100 contracts, 300 perks and 300 discounts, with 20 sources for each. An amount is at most
+100,000,000 cents, a notice 1,200 months and a name 100 characters.
+
+## What's proved
+These hold for any records, once they've been read from the database.
+
+- A perk that's still on offer survives while any one of its sources does, at any depth. Perks that
+  have no sources but one another aren't free unless one of them is paid for. (src/holdings.stet)
+- Whatever is used and has a priced replacement is never gone, and nothing unused is replaced.
+- A month's bill is the sum of its lines. It comes to the running contracts less their discounts, and
+  never less than nothing for any, plus the replacements and the exit fees due. (src/bills.stet)
+- The stated saving is the difference between the two years' bills, and the sum of the twelve months'
+  savings, to the cent. (src/comparison.stet)
+- A saving is stated if, and only if, nothing essential is gone in any month after the cancellation.
+- The ranking has every contract whose own comparison saves money and no other, with that saving,
+  best first. (src/ranking.stet)
+
+## What's only tested
+- That the replacements are the cheapest set, so that none is bought for what would come free. Random
+  households are compared with a plain model that tries every set (src/model.tests).
+- The lists of what's lost, given up, unpriced and blocked, and the order of ties.
+- Storing the records and reading them back, taking the strongest mark, choosing the first month, and
+  writing the replies.
+- That families are kept apart, that only parents change the records, and that each member changes
+  only their own marks. The database also checks, at each write, that a family has a parent and that a
+  source is the family's own.
+- The quotas, and that records outlast a crash. At every quota, a ranking takes about 0.4 s
+  (test/largest.py).
