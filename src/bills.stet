@@ -20,12 +20,7 @@ pub fn Bill.new(items: [Item], holdings: Holdings, leaving: Set<Int>) -> Bill {
   claim result.total_cents == items.sum(item => owed_for(item, holdings, leaving))
 
   var lines = List<Line>()
-  for at, item in items {
-    invariant lines.sum(line => line.cents)
-      == items[..at].sum(done => owed_for(done, holdings, leaving))
-
-    add_lines(edit lines, item, holdings, leaving)
-  }
+  for item in items { add_lines(edit lines, item, holdings, leaving) }
 
   Bill { total_cents: lines.sum(line => line.cents), lines }
 }

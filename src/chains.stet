@@ -22,12 +22,7 @@ pub fn Chains.new(items: [Item], month: YearMonth) -> Chains {
   }
 
   var chains = Chains { perks_of: Map() }
-  for at, item in items {
-    invariant every source: Int, perk: Int {
-      chains.links(source, perk)
-        == any done in items[..at] { done.id == perk and comes_with(done, source, month) }
-    }
-
+  for item in items {
     if item.terms is :perk(condition) and condition.is_on_offer(month) {
       chains.add(item.id, condition.sources)
     }
