@@ -25,11 +25,13 @@ pub fn add_routes(edit router: http.Router<Text>) {
   })
 }
 
-data Proposal is http.Query { cancel: List<Int> = [], start: YearMonth? = none }
+// The access test goes by this type. If `cancel` looked optional, it would try `start` without it.
+type Canceled = List<Int> where not it.is_empty(), "has to name a contract, as in ?cancel=1"
+
+data Proposal is http.Query { cancel: Canceled, start: YearMonth? = none }
 data Refusal is Json { error: Text, code: Text, unpriced: List<Named> }
 
 fn compare(caller: Relative, request: Request, proposal: Proposal) -> http.Response {
-  error.check(not proposal.cancel.is_empty(), "Name a contract, as in ?cancel=1.")
   home = db.snapshot(tx => load(edit tx, caller))
   error.check(
     proposal.cancel.all(id => home.items.any(item => item.id == id and item.terms is :contract(_))),
