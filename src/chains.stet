@@ -8,6 +8,12 @@ pub spec fn comes_with(item: Item, source: Int, month: YearMonth) -> Bool {
   item.terms is :perk(condition) and condition.is_on_offer(month) and condition.sources.has(source)
 }
 
+// Each of `chain` is one of `items`, and comes with the one before it.
+pub spec fn is_chain(chain: [Item], items: [Item], month: YearMonth) -> Bool {
+  (every item in chain { items.has(item) })
+    and every at in 1..chain.size { comes_with(chain[at], chain[at - 1].id, month) }
+}
+
 // For one month, the perks that each item qualifies the family for.
 pub type Chains { perks_of: Map<Int, List<Int>> }
 
@@ -60,10 +66,18 @@ pub spec fn Chains.is_ring(self, ring: Set<Int>) -> Bool {
   }
 }
 
+// Whoever has `start` has `perk`, which is either the same item or comes with it at some depth.
+pub spec fn Chains.brings(self, start: Int, perk: Int) -> Bool {
+  every held: Set<Int> {
+    if @is_complete(held) and held.has(start) { held.has(perk) }
+  }
+}
+
 // Adds `start` to `held`, along with all that comes with it.
 pub fn Chains.follow(self, start: Int, edit held: Set<Int>) {
   claim held.has(start) and every id in old held { held.has(id) }
   claim if @is_complete(old held) { @is_complete(held) }
+  claim every id in held { (old held).has(id) or @brings(start, id) }
   claim every ring: Set<Int> {
     if @is_ring(ring) and not ring.has(start) {
       every id in ring { held.has(id) == (old held).has(id) }
@@ -74,6 +88,8 @@ pub fn Chains.follow(self, start: Int, edit held: Set<Int>) {
   while waiting.pop() is some(id) {
     invariant held.has(start) or waiting.has(start)
     invariant every kept in old held { held.has(kept) }
+    invariant every next in waiting { @brings(start, next) }
+    invariant every found in held { (old held).has(found) or @brings(start, found) }
     invariant if @is_complete(old held) {
       every source: Int, perk: Int {
         if held.has(source) and @links(source, perk) { held.has(perk) or waiting.has(perk) }
@@ -94,7 +110,36 @@ pub fn Chains.follow(self, start: Int, edit held: Set<Int>) {
 
 // Counts `start` and all that comes with it.
 pub fn Chains.count_from(self, start: Int) -> Size {
+  claim @brings_exactly(start, result)
+
   var held = Set<Int>()
   @follow(start, edit held)
+  prove @is_all_from(start, held)
   held.size
+}
+
+spec fn Chains.is_all_from(self, start: Int, held: Set<Int>) -> Bool {
+  held.has(start) and @is_complete(held) and every id in held { @brings(start, id) }
+}
+
+pub spec fn Chains.brings_exactly(self, start: Int, count: Int) -> Bool {
+  any held: Set<Int> { @is_all_from(start, held) and held.size == count }
+}
+
+// An item brings more than any of its perks does, unless that perk brings it back.
+pub proof fn brings_more(chains: Chains, item: Int, count: Int, perk: Int, perk_count: Int) {
+  require chains.brings_exactly(item, count), chains.brings_exactly(perk, perk_count)
+  require chains.brings(item, perk)
+  claim count > perk_count or (count == perk_count and chains.brings(perk, item))
+
+  prove every all: Set<Int>, part: Set<Int> {
+    if chains.is_all_from(item, all) and chains.is_all_from(perk, part) {
+      all.size > part.size or (all.size == part.size and chains.brings(perk, item))
+    }
+  } by {
+    prove all.has(perk)
+    prove every id in part { all.has(id) }
+    pigeonhole(part.keys(), id => id, all.keys())
+    prove if all.size == part.size { part.has(item) }
+  }
 }

@@ -1,7 +1,7 @@
 // What a family has in one month, once some contracts have ended and the replacements are bought.
 
 import time { YearMonth }
-import ./chains { Chains, comes_with }
+import ./chains { Chains, brings_more, comes_with, is_chain }
 import ./household { Condition, Household, Item, Replacement }
 
 pub type Standing = paid | free | replaced(Replacement) | gone
@@ -10,6 +10,9 @@ pub type Standing = paid | free | replaced(Replacement) | gone
 pub spec fn Standing.qualifies(self) -> Bool {
   self is :paid or self is :free or (self is :replaced(bought) and bought.keeps_perks)
 }
+
+// Whether it does that because the family pays for it, or for its replacement.
+spec fn Standing.is_bought(self) -> Bool { @qualifies() and self is not :free }
 
 // The part of a month that's the same whatever is canceled, so that a ranking works it out once.
 pub type Offers {
@@ -26,6 +29,7 @@ pub type Offers {
     if can_be_rebought(item) { @buying_order.has(item) }
   }
   claim every item in @buying_order { can_be_rebought(item) and @home.items.has(item) }
+  claim is_thrifty(@buying_order, @chains)
 
 // Whether the family would replace the item with something that keeps its perks.
 fn can_be_rebought(item: Item) -> Bool {
@@ -42,14 +46,45 @@ pub fn Offers.new(home: Household, month: YearMonth) -> Offers {
 // An item brings more than any of its own perks does, so this order buys it first, and they then
 // come free. Items that bring one another tie, and the cheapest of them is bought.
 fn buying_order(items: [Item], chains: Chains) -> List<Item> {
-  candidates = items.filter(can_be_rebought)
-  keys = Map.of(candidates, item => {
-    replacement = item.replacement else panic("what can be rebought has a replacement")
-    (item.id, (-chains.count_from(item.id), replacement.monthly_cents))
-  })
+  claim is_thrifty(result, chains)
 
-  candidates.sorted_by(item => keys[item.id])
+  var candidates = items.filter(can_be_rebought)
+    .map(item => { Candidate { item, brings: chains.count_from(item.id) } })
+
+  candidates.sort_by(each => (-each.brings, price_of(each.item)))
+  prove every each in candidates { chains.brings_exactly(each.item.id, each.brings) }
+  prove every later in 0..candidates.size {
+    every earlier in 0..later {
+      is_as_good_a_buy(candidates[earlier].item, candidates[later].item, chains)
+    }
+  } by {
+    (first, second) = (candidates[earlier], candidates[later])
+    if chains.brings(second.item.id, first.item.id) {
+      brings_more(chains, second.item.id, second.brings, first.item.id, first.brings)
+    }
+  }
+
+  candidates.map(each => each.item)
 }
+
+data Candidate { item: Item, brings: Size }
+
+spec fn is_thrifty(order: [Item], chains: Chains) -> Bool {
+  every later in 0..order.size {
+    every earlier in 0..later { is_as_good_a_buy(order[earlier], order[later], chains) }
+  }
+}
+
+// If `other` would bring `item` with it, then `item` brings `other` too, and costs no more.
+spec fn is_as_good_a_buy(item: Item, other: Item, chains: Chains) -> Bool {
+  if chains.brings(other.id, item.id) {
+    chains.brings(item.id, other.id) and price_of(item) <= price_of(other)
+  } else {
+    true
+  }
+}
+
+fn price_of(item: Item) -> Int { item.replacement?.monthly_cents else 0 }
 
 // `held` has each item that qualifies the family for perks, which includes all that are `rebought`.
 pub type Holdings {
@@ -107,9 +142,35 @@ pub fn Offers.holdings(self, ended: Set<Int>) -> Holdings {
     }
   }
 
+  // Whatever comes with something else that the family pays for, at any depth, is free.
+  claim every chain: List<Item> {
+    if is_chain(chain, @home.items, @month) and chain is [first, .., last] {
+      if result.standing(first).is_bought() and first.id != last.id {
+        result.standing(last) is :free
+      }
+    }
+  } by {
+    if is_chain(chain, @home.items, @month) and chain.size > 0 { chain_brings(self, chain) }
+  }
+
+  // Nothing is replaced if a cheaper replacement for something that's wanted would bring it back.
+  claim every chain: List<Item> {
+    if is_chain(chain, @home.items, @month) and chain is [first, .., last] {
+      if first.need is not :unused
+          and first.replacement is some(other)
+          and other.keeps_perks
+          and result.standing(last) is :replaced(bought) {
+        bought.monthly_cents <= other.monthly_cents
+      }
+    }
+  } by {
+    if is_chain(chain, @home.items, @month) and chain.size > 0 { chain_brings(self, chain) }
+  }
+
   var holdings = Holdings { month: @month, ended, rebought: Set(), held: Set() }
   for at, item in @home.items {
     invariant @is_consistent(holdings)
+    invariant holdings.rebought.is_empty()
     invariant every done in @home.items[..at] {
       if is_running(done, ended) { holdings.held.has(done.id) }
     }
@@ -119,6 +180,7 @@ pub fn Offers.holdings(self, ended: Set<Int>) -> Holdings {
 
   for at, item in @buying_order {
     invariant @is_consistent(holdings)
+    invariant @wastes_nothing(holdings)
     invariant every other in @home.items {
       if is_running(other, ended) { holdings.held.has(other.id) }
     }
@@ -145,6 +207,30 @@ spec fn Offers.is_consistent(self, holdings: Holdings) -> Bool {
         every id in ring { not holdings.held.has(id) }
       }
     }
+}
+
+// Each replacement is the best way to get its item, and nothing else that's paid for brings that.
+spec fn Offers.wastes_nothing(self, holdings: Holdings) -> Bool {
+  every item in @home.items {
+    if holdings.rebought.has(item.id) {
+      (every other in @buying_order { is_as_good_a_buy(item, other, @chains) })
+        and every other in @home.items {
+          if is_running(other, holdings.ended) or holdings.rebought.has(other.id) {
+            other.id == item.id or not @chains.brings(other.id, item.id)
+          }
+        }
+    }
+  }
+}
+
+proof fn chain_brings(offers: Offers, chain: [Item]) {
+  require is_chain(chain, offers.home.items, offers.month), chain.size > 0
+  claim offers.chains.brings(chain[0].id, chain[chain.size - 1].id)
+
+  if chain.size > 1 {
+    chain_brings(offers, chain[..chain.size - 1])
+    prove offers.chains.links(chain[chain.size - 2].id, chain[chain.size - 1].id)
+  }
 }
 
 spec fn Holdings.pays_for_none(self, ids: Set<Int>, items: [Item]) -> Bool {

@@ -53,3 +53,14 @@ test "of perks that bring one another, only the cheapest is bought" {
   ]
   expect after_ending([1], items) == if prices[0] == 9 { "gone free 7" } else { "gone 7 free" }
 }
+
+test "a perk isn't bought again while it comes with a contract, or with another replacement" {
+  items: List<Item> = [
+    priced(used(perk(1, [2])), 5, keeps_perks: true),
+    perk(2, [3]),
+    priced(used(perk(3, [4])), 15, keeps_perks: true),
+    contract(4, 100),
+  ]
+  expect after_ending([], items) == "free free free paid"
+  expect after_ending([4], items) == "free free 15 gone"
+}
