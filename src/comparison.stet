@@ -41,20 +41,20 @@ pub Comparison is Json
 // `unpriced` has the essential items that would be gone, for want of a replacement's price.
 pub type Outcome = compared(Comparison) | unpriced(List<Named>)
 
-pub type Year { pub readonly months: List<Offers> }
+pub type Year { pub readonly home: read Household, pub readonly months: List<Offers> }
   claim @months.size == 12
+  claim every offers in @months { identical(offers.home, @home) }
 
 // Returns none if the year would run past the end of the calendar.
 pub fn Year.new(home: Household, start: YearMonth) -> Year? {
   claim if result is some(year) {
-    every elapsed, offers in year.months {
-      identical(offers.home, home) and start.plus_months(elapsed) == offers.month
-    }
+    identical(year.home, home)
+      and every elapsed, offers in year.months { start.plus_months(elapsed) == offers.month }
   }
 
   var months = List<Offers>()
   for elapsed in 0..12 { months.push(Offers(home, try start.plus_months(elapsed))) }
-  Year { months }
+  Year { home, months }
 }
 
 // `canceled` has the ids of the contracts on which notice is given as the year starts.

@@ -1,7 +1,7 @@
 // Ranks the contracts by what canceling each one, by itself, would save in the coming year.
 
 import json { Json }
-import ./comparison { Named, Year }
+import ./comparison { Named, Outcome, Year }
 import ./household { Item }
 
 pub data Worthwhile is Json { id: Int, name: Text, saving_cents: Int, given_up: List<Named> }
@@ -11,27 +11,56 @@ pub data Blocked is Json { id: Int, name: Text, unpriced: List<Named> }
 
 pub data Ranking is Json { worthwhile: List<Worthwhile>, blocked: List<Blocked> }
 
-pub fn rank(items: [Item], year: Year) -> Ranking {
-  // Each entry is a contract, with the saving of its own comparison.
+pub fn rank(year: Year) -> Ranking {
+  // Each entry is a contract, with what its own comparison says.
   claim every entry in result.worthwhile {
-    entry.saving_cents > 0 and any item in items {
-      item.id == entry.id and saving_on(item, year) == entry.saving_cents
-    }
+    any item in year.home.items { entry.describes(item, year) }
   }
 
-  // None that saves money is left out.
-  claim every item in items {
-    if saving_on(item, year) is some(cents) and cents > 0 {
+  claim every entry in result.blocked {
+    any item in year.home.items { entry.describes(item, year) }
+  }
+
+  // None that saves money is left out, and nor is any whose saving isn't known.
+  claim every item in year.home.items {
+    if outcome_of(item, year) is some(:compared(comparison)) and comparison.saving_cents > 0 {
       any entry in result.worthwhile { entry.id == item.id }
     }
   }
 
+  claim every item in year.home.items {
+    if outcome_of(item, year) is some(:unpriced(_)) {
+      any entry in result.blocked { entry.id == item.id }
+    }
+  }
+
+  // No contract is listed twice, in one list or across the two.
+  claim result.worthwhile.all_distinct(entry => entry.id)
+  claim result.blocked.all_distinct(entry => entry.id)
+  claim every entry in result.worthwhile {
+    every other in result.blocked { entry.id != other.id }
+  }
+
+  // The best is first, and in a tie, whichever gives up fewer things.
   claim every at in 1..result.worthwhile.size {
-    result.worthwhile[at - 1].saving_cents >= result.worthwhile[at].saving_cents
+    (better, worse) = (result.worthwhile[at - 1], result.worthwhile[at])
+    better.saving_cents > worse.saving_cents
+      or (better.saving_cents == worse.saving_cents and better.given_up.size <= worse.given_up.size)
   }
 
   var worthwhile = List<Worthwhile>(), blocked = List<Blocked>()
-  for item in items {
+  for at, item in year.home.items {
+    invariant every entry in worthwhile {
+      any done in year.home.items[..at] { entry.describes(done, year) }
+    }
+
+    invariant every entry in blocked {
+      any done in year.home.items[..at] { entry.describes(done, year) }
+    }
+
+    invariant worthwhile.all_distinct(entry => entry.id)
+    invariant blocked.all_distinct(entry => entry.id)
+
     if item.terms is not :contract(_) { continue }
     match year.compare(Set.of([item.id])) {
       :compared(comparison) => if comparison.saving_cents > 0 {
@@ -50,10 +79,22 @@ pub fn rank(items: [Item], year: Year) -> Ranking {
   Ranking { worthwhile, blocked }
 }
 
-spec fn saving_on(item: Item, year: Year) -> Int? {
-  if item.terms is :contract(_) and year.compare(Set.of([item.id])) is :compared(comparison) {
-    comparison.saving_cents
-  } else {
-    none
-  }
+spec fn outcome_of(item: Item, year: Year) -> Outcome? {
+  if item.terms is :contract(_) { year.compare(Set.of([item.id])) } else { none }
+}
+
+spec fn Worthwhile.describes(self, item: Item, year: Year) -> Bool {
+  @id == item.id
+    and @name == item.name
+    and outcome_of(item, year) is some(:compared(comparison))
+    and @saving_cents == comparison.saving_cents
+    and @saving_cents > 0
+    and @given_up == comparison.given_up
+}
+
+spec fn Blocked.describes(self, item: Item, year: Year) -> Bool {
+  @id == item.id
+    and @name == item.name
+    and outcome_of(item, year) is some(:unpriced(unpriced))
+    and @unpriced == unpriced
 }

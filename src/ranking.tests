@@ -1,9 +1,9 @@
 import ./household { Household }
-import ./samples { contract, discounted, essential, january, perk, priced, used }
+import ./samples { contract, discounted, essential, january, month, perk, priced, used }
 
 fn ranking_of(items: List<Item>) -> Ranking {
   home = Household { items }
-  rank(home.items, Year(home, january()) else panic("2027 is in the calendar"))
+  rank(Year(home, january()) else panic("2027 is in the calendar"))
 }
 
 fn savings(ranking: Ranking) -> List<(Int, Int)> {
@@ -37,3 +37,10 @@ test "a contract that something essential hangs on is listed apart, with what ne
 }
 
 expect ranking_of([]) == Ranking { worthwhile: [], blocked: [] }
+
+test "an essential that runs out anyway blocks each contract, once" {
+  video = essential(perk(3, [1], month("2027-06")))
+  ranking = ranking_of([contract(1, 90), contract(2, 0), video])
+  expect ranking.worthwhile.is_empty()
+  expect ranking.blocked.map(entry => (entry.id, entry.unpriced.size)) == [(1, 1), (2, 1)]
+}

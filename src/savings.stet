@@ -62,7 +62,7 @@ data Period is http.Query { start: YearMonth? = none }
 fn rank(caller: Relative, request: Request, period: Period) -> http.Response {
   home = db.snapshot(tx => load(edit tx, caller))
   start = period.start else next_month()
-  body = request.compute(() => json.encode(ranking.rank(home.items, year_from(start, home))))
+  body = request.compute(() => json.encode(ranking.rank(year_from(start, home))))
   http.json(200, body)
 }
 
