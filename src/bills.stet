@@ -19,6 +19,14 @@ pub Bill is Json
 pub fn Bill.new(items: [Item], holdings: Holdings, leaving: Set<Int>) -> Bill {
   claim result.total_cents == items.sum(item => owed_for(item, holdings, leaving))
 
+  // Each line names one of the items, and charges what's due for it.
+  claim every line in result.lines {
+    any item in items { line.is_due_for(item, holdings, leaving) }
+  }
+
+  // Whatever is paid for or replaced has a line.
+  claim every item in items { shows(result.lines, item, holdings) }
+
   var lines = List<Line>()
   for item in items { add_lines(edit lines, item, holdings, leaving) }
 
@@ -28,6 +36,12 @@ pub fn Bill.new(items: [Item], holdings: Holdings, leaving: Set<Int>) -> Bill {
 fn add_lines(edit lines: List<Line>, item: Item, holdings: Holdings, leaving: Set<Int>) {
   claim lines.sum(line => line.cents)
     == (old lines).sum(line => line.cents) + owed_for(item, holdings, leaving)
+  claim every line in old lines { lines.has(line) }
+  claim every line in lines {
+    (old lines).has(line) or line.is_due_for(item, holdings, leaving)
+  }
+
+  claim shows(lines, item, holdings)
 
   standing = holdings.standing(item)
   if item.terms is :contract(contract) {
@@ -90,6 +104,31 @@ pub spec fn owed_for(item: Item, holdings: Holdings, leaving: Set<Int>) -> Int {
   is_fee_waived = contract.exit_fee_last_month is some(last) and last < holdings.month
   fee = if leaving.has(item.id) and not is_fee_waived { contract.exit_fee_cents } else { 0 }
   fee + if holdings.standing(item) is :paid { price } else { replacement }
+}
+
+spec fn Line.is_due_for(self, item: Item, holdings: Holdings, leaving: Set<Int>) -> Bool {
+  @id == item.id and @name == item.name and match @charge {
+    :contract => item.terms is :contract(contract)
+      and holdings.standing(item) is :paid
+      and @discount_cents == min(discounts_earned(contract, holdings), contract.monthly_cents)
+      and @cents + @discount_cents == contract.monthly_cents
+    :replacement => holdings.standing(item) is :replaced(bought)
+      and @cents == bought.monthly_cents
+      and @discount_cents == 0
+    :exit_fee => item.terms is :contract(contract)
+      and leaving.has(item.id)
+      and not (contract.exit_fee_last_month is some(last) and last < holdings.month)
+      and @cents == contract.exit_fee_cents
+      and @discount_cents == 0
+  }
+}
+
+spec fn shows(lines: [Line], item: Item, holdings: Holdings) -> Bool {
+  match holdings.standing(item) {
+    :paid => any line in lines { line.id == item.id and line.charge is :contract }
+    :replaced(_) => any line in lines { line.id == item.id and line.charge is :replacement }
+    :free | :gone => true
+  }
 }
 
 spec fn discounts_earned(contract: Contract, holdings: Holdings) -> Int {

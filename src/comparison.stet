@@ -70,6 +70,15 @@ pub fn Year.compare(self, canceled: Set<Int>) -> Outcome {
     }
   }
 
+  // A refusal names the essentials that would be gone, and nothing else.
+  claim if result is :unpriced(unpriced) {
+    every named: Named {
+      unpriced.has(named) == any elapsed in 0..12 {
+        is_missing(named, @home.items, holdings_after(@months[elapsed], canceled, elapsed))
+      }
+    }
+  }
+
   var months = List<ComparedMonth>(), unpriced = Set<Named>()
   for elapsed, offers in @months {
     invariant unpriced.is_empty() == every earlier in 0..elapsed {
@@ -77,6 +86,12 @@ pub fn Year.compare(self, canceled: Set<Int>) -> Outcome {
         @months[earlier].home.items,
         holdings_after(@months[earlier], canceled, earlier),
       )
+    }
+
+    invariant every named: Named {
+      unpriced.has(named) == any earlier in 0..elapsed {
+        is_missing(named, @home.items, holdings_after(@months[earlier], canceled, earlier))
+      }
     }
 
     after = holdings_after(offers, canceled, elapsed)
@@ -90,6 +105,9 @@ pub fn Year.compare(self, canceled: Set<Int>) -> Outcome {
 
 fn note_missing_essentials(edit missing: Set<Named>, items: [Item], after: Holdings) {
   claim missing.is_empty() == ((old missing).is_empty() and keeps_essentials(items, after))
+  claim every named: Named {
+    missing.has(named) == ((old missing).has(named) or is_missing(named, items, after))
+  }
 
   for item in items {
     if item.need is :essential and after.standing(item) is :gone {
@@ -197,6 +215,15 @@ fn given_up_in(months: [ComparedMonth]) -> List<Named> {
 spec fn keeps_essentials(items: [Item], after: Holdings) -> Bool {
   every item in items {
     if item.need is :essential { after.standing(item) is not :gone }
+  }
+}
+
+spec fn is_missing(named: Named, items: [Item], after: Holdings) -> Bool {
+  any item in items {
+    named.id == item.id
+      and named.name == item.name
+      and item.need is :essential
+      and after.standing(item) is :gone
   }
 }
 
