@@ -3,7 +3,7 @@
 import json { Json }
 import time { YearMonth }
 import ./holdings { Holdings }
-import ./household { Cents, Contract, Item, Reduction }
+import ./household { Cents, Contract, Discount, Item, Reduction }
 
 pub type Charge = contract | replacement | exit_fee
 
@@ -133,8 +133,15 @@ spec fn shows(lines: [Line], item: Item, holdings: Holdings) -> Bool {
 
 spec fn discounts_earned(contract: Contract, holdings: Holdings) -> Int {
   contract.discounts.sum(discount => {
-    is_earned = discount.condition.is_on_offer(holdings.month)
-      and any source in discount.condition.sources { holdings.held.has(source) }
-    if is_earned { cents_off(discount.reduction, contract.monthly_cents) } else { 0 }
+    if is_earned(discount, holdings) {
+      cents_off(discount.reduction, contract.monthly_cents)
+    } else {
+      0
+    }
   })
+}
+
+pub spec fn is_earned(discount: Discount, holdings: Holdings) -> Bool {
+  discount.condition.is_on_offer(holdings.month)
+    and any source in discount.condition.sources { holdings.held.has(source) }
 }

@@ -2,7 +2,7 @@
 
 import json { Json }
 import time { YearMonth }
-import ./bills { Bill }
+import ./bills { Bill, is_earned }
 import ./holdings { Holdings, Offers }
 import ./household { Household, Item, Need }
 
@@ -70,6 +70,17 @@ pub fn Year.compare(self, canceled: Set<Int>) -> Outcome {
     }
   }
 
+  // Each month names what the cancellation takes away, and nothing else.
+  claim if result is :compared(comparison) {
+    every elapsed, offers in @months {
+      comparison.months[elapsed].has_losses_of(offers, holdings_after(offers, canceled, elapsed))
+    }
+  }
+
+  claim if result is :compared(comparison) {
+    is_all_given_up(comparison.given_up, comparison.months)
+  }
+
   // A refusal names the essentials that would be gone, and nothing else.
   claim if result is :unpriced(unpriced) {
     every named: Named {
@@ -86,6 +97,11 @@ pub fn Year.compare(self, canceled: Set<Int>) -> Outcome {
         @months[earlier].home.items,
         holdings_after(@months[earlier], canceled, earlier),
       )
+    }
+
+    invariant months.size == elapsed
+    invariant every earlier in 0..elapsed {
+      months[earlier].has_bills_of(@months[earlier], canceled, earlier)
     }
 
     invariant every named: Named {
@@ -150,6 +166,8 @@ fn with_notice(items: [Item], canceled: Set<Int>, fits: fn(Int) -> Bool) -> Set<
 }
 
 fn ComparedMonth.new(offers: Offers, after: Holdings, ending: Set<Int>) -> ComparedMonth {
+  claim result.has_losses_of(offers, after)
+
   items = offers.home.items
   before = offers.holdings(Set())
   if_kept = Bill(items, before, Set())
@@ -177,6 +195,10 @@ fn loss_of(item: Item, before: Holdings, after: Holdings) -> Loss? {
 
 // The discounts on a contract that has ended aren't counted, since they leave no bill higher.
 fn discounts_lost_on(item: Item, before: Holdings, after: Holdings) -> List<Named> {
+  claim every named: Named {
+    result.has(named) == loses_discount(named, item, before, after)
+  }
+
   :contract(contract) = item.terms else return []
   if after.standing(item) is not :paid { return [] }
   contract.discounts.filter_map(discount => {
@@ -200,9 +222,21 @@ fn Comparison.new(take months: List<ComparedMonth>) -> Comparison {
 }
 
 fn given_up_in(months: [ComparedMonth]) -> List<Named> {
+  claim is_all_given_up(result, months)
+
   var given_up = Set<Named>()
-  for month in months {
-    for loss in month.lost {
+  for done, month in months {
+    invariant every named: Named {
+      given_up.has(named) == any earlier in months[..done] { gives_up(earlier.lost, named) }
+    }
+
+    for at, loss in month.lost {
+      invariant every named: Named {
+        given_up.has(named)
+          == (gives_up(month.lost[..at], named)
+            or any earlier in months[..done] { gives_up(earlier.lost, named) })
+      }
+
       if loss.need is not :unused and not loss.is_replaced {
         given_up.add(Named { id: loss.id, name: loss.name })
       }
@@ -216,6 +250,56 @@ spec fn keeps_essentials(items: [Item], after: Holdings) -> Bool {
   every item in items {
     if item.need is :essential { after.standing(item) is not :gone }
   }
+}
+
+// It has exactly those losses that someone uses, and that aren't replaced.
+spec fn is_all_given_up(given_up: [Named], months: [ComparedMonth]) -> Bool {
+  every named: Named {
+    given_up.has(named) == any month in months { gives_up(month.lost, named) }
+  }
+}
+
+spec fn gives_up(lost: [Loss], named: Named) -> Bool {
+  any loss in lost {
+    loss.id == named.id
+      and loss.name == named.name
+      and loss.need is not :unused
+      and not loss.is_replaced
+  }
+}
+
+spec fn ComparedMonth.has_losses_of(self, offers: Offers, after: Holdings) -> Bool {
+  opaque
+  (items, before) = (offers.home.items, offers.holdings(Set()))
+  (every loss: Loss {
+    @lost.has(loss) == any item in items { loss.describes(item, before, after) }
+  })
+    and every named: Named {
+      @lost_discounts.has(named) == any item in items { loses_discount(named, item, before, after) }
+    }
+}
+
+spec fn Loss.describes(self, item: Item, before: Holdings, after: Holdings) -> Bool {
+  @id == item.id
+    and @name == item.name
+    and @need == item.need
+    and before.standing(item) is :paid | :free
+    and if @is_replaced {
+      after.standing(item) is :replaced(_)
+    } else {
+      after.standing(item) is :gone
+    }
+}
+
+spec fn loses_discount(named: Named, item: Item, before: Holdings, after: Holdings) -> Bool {
+  item.terms is :contract(contract)
+    and after.standing(item) is :paid
+    and any discount in contract.discounts {
+      named.id == discount.id
+        and named.name == discount.name
+        and is_earned(discount, before)
+        and not is_earned(discount, after)
+    }
 }
 
 spec fn is_missing(named: Named, items: [Item], after: Holdings) -> Bool {
