@@ -3,9 +3,9 @@ import sim
 import ./model
 import ./samples { contract, discounted, essential, january, month, perk, priced, used, with_terms }
 
-fn outcome(canceled: [Int], items: List<Item>) -> Outcome {
+fn outcome(canceled: [Int], items: List<Item>, start: YearMonth = january()) -> Outcome {
   home = Household { items }
-  year = Year(home, january()) else panic("2027 is in the calendar")
+  year = Year(home, start) else panic("that year is in the calendar")
   year.compare(Set.of(canceled))
 }
 
@@ -95,19 +95,35 @@ test "a year has to fit in the calendar" {
   expect Year(home, month("9999-01")) is not none and Year(home, month("9999-02")) is none
 }
 
-test "both years' bills are those of a plain model" (seed: sim.Seed) {
+fn Outcome.json(self) -> Text {
+  match self {
+    :compared(comparison) => json.object().put("compared", comparison).finish()
+    :unpriced(unpriced) => json.object().put("unpriced", unpriced).finish()
+  }
+}
+
+test "the whole comparison is that of a plain model, from any month" (seed: sim.Seed) {
   var rng = random.new(seed)
   for _ in 0..100 {
-    items = model.any_items(edit rng)
+    start = model.any_start(edit rng)
+    items = model.any_items(edit rng, start)
     canceled = items.filter(item => item.id == 0 or rng.chance(0.3)).map(item => item.id)
-    if_kept = List.filled_by(12, elapsed => model.bill(items, [], elapsed))
-    if_canceled = List.filled_by(12, elapsed => model.bill(items, canceled, elapsed))
-    match outcome(canceled, items) {
-      :unpriced(_) => expect if_canceled.has(none)
-      :compared(comparison) => {
-        expect comparison.months.map(each => some(each.if_kept.total_cents)) == if_kept
-        expect comparison.months.map(each => some(each.if_canceled.total_cents)) == if_canceled
-      }
-    }
+    expect outcome(canceled, items, start).json()
+      == json.encode(model.compare(items, canceled, start))
   }
+}
+
+// Otherwise a change to the generator could leave the model with nothing to check.
+test "the drawn households fill each of a comparison's lists" {
+  var rng = random.new(1), replies = ""
+  for _ in 0..100 {
+    start = model.any_start(edit rng)
+    replies.add(outcome([0], model.any_items(edit rng, start), start).json())
+  }
+
+  for list in ["lost", "lost_discounts", "given_up", "unpriced"] {
+    expect replies.count("\"{list}\":[\{") >= 5
+  }
+
+  for charge in bills.Charge.all { expect replies.count("\"charge\":\"{charge.name}\"") >= 5 }
 }

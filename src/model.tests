@@ -1,38 +1,154 @@
-// A slow, plain version of a year's bills, which calls none of the real rules. It walks up from
-// each item where they walk down, and it tries every set of replacements where they choose one.
+// A slow, plain version of the comparison and the ranking, which calls none of the real rules. It
+// walks up from each item where they walk down, and it tries every set of replacements where they
+// choose one. It has its own records for the replies, so comparing JSON checks the API's names too.
 
+import json { Json }
 import random
 import time { YearMonth }
 import ./household {
   Cents, Condition, Contract, Discount, Hundredths, Item, Months, Need, Percent, Replacement,
 }
 
-type World { items: [Item], canceled: [Int], elapsed: Int, bought: List<Int> }
+// ## Replies
 
-// Returns the cheapest bill that leaves the family with all that it wants and has a price for, or
-// none if it's then without something essential. The year is 2027.
-pub fn bill(items: [Item], canceled: [Int], elapsed: Int) -> Int? {
+pub data Named is Json { id: Int, name: Text }
+pub data Line is Json { id: Int, name: Text, charge: Text, discount_cents: Int, cents: Int }
+pub data Bill is Json { total_cents: Int, lines: List<Line> }
+pub data Loss is Json { id: Int, name: Text, need: Text, is_replaced: Bool }
+
+pub data Month is Json {
+  month: Text,
+  saving_cents: Int,
+  if_kept: Bill,
+  if_canceled: Bill,
+  lost: List<Loss>,
+  lost_discounts: List<Named>,
+}
+
+pub data Comparison is Json {
+  saving_cents: Int = 0,
+  if_kept_cents: Int = 0,
+  if_canceled_cents: Int = 0,
+  given_up: List<Named> = [],
+  months: List<Month> = [],
+}
+
+pub type Outcome = compared(Comparison) | unpriced(List<Named>)
+pub Outcome is Json
+
+pub data Worthwhile is Json { id: Int, name: Text, saving_cents: Int, given_up: List<Named> }
+pub data Blocked is Json { id: Int, name: Text, unpriced: List<Named> }
+pub data Ranking is Json { worthwhile: List<Worthwhile>, blocked: List<Blocked> }
+
+// The older of two items is the one that's earlier in `items`.
+pub fn compare(items: [Item], canceled: [Int], start: YearMonth) -> Outcome {
+  var year = Comparison {}, unpriced = List<Named>()
+  for elapsed in 0..12 {
+    before = cheapest(items, [], start, elapsed)
+    after = cheapest(items, canceled, start, elapsed)
+    for item in items.filter(item => not after.has(item)) {
+      named = Named { id: item.id, name: item.name }
+      if item.need == :essential { unpriced.push_unique(named) }
+      if item.need == :used and before.has(item) { year.given_up.push_unique(named) }
+    }
+
+    month = compare_month(before, after)
+    year.saving_cents += month.saving_cents
+    year.if_kept_cents += month.if_kept.total_cents
+    year.if_canceled_cents += month.if_canceled.total_cents
+    year.months.push(month)
+  }
+
+  if unpriced.is_empty() { :compared(year) } else { :unpriced(unpriced) }
+}
+
+fn compare_month(before: World, after: World) -> Month {
+  var lost = List<Loss>(), lost_discounts = List<Named>()
+  for item in before.items {
+    if before.has_original(item) and not after.has_original(item) {
+      is_replaced = after.bought.has(item.id)
+      lost.push(Loss { id: item.id, name: item.name, need: item.need.name, is_replaced })
+    }
+
+    if item.terms is :contract(contract) and after.is_paying(item.id, contract) {
+      for discount in contract.discounts {
+        if before.meets(discount.condition, []) and not after.meets(discount.condition, []) {
+          lost_discounts.push(Named { id: discount.id, name: discount.name })
+        }
+      }
+    }
+  }
+
+  (if_kept, if_canceled) = (before.bill(), after.bill())
+  Month {
+    month: "{(before.now() / 12).zero_pad(4)}-{(before.now() % 12 + 1).zero_pad(2)}",
+    saving_cents: if_kept.total_cents - if_canceled.total_cents,
+    if_kept,
+    if_canceled,
+    lost,
+    lost_discounts,
+  }
+}
+
+pub fn rank(items: [Item], start: YearMonth) -> Ranking {
+  var worthwhile = List<Worthwhile>(), blocked = List<Blocked>()
+  for item in items.filter(item => item.terms is :contract(_)) {
+    match compare(items, [item.id], start) {
+      :unpriced(unpriced) => blocked.push(Blocked { id: item.id, name: item.name, unpriced })
+      :compared(year) => if year.saving_cents >= 1 {
+        place = worthwhile.count(older => {
+          older.saving_cents > year.saving_cents
+            or (older.saving_cents == year.saving_cents
+              and older.given_up.size <= year.given_up.size)
+        })
+
+        worthwhile.insert(place, Worthwhile {
+          id: item.id,
+          name: item.name,
+          saving_cents: year.saving_cents,
+          given_up: year.given_up,
+        })
+      }
+    }
+  }
+
+  Ranking { worthwhile, blocked }
+}
+
+// ## One month
+
+type World { items: [Item], canceled: [Int], start: YearMonth, elapsed: Int, bought: List<Int> }
+
+// Finds the cheapest way to have all that the family wants and has a price for. In a tie it buys
+// the fewest things, and then the oldest.
+fn cheapest(items: [Item], canceled: [Int], start: YearMonth, elapsed: Int) -> World {
   wanted = items.filter(item => item.need != :unused and item.replacement is not none)
-  var totals = List<Int>()
+  var enough = List<(Int, List<Int>)>()
   for choice in 0..(1 << wanted.size) {
     var bought = List<Int>()
     for at, item in wanted {
       if ((choice >> at) & 1) == 1 { bought.push(item.id) }
     }
 
-    world = World { items, canceled, elapsed, bought }
-    if not wanted.all(item => world.has(item)) { continue }
-    if items.any(item => item.need == :essential and not world.has(item)) { return none }
-    totals.push(items.sum(item => world.cost_of(item)))
+    world = World { items, canceled, start, elapsed, bought }
+    if wanted.all(item => world.has(item)) { enough.push((world.bill().total_cents, bought)) }
   }
 
-  totals.min() else panic("buying everything always works")
+  best = enough.min_by(((cents, bought)) => (cents, bought.size))
+    else panic("buying everything always works")
+  World { items, canceled, start, elapsed, bought: best.1 }
 }
+
+fn months_since_year_0(month: YearMonth) -> Int { month.year * 12 + month.month - 1 }
+
+fn World.now(self) -> Int { months_since_year_0(@start) + @elapsed }
+
+fn World.has_original(self, item: Item) -> Bool { @has(item) and not @bought.has(item.id) }
 
 fn World.has(self, item: Item) -> Bool { @bought.has(item.id) or @qualifies(item.id, []) }
 
 fn World.is_over(self, last: YearMonth?) -> Bool {
-  last is some(month) and month.year * 12 + month.month < 2027 * 12 + 1 + @elapsed
+  last is some(month) and months_since_year_0(month) < @now()
 }
 
 fn World.is_paying(self, id: Int, contract: Contract) -> Bool {
@@ -54,15 +170,36 @@ fn World.meets(self, condition: Condition, asking: [Int]) -> Bool {
   not @is_over(condition.last_month) and condition.sources.any(id => @qualifies(id, asking))
 }
 
-fn World.cost_of(self, item: Item) -> Int {
-  var cost = 0
-  if @bought.has(item.id) and item.replacement is some(bought) { cost += bought.monthly_cents }
-  :contract(contract) = item.terms else return cost
-  if @canceled.has(item.id) and @elapsed == contract.notice_months {
-    if not @is_over(contract.exit_fee_last_month) { cost += contract.exit_fee_cents }
+fn World.bill(self) -> Bill {
+  var lines = List<Line>()
+  for item in @items {
+    if item.terms is :contract(contract) {
+      if @is_paying(item.id, contract) {
+        cents = @price_of(contract)
+        lines.push(line(item, "contract", cents, contract.monthly_cents - cents))
+      }
+
+      is_leaving = @canceled.has(item.id) and @elapsed == contract.notice_months
+      if is_leaving
+          and contract.exit_fee_cents != 0
+          and not @is_over(contract.exit_fee_last_month) {
+        lines.push(line(item, "exit_fee", contract.exit_fee_cents))
+      }
+    }
+
+    if @bought.has(item.id) and item.replacement is some(bought) {
+      lines.push(line(item, "replacement", bought.monthly_cents))
+    }
   }
 
-  if not @is_paying(item.id, contract) { return cost }
+  Bill { total_cents: lines.sum(each => each.cents), lines }
+}
+
+fn line(item: Item, charge: Str, cents: Int, discount_cents: Int = 0) -> Line {
+  Line { id: item.id, name: item.name, charge, discount_cents, cents }
+}
+
+fn World.price_of(self, contract: Contract) -> Int {
   var price: Int = contract.monthly_cents
   for discount in contract.discounts {
     if not @meets(discount.condition, []) { continue }
@@ -73,27 +210,29 @@ fn World.cost_of(self, item: Item) -> Int {
     }
   }
 
-  cost + max(price, 0)
+  max(price, 0)
 }
 
 // ## Households to try
 // They're small and densely linked, so that rings, ties and shared sources are common.
 
 // The ids count from 0, and the items are in any order.
-pub fn any_items(edit rng: random.Rng) -> List<Item> {
-  count = rng.between(1, 7)
+pub fn any_items(edit rng: random.Rng, start: YearMonth) -> List<Item> {
+  ids = List.filled_by(Size(rng.between(1, 7)), id => Int(id))
   var items = List<Item>()
-  for id in 0..count {
-    var item = Item { id, name: "item {id}", terms: :perk(any_condition(edit rng, count)) }
-    if id == 0 or rng.chance(0.25) { item.terms = :contract(any_contract(edit rng, count)) }
-    item.need = Need.all[rng.weighted([2.0, 4.0, 1.0]) else panic("there are weights")]
-    if rng.chance(0.8) {
-      item.replacement = Replacement {
-        monthly_cents: any_price(edit rng),
-        keeps_perks: rng.chance(0.7),
+  for id in ids {
+    var item = Item { id, name: "item {id}", terms: :perk(any_condition(edit rng, ids, start)) }
+    if id == 0 or rng.chance(0.25) {
+      var contract = any_contract(edit rng, start)
+      for at in 0..rng.below(3) {
+        contract.discounts.push(any_discount(edit rng, 100 + id * 10 + at, ids, start))
       }
+
+      item.terms = :contract(contract)
     }
 
+    item.need = any_need(edit rng)
+    item.replacement = any_replacement(edit rng)
     items.push(item)
   }
 
@@ -101,37 +240,52 @@ pub fn any_items(edit rng: random.Rng) -> List<Item> {
   items
 }
 
-fn any_contract(edit rng: random.Rng, count: Int) -> Contract {
-  var contract = Contract {
+// It's any month of the year, and now and then at an end of the calendar.
+pub fn any_start(edit rng: random.Rng) -> YearMonth {
+  first = YearMonth { year: 2026, month: 1 }
+  if rng.chance(0.05) { return YearMonth { year: 9999, month: 1 } }
+  if rng.chance(0.05) { return YearMonth { year: 1, month: 12 } }
+  first.plus_months(rng.below(48)) else panic("that's in the calendar")
+}
+
+pub fn any_need(edit rng: random.Rng) -> Need {
+  Need.all[rng.weighted([2.0, 4.0, 1.0]) else panic("there are weights")]
+}
+
+pub fn any_replacement(edit rng: random.Rng) -> Replacement? {
+  if rng.chance(0.2) { return none }
+  Replacement { monthly_cents: any_price(edit rng), keeps_perks: rng.chance(0.7) }
+}
+
+// It has no discounts yet.
+pub fn any_contract(edit rng: random.Rng, start: YearMonth) -> Contract {
+  Contract {
     monthly_cents: Cents(any_price(edit rng) * 3),
     notice_months: Months(if rng.chance(0.3) { rng.below(14) } else { 0 }),
     exit_fee_cents: any_price(edit rng),
-    exit_fee_last_month: any_last_month(edit rng),
+    exit_fee_last_month: any_last_month(edit rng, start),
   }
-
-  for id in 0..rng.below(3) {
-    reduction: household.Reduction = if rng.chance(0.5) {
-      :cents(any_price(edit rng))
-    } else {
-      :percent(Percent(Hundredths.units(rng.between(0, 10_000))))
-    }
-
-    condition = any_condition(edit rng, count)
-    contract.discounts.push(Discount { id, name: "discount", reduction, condition })
-  }
-
-  contract
 }
 
-fn any_condition(edit rng: random.Rng, count: Int) -> Condition {
+pub fn any_discount(edit rng: random.Rng, id: Int, ids: [Int], start: YearMonth) -> Discount {
+  reduction: household.Reduction = if rng.chance(0.5) {
+    :cents(any_price(edit rng))
+  } else {
+    :percent(Percent(Hundredths.units(rng.between(0, 10_000))))
+  }
+
+  Discount { id, name: "discount {id}", reduction, condition: any_condition(edit rng, ids, start) }
+}
+
+pub fn any_condition(edit rng: random.Rng, ids: [Int], start: YearMonth) -> Condition {
   var sources = List<Int>()
-  for _ in 0..rng.between(1, 3) { sources.push(rng.below(count)) }
-  Condition { sources, last_month: any_last_month(edit rng) }
+  for _ in 0..rng.between(1, 3) { sources.push(ids[rng.below(ids.size)]) }
+  Condition { sources, last_month: any_last_month(edit rng, start) }
 }
 
 fn any_price(edit rng: random.Rng) -> Cents { Cents(rng.below(6) * 333) }
 
-fn any_last_month(edit rng: random.Rng) -> YearMonth? {
+fn any_last_month(edit rng: random.Rng, start: YearMonth) -> YearMonth? {
   if rng.chance(0.75) { return none }
-  YearMonth { year: 2027, month: 1 }.plus_months(rng.between(-2, 13))
+  start.plus_months(rng.between(-2, 13))
 }

@@ -1,9 +1,13 @@
+import random
+import sim
+import time { YearMonth }
 import ./household { Household }
+import ./model
 import ./samples { contract, discounted, essential, january, month, perk, priced, used }
 
-fn ranking_of(items: List<Item>) -> Ranking {
+fn ranking_of(items: List<Item>, start: YearMonth = january()) -> Ranking {
   home = Household { items }
-  rank(Year(home, january()) else panic("2027 is in the calendar"))
+  rank(Year(home, start) else panic("that year is in the calendar"))
 }
 
 fn savings(ranking: Ranking) -> List<(Int, Int)> {
@@ -43,4 +47,13 @@ test "an essential that runs out anyway blocks each contract, once" {
   ranking = ranking_of([contract(1, 90), contract(2, 0), video])
   expect ranking.worthwhile.is_empty()
   expect ranking.blocked.map(entry => (entry.id, entry.unpriced.size)) == [(1, 1), (2, 1)]
+}
+
+test "the whole ranking is that of a plain model, from any month" (seed: sim.Seed) {
+  var rng = random.new(seed)
+  for _ in 0..50 {
+    start = model.any_start(edit rng)
+    items = model.any_items(edit rng, start)
+    expect json.encode(ranking_of(items, start)) == json.encode(model.rank(items, start))
+  }
 }
