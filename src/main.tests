@@ -1,11 +1,15 @@
 // These tests run the real server beside an empty database, on a simulated network and clock.
 import json
 import keys { FakeKeys }
+import random
+import sim
 import tasks
 import server/access_test { Customer }
 import server/db { Schema }
-import server/scenarios { Reply, TestClient, anonymous, as_user }
+import server/scenarios { anonymous, as_user }
 import server/test_db
+import ./drawn_family
+import ./people { Person, object, sign_up }
 
 with scenarios
 
@@ -13,39 +17,6 @@ with scenarios
 with Keys, KeyChecks = FakeKeys.with_keys([("DATABASE_URL", "".bytes)])
 
 fn with_server(scene: fn()) { test_db.run(main, database.Migrations.steps, scene) }
-
-// A member, whose requests go to paths under their own family's.
-data Person { id: Int, home: Text, client: TestClient }
-
-fn person(name: Str, home: Str, reply: Reply) -> Person {
-  client = as_user(name).with_header("authorization", "Bearer {reply.text_at("token")}")
-  Person { id: reply.int_at("member_id"), home, client }
-}
-
-fn Person.get(self, path: Str) -> Reply { @client.get("{@home}{path}") }
-fn Person.post(self, path: Str, body: Str) -> Reply { @client.post("{@home}{path}", body) }
-fn Person.put(self, path: Str, body: Str) -> Reply { @client.put("{@home}{path}", body) }
-fn Person.delete(self, path: Str) -> Reply { @client.delete("{@home}{path}") }
-
-fn sign_up(name: Str) -> Person {
-  body = json.object().put("name", "{name}'s family").put("parent_name", name).finish()
-  reply = anonymous().post("/families", body)
-  person(name, "/families/{reply.text_at("family_id")}", reply)
-}
-
-fn Person.add_member(self, name: Str, role: Str = "member") -> Person {
-  body = json.object().put("name", name).put("role", role).finish()
-  person(name, @home, @post("/members", body))
-}
-
-// Makes a JSON object from members whose quotes are written as apostrophes.
-fn object(members: Str) -> Text { "\{{members.replace("'", `"`)}}" }
-
-fn Person.add(self, path: Str, members: Str) -> Int { @post(path, object(members)).int_at("id") }
-
-fn Person.mark(self, item_id: Int, need: Str) {
-  expect @put("/marks/{item_id}", object("'need':'{need}'")).status() == 204
-}
 
 // ## Families
 
@@ -422,6 +393,24 @@ test "only the family's own contracts can be canceled, in a year that exists" {
     }
 
     expect ann.get("/ranking?start=9999-02").status() == 400
+  })
+}
+
+// Two families take turns, so each also shows that the other's records don't reach its replies.
+test "drawn families get the model's answers, as their records and marks change" (seed: sim.Seed) {
+  set_time_limit(2m)
+  with_server(() => {
+    var rng = random.new(seed)
+    var families = [drawn_family.found("ann", edit rng), drawn_family.found("zed", edit rng)]
+    for _ in 0..4 {
+      for edit family in families {
+        for _ in 0..10 { family.change(edit rng) }
+      }
+
+      for family in families { family.check_savings(edit rng) }
+    }
+
+    for family in families { family.check_listings() }
   })
 }
 
