@@ -12,6 +12,9 @@ SPEC.md leaves these open. Each has the answer that the service gives today.
   names it as given up.
 - **Which cancellations are worthwhile?** Those of one contract that save at least a cent over the
   year. Several contracts can be compared at once, but combinations aren't ranked.
+- **May a family tell how busy the service is?** Today it can. All ids come from one counter, so the
+  gaps between its own show how many members and records other families added meanwhile, though not
+  whose or what. Hiding that would take new ids, and another way to tell which record is older.
 
 ## Rules that must always hold
 1. I keep a perk for as long as I keep any one of the things that qualify me for it, however long the

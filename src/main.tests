@@ -6,8 +6,10 @@ import sim
 import tasks
 import server/access_test { Customer }
 import server/db { Schema }
+import server/request_search
 import server/scenarios { anonymous, as_user }
 import server/test_db
+import server/two_worlds
 import ./drawn_family
 import ./people { Person, object, sign_up }
 
@@ -436,8 +438,27 @@ fn set_up_family(name: Str) -> Customer {
     expect parent.get(path).status() == 200
   }
 
+  family_id = parent.home.trim_prefix("/families/")
+  others: List<Int> = [parent.id, leaver.id]
   Customer {
     people: [copy parent.client, copy child.client],
+    never_changes: [
+      (
+        [copy child.client],
+        "select item_id, member_id, need from mark where member_id <> {child.id}",
+      ),
+      ([copy child.client], "select id, token_hash::text from member where id = any({others})"),
+      (
+        [copy child.client],
+        "select id, name, role from member where family_id::text = {family_id}",
+      ),
+
+      // A parent may delete a record with its marks, but can't make or change a child's mark.
+      (
+        [copy parent.client],
+        "select item_id, need from mark where member_id = {child.id} and (item_id, need) <> ({video}, 'used')",
+      ),
+    ],
     refused: [
       (
         copy child.client,
@@ -456,5 +477,38 @@ fn set_up_family(name: Str) -> Customer {
 // This finds each route by itself, including any that's added later.
 test "each route keeps families apart, and only parents change the records" {
   set_time_limit(5m)
-  access_test.run(with_server, set_up_family)
+  access_test.run(with_server, set_up_family, read_rows: test_db.rows)
+}
+
+test "no request gets a 500" (seed: request_search.Seed) {
+  set_time_limit(5m)
+  request_search.run(with_server, seed, set_up_family, requests: 40)
+}
+
+// Both worlds have as many records, since the gaps between ids do show that (NOTES.md).
+test "no reply to another family depends on what's in ours" {
+  set_time_limit(5m)
+  two_worlds.run(with_server, worlds => {
+    (ann, zed) = (sign_up("ann"), sign_up("zed"))
+    (ours, theirs) = (ann.add_bundle(), zed.add_bundle())
+    _ = worlds.secretly_either(
+      owner: ann.client,
+      outsiders: [zed.client, anonymous()],
+      () => {
+        ann.mark(ours.delivery, "essential")
+        _ = ann.put("/contracts/{ours.phone}", object("'name':'Clinic','monthly_cents':7700"))
+        ann.post("/perks", object("'name':'Counseling','sources':[{ours.phone}]"))
+      },
+      () => ann.post("/contracts", object("'name':'Gym','monthly_cents':3000")),
+    )
+
+    for id in [ours.phone, ours.delivery] {
+      _ = zed.get("/comparison?cancel={theirs.phone}&cancel={id}")
+      _ = zed.post("/perks", object("'name':'Probe','sources':[{id}]"))
+      _ = zed.put("/marks/{id}", object("'need':'used'"))
+      for path in ["/contracts", "/perks"] { _ = zed.delete("{path}/{id}") }
+    }
+
+    _ = zed.delete("/members/{ann.id}")
+  })
 }
