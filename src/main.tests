@@ -3,11 +3,12 @@ import json
 import keys { FakeKeys }
 import random
 import sim
+import sql { Sql }
 import tasks
 import server/access_test { Customer }
 import server/db { Schema }
 import server/request_search
-import server/scenarios { anonymous, as_user }
+import server/scenarios { anonymous, as_user, move_clock }
 import server/test_db
 import server/two_worlds
 import ./drawn_family
@@ -19,6 +20,9 @@ with scenarios
 with Keys, KeyChecks = FakeKeys.with_keys([("DATABASE_URL", "".bytes)])
 
 fn with_server(scene: fn()) { test_db.run(main, database.Migrations.steps, scene) }
+
+// Without this, one request of a race is over before the other has connected to the database.
+fn Person.open_connections(self) { _ = tasks.map_index(8, _ => @get("")) }
 
 // ## Families
 
@@ -57,6 +61,19 @@ test "a family keeps a parent, even if two remove each other or themselves at on
       tasks.map_index(2, i => parents[i].delete("/members/{parents[(i + shift) % 2].id}").status())
     expect statuses.count(status => status == 204) == 1
     expect kit.get("").int_at("members.size") == 2
+  })
+}
+
+test "members who are added at once don't pass the quota" {
+  with_server(() => {
+    ann = sign_up("ann")
+    parents = List.filled_by(48, _ => ann.add_member("bo", "parent"))
+    body = `{"name":"lou","role":"member"}`
+    ann.open_connections()
+    statuses =
+      simulate(only: [], () => tasks.map_index(3, i => parents[i].post("/members", body).status()))
+    expect statuses.sorted() == [201, 409, 409]
+    expect ann.get("").int_at("members.size") == 50
   })
 }
 
@@ -270,6 +287,25 @@ test "what's marked essential is only deleted on purpose" {
   })
 }
 
+test "an essential mark that races a deletion either stops it, or is refused" {
+  with_server(() => {
+    ann = sign_up("ann")
+    kit = ann.add_member("kit")
+    phone = ann.add("/contracts", "'name':'Phone','monthly_cents':4000")
+    ann.open_connections()
+    statuses = simulate(only: [], () => tasks.map_index(2, i => {
+      if i == 0 {
+        kit.put("/marks/{phone}", `{"need":"essential"}`).status()
+      } else {
+        ann.delete("/contracts/{phone}").status()
+      }
+    }))
+
+    left = ann.get("/contracts").int_at("contracts.size")
+    expect (statuses == [204, 409] and left == 1) or (statuses == [404, 204] and left == 0)
+  })
+}
+
 // ## Savings
 
 data Bundle { phone: Int, internet: Int, video: Int, delivery: Int }
@@ -316,6 +352,18 @@ test "a comparison starts next month, and its saving is the difference between i
     both =
       ann.get("/comparison?cancel={bundle.phone}&cancel={bundle.internet}&cancel={bundle.phone}")
     expect both.int_at("if_canceled_cents") == 5000
+  })
+}
+
+test "the year starts next month in UTC, even on New Year's Eve" {
+  with_server(() => {
+    ann = sign_up("ann")
+    path = "/comparison?cancel={ann.add_bundle().phone}"
+    move_clock(305 * 24h + 14h + 50m)  // to 23:50 on 2027-12-31
+    expect ann.get(path).text_at("months.0.month") == "2028-01"
+    expect ann.get("/ranking").body == ann.get("/ranking?start=2028-01").body
+    move_clock(20m)
+    expect ann.get(path).text_at("months.0.month") == "2028-02"
   })
 }
 
@@ -417,6 +465,32 @@ test "drawn families get the model's answers, as their records and marks change"
 }
 
 // ## Access
+
+// No route sends these, so only this test would notice a migration that let them through.
+test "the database refuses a record that reaches into another family" {
+  with_server(() => {
+    (ann, zed) = (sign_up("ann"), sign_up("zed"))
+    (ours, theirs) = (ann.add_bundle(), zed.add_bundle())
+    ann.mark(ours.video, "used")
+    (deal, video) = (ann.get("/discounts").int_at("discounts.0.id"), ours.video)
+    with db.Pool = db.new_pool(), db.Db = test_db.of_scene() {
+      for (id, member, is_ours) in [(theirs.phone, zed.id, false), (ours.phone, ann.id, true)] {
+        statements: List<Sql> = [
+          "update perk_source set source_id = {id} where perk_id = {video}",
+          "update discount_source set source_id = {id} where discount_id = {deal}",
+          "update discount set contract_id = {id} where id = {deal}",
+          "update mark set member_id = {member} where item_id = {video}",
+          "update mark set item_id = {id} where item_id = {video}",
+        ]
+
+        for statement in statements {
+          written = db.execute(db.unchecked(statement)) catch _ { 0 }
+          expect written == if is_ours { 1 } else { 0 }
+        }
+      }
+    }
+  })
+}
 
 fn set_up_family(name: Str) -> Customer {
   parent = sign_up(name)
