@@ -114,7 +114,6 @@ pub fn Chains.count_from(self, start: Int) -> Size {
 
   var held = Set<Int>()
   @follow(start, edit held)
-  prove @is_all_from(start, held)
   held.size
 }
 
@@ -138,7 +137,6 @@ pub proof fn brings_more(chains: Chains, item: Int, count: Int, perk: Int, perk_
     }
   } by {
     prove all.has(perk)
-    prove every id in part { all.has(id) }
     pigeonhole(part.keys(), id => id, all.keys())
     prove if all.size == part.size { part.has(item) }
   }

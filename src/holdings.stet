@@ -49,10 +49,9 @@ fn buying_order(items: [Item], chains: Chains) -> List<Item> {
   claim is_thrifty(result, chains)
 
   var candidates = items.filter(can_be_rebought)
-    .map(item => { Candidate { item, brings: chains.count_from(item.id) } })
+    .map(item => Candidate { item, brings: chains.count_from(item.id) })
 
   candidates.sort_by(each => (-each.brings, price_of(each.item)))
-  prove every each in candidates { chains.brings_exactly(each.item.id, each.brings) }
   prove every later in 0..candidates.size {
     every earlier in 0..later {
       is_as_good_a_buy(candidates[earlier].item, candidates[later].item, chains)
@@ -227,10 +226,7 @@ proof fn chain_brings(offers: Offers, chain: [Item]) {
   require is_chain(chain, offers.home.items, offers.month), chain.size > 0
   claim offers.chains.brings(chain[0].id, chain[chain.size - 1].id)
 
-  if chain.size > 1 {
-    chain_brings(offers, chain[..chain.size - 1])
-    prove offers.chains.links(chain[chain.size - 2].id, chain[chain.size - 1].id)
-  }
+  if chain.size > 1 { chain_brings(offers, chain[..chain.size - 1]) }
 }
 
 spec fn Holdings.pays_for_none(self, ids: Set<Int>, items: [Item]) -> Bool {
