@@ -79,27 +79,48 @@ members, 100 contracts, 300 perks and 300 discounts, with 20 sources for each. A
 100,000,000 cents, a notice 1,200 months and a name 100 characters.
 
 ## What's proved
-These hold for any records, once they've been read from the database.
+These hold for any records. Each proof starts once the records have been read from the database, and
+stops before the answer is written as JSON. None says that an answer comes in time, or at all. The
+numbers are those of the rules in NOTES.md.
 
-- A perk that's still on offer survives while any one of its sources does, at any depth. Perks that
-  have no sources but one another aren't free unless one of them is paid for. (src/holdings.stet)
-- Whatever is used and has a priced replacement is never gone, and nothing unused is replaced.
+- A perk that's still on offer survives while any one of its sources does, at any depth (1). Perks
+  that have no sources but one another aren't free unless one of them is paid for (2).
+  (src/holdings.stet)
+- Whatever is used and has a priced replacement is never gone (4), and nothing unused is replaced (5).
+- A perk that comes with something else that the family pays for is free, at any depth, and so is never
+  replaced (5). That's so whether the payment is for a contract or for a replacement that keeps its
+  perks. Of used perks whose replacements would bring one another back, only the cheapest is bought.
 - A month's bill is the sum of its lines. It comes to the running contracts less their discounts, and
-  never less than nothing for any, plus the replacements and the exit fees due. (src/bills.stet)
+  never less than nothing for any, plus the replacements and the exit fees due. Each line has the right
+  name, kind, price and discount, and each running contract and replacement has one. (src/bills.stet)
 - The stated saving is the difference between the two years' bills, and the sum of the twelve months'
-  savings, to the cent. (src/comparison.stet)
-- A saving is stated if, and only if, nothing essential is gone in any month after the cancellation.
-- The ranking has every contract whose own comparison saves money and no other, with that saving,
-  best first. (src/ranking.stet)
+  savings, to the cent (3). (src/comparison.stet)
+- A saving is stated if, and only if, nothing essential is gone in any month after the cancellation
+  (4). Otherwise `unpriced` names all the essentials that would be gone, and nothing else.
+- `lost`, `lost_discounts` and `given_up` name all that they should, and nothing else.
+- The ranking has every contract whose own comparison saves money and no other, with that saving and
+  what it gives up, best first (6). In a tie, whichever gives up fewer things is first. `blocked` has
+  every contract whose comparison is refused and no other, with what needs a price. No contract is
+  listed twice. (src/ranking.stet)
+
+## What's checked at run time
+The database refuses a write that leaves a family without a parent, or that ties a source, a discount or
+a mark to another family's record or member. Tests see that it does.
 
 ## What's only tested
-- That the replacements are the cheapest set, so that none is bought for what would come free. Random
-  households are compared with a plain model that tries every set (src/model.tests).
-- The lists of what's lost, given up, unpriced and blocked, and the order of ties.
-- Storing the records and reading them back, taking the strongest mark, choosing the first month, and
-  writing the replies.
+- That a month's replacements are the cheapest set as a whole, that the older wins a tie, and the
+  order and repeats in a comparison's lists. For random households of up to seven items, starting in
+  any month, whole comparisons and rankings have to match a plain model that tries every set of
+  replacements (src/model.tests).
+- Storing the records and reading them back, taking the strongest mark, and writing the replies. Random
+  families add, edit and delete records through the routes, while their members mark things and leave.
+  Their replies have to match the same model (src/drawn_family.tests).
+- That the year starts next month, unless `start` is given.
 - That families are kept apart, that only parents change the records, and that each member changes
-  only their own marks. The database also checks, at each write, that a family has a parent and that a
-  source is the family's own.
+  only their own marks (7). Every route is tried as each kind of caller. Another family's replies are
+  also compared, byte for byte, in two worlds where our records differ. Those have the same number of
+  records, since the gaps between ids do give that away (NOTES.md).
+- That generated requests get no 500, and that writes which race can't pass a quota, or delete a
+  source or something essential.
 - The quotas, and that records outlast a crash. At every quota, a ranking takes about 0.4 s
   (test/largest.py).
