@@ -8,7 +8,7 @@ import tasks
 import server/access_test { Customer }
 import server/db { Schema }
 import server/request_search
-import server/scenarios { anonymous, as_user, move_clock }
+import server/scenarios { anonymous, as_user, move_clock, wait }
 import server/test_db
 import server/two_worlds
 import ./drawn_family
@@ -48,6 +48,32 @@ test "a token is replaced by its member or a parent, which ends the last one" {
       == 200
     expect ann.post("/members/{lou.id}/token", "").status() == 201
     expect kit.get("").status() == 401 and lou.get("").status() == 401
+  })
+}
+
+test "a stolen token adds no parent once it's replaced, even by a request that had begun" {
+  with_server(() => {
+    ann = sign_up("ann")
+    thief = ann.client.with_slow_body(2s)
+    (stolen, replaced) = tasks.all(
+      () => thief.post("{ann.home}/members", `{"name":"thief","role":"parent"}`),
+      () => {
+        wait(1s)
+        ann.post("/members/{ann.id}/token", "")
+      },
+    )
+
+    expect (replaced.status(), stolen.status()) == (201, 401)
+  })
+}
+
+test "of requests that replace their own token at once, only one gets a new one" {
+  with_server(() => {
+    ann = sign_up("ann")
+    ann.open_connections()
+    replies =
+      simulate(only: [], () => tasks.map_index(3, _ => ann.post("/members/{ann.id}/token", "")))
+    expect replies.map(reply => reply.status()).sorted() == [201, 401, 401]
   })
 }
 
