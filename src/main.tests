@@ -13,6 +13,7 @@ import server/test_db
 import server/two_worlds
 import ./drawn_family
 import ./people { Person, object, sign_up }
+import ./writes { every_write }
 
 with scenarios
 
@@ -514,6 +515,39 @@ test "the database refuses a record that reaches into another family" {
           expect written == if is_ours { 1 } else { 0 }
         }
       }
+    }
+  })
+}
+
+type Meanwhile = nothing | replaces_own_token | has_token_replaced | is_removed
+
+test "no write that's under way is saved once its sender has lost access" {
+  set_time_limit(2m)
+  meanwhile = each(Meanwhile.all)
+  with_server(() => {
+    ann = sign_up("ann")
+    bo = ann.add_member("bo", "parent")
+    calls = every_write(Person { ..bo, client: bo.client.with_slow_body(2s) })
+    (statuses, rows) = tasks.all(
+      () => tasks.map_index(calls.size, i => calls[i].send().status()),
+      () => {
+        wait(1s)
+        match meanwhile {
+          :nothing => {}
+          :replaces_own_token => expect bo.post("/members/{bo.id}/token", "").status() == 201
+          :has_token_replaced => expect ann.post("/members/{bo.id}/token", "").status() == 201
+          :is_removed => expect ann.delete("/members/{bo.id}").status() == 204
+        }
+
+        test_db.read_rows()
+      },
+    )
+
+    if meanwhile is :nothing {
+      expect statuses.all(status => status is 201 | 204) and test_db.read_rows() != rows
+    } else {
+      refusal: Int = if meanwhile is :is_removed { 404 } else { 401 }
+      expect statuses == List.filled(calls.size, refusal) and test_db.read_rows() == rows
     }
   })
 }

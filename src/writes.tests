@@ -1,0 +1,37 @@
+// A request that works for each of a family's routes that write, for rules that they all keep.
+import server/scenarios { Call, fill_in_path, served_routes }
+import ./people { Person, object }
+
+// Adds the records that the requests need. They work in any order, and have a body even where the
+// route reads none, since a caller can send one.
+pub fn every_write(parent: Person) -> List<Call> {
+  contract = "'name':'Phone','monthly_cents':4000"
+  phone = parent.add("/contracts", contract)
+  perk = "'name':'Video','sources':[{phone}]"
+  discount = "'name':'Deal','contract_id':{phone},'cents_off':1,'sources':[{phone}]"
+  var writes: List<(Text, Text, Int?, Text)> = [
+    ("POST", "/members", none, "'name':'Lou','role':'parent'"),
+    ("DELETE", "/members/:id", parent.add_member("leaver").id, ""),
+    ("POST", "/members/:id/token", parent.add_member("kit").id, ""),
+    ("PUT", "/marks/:item_id", phone, "'need':'used'"),
+  ]
+
+  for (path, members) in [("/contracts", contract), ("/perks", perk), ("/discounts", discount)] {
+    writes.push(("POST", path, none, members))
+    writes.push(
+      ("PUT", "{path}/:id", parent.add(path, members), members.replace("name':'", "name':'New "))
+    )
+    writes.push(("DELETE", "{path}/:id", parent.add(path, members), ""))
+  }
+
+  // A route that's added later has to be listed above.
+  expect Set.of(writes.map(write => "{write.0} /families/:family{write.1}"))
+    == Set.of(served_routes().filter_map(((method, pattern)) => {
+      if method != "GET" and pattern != "/families" { "{method} {pattern}" } else { none }
+    }))
+
+  writes.map(((method, pattern, id, members)) => {
+    path = if id is some(known) { fill_in_path(pattern, ["{known}"])[0] } else { pattern }
+    parent.client.new_request(method, "{parent.home}{path}", object(members))
+  })
+}
