@@ -19,14 +19,19 @@ pub type Role = parent | member
 pub Role is Json
 pub Role is Row
 
+// A member, and the token that they signed in with. A token is stored as its hash.
+pub type Bearer { id: Int, token_hash: [u8; 32] }
+
 data TokenOwner is Row { id: Int }
 
-// A token is stored as its hash. The role is read later, in the request's own transaction.
-pub fn sign_in(request: http.SignInRequest) -> auth.SignIn<Text> {
-  auth.by_hash(request.bearer(), hash => {
-    owner = Members.whole().find_by_token<TokenOwner>("token_hash", hash) else return :unknown
-    :found("{owner.id}", 0)
-  })
+// The role is read later, in the request's own transaction.
+pub fn sign_in(request: http.SignInRequest) -> auth.SignIn<Bearer> {
+  auth.by_hash_with_id(request.bearer(), find_bearer, bearer => "{bearer.id}")
+}
+
+fn find_bearer(take token_hash: [u8; 32]) -> auth.LookupResult<Bearer> {
+  owner = Members.whole().find_by_token<TokenOwner>("token_hash", token_hash) else return :unknown
+  :found(Bearer { id: owner.id, token_hash }, 0)
 }
 
 pub type FamilyTenant {}
@@ -39,23 +44,28 @@ pub data InFamily { family: Uuid }
 // Anyone in the family that the path names. Others get 404, as if it didn't exist.
 pub check Relative { family: Family, me: auth.Owner, role: Role }
 
-pub Relative is verbs.Caller<Text> {
+pub Relative is verbs.Caller<Bearer> {
   checks = ["in the family"]
-  fn admit(take by: SignedIn<Text>, given: InFamily, edit tx: Tx) -> Relative {
+  fn admit(take by: SignedIn<Bearer>, given: InFamily, edit tx: Tx) -> Relative {
     admit_relative(by, given, edit tx)
   }
 }
 
-fn admit_relative(by: SignedIn<Text>, given: InFamily, edit tx: Tx) -> Relative {
+fn admit_relative(by: SignedIn<Bearer>, given: InFamily, edit tx: Tx) -> Relative {
   (family, seat) = Members.admit_in(edit tx, by.owner(), "{given.family}")
+
+  // Sign-in comes before the body, which a caller can hold back while their token is replaced.
+  holders = Members.readable(family).where("token_hash = {by.id.token_hash}")
+  if tx.one<Int>("select id from {holders}") is none { fail error.new(401, "sign in to do this") }
+
   Relative { family, me: by.owner(), role: seat.role }
 }
 
 pub check Parent { pub relative: Relative }
 
-pub Parent is verbs.Caller<Text> {
+pub Parent is verbs.Caller<Bearer> {
   checks = ["in the family", "parent"]
-  fn admit(take by: SignedIn<Text>, given: InFamily, edit tx: Tx) -> Parent {
+  fn admit(take by: SignedIn<Bearer>, given: InFamily, edit tx: Tx) -> Parent {
     relative = admit_relative(by, given, edit tx)
     if relative.role is not :parent { fail error.forbidden() }
     Parent { relative }

@@ -8,12 +8,12 @@ import server/db { Tx }
 import server/http { Created }
 import server/row
 import server/verbs { Verbs }
-import ./access { Parent, Relative }
+import ./access { Bearer, Parent, Relative }
 import ./household { Cents, Months, Replacement }
 import ./items { Added, ItemRow }
 import ./quotas { Name }
 
-pub fn add_routes(edit router: http.Router<Text>) {
+pub fn add_routes(edit router: http.Router<Bearer>) {
   router.query("GET /families/:family/contracts", list)
   router.change("POST /families/:family/contracts", add)
   router.change("PUT /families/:family/contracts/:id", update)

@@ -8,12 +8,12 @@ import server/db { Tx }
 import server/http { Created }
 import server/row
 import server/verbs { Verbs }
-import ./access { Parent, Relative }
+import ./access { Bearer, Parent, Relative }
 import ./household { Cents, Percent }
 import ./items { Added, Sources }
 import ./quotas { Name }
 
-pub fn add_routes(edit router: http.Router<Text>) {
+pub fn add_routes(edit router: http.Router<Bearer>) {
   router.query("GET /families/:family/discounts", list)
   router.change("POST /families/:family/discounts", add)
   router.change("PUT /families/:family/discounts/:id", update)

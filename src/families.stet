@@ -8,10 +8,10 @@ import server/http { Anyone }
 import server/rate
 import server/row
 import server/verbs { Verbs }
-import ./access { Members, Parent, Relative, Role }
+import ./access { Bearer, Members, Parent, Relative, Role }
 import ./quotas { Name }
 
-pub fn add_routes(edit router: http.Router<Text>) {
+pub fn add_routes(edit router: http.Router<Bearer>) {
   router.change("POST /families", sign_up)
   router.query("GET /families/:family", show_family)
   router.change("POST /families/:family/members", add_member)

@@ -7,7 +7,7 @@ import system
 import server/config
 import server/db { Db }
 import server/http
-import ./access
+import ./access { Bearer }
 import ./contracts
 import ./database
 import ./discounts
@@ -16,7 +16,7 @@ import ./marks
 import ./perks
 import ./savings
 
-fn add_routes(edit router: http.Router<Text>) {
+fn add_routes(edit router: http.Router<Bearer>) {
   families.add_routes(edit router)
   contracts.add_routes(edit router)
   perks.add_routes(edit router)

@@ -5,10 +5,10 @@ import sql { Row }
 import server/db { Tx }
 import server/http
 import server/verbs { Verbs }
-import ./access { Relative }
+import ./access { Bearer, Relative }
 import ./household { Need }
 
-pub fn add_routes(edit router: http.Router<Text>) {
+pub fn add_routes(edit router: http.Router<Bearer>) {
   router.query("GET /families/:family/marks", list)
   router.change("PUT /families/:family/marks/:item_id", set)
 }

@@ -6,12 +6,12 @@ import server/db { Tx }
 import server/http { Created }
 import server/row
 import server/verbs { Verbs }
-import ./access { Parent, Relative }
+import ./access { Bearer, Parent, Relative }
 import ./household { Replacement }
 import ./items { Added, ItemRow, Sources }
 import ./quotas { Name }
 
-pub fn add_routes(edit router: http.Router<Text>) {
+pub fn add_routes(edit router: http.Router<Bearer>) {
   router.query("GET /families/:family/perks", list)
   router.change("POST /families/:family/perks", add)
   router.change("PUT /families/:family/perks/:id", update)

@@ -6,7 +6,7 @@ import time { YearMonth }
 import server/db { Tx }
 import server/http { Request }
 import server/verbs { Verbs }
-import ./access { Relative }
+import ./access { Bearer, Relative }
 import ./comparison { Named, Outcome, Year }
 import ./contracts
 import ./discounts
@@ -16,7 +16,7 @@ import ./marks
 import ./perks
 import ./ranking
 
-pub fn add_routes(edit router: http.Router<Text>) {
+pub fn add_routes(edit router: http.Router<Bearer>) {
   // The largest family's ranking takes about 0.4 s. Nearly all of that is in `compute`, so other
   // requests don't wait for it.
   router.with(http.Options { cpu: 5s }, group => {
