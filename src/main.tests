@@ -78,6 +78,19 @@ test "of requests that replace their own token at once, only one gets a new one"
   })
 }
 
+test "a repeat of a replacement doesn't end the token that it gave" {
+  with_server(() => {
+    var ann = sign_up("ann")
+    path = "/members/{ann.add_member("kit").id}/token"
+    ann.client = ann.client.with_header("idempotency-key", "k")
+    token = ann.post(path, "").text_at("token")
+    repeat = ann.post(path, "")
+    expect as_user("kit").with_header("authorization", "Bearer {token}").get(ann.home).status()
+      == 200
+    expect repeat.text_at("code") == "already_done"
+  })
+}
+
 test "a family keeps a parent, even if two remove each other or themselves at once" {
   with_server(() => {
     ann = sign_up("ann")
