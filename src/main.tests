@@ -8,7 +8,7 @@ import tasks
 import server/access_test { Customer }
 import server/db { Schema }
 import server/request_search
-import server/scenarios { anonymous, as_user, move_clock, wait }
+import server/scenarios { Call, anonymous, as_user, move_clock, wait }
 import server/test_db
 import server/two_worlds
 import ./drawn_family
@@ -527,6 +527,25 @@ test "the database refuses a record that reaches into another family" {
           written = db.execute(db.unchecked(statement)) catch _ { 0 }
           expect written == if is_ours { 1 } else { 0 }
         }
+      }
+    }
+  })
+}
+
+test "no write is done again when it's repeated under its idempotency key" {
+  with_server(() => {
+    for at, write in every_write(sign_up("ann")) {
+      call = Call { ..write, headers: write.headers + [("idempotency-key", "key {at}")] }
+      first = call.send()
+      rows = test_db.read_rows()
+      repeat = call.send()
+      expect first.status() is 201 | 204 and test_db.read_rows() == rows
+
+      // A token is never stored, so a reply that has one can't be sent again.
+      if first.contains(`"token"`) {
+        expect repeat.text_at("code") == "already_done"
+      } else {
+        expect (repeat.status(), repeat.body) == (first.status(), first.body)
       }
     }
   })
