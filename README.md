@@ -74,9 +74,13 @@ replacement, the reply is a 409 that lists it as `unpriced`. A ranking has the `
 cancellations, best first, and those that are `blocked` in that way. Their savings don't add up, since
 two contracts may share a perk, so compare them together before you cancel both.
 
-A write may have an `idempotency-key` header, so that a retry isn't done twice. A family can have 50
-members, 100 contracts, 300 perks and 300 discounts, with 20 sources for each. An amount is at most
-100,000,000 cents, a notice 1,200 months and a name 100 characters.
+A write may have an `idempotency-key` header, so that a retry within a day isn't done twice. A token is
+only sent once, so a retry of a write that made one gets 409 `already_done`. Use a new key to get
+another. A replaced token stops working at once, so have another parent replace yours if you can. If
+you replace your own and the reply is lost, only another parent can let you back in.
+
+A family can have 50 members, 100 contracts, 300 perks and 300 discounts, with 20 sources for each. An
+amount is at most 100,000,000 cents, a notice 1,200 months and a name 100 characters.
 
 ## What's proved
 These hold for any records. Each proof starts once the records have been read from the database, and

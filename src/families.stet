@@ -16,9 +16,7 @@ pub fn add_routes(edit router: http.Router<Bearer>) {
   router.query("GET /families/:family", show_family)
   router.change("POST /families/:family/members", add_member)
   router.change("DELETE /families/:family/members/:id", remove_member)
-
-  // A token is never stored, so a retry can't be sent the same one. It gets a new one.
-  router.change("POST /families/:family/members/:id/token", replace_token, key: :ignored)
+  router.change("POST /families/:family/members/:id/token", replace_token)
 }
 
 type SignUps {}
