@@ -63,8 +63,8 @@ bearer `token`. Every other path is under `/families/FAMILY_ID`, and needs a mem
 - **A discount** has `name`, `contract_id`, `cents_off` or `percent_off`, `sources` and [`last_month`].
   Discounts add up, to the contract's price at most. A percentage is of the full price, to the nearest
   cent, with a half rounded up. For an introductory price, make the contract its own source.
-- **A replacement** has `monthly_cents` and [`keeps_perks`], which says that it qualifies for the same
-  perks and discounts as what it replaces.
+- **A replacement** has `monthly_cents` and [`keeps_perks`], which says that it still counts as a
+  source for perks and for other contracts' discounts. Its own price is never discounted.
 
 The year starts next month, or at `?start=2027-09`, and notice is given as it starts. A comparison has
 `saving_cents`, `if_kept_cents`, `if_canceled_cents`, `given_up` (what's used, but lost with no
@@ -85,7 +85,8 @@ amount is at most 100,000,000 cents, a notice 1,200 months and a name 100 charac
 ## What's proved
 These hold for any records. Each proof starts once the records have been read from the database, and
 stops before the answer is written as JSON. None says that an answer comes in time, or at all. The
-numbers are those of the rules in NOTES.md.
+numbers are those of the rules in NOTES.md. They cover only the twelve months that are compared, and a
+contract counts as paid for while it runs, even if its bill is nothing.
 
 - A perk that's still on offer survives while any one of its sources does, at any depth (1). Perks
   that have no sources but one another aren't free unless one of them is paid for (2).
@@ -99,9 +100,11 @@ numbers are those of the rules in NOTES.md.
   name, kind, price and discount, and each running contract and replacement has one. (src/bills.stet)
 - The stated saving is the difference between the two years' bills, and the sum of the twelve months'
   savings, to the cent (3). (src/comparison.stet)
-- A saving is stated if, and only if, nothing essential is gone in any month after the cancellation
-  (4). Otherwise `unpriced` names all the essentials that would be gone, and nothing else.
-- `lost`, `lost_discounts` and `given_up` name all that they should, and nothing else.
+- A saving is stated if, and only if, nothing essential is gone in any month of the year with the
+  cancellation (4). Otherwise `unpriced` names exactly the essentials that would be gone.
+- `lost` names exactly the contracts and perks that the cancellation takes away in a month, and
+  `given_up` those of them that someone uses and that aren't replaced. `lost_discounts` names exactly
+  the discounts that it takes off the contracts that are still running.
 - The ranking has every contract whose own comparison saves money and no other, with that saving and
   what it gives up, best first (6). In a tie, whichever gives up fewer things is first. `blocked` has
   every contract whose comparison is refused and no other, with what needs a price. No contract is
@@ -112,10 +115,10 @@ The database refuses a write that leaves a family without a parent, or that ties
 a mark to another family's record or member. Tests see that it does.
 
 ## What's only tested
-- That a month's replacements are the cheapest set as a whole, that the older wins a tie, and the
-  order and repeats in a comparison's lists. For random households of up to seven items, starting in
-  any month, whole comparisons and rankings have to match a plain model that tries every set of
-  replacements (src/model.tests).
+- That a month's replacements are the cheapest set of those that someone uses, that the older wins a
+  tie, and the order and repeats in a comparison's lists. For random households of up to seven items,
+  starting in any month, whole comparisons and rankings have to match a plain model that tries every
+  such set (src/model.tests).
 - Storing the records and reading them back, taking the strongest mark, and writing the replies. Random
   families add, edit and delete records through the routes, while their members mark things and leave.
   Their replies have to match the same model (src/drawn_family.tests).
@@ -124,6 +127,9 @@ a mark to another family's record or member. Tests see that it does.
   only their own marks (7). Every route is tried as each kind of caller. Another family's replies are
   also compared, byte for byte, in two worlds where our records differ. Those have the same number of
   records, since the gaps between ids do give that away (NOTES.md).
+- That a replaced token or a removed member can't finish sending a write (8), and that a retry isn't
+  done twice (9). Both are tried on every route that changes a family (src/writes.tests). A write that
+  the database has already begun may still be saved.
 - That generated requests get no 500, and that writes which race can't pass a quota, or delete a
   source or something essential.
 - The quotas, and that records outlast a crash. At every quota, a ranking takes about 0.4 s
