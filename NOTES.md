@@ -8,35 +8,10 @@ SPEC.md leaves these open. Each has the answer that the service gives today.
   with delivery, and delivery comes with video. Cancel the internet, and both stay, for a bill of $0.
   Entered as two perks, both would be lost. The alternative is to bill such a contract in full,
   which needs an exception for free trials, and a choice of which contract in a ring to bill.
-- **How does a family's only parent get back in without their token?** Today they can't, and nobody
-  can change the records again. That happens if they replace their own token and the reply is lost.
-  The old token could work until the new one is first used, but so could a thief's copy of it.
-- **Does a replacement bring back the perks that came with the original?** Only if a parent says so,
-  with `keeps_perks`. Otherwise those perks are priced too, and the discounts that it gave are lost.
 - **What if something essential would be lost, and nobody has priced a replacement?** No saving is
   stated, and the reply names what needs a price. That holds even if it would have run out without
   the cancellation, or already has. So one such perk holds up every comparison, and empties the
   ranking, until it's priced or unmarked. The alternative is to refuse only what a cancellation loses.
-- **What if the same happens to something that's only used?** The saving is stated and ranked, and
-  names it as given up.
-- **Should a comparison warn of what comes after its twelve months?** Today it doesn't. With a year's
-  notice, a contract's exit fee isn't counted, and an essential that goes with it isn't named.
-- **Should something that nobody uses be bought for its perks?** Today it never is. So if a $5 service
-  that nobody marked would bring back two $20 perks, the family is charged $40, and a cancellation
-  that could save money may not be ranked. Marking the service as used gets the cheaper answer.
-- **Should an essential mark outlast its member?** Today removing a member deletes their marks with no
-  warning, though deleting an essential record has to be confirmed.
-- **How far is a parent trusted?** Today a parent is shown each token that they make, and can replace
-  anyone's, even another parent's. So they can act as anyone, despite rule 7. The tokens that they
-  saw still work after they're removed, until those are replaced. The alternative is an invitation,
-  which each member exchanges for a token of their own.
-- **Should a family's requests be limited?** Today only its records are. Each write's idempotency key
-  is stored for a day, so one family that sends thousands a second could fill the database.
-- **Which cancellations are worthwhile?** Those of one contract that save at least a cent over the
-  year. Several contracts can be compared at once, but combinations aren't ranked.
-- **May a family tell how busy the service is?** Today it can. All ids come from one counter, so the
-  gaps between its own show how many members and records other families added meanwhile, though not
-  whose or what. Hiding that would take new ids, and another way to tell which record is older.
 
 ## Rules that must always hold
 1. I keep a perk for as long as I keep any one of the things that qualify me for it, however long the
@@ -54,12 +29,29 @@ SPEC.md leaves these open. Each has the answer that the service gives today.
 ## Other rules
 - Every contract is billed monthly, and all of a family's amounts are in one currency.
 - Months are those of UTC. A `start` may be in the past, and still uses today's records.
+- Only twelve months are compared. With a year's notice, a contract's exit fee isn't counted, and an
+  essential that goes with it isn't named.
+- A cancellation is worthwhile if it's of one contract, and saves at least a cent over the year.
+  Several contracts can be compared at once, but combinations aren't ranked.
+- If something that's only used would be lost with no priced replacement, the saving is still stated
+  and ranked, and names it as given up.
 - A replacement is paid for in each month that the item is missing, and gets no discounts.
+- A replacement brings back the original's perks only if a parent says so, with `keeps_perks`.
+  Otherwise those perks are priced too, and the discounts that it gave are lost.
+- What nobody uses is never bought, even if its perks would cost more to replace. Marking it as used
+  gets the cheaper answer.
 - A perk that runs out by itself is replaced in both years, if it's wanted and has a price.
 - Of perks that would bring one another back, the cheapest is bought, and in a tie the oldest.
 - In a tie, the cancellation that gives up fewer things ranks first, and then the older contract.
 - Nothing can be deleted while it's a source of some other perk, or of another contract's discount.
 - Deleting a contract deletes the discounts on it.
+- Removing a member deletes their marks, even essential ones, with no warning.
 - A family always has a parent.
+- Parents are trusted with tokens. A parent is shown each one that they make, and can replace anyone's,
+  so they can act as anyone, despite rule 7. Those tokens still work after that parent is removed.
+- An only parent who loses their token has no way back in.
+- A family's records are limited, but its requests aren't.
+- All ids come from one counter. So the gaps between a family's own show how many members and records
+  other families added meanwhile, though not whose or what.
 - One address can sign up 60 families an hour. Each copy of the server counts for itself, from when
   it starts.

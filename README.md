@@ -79,6 +79,10 @@ only sent once, so a retry of a write that made one gets 409 `already_done`. Use
 another. A replaced token stops working at once, so have another parent replace yours if you can. If
 you replace your own and the reply is lost, only another parent can let you back in.
 
+If you remove another parent, replace every token that they made, since they were shown those and can
+still use them. That's the token of each member whom they added, or whose token they replaced, which
+may include your own. If you don't know which those are, replace everyone's.
+
 A family can have 50 members, 100 contracts, 300 perks and 300 discounts, with 20 sources for each. An
 amount is at most 100,000,000 cents, a notice 1,200 months and a name 100 characters.
 
