@@ -8,7 +8,7 @@ import tasks
 import server/access_test { Customer }
 import server/db { Schema }
 import server/request_search
-import server/scenarios { Call, anonymous, as_user, move_clock, wait }
+import server/scenarios { Call, Reply, anonymous, as_user, move_clock, wait }
 import server/test_db
 import server/two_worlds
 import ./drawn_family
@@ -432,6 +432,75 @@ test "the strongest mark counts, and an essential holds up a saving until it's p
     expect ranked.int_at("worthwhile.0.saving_cents") == 31_000
       and ranked.int_at("blocked.size") == 0
     expect ranked.int_at("worthwhile.1.saving_cents") == 12 * 2500
+  })
+}
+
+data Plans { phone: Int, gym: Int, cloud: Int }
+
+// The phone plan includes cloud storage, which is essential. The gym has nothing to do with either.
+fn Person.add_plans(self, cloud_terms: Str, notice_months: Int = 0) -> Plans {
+  phone = @add("/contracts", "'name':'Phone','monthly_cents':4000,'notice_months':{notice_months}")
+  gym = @add("/contracts", "'name':'Gym','monthly_cents':5000")
+  cloud = @add("/perks", "'name':'Cloud','sources':[{phone}],{cloud_terms}")
+  @mark(cloud, "essential")
+  Plans { phone, gym, cloud }
+}
+
+fn Person.cancel(self, id: Int) -> Reply { @get("/comparison?cancel={id}&start=2027-02") }
+fn Person.ranking(self) -> Reply { @get("/ranking?start=2027-02") }
+
+fn list_of(records: [Text]) -> Text { "[{records.map(each => object(each)).join(",")}]" }
+
+fn saves(id: Int, name: Str, cents: Int) -> Text {
+  "'id':{id},'name':'{name}','saving_cents':{cents},'given_up':[]"
+}
+
+test "an essential that runs out anyway only blocks the contract that it comes with" {
+  with_server(() => {
+    ann = sign_up("ann")
+    plans = ann.add_plans("'last_month':'2027-10'")
+    (gym, phone, ranking) = (ann.cancel(plans.gym), ann.cancel(plans.phone), ann.ranking())
+    expect gym.status() == 200
+    expect gym.int_at("saving_cents") == 60_000 and gym.json_at("given_up") == "[]"
+
+    cloud = list_of(["'id':{plans.cloud},'name':'Cloud'"])
+    expect phone.status() == 409 and phone.json_at("unpriced") == cloud
+    expect ranking.json_at("worthwhile") == list_of([saves(plans.gym, "Gym", 60_000)])
+    expect ranking.json_at("blocked")
+      == list_of(["'id':{plans.phone},'name':'Phone','unpriced':{cloud}"])
+  })
+}
+
+test "an essential that has already run out blocks nothing" {
+  with_server(() => {
+    ann = sign_up("ann")
+    plans = ann.add_plans("'last_month':'2026-12'")
+    ranking = ann.ranking()
+    expect ranking.json_at("worthwhile")
+      == list_of([saves(plans.gym, "Gym", 60_000), saves(plans.phone, "Phone", 48_000)])
+    expect ranking.json_at("blocked") == "[]"
+  })
+}
+
+test "a cancellation isn't refused if its notice lasts as long as the essential does" {
+  with_server(() => {
+    (ann, zed) = (sign_up("ann"), sign_up("zed"))
+    plans = ann.add_plans("'last_month':'2027-10'", notice_months: 9)
+    phone = ann.cancel(plans.phone)
+    expect phone.status() == 200 and phone.int_at("saving_cents") == 12_000
+
+    sooner = zed.add_plans("'last_month':'2027-10'", notice_months: 8)
+    expect zed.cancel(sooner.phone).status() == 409
+  })
+}
+
+test "an essential that runs out is replaced in both years, if it has a price" {
+  with_server(() => {
+    ann = sign_up("ann")
+    plans = ann.add_plans("'last_month':'2027-10','replacement':{object("'monthly_cents':300")}")
+    ranking = ann.ranking()
+    expect ranking.json_at("worthwhile")
+      == list_of([saves(plans.gym, "Gym", 60_000), saves(plans.phone, "Phone", 45_300)])
   })
 }
 
