@@ -59,9 +59,9 @@ pub fn Year.new(home: Household, start: YearMonth) -> Year? {
 
 // `canceled` has the ids of the contracts on which notice is given as the year starts.
 pub fn Year.compare(self, canceled: Set<Int>) -> Outcome {
-  // A saving is stated if, and only if, nothing essential is gone in any month.
+  // A saving is stated if, and only if, the cancellation takes away nothing essential in any month.
   claim (result is :compared(_)) == every elapsed, offers in @months {
-    keeps_essentials(offers.home.items, holdings_after(offers, canceled, elapsed))
+    keeps_essentials(offers, holdings_after(offers, canceled, elapsed))
   }
 
   claim if result is :compared(comparison) {
@@ -81,11 +81,15 @@ pub fn Year.compare(self, canceled: Set<Int>) -> Outcome {
     is_all_given_up(comparison.given_up, comparison.months)
   }
 
-  // A refusal names the essentials that would be gone, and nothing else.
+  // A refusal names the essentials that it would take away, and nothing else.
   claim if result is :unpriced(unpriced) {
     every named: Named {
       unpriced.has(named) == any elapsed in 0..12 {
-        is_missing(named, @home.items, holdings_after(@months[elapsed], canceled, elapsed))
+        loses_essential(
+          named,
+          @months[elapsed],
+          holdings_after(@months[elapsed], canceled, elapsed),
+        )
       }
     }
   }
@@ -93,10 +97,7 @@ pub fn Year.compare(self, canceled: Set<Int>) -> Outcome {
   var months = List<ComparedMonth>(), unpriced = Set<Named>()
   for elapsed, offers in @months {
     invariant unpriced.is_empty() == every earlier in 0..elapsed {
-      keeps_essentials(
-        @months[earlier].home.items,
-        holdings_after(@months[earlier], canceled, earlier),
-      )
+      keeps_essentials(@months[earlier], holdings_after(@months[earlier], canceled, earlier))
     }
 
     invariant months.size == elapsed
@@ -106,12 +107,16 @@ pub fn Year.compare(self, canceled: Set<Int>) -> Outcome {
 
     invariant every named: Named {
       unpriced.has(named) == any earlier in 0..elapsed {
-        is_missing(named, @home.items, holdings_after(@months[earlier], canceled, earlier))
+        loses_essential(
+          named,
+          @months[earlier],
+          holdings_after(@months[earlier], canceled, earlier),
+        )
       }
     }
 
     after = holdings_after(offers, canceled, elapsed)
-    note_missing_essentials(edit unpriced, offers.home.items, after)
+    note_missing_essentials(edit unpriced, offers, after)
     months.push(ComparedMonth(offers, after, leaving(offers.home.items, canceled, elapsed)))
   }
 
@@ -119,13 +124,13 @@ pub fn Year.compare(self, canceled: Set<Int>) -> Outcome {
   :compared(Comparison(months))
 }
 
-fn note_missing_essentials(edit missing: Set<Named>, items: [Item], after: Holdings) {
-  claim missing.is_empty() == ((old missing).is_empty() and keeps_essentials(items, after))
+fn note_missing_essentials(edit missing: Set<Named>, offers: Offers, after: Holdings) {
+  claim missing.is_empty() == ((old missing).is_empty() and keeps_essentials(offers, after))
   claim every named: Named {
-    missing.has(named) == ((old missing).has(named) or is_missing(named, items, after))
+    missing.has(named) == ((old missing).has(named) or loses_essential(named, offers, after))
   }
 
-  for item in items {
+  for item in offers.home.items {
     if item.need is :essential and after.standing(item) is :gone {
       missing.add(Named { id: item.id, name: item.name })
     }
@@ -246,9 +251,13 @@ fn given_up_in(months: [ComparedMonth]) -> List<Named> {
   given_up.into_list()
 }
 
-spec fn keeps_essentials(items: [Item], after: Holdings) -> Bool {
-  every item in items {
-    if item.need is :essential { after.standing(item) is not :gone }
+// The family still has each essential that it would have in this month if it canceled nothing.
+spec fn keeps_essentials(offers: Offers, after: Holdings) -> Bool {
+  before = offers.holdings(Set())
+  every item in offers.home.items {
+    if item.need is :essential and before.standing(item) is not :gone {
+      after.standing(item) is not :gone
+    }
   }
 }
 
@@ -302,11 +311,13 @@ spec fn loses_discount(named: Named, item: Item, before: Holdings, after: Holdin
     }
 }
 
-spec fn is_missing(named: Named, items: [Item], after: Holdings) -> Bool {
-  any item in items {
+spec fn loses_essential(named: Named, offers: Offers, after: Holdings) -> Bool {
+  before = offers.holdings(Set())
+  any item in offers.home.items {
     named.id == item.id
       and named.name == item.name
       and item.need is :essential
+      and before.standing(item) is not :gone
       and after.standing(item) is :gone
   }
 }

@@ -76,13 +76,18 @@ test "no saving is stated if something essential has no price, however far down 
   expect outcome([2], items) is :compared(_)
 }
 
-test "nor if it runs out in the last month" {
+test "nor if it's only taken away in the last month" {
+  phone = with_terms(contract(1, 100), terms => terms.notice_months = 11)
+  expect outcome([1], [phone, essential(perk(2, [1]))]) is :unpriced(_)
+}
+
+test "an essential that runs out in the last month doesn't hold up another cancellation" {
   items: List<Item> = [
     contract(1, 100),
     contract(2, 100),
     essential(perk(3, [1], month("2027-11"))),
   ]
-  expect outcome([2], items) is :unpriced(_)
+  expect compared([2], items).saving_cents == 1200
 }
 
 test "an essential perk needs no price if a replacement brings it back" {
@@ -110,6 +115,15 @@ test "the whole comparison is that of a plain model, from any month" (seed: sim.
     canceled = items.filter(item => item.id == 0 or rng.chance(0.3)).map(item => item.id)
     expect outcome(canceled, items, start).json()
       == json.encode(model.compare(items, canceled, start))
+  }
+}
+
+test "canceling what nobody uses and nothing depends on is never refused" (seed: sim.Seed) {
+  var rng = random.new(seed)
+  for _ in 0..20 {
+    start = model.any_start(edit rng)
+    items = model.any_items(edit rng, start) + [contract(99, 5000)]
+    expect outcome([99], items, start) is :compared(year) and year.saving_cents == 12 * 5000
   }
 }
 

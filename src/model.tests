@@ -46,10 +46,10 @@ pub fn compare(items: [Item], canceled: [Int], start: YearMonth) -> Outcome {
   for elapsed in 0..12 {
     before = cheapest(items, [], start, elapsed)
     after = cheapest(items, canceled, start, elapsed)
-    for item in items.filter(item => not after.has(item)) {
+    for item in items.filter(item => before.has(item) and not after.has(item)) {
       named = Named { id: item.id, name: item.name }
       if item.need == :essential { unpriced.push_unique(named) }
-      if item.need == :used and before.has(item) { year.given_up.push_unique(named) }
+      if item.need == :used { year.given_up.push_unique(named) }
     }
 
     month = compare_month(before, after)

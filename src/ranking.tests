@@ -42,11 +42,11 @@ test "a contract that something essential hangs on is listed apart, with what ne
 
 expect ranking_of([]) == Ranking { worthwhile: [], blocked: [] }
 
-test "an essential that runs out anyway blocks each contract, once" {
+test "an essential that runs out anyway blocks only its own contract, once" {
   video = essential(perk(3, [1], month("2027-06")))
   ranking = ranking_of([contract(1, 90), contract(2, 0), video])
   expect ranking.worthwhile.is_empty()
-  expect ranking.blocked.map(entry => (entry.id, entry.unpriced.size)) == [(1, 1), (2, 1)]
+  expect ranking.blocked.map(entry => (entry.id, entry.unpriced.size)) == [(1, 1)]
 }
 
 test "the whole ranking is that of a plain model, from any month" (seed: sim.Seed) {
