@@ -8,17 +8,13 @@ SPEC.md leaves these open. Each has the answer that the service gives today.
   with delivery, and delivery comes with video. Cancel the internet, and both stay, for a bill of $0.
   Entered as two perks, both would be lost. The alternative is to bill such a contract in full,
   which needs an exception for free trials, and a choice of which contract in a ring to bill.
-- **What if something essential would be lost, and nobody has priced a replacement?** No saving is
-  stated, and the reply names what needs a price. That holds even if it would have run out without
-  the cancellation, or already has. So one such perk holds up every comparison, and empties the
-  ranking, until it's priced or unmarked. The alternative is to refuse only what a cancellation loses.
 
 ## Rules that must always hold
 1. I keep a perk for as long as I keep any one of the things that qualify me for it, however long the
    chain.
 2. Free perks never keep one another alive. Each one leads back to something that we pay for.
 3. The saving that I'm told is the difference between the two years' bills, to the cent.
-4. Nothing that one of us marked essential disappears without a priced replacement.
+4. No cancellation takes away something that one of us marked essential without a priced replacement.
 5. We're never charged to replace something that nobody uses, or that we still get for free.
 6. The ranking has every cancellation that saves us money and no other, with the best first.
 7. No other family sees or changes what's ours. Only parents change the contracts, and only I make

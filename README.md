@@ -69,10 +69,11 @@ bearer `token`. Every other path is under `/families/FAMILY_ID`, and needs a mem
 The year starts next month, or at `?start=2027-09`, and notice is given as it starts. A comparison has
 `saving_cents`, `if_kept_cents`, `if_canceled_cents`, `given_up` (what's used, but lost with no
 replacement) and twelve `months`. Each of those has both bills line by line, its `saving_cents`, and
-what's `lost` and the `lost_discounts`. If something essential would be gone with no priced
-replacement, the reply is a 409 that lists it as `unpriced`. A ranking has the `worthwhile`
-cancellations, best first, and those that are `blocked` in that way. Their savings don't add up, since
-two contracts may share a perk, so compare them together before you cancel both.
+what's `lost` and the `lost_discounts`. If the cancellation takes away an essential with no priced
+replacement, in a month when you'd otherwise have it, the reply is a 409 that lists it as `unpriced`. A
+ranking has the `worthwhile` cancellations, best first, and those that are `blocked` in that way. Their
+savings don't add up, since two contracts may share a perk, so compare them together before you cancel
+both.
 
 A write may have an `idempotency-key` header, so that a retry within a day isn't done twice. A token is
 only sent once, so a retry of a write that made one gets 409 `already_done`. Use a new key to get
@@ -104,8 +105,9 @@ contract counts as paid for while it runs, even if its bill is nothing.
   name, kind, price and discount, and each running contract and replacement has one. (src/bills.stet)
 - The stated saving is the difference between the two years' bills, and the sum of the twelve months'
   savings, to the cent (3). (src/comparison.stet)
-- A saving is stated if, and only if, nothing essential is gone in any month of the year with the
-  cancellation (4). Otherwise `unpriced` names exactly the essentials that would be gone.
+- A saving is stated if, and only if, the family still has or replaces each essential in every month
+  that it would have it without the cancellation (4). Otherwise `unpriced` names exactly the essentials
+  that are taken away.
 - `lost` names exactly the contracts and perks that the cancellation takes away in a month, and
   `given_up` those of them that someone uses and that aren't replaced. `lost_discounts` names exactly
   the discounts that it takes off the contracts that are still running.

@@ -38,7 +38,7 @@ pub type Comparison {
 
 pub Comparison is Json
 
-// `unpriced` has the essential items that would be gone, for want of a replacement's price.
+// `unpriced` has the essential items that the cancellation takes away, and that have no price.
 pub type Outcome = compared(Comparison) | unpriced(List<Named>)
 
 pub type Year { pub readonly home: read Household, pub readonly months: List<Offers> }
@@ -61,7 +61,7 @@ pub fn Year.new(home: Household, start: YearMonth) -> Year? {
 pub fn Year.compare(self, canceled: Set<Int>) -> Outcome {
   // A saving is stated if, and only if, the cancellation takes away nothing essential in any month.
   claim (result is :compared(_)) == every elapsed, offers in @months {
-    keeps_essentials(offers, holdings_after(offers, canceled, elapsed))
+    keeps_essentials(@home.items, offers.holdings(Set()), holdings_after(offers, canceled, elapsed))
   }
 
   claim if result is :compared(comparison) {
@@ -73,7 +73,11 @@ pub fn Year.compare(self, canceled: Set<Int>) -> Outcome {
   // Each month names what the cancellation takes away, and nothing else.
   claim if result is :compared(comparison) {
     every elapsed, offers in @months {
-      comparison.months[elapsed].has_losses_of(offers, holdings_after(offers, canceled, elapsed))
+      comparison.months[elapsed].has_losses_of(
+        @home.items,
+        offers.holdings(Set()),
+        holdings_after(offers, canceled, elapsed),
+      )
     }
   }
 
@@ -87,7 +91,8 @@ pub fn Year.compare(self, canceled: Set<Int>) -> Outcome {
       unpriced.has(named) == any elapsed in 0..12 {
         loses_essential(
           named,
-          @months[elapsed],
+          @home.items,
+          @months[elapsed].holdings(Set()),
           holdings_after(@months[elapsed], canceled, elapsed),
         )
       }
@@ -97,7 +102,11 @@ pub fn Year.compare(self, canceled: Set<Int>) -> Outcome {
   var months = List<ComparedMonth>(), unpriced = Set<Named>()
   for elapsed, offers in @months {
     invariant unpriced.is_empty() == every earlier in 0..elapsed {
-      keeps_essentials(@months[earlier], holdings_after(@months[earlier], canceled, earlier))
+      keeps_essentials(
+        @home.items,
+        @months[earlier].holdings(Set()),
+        holdings_after(@months[earlier], canceled, earlier),
+      )
     }
 
     invariant months.size == elapsed
@@ -109,30 +118,34 @@ pub fn Year.compare(self, canceled: Set<Int>) -> Outcome {
       unpriced.has(named) == any earlier in 0..elapsed {
         loses_essential(
           named,
-          @months[earlier],
+          @home.items,
+          @months[earlier].holdings(Set()),
           holdings_after(@months[earlier], canceled, earlier),
         )
       }
     }
 
-    after = holdings_after(offers, canceled, elapsed)
-    note_missing_essentials(edit unpriced, offers, after)
-    months.push(ComparedMonth(offers, after, leaving(offers.home.items, canceled, elapsed)))
+    items = offers.home.items
+    (before, after) = (offers.holdings(Set()), holdings_after(offers, canceled, elapsed))
+    note_lost_essentials(edit unpriced, items, before, after)
+    months.push(ComparedMonth(items, before, after, leaving(items, canceled, elapsed)))
   }
 
   if not unpriced.is_empty() { return :unpriced(unpriced.into_list()) }
   :compared(Comparison(months))
 }
 
-fn note_missing_essentials(edit missing: Set<Named>, offers: Offers, after: Holdings) {
-  claim missing.is_empty() == ((old missing).is_empty() and keeps_essentials(offers, after))
+fn note_lost_essentials(edit lost: Set<Named>, items: [Item], before: Holdings, after: Holdings) {
+  claim lost.is_empty() == ((old lost).is_empty() and keeps_essentials(items, before, after))
   claim every named: Named {
-    missing.has(named) == ((old missing).has(named) or loses_essential(named, offers, after))
+    lost.has(named) == ((old lost).has(named) or loses_essential(named, items, before, after))
   }
 
-  for item in offers.home.items {
-    if item.need is :essential and after.standing(item) is :gone {
-      missing.add(Named { id: item.id, name: item.name })
+  for item in items {
+    if item.need is :essential
+        and after.standing(item) is :gone
+        and before.standing(item) is not :gone {
+      lost.add(Named { id: item.id, name: item.name })
     }
   }
 }
@@ -170,15 +183,18 @@ fn with_notice(items: [Item], canceled: Set<Int>, fits: fn(Int) -> Bool) -> Set<
   Set.of(ending.map(item => item.id))
 }
 
-fn ComparedMonth.new(offers: Offers, after: Holdings, ending: Set<Int>) -> ComparedMonth {
-  claim result.has_losses_of(offers, after)
+fn ComparedMonth.new(
+  items: [Item],
+  before: Holdings,
+  after: Holdings,
+  ending: Set<Int>,
+) -> ComparedMonth {
+  claim result.has_losses_of(items, before, after)
 
-  items = offers.home.items
-  before = offers.holdings(Set())
   if_kept = Bill(items, before, Set())
   if_canceled = Bill(items, after, ending)
   ComparedMonth {
-    month: offers.month,
+    month: before.month,
     saving_cents: if_kept.total_cents - if_canceled.total_cents,
     if_kept,
     if_canceled,
@@ -252,9 +268,8 @@ fn given_up_in(months: [ComparedMonth]) -> List<Named> {
 }
 
 // The family still has each essential that it would have in this month if it canceled nothing.
-spec fn keeps_essentials(offers: Offers, after: Holdings) -> Bool {
-  before = offers.holdings(Set())
-  every item in offers.home.items {
+spec fn keeps_essentials(items: [Item], before: Holdings, after: Holdings) -> Bool {
+  every item in items {
     if item.need is :essential and before.standing(item) is not :gone {
       after.standing(item) is not :gone
     }
@@ -277,9 +292,13 @@ spec fn gives_up(lost: [Loss], named: Named) -> Bool {
   }
 }
 
-spec fn ComparedMonth.has_losses_of(self, offers: Offers, after: Holdings) -> Bool {
+spec fn ComparedMonth.has_losses_of(
+  self,
+  items: [Item],
+  before: Holdings,
+  after: Holdings,
+) -> Bool {
   opaque
-  (items, before) = (offers.home.items, offers.holdings(Set()))
   (every loss: Loss {
     @lost.has(loss) == any item in items { loss.describes(item, before, after) }
   })
@@ -311,9 +330,8 @@ spec fn loses_discount(named: Named, item: Item, before: Holdings, after: Holdin
     }
 }
 
-spec fn loses_essential(named: Named, offers: Offers, after: Holdings) -> Bool {
-  before = offers.holdings(Set())
-  any item in offers.home.items {
+spec fn loses_essential(named: Named, items: [Item], before: Holdings, after: Holdings) -> Bool {
+  any item in items {
     named.id == item.id
       and named.name == item.name
       and item.need is :essential

@@ -128,9 +128,15 @@ def check_longest_replies(family, contracts, perks):
     assert len(family.timed_get("/ranking")["worthwhile"]) == CONTRACTS
 
     expire(family, perks, {})
+    assert family.timed_get(f"/comparison?cancel={contracts[0]}")["given_up"] == []
+    ranking = family.timed_get("/ranking")
+    assert (len(ranking["worthwhile"]), ranking["blocked"]) == (CONTRACTS, [])
+
+    for perk in perks:
+        family.send(204, "PUT", f"/perks/{perk}", {"name": NAME, "sources": contracts[:1]})
     assert len(family.timed_get(f"/comparison?cancel={contracts[0]}", 409)["unpriced"]) == PERKS
     blocked = family.timed_get("/ranking")["blocked"]
-    assert [len(entry["unpriced"]) for entry in blocked] == [PERKS] * CONTRACTS
+    assert [(entry["id"], len(entry["unpriced"])) for entry in blocked] == [(contracts[0], PERKS)]
 
 
 server = start()
