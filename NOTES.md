@@ -15,6 +15,7 @@ SPEC.md leaves these open. Each has the answer that the service gives today.
 2. Free perks never keep one another alive. Each one leads back to something that we pay for.
 3. The saving that I'm told is the difference between the two years' bills, to the cent.
 4. No cancellation takes away something that one of us marked essential without a priced replacement.
+   We're told of any unpriced essential that runs out by itself.
 5. We're never charged to replace something that nobody uses, or that we still get for free.
 6. The ranking has every cancellation that saves us money and no other, with the best first.
 7. No other family sees or changes what's ours. Only parents change the contracts, and only I make

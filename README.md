@@ -68,12 +68,16 @@ bearer `token`. Every other path is under `/families/FAMILY_ID`, and needs a mem
 
 The year starts next month, or at `?start=2027-09`, and notice is given as it starts. A comparison has
 `saving_cents`, `if_kept_cents`, `if_canceled_cents`, `given_up` (what's used, but lost with no
-replacement) and twelve `months`. Each of those has both bills line by line, its `saving_cents`, and
-what's `lost` and the `lost_discounts`. If the cancellation takes away an essential with no priced
-replacement, in a month when you'd otherwise have it, the reply is a 409 that lists it as `unpriced`. A
-ranking has the `worthwhile` cancellations, best first, and those that are `blocked` in that way. Their
-savings don't add up, since two contracts may share a perk, so compare them together before you cancel
-both.
+replacement), `running_out` and twelve `months`. Each of those has both bills line by line, its
+`saving_cents`, and what's `lost` and the `lost_discounts`. If the cancellation takes away an essential
+with no priced replacement, in a month when you'd otherwise have it, the reply is a 409 that lists it
+as `unpriced`. A ranking has the `worthwhile` cancellations, best first, and those that are `blocked`
+in that way. Their savings don't add up, since two contracts may share a perk, so compare them together
+before you cancel both.
+
+A ranking has `running_out` too. It warns of each essential with no priced replacement that's missing
+in some month of the year even if you cancel nothing. It has the oldest record first, each as `id`,
+`name` and the first such `month`.
 
 A write may have an `idempotency-key` header, so that a retry within a day isn't done twice. A token is
 only sent once, so a retry of a write that made one gets 409 `already_done`. Use a new key to get
@@ -108,6 +112,8 @@ contract counts as paid for while it runs, even if its bill is nothing.
 - A saving is stated if, and only if, the family still has or replaces each essential in every month
   that it would have it without the cancellation (4). Otherwise `unpriced` names exactly the essentials
   that are taken away.
+- `running_out`, in a comparison and in the ranking, names exactly the essentials that are gone in some
+  month with nothing canceled, each with the first such month (4).
 - `lost` names exactly the contracts and perks that the cancellation takes away in a month, and
   `given_up` those of them that someone uses and that aren't replaced. `lost_discounts` names exactly
   the discounts that it takes off the contracts that are still running.
@@ -122,9 +128,9 @@ a mark to another family's record or member. Tests see that it does.
 
 ## What's only tested
 - That a month's replacements are the cheapest set of those that someone uses, that the older wins a
-  tie, and the order and repeats in a comparison's lists. For random households of up to seven items,
-  starting in any month, whole comparisons and rankings have to match a plain model that tries every
-  such set (src/model.tests).
+  tie, and the order and repeats in a comparison's lists and in `running_out`. For random households of
+  up to seven items, starting in any month, whole comparisons and rankings have to match a plain model
+  that tries every such set (src/model.tests).
 - Storing the records and reading them back, taking the strongest mark, and writing the replies. Random
   families add, edit and delete records through the routes, while their members mark things and leave.
   Their replies have to match the same model (src/drawn_family.tests).

@@ -11,6 +11,10 @@ pub data Named is Json { id: Int, name: Text }
 // An item that the family has in this month if it cancels nothing, and otherwise doesn't.
 pub data Loss is Json { id: Int, name: Text, need: Need, is_replaced: Bool }
 
+// An essential item with no priced replacement, which is missing even if nothing is canceled.
+// `month` is the first of the year's months without it.
+pub data RunningOut is Json { id: Int, name: Text, month: YearMonth }
+
 pub type ComparedMonth {
   pub readonly month: YearMonth,
   pub readonly saving_cents: Int,
@@ -28,6 +32,7 @@ pub type Comparison {
   pub readonly if_kept_cents: Int,
   pub readonly if_canceled_cents: Int,
   pub readonly given_up: List<Named>,  // What someone uses, and is lost with no replacement.
+  pub readonly running_out: List<RunningOut>,
   pub readonly months: List<ComparedMonth>,
 }
   claim @months.size == 12
@@ -41,9 +46,16 @@ pub Comparison is Json
 // `unpriced` has the essential items that the cancellation takes away, and that have no price.
 pub type Outcome = compared(Comparison) | unpriced(List<Named>)
 
-pub type Year { pub readonly home: read Household, pub readonly months: List<Offers> }
-  claim @months.size == 12
+pub type Year {
+  pub readonly home: read Household,
+  pub readonly months: List<Offers>,
+  kept: List<Holdings>,  // What the family has in each month if it cancels nothing.
+  pub readonly running_out: List<RunningOut>,
+}
+  claim @months.size == 12 and @kept.size == 12
   claim every offers in @months { identical(offers.home, @home) }
+  claim every elapsed, offers in @months { identical(@kept[elapsed], offers.holdings(Set())) }
+  claim is_all_running_out(@running_out, @home.items, @kept)
 
 // Returns none if the year would run past the end of the calendar.
 pub fn Year.new(home: Household, start: YearMonth) -> Year? {
@@ -54,19 +66,36 @@ pub fn Year.new(home: Household, start: YearMonth) -> Year? {
 
   var months = List<Offers>()
   for elapsed in 0..12 { months.push(Offers(home, try start.plus_months(elapsed))) }
-  Year { home, months }
+  kept = months.map(offers => offers.holdings(Set()))
+  Year { home, months, running_out: running_out_in(home.items, kept), kept }
+}
+
+// Only perks can run out, and `items` has those oldest first.
+fn running_out_in(items: [Item], kept: [Holdings]) -> List<RunningOut> {
+  claim is_all_running_out(result, items, kept)
+
+  items.filter_map(item => {
+    if item.need is not :essential { return none }
+    first = try kept.first_where(holdings => holdings.standing(item) is :gone)
+    RunningOut { id: item.id, name: item.name, month: first.month }
+  })
 }
 
 // `canceled` has the ids of the contracts on which notice is given as the year starts.
 pub fn Year.compare(self, canceled: Set<Int>) -> Outcome {
   // A saving is stated if, and only if, the cancellation takes away nothing essential in any month.
   claim (result is :compared(_)) == every elapsed, offers in @months {
-    keeps_essentials(@home.items, offers.holdings(Set()), holdings_after(offers, canceled, elapsed))
+    keeps_essentials(@home.items, @kept[elapsed], holdings_after(offers, canceled, elapsed))
   }
 
   claim if result is :compared(comparison) {
     every elapsed, offers in @months {
-      comparison.months[elapsed].has_bills_of(offers, canceled, elapsed)
+      comparison.months[elapsed].has_bills_of(
+        @home.items,
+        @kept[elapsed],
+        holdings_after(offers, canceled, elapsed),
+        leaving(@home.items, canceled, elapsed),
+      )
     }
   }
 
@@ -75,7 +104,7 @@ pub fn Year.compare(self, canceled: Set<Int>) -> Outcome {
     every elapsed, offers in @months {
       comparison.months[elapsed].has_losses_of(
         @home.items,
-        offers.holdings(Set()),
+        @kept[elapsed],
         holdings_after(offers, canceled, elapsed),
       )
     }
@@ -83,6 +112,7 @@ pub fn Year.compare(self, canceled: Set<Int>) -> Outcome {
 
   claim if result is :compared(comparison) {
     is_all_given_up(comparison.given_up, comparison.months)
+      and comparison.running_out == @running_out
   }
 
   // A refusal names the essentials that it would take away, and nothing else.
@@ -92,7 +122,7 @@ pub fn Year.compare(self, canceled: Set<Int>) -> Outcome {
         loses_essential(
           named,
           @home.items,
-          @months[elapsed].holdings(Set()),
+          @kept[elapsed],
           holdings_after(@months[elapsed], canceled, elapsed),
         )
       }
@@ -104,14 +134,27 @@ pub fn Year.compare(self, canceled: Set<Int>) -> Outcome {
     invariant unpriced.is_empty() == every earlier in 0..elapsed {
       keeps_essentials(
         @home.items,
-        @months[earlier].holdings(Set()),
+        @kept[earlier],
         holdings_after(@months[earlier], canceled, earlier),
       )
     }
 
     invariant months.size == elapsed
     invariant every earlier in 0..elapsed {
-      months[earlier].has_bills_of(@months[earlier], canceled, earlier)
+      months[earlier].has_bills_of(
+        @home.items,
+        @kept[earlier],
+        holdings_after(@months[earlier], canceled, earlier),
+        leaving(@home.items, canceled, earlier),
+      )
+    }
+
+    invariant every earlier in 0..elapsed {
+      months[earlier].has_losses_of(
+        @home.items,
+        @kept[earlier],
+        holdings_after(@months[earlier], canceled, earlier),
+      )
     }
 
     invariant every named: Named {
@@ -119,20 +162,20 @@ pub fn Year.compare(self, canceled: Set<Int>) -> Outcome {
         loses_essential(
           named,
           @home.items,
-          @months[earlier].holdings(Set()),
+          @kept[earlier],
           holdings_after(@months[earlier], canceled, earlier),
         )
       }
     }
 
-    items = offers.home.items
-    (before, after) = (offers.holdings(Set()), holdings_after(offers, canceled, elapsed))
+    items = @home.items
+    (before, after) = (@kept[elapsed], holdings_after(offers, canceled, elapsed))
     note_lost_essentials(edit unpriced, items, before, after)
     months.push(ComparedMonth(items, before, after, leaving(items, canceled, elapsed)))
   }
 
   if not unpriced.is_empty() { return :unpriced(unpriced.into_list()) }
-  :compared(Comparison(months))
+  :compared(Comparison(months, @running_out))
 }
 
 fn note_lost_essentials(edit lost: Set<Named>, items: [Item], before: Holdings, after: Holdings) {
@@ -189,6 +232,7 @@ fn ComparedMonth.new(
   after: Holdings,
   ending: Set<Int>,
 ) -> ComparedMonth {
+  claim result.has_bills_of(items, before, after, ending)
   claim result.has_losses_of(items, before, after)
 
   if_kept = Bill(items, before, Set())
@@ -228,7 +272,10 @@ fn discounts_lost_on(item: Item, before: Holdings, after: Holdings) -> List<Name
   })
 }
 
-fn Comparison.new(take months: List<ComparedMonth>) -> Comparison {
+fn Comparison.new(
+  take months: List<ComparedMonth>,
+  take running_out: List<RunningOut>,
+) -> Comparison {
   require months.size == 12
 
   if_kept_cents = months.sum(month => month.if_kept.total_cents)
@@ -238,6 +285,7 @@ fn Comparison.new(take months: List<ComparedMonth>) -> Comparison {
     if_kept_cents,
     if_canceled_cents,
     given_up: given_up_in(months),
+    running_out,
     months,
   }
 }
@@ -273,6 +321,22 @@ spec fn keeps_essentials(items: [Item], before: Holdings, after: Holdings) -> Bo
     if item.need is :essential and before.standing(item) is not :gone {
       after.standing(item) is not :gone
     }
+  }
+}
+
+// It has exactly the essentials that are gone in some month, each with the first such month.
+spec fn is_all_running_out(running_out: [RunningOut], items: [Item], kept: [Holdings]) -> Bool {
+  opaque
+  every entry: RunningOut {
+    running_out.has(entry) == any item in items { entry.describes(item, kept) }
+  }
+}
+
+spec fn RunningOut.describes(self, item: Item, kept: [Holdings]) -> Bool {
+  @id == item.id and @name == item.name and item.need is :essential and any first in 0..kept.size {
+    @month == kept[first].month
+      and kept[first].standing(item) is :gone
+      and every earlier in 0..first { kept[earlier].standing(item) is not :gone }
   }
 }
 
@@ -340,10 +404,15 @@ spec fn loses_essential(named: Named, items: [Item], before: Holdings, after: Ho
   }
 }
 
-spec fn ComparedMonth.has_bills_of(self, offers: Offers, canceled: Set<Int>, elapsed: Int) -> Bool {
-  items = offers.home.items
-  @month == offers.month
-    and @if_kept == Bill(items, offers.holdings(Set()), Set())
-    and @if_canceled
-      == Bill(items, holdings_after(offers, canceled, elapsed), leaving(items, canceled, elapsed))
+spec fn ComparedMonth.has_bills_of(
+  self,
+  items: [Item],
+  before: Holdings,
+  after: Holdings,
+  ending: Set<Int>,
+) -> Bool {
+  opaque
+  @month == before.month
+    and @if_kept == Bill(items, before, Set())
+    and @if_canceled == Bill(items, after, ending)
 }

@@ -90,6 +90,20 @@ test "an essential that runs out in the last month doesn't hold up another cance
   expect compared([2], items).saving_cents == 1200
 }
 
+test "what runs out by itself is listed oldest first, each with its first month without it" {
+  items: List<Item> = [
+    contract(1, 100),
+    contract(2, 100),
+    essential(perk(3, [1], month("2027-11"))),
+    used(perk(4, [1], month("2027-03"))),
+    essential(perk(5, [4])),
+    essential(perk(6, [1], month("2027-12"))),
+    essential(perk(7, [7])),
+  ]
+  expect compared([2], items).running_out.map(entry => (entry.id, "{entry.month}"))
+    == [(3, "2027-12"), (5, "2027-04"), (7, "2027-01")]
+}
+
 test "an essential perk needs no price if a replacement brings it back" {
   video = priced(used(perk(2, [1])), 30, keeps_perks: true)
   expect compared([1], [contract(1, 100), video, essential(perk(3, [2]))]).saving_cents == 840
@@ -135,7 +149,7 @@ test "the drawn households fill each of a comparison's lists" {
     replies.add(outcome([0], model.any_items(edit rng, start), start).json())
   }
 
-  for list in ["lost", "lost_discounts", "given_up", "unpriced"] {
+  for list in ["lost", "lost_discounts", "given_up", "running_out", "unpriced"] {
     expect replies.count("\"{list}\":[\{") >= 5
   }
 

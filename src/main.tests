@@ -451,6 +451,10 @@ fn Person.ranking(self) -> Reply { @get("/ranking?start=2027-02") }
 
 fn list_of(records: [Text]) -> Text { "[{records.map(each => object(each)).join(",")}]" }
 
+fn Plans.cloud_missing_from(self, month: Str) -> Text {
+  list_of(["'id':{@cloud},'name':'Cloud','month':'{month}'"])
+}
+
 fn saves(id: Int, name: Str, cents: Int) -> Text {
   "'id':{id},'name':'{name}','saving_cents':{cents},'given_up':[]"
 }
@@ -462,6 +466,8 @@ test "an essential that runs out anyway only blocks the contract that it comes w
     (gym, phone, ranking) = (ann.cancel(plans.gym), ann.cancel(plans.phone), ann.ranking())
     expect gym.status() == 200
     expect gym.int_at("saving_cents") == 60_000 and gym.json_at("given_up") == "[]"
+    expect gym.json_at("running_out") == plans.cloud_missing_from("2027-11")
+    expect ranking.json_at("running_out") == plans.cloud_missing_from("2027-11")
 
     cloud = list_of(["'id':{plans.cloud},'name':'Cloud'"])
     expect phone.status() == 409 and phone.json_at("unpriced") == cloud
@@ -479,6 +485,7 @@ test "an essential that has already run out blocks nothing" {
     expect ranking.json_at("worthwhile")
       == list_of([saves(plans.gym, "Gym", 60_000), saves(plans.phone, "Phone", 48_000)])
     expect ranking.json_at("blocked") == "[]"
+    expect ranking.json_at("running_out") == plans.cloud_missing_from("2027-02")
   })
 }
 
@@ -488,6 +495,7 @@ test "a cancellation isn't refused if its notice lasts as long as the essential 
     plans = ann.add_plans("'last_month':'2027-10'", notice_months: 9)
     phone = ann.cancel(plans.phone)
     expect phone.status() == 200 and phone.int_at("saving_cents") == 12_000
+    expect phone.json_at("running_out") == plans.cloud_missing_from("2027-11")
 
     sooner = zed.add_plans("'last_month':'2027-10'", notice_months: 8)
     expect zed.cancel(sooner.phone).status() == 409
@@ -501,6 +509,7 @@ test "an essential that runs out is replaced in both years, if it has a price" {
     ranking = ann.ranking()
     expect ranking.json_at("worthwhile")
       == list_of([saves(plans.gym, "Gym", 60_000), saves(plans.phone, "Phone", 45_300)])
+    expect ranking.json_at("running_out") == "[]"
   })
 }
 

@@ -15,6 +15,7 @@ pub data Named is Json { id: Int, name: Text }
 pub data Line is Json { id: Int, name: Text, charge: Text, discount_cents: Int, cents: Int }
 pub data Bill is Json { total_cents: Int, lines: List<Line> }
 pub data Loss is Json { id: Int, name: Text, need: Text, is_replaced: Bool }
+pub data RunningOut is Json { id: Int, name: Text, month: Text }
 
 pub data Month is Json {
   month: Text,
@@ -30,6 +31,7 @@ pub data Comparison is Json {
   if_kept_cents: Int = 0,
   if_canceled_cents: Int = 0,
   given_up: List<Named> = [],
+  running_out: List<RunningOut> = [],
   months: List<Month> = [],
 }
 
@@ -38,11 +40,16 @@ pub Outcome is Json
 
 pub data Worthwhile is Json { id: Int, name: Text, saving_cents: Int, given_up: List<Named> }
 pub data Blocked is Json { id: Int, name: Text, unpriced: List<Named> }
-pub data Ranking is Json { worthwhile: List<Worthwhile>, blocked: List<Blocked> }
+
+pub data Ranking is Json {
+  worthwhile: List<Worthwhile>,
+  blocked: List<Blocked>,
+  running_out: List<RunningOut>,
+}
 
 // The older of two items is the one that's earlier in `items`.
 pub fn compare(items: [Item], canceled: [Int], start: YearMonth) -> Outcome {
-  var year = Comparison {}, unpriced = List<Named>()
+  var year = Comparison { running_out: running_out(items, start) }, unpriced = List<Named>()
   for elapsed in 0..12 {
     before = cheapest(items, [], start, elapsed)
     after = cheapest(items, canceled, start, elapsed)
@@ -60,6 +67,21 @@ pub fn compare(items: [Item], canceled: [Int], start: YearMonth) -> Outcome {
   }
 
   if unpriced.is_empty() { :compared(year) } else { :unpriced(unpriced) }
+}
+
+fn running_out(items: [Item], start: YearMonth) -> List<RunningOut> {
+  var found = List<RunningOut>()
+  for item in items.filter(item => item.need == :essential and item.replacement is none) {
+    for elapsed in 0..12 {
+      world = cheapest(items, [], start, elapsed)
+      if not world.has(item) {
+        found.push(RunningOut { id: item.id, name: item.name, month: world.month() })
+        break
+      }
+    }
+  }
+
+  found
 }
 
 fn compare_month(before: World, after: World) -> Month {
@@ -81,7 +103,7 @@ fn compare_month(before: World, after: World) -> Month {
 
   (if_kept, if_canceled) = (before.bill(), after.bill())
   Month {
-    month: "{(before.now() / 12).zero_pad(4)}-{(before.now() % 12 + 1).zero_pad(2)}",
+    month: before.month(),
     saving_cents: if_kept.total_cents - if_canceled.total_cents,
     if_kept,
     if_canceled,
@@ -112,7 +134,7 @@ pub fn rank(items: [Item], start: YearMonth) -> Ranking {
     }
   }
 
-  Ranking { worthwhile, blocked }
+  Ranking { worthwhile, blocked, running_out: running_out(items, start) }
 }
 
 // ## One month
@@ -142,6 +164,10 @@ fn cheapest(items: [Item], canceled: [Int], start: YearMonth, elapsed: Int) -> W
 fn months_since_year_0(month: YearMonth) -> Int { month.year * 12 + month.month - 1 }
 
 fn World.now(self) -> Int { months_since_year_0(@start) + @elapsed }
+
+fn World.month(self) -> Text {
+  "{(@now() / 12).zero_pad(4)}-{(@now() % 12 + 1).zero_pad(2)}"
+}
 
 fn World.has_original(self, item: Item) -> Bool { @has(item) and not @bought.has(item.id) }
 

@@ -1,7 +1,7 @@
 // Ranks the contracts by what canceling each one, by itself, would save in the coming year.
 
 import json { Json }
-import ./comparison { Named, Outcome, Year }
+import ./comparison { Named, Outcome, RunningOut, Year }
 import ./household { Item }
 
 pub data Worthwhile is Json { id: Int, name: Text, saving_cents: Int, given_up: List<Named> }
@@ -9,7 +9,11 @@ pub data Worthwhile is Json { id: Int, name: Text, saving_cents: Int, given_up: 
 // A contract whose saving isn't known until some essential items have priced replacements.
 pub data Blocked is Json { id: Int, name: Text, unpriced: List<Named> }
 
-pub data Ranking is Json { worthwhile: List<Worthwhile>, blocked: List<Blocked> }
+pub data Ranking is Json {
+  worthwhile: List<Worthwhile>,
+  blocked: List<Blocked>,
+  running_out: List<RunningOut>,
+}
 
 pub fn rank(year: Year) -> Ranking {
   // Each entry is a contract, with what its own comparison says.
@@ -48,6 +52,8 @@ pub fn rank(year: Year) -> Ranking {
       or (better.saving_cents == worse.saving_cents and better.given_up.size <= worse.given_up.size)
   }
 
+  claim result.running_out == year.running_out
+
   var worthwhile = List<Worthwhile>(), blocked = List<Blocked>()
   for at, item in year.home.items {
     invariant every entry in worthwhile {
@@ -76,7 +82,7 @@ pub fn rank(year: Year) -> Ranking {
   }
 
   worthwhile.sort_by(entry => (-entry.saving_cents, entry.given_up.size))
-  Ranking { worthwhile, blocked }
+  Ranking { worthwhile, blocked, running_out: year.running_out }
 }
 
 spec fn outcome_of(item: Item, year: Year) -> Outcome? {

@@ -25,7 +25,7 @@ test "a cancellation that saves nothing, or costs more, isn't worthwhile" {
     contract(2, 10),
     discounted(priced(used(contract(3, 50)), 90), :cents(20), [2]),
   ])
-  expect ranking == Ranking { worthwhile: [], blocked: [] }
+  expect ranking == Ranking { worthwhile: [], blocked: [], running_out: [] }
 }
 
 test "in a tie, whichever gives up less comes first, and then the older" {
@@ -40,7 +40,7 @@ test "a contract that something essential hangs on is listed apart, with what ne
     == [Blocked { id: 1, name: "contract 1", unpriced: [Named { id: 2, name: "perk 2" }] }]
 }
 
-expect ranking_of([]) == Ranking { worthwhile: [], blocked: [] }
+expect ranking_of([]) == Ranking { worthwhile: [], blocked: [], running_out: [] }
 
 test "an essential that runs out anyway blocks only its own contract, once" {
   video = essential(perk(3, [1], month("2027-06")))

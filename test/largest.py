@@ -128,9 +128,11 @@ def check_longest_replies(family, contracts, perks):
     assert len(family.timed_get("/ranking")["worthwhile"]) == CONTRACTS
 
     expire(family, perks, {})
-    assert family.timed_get(f"/comparison?cancel={contracts[0]}")["given_up"] == []
+    comparison = family.timed_get(f"/comparison?cancel={contracts[0]}")
+    assert (comparison["given_up"], ids(comparison["running_out"])) == ([], perks)
     ranking = family.timed_get("/ranking")
     assert (len(ranking["worthwhile"]), ranking["blocked"]) == (CONTRACTS, [])
+    assert ranking["running_out"] == comparison["running_out"]
 
     for perk in perks:
         family.send(204, "PUT", f"/perks/{perk}", {"name": NAME, "sources": contracts[:1]})
