@@ -12,6 +12,7 @@ import server/scenarios { Call, Reply, anonymous, as_user, move_clock, wait }
 import server/test_db
 import server/two_worlds
 import ./drawn_family
+import ./model
 import ./people { Person, object, sign_up }
 import ./writes { every_write }
 
@@ -510,6 +511,97 @@ test "an essential that runs out is replaced in both years, if it has a price" {
     expect ranking.json_at("worthwhile")
       == list_of([saves(plans.gym, "Gym", 60_000), saves(plans.phone, "Phone", 45_300)])
     expect ranking.json_at("running_out") == "[]"
+  })
+}
+
+fn Person.add_percent_off(self, name: Str, contract_id: Int, percent: Int, terms: Str) -> Int {
+  @add("/discounts", "'name':'{name}','contract_id':{contract_id},'percent_off':{percent},{terms}")
+}
+
+data Streaming { internet: Int, video: Int }
+
+// Video is a contract that's discounted with the internet or with delivery, which comes with video.
+fn Person.add_streaming(self, percent: Int) -> Streaming {
+  internet = @add("/contracts", "'name':'Internet','monthly_cents':6000")
+  video = @add("/contracts", "'name':'Video','monthly_cents':1500")
+  delivery = @add("/perks", "'name':'Delivery','sources':[{video}]")
+  _ = @add_percent_off("Free video", video, percent, "'sources':[{internet},{delivery}]")
+  Streaming { internet, video }
+}
+
+// Each month's two bills, and the names of the discounts that it loses.
+fn months_of(reply: Reply) -> List<(Int, Int, Text)> {
+  json.decode<model.Comparison>(reply.body).months.map(month => {
+    names = month.lost_discounts.map(discount => discount.name).join(", ")
+    (month.if_kept.total_cents, month.if_canceled.total_cents, names)
+  })
+}
+
+test "a free contract doesn't keep itself free through its own perk" {
+  with_server(() => {
+    ann = sign_up("ann")
+    reply = ann.cancel(ann.add_streaming(100).internet)
+    expect reply.int_at("saving_cents") == 54_000
+    expect months_of(reply) == List.filled(12, (6000, 1500, "Free video"))
+    expect not reply.contains("Delivery")
+  })
+}
+
+test "a contract that isn't free keeps a discount from its own perk" {
+  with_server(() => {
+    ann = sign_up("ann")
+    reply = ann.cancel(ann.add_streaming(50).internet)
+    expect reply.int_at("saving_cents") == 72_000
+    expect months_of(reply) == List.filled(12, (6750, 750, ""))
+  })
+}
+
+test "an introductory offer keeps a contract free while it lasts" {
+  with_server(() => {
+    ann = sign_up("ann")
+    ids = ann.add_streaming(100)
+    _ = ann.add_percent_off(
+      "Trial",
+      ids.video,
+      100,
+      "'sources':[{ids.video}],'last_month':'2027-04'",
+    )
+    reply = ann.cancel(ids.internet)
+    expect reply.int_at("saving_cents") == 58_500
+    expect months_of(reply)[..3] == List.filled(3, (6000, 0, ""))
+    expect months_of(reply)[3..] == List.filled(9, (6000, 1500, "Free video"))
+  })
+}
+
+test "a contract that's only half free by an introductory offer pays the other half" {
+  with_server(() => {
+    ann = sign_up("ann")
+    ids = ann.add_streaming(50)
+    _ = ann.add_percent_off("Intro", ids.video, 50, "'sources':[{ids.video}]")
+    reply = ann.cancel(ids.internet)
+    expect reply.int_at("saving_cents") == 63_000
+    expect months_of(reply) == List.filled(12, (6000, 750, "Free video"))
+  })
+}
+
+test "the cheapest contract in a ring is billed, and keeps the others free" {
+  with_server(() => {
+    ann = sign_up("ann")
+    internet = ann.add("/contracts", "'name':'Internet','monthly_cents':6000")
+    video = ann.add("/contracts", "'name':'Video','monthly_cents':1500")
+    delivery = ann.add("/contracts", "'name':'Delivery','monthly_cents':1000")
+    music = ann.add("/contracts", "'name':'Music','monthly_cents':500")
+    _ = ann.add_percent_off("Free video", video, 100, "'sources':[{internet},{delivery}]")
+    _ = ann.add_percent_off("Free delivery", delivery, 100, "'sources':[{video}]")
+    _ = ann.add_percent_off("Free music", music, 100, "'sources':[{video}]")
+
+    reply = ann.cancel(internet)
+    expect reply.int_at("saving_cents") == 60_000
+    expect months_of(reply) == List.filled(12, (6000, 1000, "Free delivery"))
+    for month in json.decode<model.Comparison>(reply.body).months {
+      expect month.if_canceled.lines.map(line => (line.id, line.cents))
+        == [(video, 0), (delivery, 1000), (music, 0)]
+    }
   })
 }
 
