@@ -3,7 +3,7 @@
 import json { Json }
 import time { YearMonth }
 import ./holdings { Holdings }
-import ./household { Cents, Contract, Discount, Item, Reduction }
+import ./household { Cents, Contract, Discount, Item, cents_off }
 
 pub type Charge = contract | replacement | exit_fee
 
@@ -79,19 +79,6 @@ fn discount_on(contract: Contract, holdings: Holdings) -> Cents {
   min(earned, contract.monthly_cents)
 }
 
-// A percentage is rounded to the nearest cent, and half a cent goes to the family.
-fn cents_off(reduction: Reduction, price: Cents) -> Cents {
-  claim if reduction is :cents(cents) { result == cents }
-  claim if reduction is :percent(percent) {
-    -5_000 < result * 10_000 - price * percent.units <= 5_000
-  }
-
-  match reduction {
-    :cents(cents) => cents
-    :percent(percent) => (price * percent.units + 5_000) / 10_000
-  }
-}
-
 fn has_exit_fee(contract: Contract, month: YearMonth) -> Bool {
   contract.exit_fee_cents > 0 and month <= (contract.exit_fee_last_month else month)
 }
@@ -131,7 +118,7 @@ spec fn shows(lines: [Line], item: Item, holdings: Holdings) -> Bool {
   }
 }
 
-spec fn discounts_earned(contract: Contract, holdings: Holdings) -> Int {
+pub spec fn discounts_earned(contract: Contract, holdings: Holdings) -> Int {
   contract.discounts.sum(discount => {
     if is_earned(discount, holdings) {
       cents_off(discount.reduction, contract.monthly_cents)

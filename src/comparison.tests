@@ -132,6 +132,17 @@ test "the whole comparison is that of a plain model, from any month" (seed: sim.
   }
 }
 
+test "and so is one with rings of free contracts" (seed: sim.Seed) {
+  var rng = random.new(seed)
+  for _ in 0..100 {
+    start = model.any_start(edit rng)
+    items = model.any_rings(edit rng, start)
+    canceled = items.filter(_ => rng.chance(0.2)).map(item => item.id)
+    expect outcome(canceled, items, start).json()
+      == json.encode(model.compare(items, canceled, start))
+  }
+}
+
 test "canceling what nobody uses and nothing depends on is never refused" (seed: sim.Seed) {
   var rng = random.new(seed)
   for _ in 0..20 {
@@ -154,4 +165,11 @@ test "the drawn households fill each of a comparison's lists" {
   }
 
   for charge in bills.Charge.all { expect replies.count("\"charge\":\"{charge.name}\"") >= 5 }
+}
+
+test "the drawn rings have none, one and several of their contracts billed" {
+  var rng = random.new(1)
+  counts =
+    List.filled_by(500, _ => model.count_billed(model.any_rings(edit rng, january()), january()))
+  for billed in 0..=2 { expect counts.count(count => count == billed) >= 5 }
 }

@@ -1,8 +1,9 @@
 // What a family has in one month, once some contracts have ended and the replacements are bought.
 
 import time { YearMonth }
+import ./bills { discounts_earned }
 import ./chains { Chains, brings_more, comes_with, is_chain }
-import ./household { Condition, Household, Item, Replacement }
+import ./household { Condition, Household, Item, Replacement, cents_off }
 
 pub type Standing = paid | free | replaced(Replacement) | gone
 
@@ -132,11 +133,12 @@ pub fn Offers.holdings(self, ended: Set<Int>) -> Holdings {
     }
   }
 
-  // Items that have no sources but one another are never free, unless one of them is paid for.
+  // Whatever the family gets for nothing, perk or contract, leads back to something that it pays
+  // for or to an introductory offer. So it has nothing that's in a ring with neither.
   claim every ring: Set<Int> {
     if is_unpaid_ring(ring, @home.items, @month, result) {
       every item in @home.items {
-        if ring.has(item.id) { result.standing(item) is not :free }
+        if ring.has(item.id) { not result.standing(item).qualifies() }
       }
     }
   }
@@ -235,7 +237,7 @@ spec fn Holdings.pays_for_none(self, ids: Set<Int>, items: [Item]) -> Bool {
   }
 }
 
-// The items in `ring` have no sources but one another, and no payment keeps one of them.
+// The family pays for none of the items in `ring`, and they rely on one another.
 spec fn is_unpaid_ring(
   ring: Set<Int>,
   items: [Item],
@@ -244,10 +246,28 @@ spec fn is_unpaid_ring(
 ) -> Bool {
   every item in items {
     if ring.has(item.id) {
-      (holdings.standing(item) is :free or not holdings.standing(item).qualifies())
+      (not holdings.standing(item).is_bought() or is_free_only_through(ring, item, holdings))
         and every source: Int {
           if comes_with(item, source, month) { ring.has(source) }
         }
     }
   }
+}
+
+// It's a contract whose bill is nothing, though its introductory offers and the discounts that have
+// a source outside `ring` don't cover its price.
+spec fn is_free_only_through(ring: Set<Int>, item: Item, holdings: Holdings) -> Bool {
+  :contract(contract) = item.terms else return false
+  from_outside = contract.discounts.sum(discount => {
+    condition = discount.condition
+    if condition.is_on_offer(holdings.month)
+        and any source in condition.sources { source == item.id or not ring.has(source) } {
+      cents_off(discount.reduction, contract.monthly_cents)
+    } else {
+      0
+    }
+  })
+
+  holdings.standing(item) is :paid
+    and from_outside < contract.monthly_cents <= discounts_earned(contract, holdings)
 }

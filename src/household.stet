@@ -33,6 +33,19 @@ pub type Percent = Hundredths where 0 <= it <= 100
 pub type Reduction = cents(Cents) | percent(Percent)
 pub data Discount { id: Int, name: Text, reduction: Reduction, condition: Condition }
 
+// A percentage is rounded to the nearest cent, and half a cent goes to the family.
+pub fn cents_off(reduction: Reduction, price: Cents) -> Cents {
+  claim if reduction is :cents(cents) { result == cents }
+  claim if reduction is :percent(percent) {
+    -5_000 < result * 10_000 - price * percent.units <= 5_000
+  }
+
+  match reduction {
+    :cents(cents) => cents
+    :percent(percent) => (price * percent.units + 5_000) / 10_000
+  }
+}
+
 pub type Months = Int where 0 <= it <= 1200
 
 pub data Contract {

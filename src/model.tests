@@ -1,6 +1,7 @@
 // A slow, plain version of the comparison and the ranking, which calls none of the real rules. It
-// walks up from each item where they walk down, and it tries every set of replacements where they
-// choose one. It has its own records for the replies, so comparing JSON checks the API's names too.
+// walks up from each item where they walk down, and it tries every set of replacements, and of free
+// contracts to bill, where they choose one. It has its own records for the replies, so comparing
+// JSON checks the API's names too.
 
 import json { Json }
 import random
@@ -94,7 +95,7 @@ fn compare_month(before: World, after: World) -> Month {
 
     if item.terms is :contract(contract) and after.is_paying(item.id, contract) {
       for discount in contract.discounts {
-        if before.meets(discount.condition, []) and not after.meets(discount.condition, []) {
+        if before.gets(item.id, discount) and not after.gets(item.id, discount) {
           lost_discounts.push(Named { id: discount.id, name: discount.name })
         }
       }
@@ -137,9 +138,29 @@ pub fn rank(items: [Item], start: YearMonth) -> Ranking {
   Ranking { worthwhile, blocked, running_out: running_out(items, start) }
 }
 
+// How many contracts are billed to end a ring in the first month, if nothing is canceled.
+pub fn count_billed(items: [Item], start: YearMonth) -> Int { cheapest(items, [], start, 0).billed.size }
+
 // ## One month
 
-type World { items: [Item], canceled: [Int], start: YearMonth, elapsed: Int, bought: List<Int> }
+type World {
+  items: [Item],
+  canceled: [Int],
+  start: YearMonth,
+  elapsed: Int,
+  bought: List<Int>,
+  billed: List<Int> = [],  // The contracts that would be free, but are billed to end a ring.
+}
+
+// Returns the ids of the items whose bits are set in `choice`.
+fn chosen(items: [Item], choice: Int) -> List<Int> {
+  var ids = List<Int>()
+  for at, item in items {
+    if ((choice >> at) & 1) == 1 { ids.push(item.id) }
+  }
+
+  ids
+}
 
 // Finds the cheapest way to have all that the family wants and has a price for. In a tie it buys
 // the fewest things, and then the oldest.
@@ -147,18 +168,36 @@ fn cheapest(items: [Item], canceled: [Int], start: YearMonth, elapsed: Int) -> W
   wanted = items.filter(item => item.need != :unused and item.replacement is not none)
   var enough = List<(Int, List<Int>)>()
   for choice in 0..(1 << wanted.size) {
-    var bought = List<Int>()
-    for at, item in wanted {
-      if ((choice >> at) & 1) == 1 { bought.push(item.id) }
-    }
-
+    bought = chosen(wanted, choice)
     world = World { items, canceled, start, elapsed, bought }
-    if wanted.all(item => world.has(item)) { enough.push((world.bill().total_cents, bought)) }
+    if wanted.all(item => world.has(item)) { enough.push((world.cost_of_replacements(), bought)) }
   }
 
   best = enough.min_by(((cents, bought)) => (cents, bought.size))
     else panic("buying everything always works")
-  World { items, canceled, start, elapsed, bought: best.1 }
+  var world = World { items, canceled, start, elapsed, bought: best.1 }
+  world.billed = world.choose_billed()
+  world
+}
+
+fn World.cost_of_replacements(self) -> Int {
+  @items.filter(item => @bought.has(item.id)).sum(item => Int(item.replacement?.monthly_cents else 0))
+}
+
+// Chooses some of the free contracts to bill, so that all the others lead back. The dearer and newer ones
+// have the higher bits, so counting up spares those wherever it can.
+fn World.choose_billed(self) -> List<Int> {
+  free = @items.filter(item => @would_be_free(item)).sorted_by(full_price)
+  for choice in 0..(1 << free.size) {
+    tried = World { ..self, billed: chosen(free, choice) }
+    if free.all(item => tried.leads_back(item.id, [])) { return tried.billed }
+  }
+
+  panic("billing them all always works")
+}
+
+fn full_price(item: Item) -> Int {
+  if item.terms is :contract(contract) { contract.monthly_cents } else { 0 }
 }
 
 fn months_since_year_0(month: YearMonth) -> Int { month.year * 12 + month.month - 1 }
@@ -181,10 +220,14 @@ fn World.is_paying(self, id: Int, contract: Contract) -> Bool {
   not @canceled.has(id) or @elapsed < contract.notice_months
 }
 
+fn World.item(self, id: Int) -> Item {
+  @items.first_where(item => item.id == id) else panic("a source is an item")
+}
+
 // `asking` has the perks that are waiting on this answer, which can't be their own reason.
 fn World.qualifies(self, id: Int, asking: [Int]) -> Bool {
   if asking.has(id) { return false }
-  item = @items.first_where(other => other.id == id) else panic("a source is an item")
+  item = @item(id)
   if @bought.has(id) and item.replacement?.keeps_perks == true { return true }
   match item.terms {
     :contract(contract) => @is_paying(id, contract)
@@ -196,12 +239,50 @@ fn World.meets(self, condition: Condition, asking: [Int]) -> Bool {
   not @is_over(condition.last_month) and condition.sources.any(id => @qualifies(id, asking))
 }
 
+fn World.would_be_free(self, item: Item) -> Bool {
+  item.terms is :contract(contract)
+    and @is_paying(item.id, contract)
+    and contract.monthly_cents > 0
+    and price_with(contract, discount => @meets(discount.condition, [])) == 0
+}
+
+// Whether the family pays for it, or has it through a payment or an introductory offer. As above,
+// what's in `asking` can't be its own reason.
+fn World.leads_back(self, id: Int, asking: [Int]) -> Bool {
+  if asking.has(id) { return false }
+  item = @item(id)
+  if @bought.has(id) and item.replacement?.keeps_perks == true { return true }
+  match item.terms {
+    :perk(condition) => @has_backing(condition, asking + [id])
+    :contract(contract) => if @would_be_free(item) and not @billed.has(id) {
+      price_with(contract, discount => @is_backed(id, discount, asking)) == 0
+    } else {
+      @is_paying(id, contract)
+    }
+  }
+}
+
+fn World.has_backing(self, condition: Condition, asking: [Int]) -> Bool {
+  not @is_over(condition.last_month) and condition.sources.any(id => @leads_back(id, asking))
+}
+
+fn World.is_backed(self, contract_id: Int, discount: Discount, asking: [Int]) -> Bool {
+  condition = discount.condition
+  is_introductory = condition.sources.has(contract_id) and not @is_over(condition.last_month)
+  is_introductory or @has_backing(condition, asking + [contract_id])
+}
+
+fn World.gets(self, contract_id: Int, discount: Discount) -> Bool {
+  if @billed.has(contract_id) { return @is_backed(contract_id, discount, []) }
+  @meets(discount.condition, [])
+}
+
 fn World.bill(self) -> Bill {
   var lines = List<Line>()
   for item in @items {
     if item.terms is :contract(contract) {
       if @is_paying(item.id, contract) {
-        cents = @price_of(contract)
+        cents = price_with(contract, discount => @gets(item.id, discount))
         lines.push(line(item, "contract", cents, contract.monthly_cents - cents))
       }
 
@@ -225,10 +306,10 @@ fn line(item: Item, charge: Str, cents: Int, discount_cents: Int = 0) -> Line {
   Line { id: item.id, name: item.name, charge, discount_cents, cents }
 }
 
-fn World.price_of(self, contract: Contract) -> Int {
+fn price_with(contract: Contract, applies: fn(Discount) -> Bool) -> Int {
   var price: Int = contract.monthly_cents
   for discount in contract.discounts {
-    if not @meets(discount.condition, []) { continue }
+    if not applies(discount) { continue }
     price -= match discount.reduction {
       :cents(cents) => Int(cents)
       :percent(percent) =>
@@ -266,6 +347,43 @@ pub fn any_items(edit rng: random.Rng, start: YearMonth) -> List<Item> {
   items
 }
 
+// Most of these are contracts, and many are free, so that rings overlap and feed one another.
+pub fn any_rings(edit rng: random.Rng, start: YearMonth) -> List<Item> {
+  ids = List.filled_by(Size(rng.between(4, 7)), id => Int(id))
+  var items = List<Item>()
+  for id in ids {
+    // These are near it, which makes for several small rings.
+    near = ids.filter(other => 1 <= (other - id).abs() <= 2)
+    var item = Item { id, name: "item {id}", terms: :perk(any_condition(edit rng, near, start)) }
+    if rng.chance(0.75) {
+      var contract = any_contract(edit rng, start)
+      if rng.chance(0.8) { contract.monthly_cents = Cents(rng.between(1, 4) * 500) }
+      for at in 0..rng.between(2, 3) {
+        var discount = any_discount(edit rng, 100 + id * 10 + at, ids, start)
+        if rng.chance(0.9) {
+          discount.reduction = all_or_half(edit rng)
+          discount.condition = Condition { sources: [near[rng.below(near.size)]] }
+        }
+
+        contract.discounts.push(discount)
+      }
+
+      item.terms = :contract(contract)
+    }
+
+    item.need = any_need(edit rng)
+    item.replacement = any_replacement(edit rng)
+    items.push(item)
+  }
+
+  rng.shuffle(edit items)
+  items
+}
+
+fn all_or_half(edit rng: random.Rng) -> household.Reduction {
+  if rng.chance(0.4) { :percent(100) } else { :percent(50) }
+}
+
 // It's any month of the year, and now and then at an end of the calendar.
 pub fn any_start(edit rng: random.Rng) -> YearMonth {
   first = YearMonth { year: 2026, month: 1 }
@@ -275,11 +393,11 @@ pub fn any_start(edit rng: random.Rng) -> YearMonth {
 }
 
 pub fn any_need(edit rng: random.Rng) -> Need {
-  Need.all[rng.weighted([2.0, 4.0, 1.0]) else panic("there are weights")]
+  Need.all[rng.weighted([2.0, 4.0, 2.0]) else panic("there are weights")]
 }
 
 pub fn any_replacement(edit rng: random.Rng) -> Replacement? {
-  if rng.chance(0.2) { return none }
+  if rng.chance(0.3) { return none }
   Replacement { monthly_cents: any_price(edit rng), keeps_perks: rng.chance(0.7) }
 }
 
@@ -294,7 +412,9 @@ pub fn any_contract(edit rng: random.Rng, start: YearMonth) -> Contract {
 }
 
 pub fn any_discount(edit rng: random.Rng, id: Int, ids: [Int], start: YearMonth) -> Discount {
-  reduction: household.Reduction = if rng.chance(0.5) {
+  reduction: household.Reduction = if rng.chance(0.4) {
+    all_or_half(edit rng)
+  } else if rng.chance(0.5) {
     :cents(any_price(edit rng))
   } else {
     :percent(Percent(Hundredths.units(rng.between(0, 10_000))))
@@ -312,6 +432,6 @@ pub fn any_condition(edit rng: random.Rng, ids: [Int], start: YearMonth) -> Cond
 fn any_price(edit rng: random.Rng) -> Cents { Cents(rng.below(6) * 333) }
 
 fn any_last_month(edit rng: random.Rng, start: YearMonth) -> YearMonth? {
-  if rng.chance(0.75) { return none }
+  if rng.chance(0.6) { return none }
   start.plus_months(rng.between(-2, 13))
 }
