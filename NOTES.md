@@ -1,18 +1,13 @@
 # Notes
 
 ## Open questions
-SPEC.md leaves these open. Each has the answer that the service gives today.
-
-- **Should a contract that's discounted to nothing count as a free perk?** Today it's held until it's
-  canceled, so it can keep its own discount alive. Say that video is 100% off with the internet or
-  with delivery, and delivery comes with video. Cancel the internet, and both stay, for a bill of $0.
-  Entered as two perks, both would be lost. The alternative is to bill such a contract in full,
-  which needs an exception for free trials, and a choice of which contract in a ring to bill.
+There are none.
 
 ## Rules that must always hold
 1. I keep a perk for as long as I keep any one of the things that qualify me for it, however long the
    chain.
-2. Free perks never keep one another alive. Each one leads back to something that we pay for.
+2. Whatever we get for nothing, whether it's a perk or a contract, leads back to something that we pay
+   for or to an introductory offer. So free things never keep one another alive.
 3. The saving that I'm told is the difference between the two years' bills, to the cent.
 4. No cancellation takes away something that one of us marked essential without a priced replacement.
    We're told of any unpriced essential that runs out by itself.
@@ -39,6 +34,8 @@ SPEC.md leaves these open. Each has the answer that the service gives today.
   gets the cheaper answer.
 - A perk that runs out by itself is replaced in both years, if it's wanted and has a price.
 - Of perks that would bring one another back, the cheapest is bought, and in a tie the oldest.
+- A perk that comes with a contract in a ring is never bought to end the ring, even if that would cost
+  less than the contract's bill.
 - In a tie, the cancellation that gives up fewer things ranks first, and then the older contract.
 - Nothing can be deleted while it's a source of some other perk, or of another contract's discount.
 - Deleting a contract deletes the discounts on it.

@@ -91,19 +91,37 @@ may include your own. If you don't know which those are, replace everyone's.
 A family can have 50 members, 100 contracts, 300 perks and 300 discounts, with 20 sources for each. An
 amount is at most 100,000,000 cents, a notice 1,200 months and a name 100 characters.
 
+## Contracts that are free
+In a month when its discounts would bring a contract to $0, it's as free as a perk. So enough of them
+to cover its price have to lead back, through any perks or other free contracts, to one of these:
+- a contract or a replacement that you pay for in that month. One whose own price is $0 counts.
+- an introductory offer, which is a discount that names its own contract as a source.
+
+Where contracts are free only through a ring, the one in the ring with the lowest full price is billed,
+and in a tie the oldest. It then counts as paid for, so whatever it makes free stays free. It keeps
+only the discounts that lead back without going through itself, which may be to another billed
+contract. This holds in both years, and a discount that's left off only because of the cancellation is
+in `lost_discounts`. A contract that still costs something after all its discounts keeps them all.
+
+Where rings overlap or feed one another, the free contracts are settled one at a time, from the highest
+full price to the lowest, and in a tie the newest first. Each stays free if it would lead back with all
+those after it paid for. Otherwise it's billed. So a contract is billed only if it's the cheapest in
+some ring, and never if the other billed contracts make it free.
+
 ## What's proved
 These hold for any records. Each proof starts once the records have been read from the database, and
 stops before the answer is written as JSON. None says that an answer comes in time, or at all. The
-numbers are those of the rules in NOTES.md. They cover only the twelve months that are compared, and a
-contract counts as paid for while it runs, even if its bill is nothing.
+numbers are those of the rules in NOTES.md. They cover only the twelve months that are compared.
 
-- A perk that's still on offer survives while any one of its sources does, at any depth (1). Perks
-  that have no sources but one another aren't free unless one of them is paid for (2).
+- A perk that's still on offer survives while any one of its sources does, at any depth (1).
   (src/holdings.stet)
+- Every perk, and every contract whose discounts bring it to $0, leads back to something that's paid
+  for or to an introductory offer (2). No discount is left off a contract that would still cost
+  something with all of them. Which free contracts are billed, and what they keep, is only tested.
 - Whatever is used and has a priced replacement is never gone (4), and nothing unused is replaced (5).
-- A perk that comes with something else that the family pays for is free, at any depth, and so is never
-  replaced (5). That's so whether the payment is for a contract or for a replacement that keeps its
-  perks. Of used perks whose replacements would bring one another back, only the cheapest is bought.
+- A perk that comes with a running contract, or with a replacement that keeps its perks, is free at any
+  depth, and so is never replaced (5). Of used perks whose replacements would bring one another back,
+  only the cheapest is bought.
 - A month's bill is the sum of its lines. It comes to the running contracts less their discounts, and
   never less than nothing for any, plus the replacements and the exit fees due. Each line has the right
   name, kind, price and discount, and each running contract and replacement has one. (src/bills.stet)
@@ -131,6 +149,8 @@ a mark to another family's record or member. Tests see that it does.
   tie, and the order and repeats in a comparison's lists and in `running_out`. For random households of
   up to seven items, starting in any month, whole comparisons and rankings have to match a plain model
   that tries every such set (src/model.tests).
+- That only rings are billed, that the right contract in each is, and which discounts it keeps. The same
+  model tries every set of free contracts to bill, for random households that are full of rings.
 - Storing the records and reading them back, taking the strongest mark, and writing the replies. Random
   families add, edit and delete records through the routes, while their members mark things and leave.
   Their replies have to match the same model (src/drawn_family.tests).
@@ -144,5 +164,5 @@ a mark to another family's record or member. Tests see that it does.
   the database has already begun may still be saved.
 - That generated requests get no 500, and that writes which race can't pass a quota, or delete a
   source or something essential.
-- The quotas, and that records outlast a crash. At every quota, a ranking takes about 0.4 s
-  (test/largest.py).
+- The quotas, and that records outlast a crash. At every quota, a ranking takes about 0.4 s, or up to
+  1 s if every contract is free (test/largest.py).

@@ -46,7 +46,7 @@ fn add_lines(edit lines: List<Line>, item: Item, holdings: Holdings, leaving: Se
   standing = holdings.standing(item)
   if item.terms is :contract(contract) {
     if standing is :paid {
-      off = discount_on(contract, holdings)
+      off = discount_on(item.id, contract, holdings)
       lines.push(line_for(item, :contract, contract.monthly_cents - off, discount_cents: off))
     }
 
@@ -65,11 +65,11 @@ fn line_for(item: Item, charge: Charge, cents: Cents, discount_cents: Cents = 0)
 }
 
 // Discounts add up, each on the full price, but no provider pays the family to stay.
-fn discount_on(contract: Contract, holdings: Holdings) -> Cents {
-  claim result == min(discounts_earned(contract, holdings), contract.monthly_cents)
+fn discount_on(id: Int, contract: Contract, holdings: Holdings) -> Cents {
+  claim result == min(discounts_earned(id, contract, holdings), contract.monthly_cents)
 
   earned = contract.discounts.sum(discount => {
-    if holdings.meets(discount.condition) {
+    if holdings.gets(id, discount) {
       cents_off(discount.reduction, contract.monthly_cents)
     } else {
       0
@@ -87,7 +87,7 @@ fn has_exit_fee(contract: Contract, month: YearMonth) -> Bool {
 pub spec fn owed_for(item: Item, holdings: Holdings, leaving: Set<Int>) -> Int {
   replacement = if holdings.standing(item) is :replaced(bought) { bought.monthly_cents } else { 0 }
   :contract(contract) = item.terms else return replacement
-  price = max(contract.monthly_cents - discounts_earned(contract, holdings), 0)
+  price = max(contract.monthly_cents - discounts_earned(item.id, contract, holdings), 0)
   is_fee_waived = contract.exit_fee_last_month is some(last) and last < holdings.month
   fee = if leaving.has(item.id) and not is_fee_waived { contract.exit_fee_cents } else { 0 }
   fee + if holdings.standing(item) is :paid { price } else { replacement }
@@ -97,7 +97,8 @@ spec fn Line.is_due_for(self, item: Item, holdings: Holdings, leaving: Set<Int>)
   @id == item.id and @name == item.name and match @charge {
     :contract => item.terms is :contract(contract)
       and holdings.standing(item) is :paid
-      and @discount_cents == min(discounts_earned(contract, holdings), contract.monthly_cents)
+      and @discount_cents
+        == min(discounts_earned(item.id, contract, holdings), contract.monthly_cents)
       and @cents + @discount_cents == contract.monthly_cents
     :replacement => holdings.standing(item) is :replaced(bought)
       and @cents == bought.monthly_cents
@@ -118,9 +119,9 @@ spec fn shows(lines: [Line], item: Item, holdings: Holdings) -> Bool {
   }
 }
 
-pub spec fn discounts_earned(contract: Contract, holdings: Holdings) -> Int {
+pub spec fn discounts_earned(id: Int, contract: Contract, holdings: Holdings) -> Int {
   contract.discounts.sum(discount => {
-    if is_earned(discount, holdings) {
+    if is_earned(id, discount, holdings) {
       cents_off(discount.reduction, contract.monthly_cents)
     } else {
       0
@@ -128,7 +129,8 @@ pub spec fn discounts_earned(contract: Contract, holdings: Holdings) -> Int {
   })
 }
 
-pub spec fn is_earned(discount: Discount, holdings: Holdings) -> Bool {
+pub spec fn is_earned(contract_id: Int, discount: Discount, holdings: Holdings) -> Bool {
   discount.condition.is_on_offer(holdings.month)
+    and not holdings.left_off.has((contract_id, discount.id))
     and any source in discount.condition.sources { holdings.held.has(source) }
 }

@@ -21,11 +21,15 @@ pub spec fn Chains.links(self, source: Int, perk: Int) -> Bool {
   @perks_of.get(source) is some(perks) and perks.has(perk)
 }
 
-pub fn Chains.new(items: [Item], month: YearMonth) -> Chains {
-  claim every source: Int, perk: Int {
-    result.links(source, perk)
+pub spec fn Chains.is_of(self, items: [Item], month: YearMonth) -> Bool {
+  every source: Int, perk: Int {
+    @links(source, perk)
       == any item in items { item.id == perk and comes_with(item, source, month) }
   }
+}
+
+pub fn Chains.new(items: [Item], month: YearMonth) -> Chains {
+  claim result.is_of(items, month)
 
   var chains = Chains { perks_of: Map() }
   for item in items {

@@ -267,7 +267,7 @@ fn discounts_lost_on(item: Item, before: Holdings, after: Holdings) -> List<Name
   :contract(contract) = item.terms else return []
   if after.standing(item) is not :paid { return [] }
   contract.discounts.filter_map(discount => {
-    if after.meets(discount.condition) or not before.meets(discount.condition) { return none }
+    if after.gets(item.id, discount) or not before.gets(item.id, discount) { return none }
     Named { id: discount.id, name: discount.name }
   })
 }
@@ -389,8 +389,8 @@ spec fn loses_discount(named: Named, item: Item, before: Holdings, after: Holdin
     and any discount in contract.discounts {
       named.id == discount.id
         and named.name == discount.name
-        and is_earned(discount, before)
-        and not is_earned(discount, after)
+        and is_earned(item.id, discount, before)
+        and not is_earned(item.id, discount, after)
     }
 }
 

@@ -3,17 +3,18 @@
 import time { YearMonth }
 import ./bills { discounts_earned }
 import ./chains { Chains, brings_more, comes_with, is_chain }
-import ./household { Condition, Household, Item, Replacement, cents_off }
+import ./household { Cents, Condition, Contract, Discount, Household, Item, Replacement, cents_off }
+import ./rings { Rings }
 
 pub type Standing = paid | free | replaced(Replacement) | gone
 
 // Whether an item that stands like this qualifies the family for its perks.
-pub spec fn Standing.qualifies(self) -> Bool {
+pub fn Standing.qualifies(self) -> Bool {
   self is :paid or self is :free or (self is :replaced(bought) and bought.keeps_perks)
 }
 
 // Whether it does that because the family pays for it, or for its replacement.
-spec fn Standing.is_bought(self) -> Bool { @qualifies() and self is not :free }
+pub fn Standing.is_bought(self) -> Bool { @qualifies() and self is not :free }
 
 // The part of a month that's the same whatever is canceled, so that a ranking works it out once.
 pub type Offers {
@@ -21,11 +22,10 @@ pub type Offers {
   pub readonly month: YearMonth,
   chains: Chains,
   buying_order: List<Item>,
+  rings: Rings,
 }
-  claim every source: Int, perk: Int {
-    @chains.links(source, perk)
-      == any item in @home.items { item.id == perk and comes_with(item, source, @month) }
-  }
+  claim @chains.is_of(@home.items, @month)
+  claim identical(@rings.home, @home) and @rings.month == @month
   claim every item in @home.items {
     if can_be_rebought(item) { @buying_order.has(item) }
   }
@@ -41,7 +41,13 @@ pub fn Offers.new(home: Household, month: YearMonth) -> Offers {
   claim identical(result.home, home) and result.month == month
 
   chains = Chains(home.items, month)
-  Offers { home, month, buying_order: buying_order(home.items, chains), chains }
+  Offers {
+    home,
+    month,
+    buying_order: buying_order(home.items, chains),
+    rings: Rings(home, month, chains),
+    chains,
+  }
 }
 
 // An item brings more than any of its own perks does, so this order buys it first, and they then
@@ -92,10 +98,21 @@ pub type Holdings {
   ended: Set<Int>,
   rebought: Set<Int>,
   pub readonly held: Set<Int>,
+  // The contract and id of each discount that's lost to a ring.
+  pub readonly left_off: Set<(Int, Int)>,
 }
 
 pub fn Holdings.meets(self, condition: Condition) -> Bool {
   condition.is_on_offer(@month) and condition.sources.any(source => @held.has(source))
+}
+
+// Whether the discount comes off the bill of the contract with this id.
+pub fn Holdings.gets(self, contract_id: Int, discount: Discount) -> Bool {
+  @meets(discount.condition) and not @left_off.has((contract_id, discount.id))
+}
+
+pub fn Holdings.without(take self, take left_off: Set<(Int, Int)>) -> Holdings {
+  Holdings { ..self, left_off }
 }
 
 fn is_running(item: Item, ended: Set<Int>) -> Bool {
@@ -143,6 +160,16 @@ pub fn Offers.holdings(self, ended: Set<Int>) -> Holdings {
     }
   }
 
+  // A contract that still costs something after all its discounts loses none of them to a ring.
+  claim every item in @home.items {
+    every discount_id: Int {
+      if result.left_off.has((item.id, discount_id)) {
+        item.terms is :contract(contract)
+          and 0 < contract.monthly_cents <= cents_if_no_ring(contract, result)
+      }
+    }
+  }
+
   // Whatever comes with something else that the family pays for, at any depth, is free.
   claim every chain: List<Item> {
     if is_chain(chain, @home.items, @month) and chain is [first, .., last] {
@@ -168,7 +195,7 @@ pub fn Offers.holdings(self, ended: Set<Int>) -> Holdings {
     if is_chain(chain, @home.items, @month) and chain.size > 0 { chain_brings(self, chain) }
   }
 
-  var holdings = Holdings { month: @month, ended, rebought: Set(), held: Set() }
+  var holdings = Holdings { month: @month, ended, rebought: Set(), held: Set(), left_off: Set() }
   for at, item in @home.items {
     invariant @is_consistent(holdings)
     invariant holdings.rebought.is_empty()
@@ -194,7 +221,7 @@ pub fn Offers.holdings(self, ended: Set<Int>) -> Holdings {
     }
   }
 
-  holdings
+  holdings.without(@rings.left_off(holdings))
 }
 
 // What's held has all of its perks, and leads back to something that's paid for.
@@ -238,7 +265,7 @@ spec fn Holdings.pays_for_none(self, ids: Set<Int>, items: [Item]) -> Bool {
 }
 
 // The family pays for none of the items in `ring`, and they rely on one another.
-spec fn is_unpaid_ring(
+pub spec fn is_unpaid_ring(
   ring: Set<Int>,
   items: [Item],
   month: YearMonth,
@@ -256,18 +283,35 @@ spec fn is_unpaid_ring(
 
 // It's a contract whose bill is nothing, though its introductory offers and the discounts that have
 // a source outside `ring` don't cover its price.
-spec fn is_free_only_through(ring: Set<Int>, item: Item, holdings: Holdings) -> Bool {
+pub spec fn is_free_only_through(ring: Set<Int>, item: Item, holdings: Holdings) -> Bool {
   :contract(contract) = item.terms else return false
   from_outside = contract.discounts.sum(discount => {
-    condition = discount.condition
-    if condition.is_on_offer(holdings.month)
-        and any source in condition.sources { source == item.id or not ring.has(source) } {
+    cents_from_outside(ring, item.id, contract.monthly_cents, discount, holdings.month)
+  })
+
+  holdings.standing(item) is :paid
+    and from_outside < contract.monthly_cents <= discounts_earned(item.id, contract, holdings)
+}
+
+pub spec fn cents_from_outside(
+  ring: Set<Int>,
+  contract_id: Int,
+  price: Cents,
+  discount: Discount,
+  month: YearMonth,
+) -> Int {
+  condition = discount.condition
+  is_outside = any source in condition.sources { source == contract_id or not ring.has(source) }
+  if is_outside and condition.is_on_offer(month) { cents_off(discount.reduction, price) } else { 0 }
+}
+
+// What would come off a contract if none of its discounts were left off.
+pub spec fn cents_if_no_ring(contract: Contract, holdings: Holdings) -> Int {
+  contract.discounts.sum(discount => {
+    if holdings.meets(discount.condition) {
       cents_off(discount.reduction, contract.monthly_cents)
     } else {
       0
     }
   })
-
-  holdings.standing(item) is :paid
-    and from_outside < contract.monthly_cents <= discounts_earned(contract, holdings)
 }

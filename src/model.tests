@@ -139,7 +139,9 @@ pub fn rank(items: [Item], start: YearMonth) -> Ranking {
 }
 
 // How many contracts are billed to end a ring in the first month, if nothing is canceled.
-pub fn count_billed(items: [Item], start: YearMonth) -> Int { cheapest(items, [], start, 0).billed.size }
+pub fn count_billed(items: [Item], start: YearMonth) -> Int {
+  cheapest(items, [], start, 0).billed.size
+}
 
 // ## One month
 
@@ -181,11 +183,13 @@ fn cheapest(items: [Item], canceled: [Int], start: YearMonth, elapsed: Int) -> W
 }
 
 fn World.cost_of_replacements(self) -> Int {
-  @items.filter(item => @bought.has(item.id)).sum(item => Int(item.replacement?.monthly_cents else 0))
+  @items
+    .filter(item => @bought.has(item.id))
+    .sum(item => Int(item.replacement?.monthly_cents else 0))
 }
 
-// Chooses some of the free contracts to bill, so that all the others lead back. The dearer and newer ones
-// have the higher bits, so counting up spares those wherever it can.
+// Chooses some of the free contracts to bill, so that all the others lead back. The dearer and
+// newer ones have the higher bits, so counting up spares those wherever it can.
 fn World.choose_billed(self) -> List<Int> {
   free = @items.filter(item => @would_be_free(item)).sorted_by(full_price)
   for choice in 0..(1 << free.size) {

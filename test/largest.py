@@ -141,6 +141,43 @@ def check_longest_replies(family, contracts, perks):
     assert [(entry["id"], len(entry["unpriced"])) for entry in blocked] == [(contracts[0], PERKS)]
 
 
+def check_rings(family):
+    """Every contract is free. A third are rings by themselves, and the cheapest of those backs a
+    chain of all the rest, which is also a ring, and in the order that's slowest to follow."""
+    rings = CONTRACTS // 3
+    contracts = ids(family.fill("/contracts", CONTRACTS, lambda made: {
+        "monthly_cents": 1000 + len(made),
+    }))
+    prices = range(1000, 1000 + CONTRACTS)
+
+    def perk(made):
+        if len(made) < rings:
+            return {"sources": [contracts[len(made)]]}
+        return {"sources": contracts[-1:] + ids(made[rings:])[1 - SOURCES:]}
+
+    perks = ids(family.fill("/perks", PERKS, perk))
+
+    # This one has to be bought, so that even the last item is paid for.
+    replacement = {"monthly_cents": 0, "keeps_perks": True}
+    last = {"name": NAME, "sources": perks[-1:], "replacement": replacement}
+    family.send(204, "PUT", f"/perks/{perks[-1]}", last)
+    family.send(204, "PUT", f"/marks/{perks[-1]}", {"need": "used"})
+
+    def discount(made):
+        at = len(made) % CONTRACTS
+        previous = contracts[0 if at == rings else at - 1]
+        sources = [perks[at]] if at < rings else [previous] + perks[-SOURCES:-1]
+        return {"contract_id": contracts[at], "percent_off": 34, "sources": sources}
+
+    family.fill("/discounts", DISCOUNTS, discount)
+    comparison = family.timed_get(f"/comparison?cancel={contracts[0]}")
+    assert comparison["if_kept_cents"] == 12 * sum(prices[:rings])
+    assert comparison["saving_cents"] == 12 * (prices[0] - prices[rings])
+    ranking = family.timed_get("/ranking")
+    expected = [(contracts[at], 12 * prices[at]) for at in reversed(range(1, rings))]
+    assert [(entry["id"], entry["saving_cents"]) for entry in ranking["worthwhile"]] == expected
+
+
 server = start()
 try:
     family = Family()
@@ -152,6 +189,7 @@ try:
     server = start()
     check_savings(family, contracts)
     check_longest_replies(family, contracts, perks)
+    check_rings(Family())
 finally:
     server.kill()
     server.wait()
