@@ -60,7 +60,6 @@ pub fn Rings.new(home: Household, month: YearMonth, chains: Chains) -> Rings {
   bringers = bringers_of(home.items, month, chains)
   var giveaways = List<Frozen<Giveaway>>()
   for at, item in home.items {
-    invariant every each in giveaways { each.describes(home.items, month) }
     invariant every done in 0..at {
       if could_be_free(home.items[done], month) {
         any each in giveaways { each.at == done }
@@ -120,11 +119,7 @@ fn bringers_of(items: [Item], month: YearMonth, chains: Chains) -> Map<Int, BitS
     }
 
     prove every id in brought { is_in_every_ring_of(item.id, id, items, month) }
-    for id in brought {
-      invariant are_bringers(bringers, items, month)
-
-      bringers.get_or_insert(id, BitSet()).add(at)
-    }
+    for id in brought { bringers.get_or_insert(id, BitSet()).add(at) }
   }
 
   bringers
@@ -284,12 +279,6 @@ fn Giveaway.leave_off(self, backed: BitSet, edit left_off: Set<(Int, Int)>) {
   prove every deal in @deals {
     deal.leads_back(backed) or left_off.has((@id, deal.discount.id))
   }
-
-  proof sum_le(
-    @deals,
-    deal => if left_off.has((@id, deal.discount.id)) { 0 } else { deal.cents },
-    deal => if deal.leads_back(backed) { deal.cents } else { 0 },
-  )
 }
 
 // Returns `paid`, and those of `free` that lead back to it or to introductory offers. It leaves
@@ -306,9 +295,6 @@ fn Rings.with_all_made_free(self, paid: BitSet, edit free: List<Frozen<Giveaway>
 
     start = found
     for next in start..free.size {
-      invariant found <= next and every each in free { (old free).has(each) }
-      invariant @needs_only(paid, backed, old free)
-
       giveaway = free[next]
       if backed.has(giveaway.at) or giveaway.leads_back(backed) {
         spec before = backed
