@@ -104,9 +104,10 @@ contract. This holds in both years, and a discount that's left off only because 
 in `lost_discounts`. A contract that still costs something after all its discounts keeps them all.
 
 Where rings overlap or feed one another, the free contracts are settled one at a time, from the highest
-full price to the lowest, and in a tie the newest first. Each stays free if it would lead back with all
-those after it paid for. Otherwise it's billed. So a contract is billed only if it's the cheapest in
-some ring, and never if the other billed contracts make it free.
+full price to the lowest, and in a tie the newest first. Each stays free if it would lead back,
+counting as paid for those already billed and all that aren't settled yet. Otherwise it's billed. So a
+contract is billed only if it's the cheapest in some ring, and never if the other billed contracts make
+it free.
 
 ## What's proved
 These hold for any records. Each proof starts once the records have been read from the database, and
@@ -122,9 +123,10 @@ numbers are those of the rules in NOTES.md. They cover only the twelve months th
 - A perk that comes with a running contract, or with a replacement that keeps its perks, is free at any
   depth, and so is never replaced (5). Of used perks whose replacements would bring one another back,
   only the cheapest is bought.
-- A month's bill is the sum of its lines. It comes to the running contracts less their discounts, and
-  never less than nothing for any, plus the replacements and the exit fees due. Each line has the right
-  name, kind, price and discount, and each running contract and replacement has one. (src/bills.stet)
+- A month's bill is the sum of its lines. It comes to the running contracts less the discounts that
+  they keep, and never less than nothing for any, plus the replacements and the exit fees due. Each line
+  has the right name, kind, price and discount, and each running contract and replacement has one.
+  (src/bills.stet)
 - The stated saving is the difference between the two years' bills, and the sum of the twelve months'
   savings, to the cent (3). (src/comparison.stet)
 - A saving is stated if, and only if, the family still has or replaces each essential in every month
@@ -164,5 +166,5 @@ a mark to another family's record or member. Tests see that it does.
   the database has already begun may still be saved.
 - That generated requests get no 500, and that writes which race can't pass a quota, or delete a
   source or something essential.
-- The quotas, and that records outlast a crash. At every quota, a ranking takes about 0.4 s, or up to
+- The quotas, and that records outlast a crash. At every quota, a ranking takes about 0.4 s, or about
   1 s if every contract is free (test/largest.py).

@@ -17,7 +17,7 @@ import ./perks
 import ./ranking
 
 pub fn add_routes(edit router: http.Router<Bearer>) {
-  // The largest family's ranking takes up to 1 s. Nearly all of that is in `compute`, so other
+  // The largest family's ranking takes about 1 s. Nearly all of that is in `compute`, so other
   // requests don't wait for it.
   router.with(http.Options { cpu: 5s }, group => {
     group.read("GET /families/:family/comparison", compare)
