@@ -17,14 +17,26 @@ There are none.
    my marks.
 8. Once my token is replaced or I'm removed, it's refused, even in a request that was still being sent.
 9. A write that's retried under its idempotency key isn't done twice.
+10. No other allowed choice of contracts and months saves more than the plan. We're refused rather than
+    given a guess.
+11. Comparing the plan's notices gives the same bills and saving, to the cent.
+12. The plan never takes away an essential without a priced replacement, nor anything else that we use
+    unless we said that it may.
 
 ## Other rules
 - Every contract is billed monthly, and all of a family's amounts are in one currency.
 - Months are those of UTC. A `start` may be in the past, and still uses today's records.
-- Only twelve months are compared. With a year's notice, a contract's exit fee isn't counted, and an
-  essential that goes with it isn't named.
+- Only twelve months are compared. With a year's notice, a plain `cancel` doesn't count a contract's exit
+  fee, or name an essential that goes with it. Naming any month for that contract gets 400, even the
+  first, and the plan never cancels it.
+- The plan looks no further than its year either. It may cancel something in the last month for a small
+  gain, though that costs more in the year after.
+- `may_lose` can name something that nobody uses, which changes nothing. It covers only what it names,
+  and not the perks that come with that. A contract can be in both `keep` and `may_lose`.
+- A contract counts toward a group's ten even if the plan couldn't cancel it, unless it's in `keep`. One
+  that's in `keep` still joins its group together.
 - A cancellation is worthwhile if it's of one contract, and saves at least a cent over the year.
-  Several contracts can be compared at once, but combinations aren't ranked.
+  Several contracts can be compared at once, but combinations and later months aren't ranked.
 - If something that's only used would be lost with no priced replacement, the saving is still stated
   and ranked, and names it as given up.
 - A replacement is paid for in each month that the item is missing, and gets no discounts.
