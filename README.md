@@ -51,7 +51,7 @@ bearer `token`. Every other path is under `/families/FAMILY_ID`, and needs a mem
 | `POST /contracts`, `/perks`, `/discounts` | A parent | Adds one, and returns its `id` |
 | `PUT` or `DELETE` one of those, at `/ID` | A parent | Replaces or deletes it. Deleting what's marked essential needs `?even_if_essential=true` |
 | `PUT /marks/ID` | Anyone | Sets their own `need` for a contract or a perk: `unused`, `used` or `essential`. The family's strongest mark counts |
-| `GET /comparison?cancel=ID` | Anyone | Compares the year with and without a contract. Repeat `cancel` for several |
+| `GET /comparison?cancel=ID` | Anyone | Compares the year with and without a contract. Repeat `cancel` for several, and write `cancel=ID@2027-05` to give notice later |
 | `GET /ranking` | Anyone | Ranks the contracts by what canceling each would save |
 
 - **A contract** has `name`, `monthly_cents`, [`notice_months`], [`exit_fee_cents`],
@@ -74,6 +74,11 @@ with no priced replacement, in a month when you'd otherwise have it, the reply i
 as `unpriced`. A ranking has the `worthwhile` cancellations, best first, and those that are `blocked`
 in that way. Their savings don't add up, since two contracts may share a perk, so compare them together
 before you cancel both.
+
+With `cancel=12@2027-05`, notice on contract 12 is given as May starts, and its notice months count from
+then. The two forms can be mixed, and the plain one means the first month. The reply is a 400 if a month
+is before the year, if the contract's first unbilled month would be after it, or if one contract is given
+two different months.
 
 A ranking has `running_out` too. It warns of each essential with no priced replacement that's missing
 in some month of the year even if you cancel nothing. It has the oldest record first, each as `id`,

@@ -8,6 +8,9 @@ import ./household { Household, Item, Need }
 
 pub data Named is Json { id: Int, name: Text }
 
+// One of the year's months, as the number of months before it.
+pub type Elapsed = Int where 0 <= it < 12
+
 // An item that the family has in this month if it cancels nothing, and otherwise doesn't.
 pub data Loss is Json { id: Int, name: Text, need: Need, is_replaced: Bool }
 
@@ -81,8 +84,8 @@ fn running_out_in(items: [Item], kept: [Holdings]) -> List<RunningOut> {
   })
 }
 
-// `canceled` has the ids of the contracts on which notice is given as the year starts.
-pub fn Year.compare(self, canceled: Set<Int>) -> Outcome {
+// `canceled` has some contracts' ids, each with the month at whose start it's given notice.
+pub fn Year.compare(self, canceled: Map<Int, Elapsed>) -> Outcome {
   // A saving is stated if, and only if, the cancellation takes away nothing essential in any month.
   claim (result is :compared(_)) == every elapsed, offers in @months {
     keeps_essentials(@home.items, @kept[elapsed], holdings_after(offers, canceled, elapsed))
@@ -193,34 +196,37 @@ fn note_lost_essentials(edit lost: Set<Named>, items: [Item], before: Holdings, 
   }
 }
 
-fn holdings_after(offers: Offers, canceled: Set<Int>, elapsed: Int) -> Holdings {
+fn holdings_after(offers: Offers, canceled: Map<Int, Elapsed>, elapsed: Int) -> Holdings {
   // Only what's canceled stops being paid for, and only once its notice is over.
   claim every item in offers.home.items {
     if item.terms is :contract(contract) {
       (result.standing(item) is :paid)
-        == (not canceled.has(item.id) or elapsed < contract.notice_months)
+        == not (canceled.get(item.id) is some(given) and given + contract.notice_months <= elapsed)
     }
   }
 
-  offers.holdings(with_notice(offers.home.items, canceled, notice => notice <= elapsed))
+  offers.holdings(with_end(offers.home.items, canceled, end => end <= elapsed))
 }
 
-fn leaving(items: [Item], canceled: Set<Int>, elapsed: Int) -> Set<Int> {
+fn leaving(items: [Item], canceled: Map<Int, Elapsed>, elapsed: Int) -> Set<Int> {
   claim every id: Int {
     result.has(id) == any item in items {
       item.id == id
-        and canceled.has(id)
+        and canceled.get(id) is some(given)
         and item.terms is :contract(contract)
-        and contract.notice_months == elapsed
+        and given + contract.notice_months == elapsed
     }
   }
 
-  with_notice(items, canceled, notice => notice == elapsed)
+  with_end(items, canceled, end => end == elapsed)
 }
 
-fn with_notice(items: [Item], canceled: Set<Int>, fits: fn(Int) -> Bool) -> Set<Int> {
+// The canceled contracts whose first unbilled month fits.
+fn with_end(items: [Item], canceled: Map<Int, Elapsed>, fits: fn(Int) -> Bool) -> Set<Int> {
   ending = items.filter(item => {
-    canceled.has(item.id) and item.terms is :contract(contract) and fits(contract.notice_months)
+    canceled.get(item.id) is some(given)
+      and item.terms is :contract(contract)
+      and fits(given + contract.notice_months)
   })
 
   Set.of(ending.map(item => item.id))

@@ -4,9 +4,13 @@ import ./model
 import ./samples { contract, discounted, essential, january, month, perk, priced, used, with_terms }
 
 fn outcome(canceled: [Int], items: List<Item>, start: YearMonth = january()) -> Outcome {
+  outcome_with(canceled.map(id => model.Cancel { id }), items, start)
+}
+
+fn outcome_with(canceled: [model.Cancel], items: List<Item>, start: YearMonth) -> Outcome {
   home = Household { items }
   year = Year(home, start) else panic("that year is in the calendar")
-  year.compare(Set.of(canceled))
+  year.compare(Map.of(canceled, cancel => (cancel.id, Elapsed(cancel.wait))))
 }
 
 fn compared(canceled: [Int], items: List<Item>) -> Comparison {
@@ -50,6 +54,20 @@ test "a contract and its perks last through the notice, and the fee is paid once
   comparison = compared([1], [gym, priced(used(perk(2, [1])), 30)])
   expect savings(comparison) == [0, 0, -430, 70, 70, 70, 70, 70, 70, 70, 70, 70]
   expect comparison.saving_cents == 200
+}
+
+test "a later notice counts from its own month, and so does the fee" {
+  gym = with_terms(contract(1, 100), terms => {
+    terms.notice_months = 2
+    terms.exit_fee_cents = 500
+    terms.exit_fee_last_month = month("2027-06")
+  })
+
+  items: List<Item> = [gym, priced(used(perk(2, [1])), 30)]
+  expect outcome_with([model.Cancel { id: 1, wait: 3 }], items, january()) is :compared(sooner)
+    and savings(sooner) == [0, 0, 0, 0, 0, -430, 70, 70, 70, 70, 70, 70]
+  expect outcome_with([model.Cancel { id: 1, wait: 4 }], items, january()) is :compared(later)
+    and savings(later) == [0, 0, 0, 0, 0, 0, 70, 70, 70, 70, 70, 70]
 }
 
 test "a notice of a year saves nothing in that year" {
@@ -126,8 +144,10 @@ test "the whole comparison is that of a plain model, from any month" (seed: sim.
   for _ in 0..100 {
     start = model.any_start(edit rng)
     items = model.any_items(edit rng, start)
-    canceled = items.filter(item => item.id == 0 or rng.chance(0.3)).map(item => item.id)
-    expect outcome(canceled, items, start).json()
+    canceled = items
+      .filter(item => item.id == 0 or rng.chance(0.3))
+      .map(item => model.any_cancel(edit rng, item.id))
+    expect outcome_with(canceled, items, start).json()
       == json.encode(model.compare(items, canceled, start))
   }
 }
@@ -137,8 +157,8 @@ test "and so is one with rings of free contracts" (seed: sim.Seed) {
   for _ in 0..100 {
     start = model.any_start(edit rng)
     items = model.any_rings(edit rng, start)
-    canceled = items.filter(_ => rng.chance(0.2)).map(item => item.id)
-    expect outcome(canceled, items, start).json()
+    canceled = items.filter(_ => rng.chance(0.2)).map(item => model.any_cancel(edit rng, item.id))
+    expect outcome_with(canceled, items, start).json()
       == json.encode(model.compare(items, canceled, start))
   }
 }

@@ -177,13 +177,25 @@ pub fn Family.check_savings(self, edit rng: Rng) {
 
   contracts = @contract_ids()
   first = rng.choice(contracts) else return
-  canceled = contracts.filter(id => id == first or rng.chance(0.3))
-  reply = asker.get("/comparison?start={@start}{canceled.map(id => "&cancel={id}").join("")}")
+  canceled =
+    contracts.filter(id => id == first or rng.chance(0.3)).map(id => model.any_cancel(edit rng, id))
+  query = canceled.map(cancel => "&cancel={@written(cancel)}").join("")
+  reply = asker.get("/comparison?start={@start}{query}")
+  if canceled.any(cancel => cancel.wait > 0 and not model.ends_in_year(items, cancel)) {
+    expect reply.status() == 400
+    return
+  }
+
   match model.compare(items, canceled, @start) {
     :compared(comparison) => expect (reply.status(), reply.body) == (200, json.encode(comparison))
     :unpriced(unpriced) =>
       expect (reply.status(), reply.json_at("unpriced")) == (409, json.encode(unpriced))
   }
+}
+
+fn Family.written(self, cancel: model.Cancel) -> Text {
+  if cancel.wait == 0 { return "{cancel.id}" }
+  "{cancel.id}@{@start.plus_months(cancel.wait) else panic("the year is in the calendar")}"
 }
 
 pub fn Family.check_listings(self) {

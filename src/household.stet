@@ -76,3 +76,10 @@ pub data Household { items: List<Item> }
   where every i in 0..items.size {
     every j in 0..items.size { i == j or items[i].id != items[j].id }
   }
+
+pub fn Household.item(self, id: Int) -> read Item? { @items.first_where(item => item.id == id) }
+
+pub fn Household.contract(self, id: Int) -> read Contract? {
+  :contract(contract) = (try @item(id)).terms else return none
+  contract
+}

@@ -656,6 +656,73 @@ test "only the family's own contracts can be canceled, in a year that exists" {
   })
 }
 
+// ## Giving notice later
+
+fn Person.compare(self, query: Str) -> Reply { @get("/comparison?start=2027-02&{query}") }
+
+fn Person.add_contract(self, name: Str, monthly_cents: Int, terms: Str = "") -> Int {
+  more = if terms.is_empty() { "" } else { ",{terms}" }
+  @add("/contracts", "'name':'{name}','monthly_cents':{monthly_cents}{more}")
+}
+
+fn Person.add_tv(self, notice_months: Int, fee_cents: Int, fee_last_month: Str) -> Int {
+  fee = "'exit_fee_cents':{fee_cents},'exit_fee_last_month':'{fee_last_month}'"
+  @add_contract("TV", 2000, "'notice_months':{notice_months},{fee}")
+}
+
+test "waiting a month avoids a fee, which the ranking doesn't try" {
+  with_server(() => {
+    ann = sign_up("ann")
+    tv = ann.add_tv(0, 30_000, "2027-02")
+    expect ann.compare("cancel={tv}").int_at("saving_cents") == -6000
+    expect ann.compare("cancel={tv}@2027-03").int_at("saving_cents") == 22_000
+    expect ann.compare("cancel={tv}%402027-03").int_at("saving_cents") == 22_000
+    expect ann.compare("cancel={tv}&cancel={tv}@2027-02").body == ann.compare("cancel={tv}").body
+    expect ann.ranking().json_at("worthwhile") == "[]"
+  })
+}
+
+test "notice is given in one month, from which the contract ends within the year" {
+  with_server(() => {
+    ann = sign_up("ann")
+    tv = ann.add_tv(2, 6000, "2027-06")
+    expect ann.compare("cancel={tv}@2027-11").int_at("saving_cents") == 2000
+    expect ann.compare("cancel={tv}@2027-11&cancel={tv}@2027-11").int_at("saving_cents") == 2000
+    for month in ["2027-12", "2027-01", "2027-13", "9999-12", "2027-3", "2027-03@2027-03", ""] {
+      expect ann.compare("cancel={tv}@{month}").status() == 400
+    }
+
+    for query in [
+      "cancel={tv}&cancel={tv}@2027-03",
+      "cancel={tv}@2027-03&cancel={tv}",
+      "cancel={tv}@2027-03&cancel={tv}@2027-04",
+      "cancel={tv + 1}@2027-03",
+      "cancel=@2027-03",
+      "cancel=",
+    ] {
+      expect ann.compare(query).status() == 400
+    }
+
+    lease = ann.add_contract("Lease", 100, "'notice_months':12")
+    expect ann.compare("cancel={lease}").int_at("saving_cents") == 0
+    expect ann.compare("cancel={lease}@2027-02").status() == 400
+  })
+}
+
+test "a later notice is refused until the essential has run out" {
+  with_server(() => {
+    ann = sign_up("ann")
+    plans = ann.add_plans("'last_month':'2027-10'")
+    early = ann.compare("cancel={plans.phone}@2027-10")
+    expect early.status() == 409
+    expect early.json_at("unpriced") == list_of(["'id':{plans.cloud},'name':'Cloud'"])
+    expect ann.compare("cancel={plans.gym}&cancel={plans.phone}@2027-11").int_at("saving_cents")
+      == 72_000
+  })
+}
+
+// ## Drawn families
+
 // Two families take turns, so each also shows that the other's records don't reach its replies.
 test "drawn families get the model's answers, as their records and marks change" (seed: sim.Seed) {
   set_time_limit(2m)
@@ -770,7 +837,11 @@ fn set_up_family(name: Str) -> Customer {
   }
 
   for member in [copy parent, copy child] { member.mark(video, "used") }
-  for path in ["/comparison?cancel={phone}&start=2027-04", "/ranking?start=2027-04"] {
+  for path in [
+    "/comparison?cancel={phone}&start=2027-04",
+    "/comparison?cancel={phone}@2027-06&start=2027-04",
+    "/ranking?start=2027-04",
+  ] {
     expect parent.get(path).status() == 200
   }
 
@@ -827,6 +898,10 @@ test "no reply to another family depends on what's in ours" {
   two_worlds.run(with_server, worlds => {
     (ann, zed) = (sign_up("ann"), sign_up("zed"))
     (ours, theirs) = (ann.add_bundle(), zed.add_bundle())
+
+    // The test can't make up a `cancel`. With none to copy, it tries every word in every input at
+    // once.
+    expect ann.get("/comparison?cancel={ours.phone}").status() == 200
     _ = worlds.secretly_either(
       owner: ann.client,
       outsiders: [zed.client, anonymous()],
@@ -840,6 +915,7 @@ test "no reply to another family depends on what's in ours" {
 
     for id in [ours.phone, ours.delivery] {
       _ = zed.get("/comparison?cancel={theirs.phone}&cancel={id}")
+      _ = zed.get("/comparison?cancel={id}@2028-03")
       _ = zed.post("/perks", object("'name':'Probe','sources':[{id}]"))
       _ = zed.put("/marks/{id}", object("'need':'used'"))
       for path in ["/contracts", "/perks"] { _ = zed.delete("{path}/{id}") }

@@ -48,8 +48,11 @@ pub data Ranking is Json {
   running_out: List<RunningOut>,
 }
 
+// Notice on a contract, which is given once this many of the year's months have passed.
+pub data Cancel { id: Int, wait: Int = 0 }
+
 // The older of two items is the one that's earlier in `items`.
-pub fn compare(items: [Item], canceled: [Int], start: YearMonth) -> Outcome {
+pub fn compare(items: [Item], canceled: [Cancel], start: YearMonth) -> Outcome {
   var year = Comparison { running_out: running_out(items, start) }, unpriced = List<Named>()
   for elapsed in 0..12 {
     before = cheapest(items, [], start, elapsed)
@@ -68,6 +71,14 @@ pub fn compare(items: [Item], canceled: [Int], start: YearMonth) -> Outcome {
   }
 
   if unpriced.is_empty() { :compared(year) } else { :unpriced(unpriced) }
+}
+
+pub fn ends_in_year(items: [Item], cancel: Cancel) -> Bool {
+  items.any(item => {
+    item.id == cancel.id
+      and item.terms is :contract(contract)
+      and cancel.wait + contract.notice_months <= 11
+  })
 }
 
 fn running_out(items: [Item], start: YearMonth) -> List<RunningOut> {
@@ -116,7 +127,7 @@ fn compare_month(before: World, after: World) -> Month {
 pub fn rank(items: [Item], start: YearMonth) -> Ranking {
   var worthwhile = List<Worthwhile>(), blocked = List<Blocked>()
   for item in items.filter(item => item.terms is :contract(_)) {
-    match compare(items, [item.id], start) {
+    match compare(items, [Cancel { id: item.id }], start) {
       :unpriced(unpriced) => blocked.push(Blocked { id: item.id, name: item.name, unpriced })
       :compared(year) => if year.saving_cents >= 1 {
         place = worthwhile.count(older => {
@@ -147,7 +158,7 @@ pub fn count_billed(items: [Item], start: YearMonth) -> Int {
 
 type World {
   items: [Item],
-  canceled: [Int],
+  canceled: [Cancel],
   start: YearMonth,
   elapsed: Int,
   bought: List<Int>,
@@ -166,7 +177,7 @@ fn chosen(items: [Item], choice: Int) -> List<Int> {
 
 // Finds the cheapest way to have all that the family wants and has a price for. In a tie it buys
 // the fewest things, and then the oldest.
-fn cheapest(items: [Item], canceled: [Int], start: YearMonth, elapsed: Int) -> World {
+fn cheapest(items: [Item], canceled: [Cancel], start: YearMonth, elapsed: Int) -> World {
   wanted = items.filter(item => item.need != :unused and item.replacement is not none)
   var enough = List<(Int, List<Int>)>()
   for choice in 0..(1 << wanted.size) {
@@ -221,7 +232,14 @@ fn World.is_over(self, last: YearMonth?) -> Bool {
 }
 
 fn World.is_paying(self, id: Int, contract: Contract) -> Bool {
-  not @canceled.has(id) or @elapsed < contract.notice_months
+  since = @months_since_notice(id) else return true
+  since < contract.notice_months
+}
+
+// It's negative while the notice is still to come.
+fn World.months_since_notice(self, id: Int) -> Int? {
+  cancel = try @canceled.first_where(each => each.id == id)
+  @elapsed - cancel.wait
 }
 
 fn World.item(self, id: Int) -> Item {
@@ -290,7 +308,7 @@ fn World.bill(self) -> Bill {
         lines.push(line(item, "contract", cents, contract.monthly_cents - cents))
       }
 
-      is_leaving = @canceled.has(item.id) and @elapsed == contract.notice_months
+      is_leaving = @months_since_notice(item.id) == Int(contract.notice_months)
       if is_leaving
           and contract.exit_fee_cents != 0
           and not @is_over(contract.exit_fee_last_month) {
@@ -394,6 +412,11 @@ pub fn any_start(edit rng: random.Rng) -> YearMonth {
   if rng.chance(0.05) { return YearMonth { year: 9999, month: 1 } }
   if rng.chance(0.05) { return YearMonth { year: 1, month: 12 } }
   first.plus_months(rng.below(48)) else panic("that's in the calendar")
+}
+
+// Half of these are given at once, and the rest in any month.
+pub fn any_cancel(edit rng: random.Rng, id: Int) -> Cancel {
+  Cancel { id, wait: if rng.chance(0.5) { 0 } else { rng.below(12) } }
 }
 
 pub fn any_need(edit rng: random.Rng) -> Need {

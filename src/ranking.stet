@@ -1,7 +1,7 @@
 // Ranks the contracts by what canceling each one, by itself, would save in the coming year.
 
 import json { Json }
-import ./comparison { Named, Outcome, RunningOut, Year }
+import ./comparison { Elapsed, Named, Outcome, RunningOut, Year }
 import ./household { Item }
 
 pub data Worthwhile is Json { id: Int, name: Text, saving_cents: Int, given_up: List<Named> }
@@ -68,7 +68,7 @@ pub fn rank(year: Year) -> Ranking {
     invariant blocked.all_distinct(entry => entry.id)
 
     if item.terms is not :contract(_) { continue }
-    match year.compare(Set.of([item.id])) {
+    match year.compare(notice_now(item)) {
       :compared(comparison) => if comparison.saving_cents > 0 {
         worthwhile.push(Worthwhile {
           id: item.id,
@@ -85,8 +85,16 @@ pub fn rank(year: Year) -> Ranking {
   Ranking { worthwhile, blocked, running_out: year.running_out }
 }
 
+fn notice_now(item: Item) -> Map<Int, Elapsed> {
+  claim every id: Int {
+    result.get(id) == if id == item.id { some(0) } else { none }
+  }
+
+  Map.of_pairs([(item.id, Elapsed(0))])
+}
+
 spec fn outcome_of(item: Item, year: Year) -> Outcome? {
-  if item.terms is :contract(_) { year.compare(Set.of([item.id])) } else { none }
+  if item.terms is :contract(_) { year.compare(notice_now(item)) } else { none }
 }
 
 spec fn Worthwhile.describes(self, item: Item, year: Year) -> Bool {

@@ -7,7 +7,7 @@ import server/db { Tx }
 import server/http { Request }
 import server/verbs { Verbs }
 import ./access { Bearer, Relative }
-import ./comparison { Named, Outcome, Year }
+import ./comparison { Elapsed, Named, Outcome, Year }
 import ./contracts
 import ./discounts
 import ./household { Condition, Contract, Discount, Household, Item, Need, Terms }
@@ -25,26 +25,73 @@ pub fn add_routes(edit router: http.Router<Bearer>) {
   })
 }
 
+// A contract to give notice on, written as `12` or `12@2027-05`.
+data Cancel { id: Int, month: YearMonth? }
+
+Cancel is Shown {
+  fn text(self) -> Text {
+    if @month is some(month) { "{@id}@{month}" } else { "{@id}" }
+  }
+}
+
+Cancel is FromText {
+  misfit = "must be an id, or an id and a month, as in 12@2027-05"
+
+  fn read(text: Str) -> Cancel? {
+    (before, after) = text.cut('@')
+    id = try before.to_int()
+    month = after else return Cancel { id, month: none }
+    Cancel { id, month: try YearMonth.parse(month) }
+  }
+}
+
 // The access test goes by this type. If `cancel` looked optional, it would try `start` without it.
-type Canceled = List<Int> where not it.is_empty(), "has to name a contract, as in ?cancel=1"
+type Canceled = List<Cancel> where not it.is_empty(), "has to name a contract, as in ?cancel=1"
 
 data Proposal is http.Query { cancel: Canceled, start: YearMonth? = none }
 data Refusal is Json { error: Text, code: Text, unpriced: List<Named> }
 
 fn compare(caller: Relative, request: Request, proposal: Proposal) -> http.Response {
   home = db.snapshot(tx => load(edit tx, caller))
+  start = proposal.start else next_month()
+  canceled = months_of_notice(proposal.cancel, home, start)
+  (status, body) = request.compute(() => encode_outcome(year_from(start, home).compare(canceled)))
+  http.json(status, body)
+}
+
+fn months_of_notice(cancels: [Cancel], home: Household, start: YearMonth) -> Map<Int, Elapsed> {
+  var canceled = Map<Int, Elapsed>()
+  for cancel in cancels {
+    contract = home.contract(cancel.id) else fail error.bad_request(
+      "Only this family's contracts can be canceled.",
+      code: "unknown_contract",
+    )
+
+    given = if cancel.month is some(month) { month_of_notice(contract, month, start) } else { 0 }
+    error.check(
+      canceled.get_or_insert(cancel.id, given) == given,
+      "A contract can only be given notice in one month.",
+      code: "two_months",
+    )
+  }
+
+  canceled
+}
+
+// The contract has to end within the year, so that waiting can't hide a fee or a lost essential.
+fn month_of_notice(contract: Contract, month: YearMonth, start: YearMonth) -> Elapsed {
+  claim succeeds == (0 <= start.months_until(month) < 12 - contract.notice_months)
+  claim if succeeds { result == start.months_until(month) }
+
+  given = start.months_until(month)
+  error.check(given >= 0, "Notice can't be given before the year starts.", code: "month_too_early")
   error.check(
-    proposal.cancel.all(id => home.items.any(item => item.id == id and item.terms is :contract(_))),
-    "Only this family's contracts can be canceled.",
-    code: "unknown_contract",
+    given + contract.notice_months < 12,
+    "With notice in that month, the contract wouldn't end within the year.",
+    code: "month_too_late",
   )
 
-  start = proposal.start else next_month()
-  (status, body) = request.compute(() => {
-    encode_outcome(year_from(start, home).compare(Set.of(proposal.cancel)))
-  })
-
-  http.json(status, body)
+  given
 }
 
 fn encode_outcome(outcome: Outcome) -> (u16, Text) {
