@@ -154,6 +154,27 @@ pub fn count_billed(items: [Item], start: YearMonth) -> Int {
   cheapest(items, [], start, 0).billed.size
 }
 
+// ## Groups
+
+// The ids of all that's joined to this item, in the order of `items`.
+pub fn group_of(items: [Item], id: Int) -> List<Int> {
+  var group = items.filter(item => item.id == id)
+  for _ in items {
+    group = items.filter(item => {
+      group.any(member => member.id == item.id or names(item, member.id) or names(member, item.id))
+    })
+  }
+
+  group.map(item => item.id)
+}
+
+fn names(item: Item, source: Int) -> Bool {
+  match item.terms {
+    :perk(condition) => condition.sources.has(source)
+    :contract(contract) => contract.discounts.any(each => each.condition.sources.has(source))
+  }
+}
+
 // ## One month
 
 type World {
