@@ -1,0 +1,91 @@
+// Chooses the month in which each of a few contracts ends, so that the year costs least.
+//
+// A month's bill depends on which contracts have ended, and not on when they did. So of all the
+// ways to have ended the same ones by some month, only the best can be part of the best year. For
+// ten contracts that leaves 1,024 schedules to carry forward, out of 13 to the tenth power.
+
+import ./comparison { Elapsed }
+import ./household { Cents }
+
+// A contract's first unbilled month. One that isn't canceled has `no_end`, which is latest of all.
+pub type End = Int where 0 <= it <= no_end
+pub const no_end = 12
+
+// For each contract, whether it has ended.
+pub type Ended = List<Bool>
+
+// What one month can cost. Anything that has no price here isn't allowed.
+pub data Prices {
+  fees: List<Cents?>,      // For each contract, what's due if this is its first unbilled month.
+  bills: Map<Ended, Int>,  // These leave out the fees.
+}
+
+// `ends` has the oldest contract's first, and `cents` is the cost of the months so far.
+pub data Schedule { ends: List<End>, cents: Int }
+
+// In a tie, the later end wins, for the oldest contract that the two treat differently.
+fn Schedule.beats(self, other: Schedule) -> Bool {
+  @cents < other.cents or (@cents == other.cents and @ends > other.ends)
+}
+
+// Returns none if no schedule is allowed.
+pub fn cheapest(count: Size, year: [Prices]) -> Schedule? {
+  require year.size == 12, every prices in year { prices.fees.size == count }
+
+  var best = Map<Ended, Schedule>()
+  offer(edit best, Schedule { ends: List.filled(count, End(no_end)), cents: 0 })
+  for month, prices in year {
+    for at, fee in prices.fees {
+      if fee is some(cents) { offer_endings(edit best, at, month, cents) }
+    }
+
+    best = billed(best, prices.bills)
+  }
+
+  var winner: Schedule? = none
+  for _, schedule in best {
+    if winner is some(other) and not schedule.beats(other) { continue }
+    winner = schedule
+  }
+
+  winner
+}
+
+fn offer(edit best: Map<Ended, Schedule>, take schedule: Schedule) {
+  ended = schedule.ends.map(end => end != no_end)
+  if best.get(ended) is some(other) and not schedule.beats(other) { return }
+  best[ended] = schedule
+}
+
+// Offers each schedule in which this contract is still running again, with it ended in this month.
+fn offer_endings(edit best: Map<Ended, Schedule>, at: Size, month: Elapsed, fee: Cents) {
+  for schedule in best.values() {
+    if schedule.ends[at] == no_end {
+      var ends = copy schedule.ends
+      ends[at] = month
+      offer(edit best, Schedule { ends, cents: schedule.cents + fee })
+    }
+  }
+}
+
+// Adds a month's bill to each schedule, and drops those that the month doesn't allow.
+fn billed(best: Map<Ended, Schedule>, bills: Map<Ended, Int>) -> Map<Ended, Schedule> {
+  var allowed = Map<Ended, Schedule>()
+  for ended, schedule in best {
+    if bills.get(ended) is some(cents) {
+      allowed[ended] = Schedule { ..schedule, cents: schedule.cents + cents }
+    }
+  }
+
+  allowed
+}
+
+// Every way that some of this many contracts could have ended.
+pub fn every_ended(count: Size) -> List<Ended> {
+  var all: List<Ended> = [[]]
+  for _ in 0..count {
+    all = all.flat_map(some_ended => [some_ended + [false], some_ended + [true]])
+  }
+
+  all
+}
