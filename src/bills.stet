@@ -50,7 +50,7 @@ fn add_lines(edit lines: List<Line>, item: Item, holdings: Holdings, leaving: Se
       lines.push(line_for(item, :contract, contract.monthly_cents - off, discount_cents: off))
     }
 
-    if leaving.has(item.id) and has_exit_fee(contract, holdings.month) {
+    if leaving.has(item.id) and exit_fee(contract, holdings.month) > 0 {
       lines.push(line_for(item, :exit_fee, contract.exit_fee_cents))
     }
   }
@@ -79,8 +79,9 @@ fn discount_on(id: Int, contract: Contract, holdings: Holdings) -> Cents {
   min(earned, contract.monthly_cents)
 }
 
-fn has_exit_fee(contract: Contract, month: YearMonth) -> Bool {
-  contract.exit_fee_cents > 0 and month <= (contract.exit_fee_last_month else month)
+// What's due if this is the contract's first unbilled month.
+pub fn exit_fee(contract: Contract, month: YearMonth) -> Cents {
+  if month <= (contract.exit_fee_last_month else month) { contract.exit_fee_cents } else { 0 }
 }
 
 // What one item costs the family in a month.

@@ -1,8 +1,9 @@
-// A slow, plain version of the comparison and the ranking, which calls none of the real rules. It
+// A slow, plain version of the comparison, the ranking and the plan, which calls none of the real rules. It
 // walks up from each item where they walk down, and it tries every set of replacements, and of free
 // contracts to bill, where they choose one. It has its own records for the replies, so comparing
 // JSON checks the API's names too.
 
+import format { Flat }
 import json { Json }
 import random
 import time { YearMonth }
@@ -152,6 +153,84 @@ pub fn rank(items: [Item], start: YearMonth) -> Ranking {
 // How many contracts are billed to end a ring in the first month, if nothing is canceled.
 pub fn count_billed(items: [Item], start: YearMonth) -> Int {
   cheapest(items, [], start, 0).billed.size
+}
+
+// ## The plan
+
+pub data Notice is Json { id: Int, name: Text, month: Text, ends: Text, exit_fee_cents: Int }
+pub data Plan is Json { comparison: Flat<Comparison>, notices: List<Notice> }
+
+// Tries every month of notice for every contract, with no regard to groups.
+pub fn plan(items: [Item], keep: [Int], may_lose: [Int], start: YearMonth) -> Plan {
+  // The later that the oldest contract is given notice, the earlier a plan is here, and so on.
+  var plans: List<List<Cancel>> = [[]]
+  for item in items.filter(item => item.terms is :contract(_) and not keep.has(item.id)) {
+    cancels = List.filled_by(12, wait => Cancel { id: item.id, wait }).reversed()
+      .filter(cancel => ends_in_year(items, cancel))
+    plans = plans.flat_map(older => [copy older] + cancels.map(cancel => older + [cancel]))
+  }
+
+  var known = Map<(Int, List<Int>), Int?>(), best = List<Cancel>(), least: Int? = none
+  for canceled in plans {
+    cents = cost_of(items, canceled, may_lose, start, edit known) else continue
+    if least is some(so_far) and so_far <= cents { continue }
+    (best, least) = (canceled, cents)
+  }
+
+  :compared(year) = compare(items, best, start) else panic("that plan was allowed")
+  var notices = List<Notice>()
+  for wait in 0..12 {
+    for cancel in best.filter(each => each.wait == wait) {
+      notices.push(notice_of(items, cancel, year))
+    }
+  }
+
+  Plan { comparison: Flat(year), notices }
+}
+
+// Returns none if the plan isn't allowed. To save time, `known` has the months that were already
+// worked out, by which contracts are past their notice and which have just ended.
+fn cost_of(
+  items: [Item],
+  canceled: [Cancel],
+  may_lose: [Int],
+  start: YearMonth,
+  edit known: Map<(Int, List<Int>), Int?>,
+) -> Int? {
+  var cents = 0
+  for elapsed in 0..12 {
+    stages = items.map(item => {
+      :contract(contract) = item.terms else return -1
+      cancel = canceled.first_where(each => each.id == item.id) else return -1
+      Int((elapsed - cancel.wait - contract.notice_months).sign())
+    })
+
+    cents += try known.get_or_insert_by((elapsed, stages), () => {
+      (before, after) = (cheapest(items, [], start, elapsed), cheapest(items, canceled, start, elapsed))
+      lost = items.filter(item => before.has(item) and not after.has(item))
+      if lost.any(item => item.need != :unused and not may_lose.has(item.id)) { return none }
+      after.bill().total_cents
+    })
+  }
+
+  cents
+}
+
+// Its end and its fee are read from the bills.
+fn notice_of(items: [Item], cancel: Cancel, year: Comparison) -> Notice {
+  item = items.first_where(each => each.id == cancel.id) else panic("that's an item")
+  ends = year.months.first_where(month => {
+    not month.if_canceled.lines.any(each => each.id == item.id and each.charge == "contract")
+  }) else panic("it ends within the year")
+
+  fees = ends.if_canceled.lines.filter(each => each.id == item.id and each.charge == "exit_fee")
+  Notice {
+    id: item.id,
+    name: item.name,
+    month: year.months[cancel.wait].month,
+    ends: ends.month,
+    exit_fee_cents: fees.sum(fee => fee.cents),
+  }
 }
 
 // ## Groups
@@ -438,6 +517,17 @@ pub fn any_start(edit rng: random.Rng) -> YearMonth {
 // Half of these are given at once, and the rest in any month.
 pub fn any_cancel(edit rng: random.Rng, id: Int) -> Cancel {
   Cancel { id, wait: if rng.chance(0.5) { 0 } else { rng.below(12) } }
+}
+
+// Keeps some of the contracts, and all but three at least, since `plan` tries 13 ways for each.
+pub fn any_keep(edit rng: random.Rng, items: [Item]) -> List<Int> {
+  var ids = items.filter(item => item.terms is :contract(_)).map(item => item.id)
+  rng.shuffle(edit ids)
+  ids.split_off(min(ids.size, if rng.chance(0.8) { 3 } else { rng.below(3) }))
+}
+
+pub fn any_may_lose(edit rng: random.Rng, items: [Item]) -> List<Int> {
+  items.filter(item => item.need != :essential and rng.chance(0.3)).map(item => item.id)
 }
 
 pub fn any_need(edit rng: random.Rng) -> Need {
