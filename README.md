@@ -31,10 +31,17 @@ curl -s -X PUT "$home/marks/$delivery" -H "$auth" --json '{"need": "essential"}'
 
 curl -s "$home/comparison?cancel=$internet" -H "$auth" | field saving_cents
 curl -s "$home/ranking" -H "$auth"
+curl -s "$home/plan?start=2027-02" -H "$auth" | field notices
 ```
 
 The internet's bills come to $600 a year, but canceling it saves $300, once the video and the delivery
-are paid for. So the cheaper phone plan ranks first, at $310.
+are paid for. So the cheaper phone plan ranks first, at $310. The plan cancels both, and saves $730,
+which is more than those two added up. Its `notices` are:
+
+```json
+[{"id": 2, "name": "Phone", "month": "2027-02", "ends": "2027-02", "exit_fee_cents": 5000},
+ {"id": 3, "name": "Internet", "month": "2027-02", "ends": "2027-02", "exit_fee_cents": 0}]
+```
 
 ## The API
 Bodies are JSON, amounts are whole cents, and months look like `2027-03`. A field in brackets may be
@@ -53,6 +60,7 @@ bearer `token`. Every other path is under `/families/FAMILY_ID`, and needs a mem
 | `PUT /marks/ID` | Anyone | Sets their own `need` for a contract or a perk: `unused`, `used` or `essential`. The family's strongest mark counts |
 | `GET /comparison?cancel=ID` | Anyone | Compares the year with and without a contract. Repeat `cancel` for several, and write `cancel=ID@2027-05` to give notice later |
 | `GET /ranking` | Anyone | Ranks the contracts by what canceling each would save |
+| `GET /plan` | Anyone | Chooses which contracts to cancel, and when, to save the most. Takes `keep=ID` and `may_lose=ID` |
 
 - **A contract** has `name`, `monthly_cents`, [`notice_months`], [`exit_fee_cents`],
   [`exit_fee_last_month`] and [`replacement`]. Once it's canceled, it's billed and keeps its perks for
@@ -73,7 +81,7 @@ replacement), `running_out` and twelve `months`. Each of those has both bills li
 with no priced replacement, in a month when you'd otherwise have it, the reply is a 409 that lists it
 as `unpriced`. A ranking has the `worthwhile` cancellations, best first, and those that are `blocked`
 in that way. Their savings don't add up, since two contracts may share a perk, so compare them together
-before you cancel both.
+or ask for a plan.
 
 With `cancel=12@2027-05`, notice on contract 12 is given as May starts, and its notice months count from
 then. The two forms can be mixed, and the plain one means the first month. The reply is a 400 if a month
@@ -95,6 +103,26 @@ may include your own. If you don't know which those are, replace everyone's.
 
 A family can have 50 members, 100 contracts, 300 perks and 300 discounts, with 20 sources for each. An
 amount is at most 100,000,000 cents, a notice 1,200 months and a name 100 characters.
+
+## The plan
+The plan chooses contracts to cancel, each with a month of notice that a comparison would accept, so as
+to save the most over the year. It takes away nothing that's used or essential and has no priced
+replacement, in a month when you'd otherwise have it. It takes `start`, and any number of these:
+- `keep=ID` names a contract that it mustn't cancel.
+- `may_lose=ID` names a contract or a perk that you use but could do without. If that has a priced
+  replacement, it's still replaced. An essential gets 400.
+
+The reply is the comparison for those notices, and `notices`. Each has the contract's `id` and `name`,
+the `month` to give notice, `ends` (its first unbilled month) and the `exit_fee_cents` that will be due.
+They're in order of `month`, and then oldest first, and there are none if nothing saves money. Between
+plans that save the same, the oldest contract that they treat differently decides. The later notice
+wins, and not canceling is latest of all.
+
+**A group can have at most 10 contracts that aren't in `keep`.** A perk is linked to its sources, and a
+discounted contract to the discount's sources, whatever their dates and marks. A group is everything
+that's joined by links, in either direction, at any depth. If any has more than 10, the reply is 409
+`too_many_linked`, whose `contracts` has the `id` and `name` of each in those groups that isn't kept,
+oldest first. Keep some of them and ask again. Any other family gets its plan within 10 seconds.
 
 ## Contracts that are free
 In a month when its discounts would bring a contract to $0, it's as free as a perk. So enough of them

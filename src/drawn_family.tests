@@ -198,6 +198,14 @@ fn Family.written(self, cancel: model.Cancel) -> Text {
   "{cancel.id}@{@start.plus_months(cancel.wait) else panic("the year is in the calendar")}"
 }
 
+pub fn Family.check_plan(self, edit rng: Rng) {
+  items = @household()
+  (keep, may_lose) = (model.any_keep(edit rng, items), model.any_may_lose(edit rng, items))
+  options = keep.map(id => "&keep={id}") + may_lose.map(id => "&may_lose={id}")
+  expect @anyone(edit rng).get("/plan?start={@start}{options.join("")}").body
+    == json.encode(model.plan(items, keep, may_lose, @start))
+}
+
 pub fn Family.check_listings(self) {
   for path in ["/contracts", "/perks"] {
     items = @items.filter(item => path_of(item) == path)

@@ -721,6 +721,173 @@ test "a later notice is refused until the essential has run out" {
   })
 }
 
+// ## The plan
+
+// Also sees that comparing the plan's notices gives the same reply, but for those.
+fn Person.plan(self, query: Str = "") -> Reply {
+  reply = @get("/plan?start=2027-02&{query}")
+  expect reply.status() == 200
+  cancels = notices_in(reply).map(notice => "cancel={notice.id}@{notice.month}")
+  if not cancels.is_empty() {
+    compared = @compare(cancels.join("&")).body
+    expect reply.body == "{compared.trim_suffix("}")},\"notices\":{reply.json_at("notices")}}"
+  }
+
+  reply
+}
+
+fn notices_in(plan: Reply) -> List<model.Notice> {
+  json.decode<List<model.Notice>>(plan.json_at("notices"))
+}
+
+// The saving, and each notice's contract and month.
+fn summary_of(plan: Reply) -> (Int, Text) {
+  notices = notices_in(plan).map(notice => "{notice.name} {notice.month}")
+  (plan.int_at("saving_cents"), notices.join(", "))
+}
+
+test "the plan waits for a fee to end, unless paying it saves more" {
+  with_server(() => {
+    for (notice_months, fee, fee_last_month, saving, expected) in [
+      (0, 30_000, "2027-02", 22_000, "'month':'2027-03','ends':'2027-03','exit_fee_cents':0"),
+      (2, 5000, "2027-06", 15_000, "'month':'2027-02','ends':'2027-04','exit_fee_cents':5000"),
+      (2, 6000, "2027-06", 14_000, "'month':'2027-05','ends':'2027-07','exit_fee_cents':0"),
+    ] {
+      ann = sign_up("ann")
+      tv = ann.add_tv(notice_months, fee, fee_last_month)
+      plan = ann.add_member("kit").plan()
+      expect plan.int_at("saving_cents") == saving
+      expect plan.json_at("notices") == list_of(["'id':{tv},'name':'TV',{expected}"])
+    }
+  })
+}
+
+fn Person.add_cents_off(self, contract_id: Int, cents: Int, terms: Str) -> Int {
+  @add("/discounts", "'name':'Deal','contract_id':{contract_id},'cents_off':{cents},{terms}")
+}
+
+test "the plan cancels two contracts that only save money together" {
+  with_server(() => {
+    ann = sign_up("ann")
+    (a, b) = (ann.add_contract("A", 2000), ann.add_contract("B", 2000))
+    for (id, other) in [(a, b), (b, a)] { _ = ann.add_cents_off(id, 1000, "'sources':[{other}]") }
+    expect summary_of(ann.plan()) == (24_000, "A 2027-02, B 2027-02")
+
+    plan = ann.plan("keep={a}")
+    expect summary_of(plan) == (0, "")
+    expect plan.int_at("if_kept_cents") == 24_000 and plan.int_at("if_canceled_cents") == 24_000
+  })
+}
+
+test "the plan only gives up what it may, and never an essential" {
+  with_server(() => {
+    ann = sign_up("ann")
+    (phone, music_plan) = (ann.add_contract("Phone", 4000), ann.add_contract("Music Plan", 1100))
+    terms = "'name':'Music','sources':[{phone},{music_plan}]"
+    music = ann.add("/perks", terms)
+    ann.mark(phone, "used")
+    ann.mark(music, "essential")
+    expect summary_of(ann.plan()) == (13_200, "Music Plan 2027-02")
+
+    plan = ann.plan("may_lose={phone}")
+    expect summary_of(plan) == (48_000, "Phone 2027-02")
+    expect plan.json_at("given_up") == list_of(["'id':{phone},'name':'Phone'"])
+
+    priced = object("{terms},'replacement':{object("'monthly_cents':900")}")
+    expect ann.put("/perks/{music}", priced).status() == 204
+    expect summary_of(ann.plan("may_lose={phone}")) == (50_400, "Phone 2027-02, Music Plan 2027-02")
+    for option in ["may_lose", "keep"] { expect ann.get("/plan?{option}={music}").status() == 400 }
+  })
+}
+
+test "the plan keeps what's free while it's free, and a contract while it pays for itself" {
+  with_server(() => {
+    ann = sign_up("ann")
+    internet = ann.add_contract("Internet", 6000)
+    (phone, video) = (ann.add_contract("Phone", 1000), ann.add_contract("Video", 1500))
+    ann.mark(internet, "used")
+    _ = ann.add_cents_off(internet, 2500, "'sources':[{phone}],'last_month':'2027-07'")
+    _ = ann.add_percent_off("Trial", video, 100, "'sources':[{video}],'last_month':'2027-04'")
+    expect summary_of(ann.plan()) == (19_500, "Video 2027-05, Phone 2027-08")
+    expect ann.compare("cancel={phone}@2027-08&cancel={video}@2027-05").body
+      == json.encode(json.decode<model.Comparison>(ann.plan().body))
+  })
+}
+
+test "the plan keeps a contract until its essential runs out" {
+  with_server(() => {
+    ann = sign_up("ann")
+    plans = ann.add_plans("'last_month':'2027-10'")
+    plan = ann.plan()
+    expect summary_of(plan) == (72_000, "Gym 2027-02, Phone 2027-11")
+    expect plan.json_at("running_out") == plans.cloud_missing_from("2027-11")
+  })
+}
+
+test "the plan knows that a contract doesn't keep itself free" {
+  with_server(() => {
+    ann = sign_up("ann")
+    _ = ann.add_streaming(100)
+    delivery = ann.get("/perks").int_at("perks.0.id")
+    ann.mark(delivery, "used")
+    expect summary_of(ann.plan()) == (54_000, "Internet 2027-02")
+
+    plan = ann.plan("may_lose={delivery}")
+    expect summary_of(plan) == (72_000, "Internet 2027-02, Video 2027-02")
+    expect plan.json_at("given_up") == list_of(["'id':{delivery},'name':'Delivery'"])
+  })
+}
+
+test "a group of eleven is refused until one is kept or unlinked" {
+  with_server(() => {
+    ann = sign_up("ann")
+    linked = List.filled_by(11, _ => ann.add_contract("Linked", 1000))
+    perk = ann.add("/perks", "'name':'Perk','sources':{json.encode(linked)}")
+    ann.mark(perk, "used")
+    others = List.filled_by(20, _ => ann.add_contract("Other", 100))
+
+    refusal = ann.get("/plan?start=2027-02")
+    expect refusal.status() == 409 and refusal.text_at("code") == "too_many_linked"
+    expect refusal.json_at("contracts") == list_of(linked.map(id => "'id':{id},'name':'Linked'"))
+
+    kept = ann.plan("keep={linked[10]}")
+    expect kept.int_at("saving_cents") == 144_000
+    expect notices_in(kept).map(notice => notice.id) == linked[..10] + others
+
+    fewer = object("'name':'Perk','sources':{json.encode(copy linked[..10])}")
+    expect ann.put("/perks/{perk}", fewer).status() == 204
+    cut = ann.plan()
+    expect cut.int_at("saving_cents") == 144_000
+    expect notices_in(cut).map(notice => notice.id) == linked[1..] + others
+  })
+}
+
+test "a plan's options name the family's own records, of the right kind" {
+  with_server(() => {
+    ann = sign_up("ann")
+    expect summary_of(ann.plan()) == (0, "")
+    expect ann.get("/plan").text_at("months.0.month") == "2027-04"
+
+    (ours, theirs) = (ann.add_bundle(), sign_up("zed").add_bundle())
+    deal = ann.get("/discounts").int_at("discounts.0.id")
+    for query in [
+      "keep={ours.phone}&keep={theirs.phone}",
+      "may_lose={ours.phone}&may_lose={theirs.video}",
+      "keep={deal}",
+      "may_lose={deal}",
+      "keep={ours.phone}@2027-05",
+      "may_lose=",
+      "start=9999-02",
+      "start=soon",
+    ] {
+      expect ann.get("/plan?{query}").status() == 400
+    }
+
+    twice = "keep={ours.phone}&keep={ours.phone}&may_lose={ours.phone}&may_lose={ours.video}"
+    expect ann.plan(twice).body == ann.plan("keep={ours.phone}").body
+  })
+}
+
 // ## Drawn families
 
 // Two families take turns, so each also shows that the other's records don't reach its replies.
@@ -734,7 +901,10 @@ test "drawn families get the model's answers, as their records and marks change"
         for _ in 0..10 { family.change(edit rng) }
       }
 
-      for family in families { family.check_savings(edit rng) }
+      for family in families {
+        family.check_savings(edit rng)
+        family.check_plan(edit rng)
+      }
     }
 
     for family in families { family.check_listings() }
@@ -841,6 +1011,7 @@ fn set_up_family(name: Str) -> Customer {
     "/comparison?cancel={phone}&start=2027-04",
     "/comparison?cancel={phone}@2027-06&start=2027-04",
     "/ranking?start=2027-04",
+    "/plan?keep={phone}&may_lose={video}&start=2027-04",
   ] {
     expect parent.get(path).status() == 200
   }
@@ -916,6 +1087,7 @@ test "no reply to another family depends on what's in ours" {
     for id in [ours.phone, ours.delivery] {
       _ = zed.get("/comparison?cancel={theirs.phone}&cancel={id}")
       _ = zed.get("/comparison?cancel={id}@2028-03")
+      for option in ["keep", "may_lose"] { _ = zed.get("/plan?{option}={id}") }
       _ = zed.post("/perks", object("'name':'Probe','sources':[{id}]"))
       _ = zed.put("/marks/{id}", object("'need':'used'"))
       for path in ["/contracts", "/perks"] { _ = zed.delete("{path}/{id}") }

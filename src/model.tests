@@ -1,7 +1,7 @@
-// A slow, plain version of the comparison, the ranking and the plan, which calls none of the real rules. It
-// walks up from each item where they walk down, and it tries every set of replacements, and of free
-// contracts to bill, where they choose one. It has its own records for the replies, so comparing
-// JSON checks the API's names too.
+// A slow, plain version of the comparison, the ranking and the plan, which calls none of the real
+// rules. It walks up from each item where they walk down, and it tries every set of replacements,
+// and of free contracts to bill, where they choose one. It has its own records for the replies, so
+// comparing JSON checks the API's names too.
 
 import format { Flat }
 import json { Json }
@@ -165,7 +165,9 @@ pub fn plan(items: [Item], keep: [Int], may_lose: [Int], start: YearMonth) -> Pl
   // The later that the oldest contract is given notice, the earlier a plan is here, and so on.
   var plans: List<List<Cancel>> = [[]]
   for item in items.filter(item => item.terms is :contract(_) and not keep.has(item.id)) {
-    cancels = List.filled_by(12, wait => Cancel { id: item.id, wait }).reversed()
+    cancels = List
+      .filled_by(12, wait => Cancel { id: item.id, wait })
+      .reversed()
       .filter(cancel => ends_in_year(items, cancel))
     plans = plans.flat_map(older => [copy older] + cancels.map(cancel => older + [cancel]))
   }
@@ -206,7 +208,8 @@ fn cost_of(
     })
 
     cents += try known.get_or_insert_by((elapsed, stages), () => {
-      (before, after) = (cheapest(items, [], start, elapsed), cheapest(items, canceled, start, elapsed))
+      (before, after) =
+        (cheapest(items, [], start, elapsed), cheapest(items, canceled, start, elapsed))
       lost = items.filter(item => before.has(item) and not after.has(item))
       if lost.any(item => item.need != :unused and not may_lose.has(item.id)) { return none }
       after.bill().total_cents

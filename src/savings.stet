@@ -14,6 +14,7 @@ import ./household { Condition, Contract, Discount, Household, Item, Need, Terms
 import ./items { ItemRow }
 import ./marks
 import ./perks
+import ./plan { Advice, Wishes }
 import ./ranking
 
 pub fn add_routes(edit router: http.Router<Bearer>) {
@@ -22,6 +23,7 @@ pub fn add_routes(edit router: http.Router<Bearer>) {
   router.with(http.Options { cpu: 5s }, group => {
     group.read("GET /families/:family/comparison", compare)
     group.read("GET /families/:family/ranking", rank)
+    group.read("GET /families/:family/plan", advise)
   })
 }
 
@@ -111,6 +113,55 @@ fn rank(caller: Relative, request: Request, period: Period) -> http.Response {
   start = period.start else next_month()
   body = request.compute(() => json.encode(ranking.rank(year_from(start, home))))
   http.json(200, body)
+}
+
+data PlanQuery is http.Query {
+  keep: List<Int> = [],
+  may_lose: List<Int> = [],
+  start: YearMonth? = none,
+}
+
+data TooManyLinked is Json { error: Text, code: Text, contracts: List<Named> }
+
+fn advise(caller: Relative, request: Request, query: PlanQuery) -> http.Response {
+  home = db.snapshot(tx => load(edit tx, caller))
+  wishes = checked_wishes(query, home)
+  start = query.start else next_month()
+  (status, body) = request.compute(() => encode_advice(plan.advise(year_from(start, home), wishes)))
+  http.json(status, body)
+}
+
+fn checked_wishes(query: PlanQuery, home: Household) -> Wishes {
+  error.check(
+    query.keep.all(id => home.contract(id) is not none),
+    "Only this family's contracts can be kept.",
+    code: "unknown_contract",
+  )
+
+  for id in query.may_lose {
+    item = home.item(id) else fail error.bad_request(
+      "Only this family's contracts and perks can be given up.",
+      code: "unknown_item",
+    )
+
+    error.check(
+      item.need is not :essential,
+      "What's marked essential can't be given up.",
+      code: "marked_essential",
+    )
+  }
+
+  Wishes { keep: Set.of(query.keep), may_lose: Set.of(query.may_lose) }
+}
+
+fn encode_advice(advice: Advice) -> (u16, Text) {
+  match advice {
+    :planned(planned) => (200, json.encode(planned))
+    :too_many_linked(linked) => {
+      why = "More than {plan.max_linked} contracts are linked. Keep some of them, and ask again."
+      (409, json.encode(TooManyLinked { error: why, code: "too_many_linked", contracts: linked }))
+    }
+  }
 }
 
 // This month's bills are taken to be due already.
