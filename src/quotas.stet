@@ -1,5 +1,5 @@
-// How much one family may store. These also bound the work of a ranking, which test/largest.py
-// times.
+// How much one family may store. These also bound the work of a ranking or a plan, which
+// test/largest.py times.
 
 import error
 

@@ -1,7 +1,7 @@
 // Finds the contracts that would be free only through a ring, and the discounts that they lose.
-// A ranking does that 1,200 times, so sets of items are bits here, by their place in the household.
+// A plan does that 12,288 times, so sets of items are bits here, by their place in the household.
 
-part proofs/rings
+part cascade, proofs/rings
 
 import bitset { BitSet }
 import time { YearMonth }
@@ -40,6 +40,7 @@ pub type Rings {
   pub readonly home: read Household,
   pub readonly month: YearMonth,
   giveaways: List<Frozen<Giveaway>>,
+  cascade: Cascade,
 }
   claim every each in @giveaways { each.describes(@home.items, @month) }
   claim every at, item in @home.items {
@@ -54,7 +55,7 @@ pub fn Rings.new(home: Household, month: YearMonth, chains: Chains) -> Rings {
   claim identical(result.home, home) and result.month == month
 
   if not home.items.any(item => could_be_free(item, month)) {
-    return Rings { home, month, giveaways: [] }
+    return Rings { home, month, giveaways: [], cascade: Cascade {} }
   }
 
   bringers = bringers_of(home.items, month, chains)
@@ -72,7 +73,7 @@ pub fn Rings.new(home: Household, month: YearMonth, chains: Chains) -> Rings {
   }
 
   giveaways.sort_by(each => (-each.price, -each.at))
-  Rings { home, month, giveaways }
+  Rings { home, month, cascade: Cascade(giveaways), giveaways }
 }
 
 fn Giveaway.new(items: [Item], at: Size, month: YearMonth, bringers: Map<Int, BitSet>) -> Giveaway {
@@ -212,9 +213,8 @@ fn Rings.bill_cheapest(self, free: [Frozen<Giveaway>], edit paid: BitSet) -> Set
     }
   }
 
-  var search_order = copy free
+  var last_order = List<Int>()
   loop {
-    invariant every each in search_order { free.has(each) }
     invariant @needs_only(paid, old paid, free)
     invariant every at: Int {
       if paid.has(at) { (old paid).has(at) }
@@ -222,7 +222,6 @@ fn Rings.bill_cheapest(self, free: [Frozen<Giveaway>], edit paid: BitSet) -> Set
 
     var left_off = Set<(Int, Int)>(), is_final = true
     for done, giveaway in free {
-      invariant every each in search_order { free.has(each) }
       invariant @needs_only(paid, old paid, free)
       invariant every at: Int {
         if paid.has(at) { (old paid).has(at) }
@@ -240,10 +239,10 @@ fn Rings.bill_cheapest(self, free: [Frozen<Giveaway>], edit paid: BitSet) -> Set
 
       spec before = paid
       if not paid.remove(giveaway.at) { continue }
-      spec order = search_order
-      backed = @with_all_made_free(paid, edit search_order)
-      prove every ring: Set<Int> {
-        if @is_ring(ring, free) { @is_ring(ring, order) }
+      backed = if giveaway.leads_back(paid) {
+        copy paid
+      } else {
+        @with_all_made_free(paid, free, edit last_order)
       }
 
       prove @needs_only(paid, backed, free)
@@ -282,29 +281,37 @@ fn Giveaway.leave_off(self, backed: BitSet, edit left_off: Set<(Int, Int)>) {
 }
 
 // Returns `paid`, and those of `free` that lead back to it or to introductory offers. It leaves
-// `free` in the order that they were found, so that the next search seldom needs many passes.
-fn Rings.with_all_made_free(self, paid: BitSet, edit free: List<Frozen<Giveaway>>) -> BitSet {
+// their indexes in `order` as they were found, since that seldom leaves the next search much to do.
+fn Rings.with_all_made_free(
+  self,
+  paid: BitSet,
+  free: [Frozen<Giveaway>],
+  edit order: List<Int>,
+) -> BitSet {
   proved require every each in free { each.describes(@home.items, @month) }
-  claim every each in free { (old free).has(each) }
-  claim @needs_only(paid, result, old free)
+  claim @needs_only(paid, result, free)
 
-  var backed = copy paid, found: Size = 0
-  loop {
-    invariant found <= free.size and every each in free { (old free).has(each) }
-    invariant @needs_only(paid, backed, old free)
+  var backed = copy paid
+  @add_in_order(edit backed, free, order)
+  order.retain(next => backed.has(free[next].at))
+  rest = @cascade.order(backed, free)
+  @add_in_order(edit backed, free, rest)
+  order.extend(rest)
+  backed
+}
 
-    start = found
-    for next in start..free.size {
-      giveaway = free[next]
-      if backed.has(giveaway.at) or giveaway.leads_back(backed) {
-        spec before = backed
-        backed.add(giveaway.at)
-        proof lets_off(self, old free, giveaway, before, backed, before)
-        free.swap(found, next)
-        found += 1
-      }
+fn Rings.add_in_order(self, edit backed: BitSet, free: [Frozen<Giveaway>], order: [Int]) {
+  proved require every each in free { each.describes(@home.items, @month) }
+  claim @needs_only(old backed, backed, free)
+
+  for next in order {
+    invariant @needs_only(old backed, backed, free)
+
+    giveaway = free[next]
+    if giveaway.leads_back(backed) {
+      spec before = backed
+      backed.add(giveaway.at)
+      proof lets_off(self, free, giveaway, before, backed, before)
     }
-
-    if found == start { return backed }
   }
 }

@@ -1,3 +1,5 @@
+import random
+import sim
 import ./bills { Bill }
 import ./holdings { Offers }
 import ./samples { contract, discounted, january, month, perk, priced, used }
@@ -68,4 +70,31 @@ test "billed contracts keep the discounts that they give each other" {
     perk(4, [2]),
   ]
   expect charges(items) == [5, 10]
+}
+
+// These are far larger than the model can try, so the plain search here passes over them instead.
+test "a search finds all that leads back, whatever the last one left" (seed: sim.Seed) {
+  var rng = random.new(seed), order = List<Int>()
+  items = List.filled_by(80, id => {
+    var item = contract(id, 100)
+    for _ in 0..rng.between(2, 4) {
+      item = discounted(item, :cents(Cents(rng.between(2, 4) * 25)), [rng.below(80)])
+    }
+
+    item
+  })
+
+  home = Household { items }
+  rings = Rings(home, january(), Chains(home.items, january()))
+  for _ in 0..10 {
+    paid = BitSet.of(List.filled_by(Size(rng.below(20)), _ => Size(rng.below(80))))
+    var expected = copy paid
+    for _ in rings.giveaways {
+      for giveaway in rings.giveaways {
+        if giveaway.leads_back(expected) { expected.add(giveaway.at) }
+      }
+    }
+
+    expect rings.with_all_made_free(paid, rings.giveaways, edit order).list() == expected.list()
+  }
 }

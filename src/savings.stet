@@ -18,8 +18,8 @@ import ./plan { Advice, Wishes }
 import ./ranking
 
 pub fn add_routes(edit router: http.Router<Bearer>) {
-  // The largest family's ranking takes about 1 s. Nearly all of that is in `compute`, so other
-  // requests don't wait for it.
+  // The slowest family's plan takes about 4 s. Nearly all of that is in `compute`, so other
+  // requests don't wait for it, and it may run past this limit.
   router.with(http.Options { cpu: 5s }, group => {
     group.read("GET /families/:family/comparison", compare)
     group.read("GET /families/:family/ranking", rank)

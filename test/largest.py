@@ -10,6 +10,8 @@ from concurrent.futures import ThreadPoolExecutor
 
 MEMBERS, CONTRACTS, PERKS, DISCOUNTS, SOURCES = 50, 100, 300, 300, 20
 MOST_CENTS = 100_000_000
+LINKED, PLAN_SECONDS = 10, 10
+MONTHS = [f"2030-{month:02}" for month in range(1, 13)]
 NAME = "\N{TELEVISION}" * 100
 
 
@@ -56,6 +58,17 @@ class Family:
         reply = self.send(expected, "GET", path)
         print(f"GET {path[:30] or '/'}: {time.monotonic() - began:.2f} s")
         return reply
+
+    def plan(self, keep, may_lose=(), seconds=PLAN_SECONDS):
+        """Sees that it comes in time, and that comparing its notices gives the same reply."""
+        options = [f"&keep={id}" for id in keep] + [f"&may_lose={id}" for id in may_lose]
+        began = time.monotonic()
+        plan = self.timed_get(f"/plan?start={MONTHS[0]}" + "".join(options))
+        assert time.monotonic() - began < seconds
+        notices = plan.pop("notices")
+        cancels = "".join(f"&cancel={notice['id']}@{notice['month']}" for notice in notices)
+        assert self.send(200, "GET", f"/comparison?start={MONTHS[0]}{cancels}") == plan
+        return plan["saving_cents"], [(notice["id"], notice["month"]) for notice in notices]
 
     def fill(self, path, most, make):
         """Adds records up to the quota, and sees that one more is refused."""
@@ -114,6 +127,11 @@ def check_savings(family, contracts):
     with ThreadPoolExecutor(4) as pool:
         assert list(pool.map(family.timed_get, ["/ranking"] * 4)) == [ranking] * 4
 
+    assert ids(family.timed_get("/plan", 409)["contracts"]) == contracts
+    plan = LINKED * each_saves - 12 * 1000, [(id, MONTHS[0]) for id in contracts[:LINKED]]
+    with ThreadPoolExecutor(2) as pool:
+        assert list(pool.map(family.plan, [contracts[LINKED:]] * 2)) == [plan] * 2
+
 
 def expire(family, perks, more):
     expired = {"name": NAME, "sources": perks[:SOURCES], "last_month": "2000-01"}
@@ -126,6 +144,7 @@ def check_longest_replies(family, contracts, perks):
     comparison = family.timed_get(f"/comparison?cancel={contracts[0]}")
     assert comparison["if_kept_cents"] == 12 * (CONTRACTS + PERKS) * MOST_CENTS
     assert len(family.timed_get("/ranking")["worthwhile"]) == CONTRACTS
+    assert family.plan(contracts[LINKED:])[0] == LINKED * 11 * MOST_CENTS
 
     expire(family, perks, {})
     comparison = family.timed_get(f"/comparison?cancel={contracts[0]}")
@@ -176,6 +195,71 @@ def check_rings(family):
     ranking = family.timed_get("/ranking")
     expected = [(contracts[at], 12 * prices[at]) for at in reversed(range(1, rings))]
     assert [(entry["id"], entry["saving_cents"]) for entry in ranking["worthwhile"]] == expected
+    notices = [(id, MONTHS[0]) for id in contracts[1:LINKED]]
+    assert family.plan(contracts[LINKED:]) == (12 * sum(prices[1:LINKED]), notices)
+
+
+def check_full_groups(family):
+    """Every contract is in a group of ten. One of each has to stay until its perks run out."""
+    groups = CONTRACTS // LINKED
+    contracts = ids(family.fill("/contracts", CONTRACTS, lambda _: {"monthly_cents": 1000}))
+
+    def perk(made):
+        group = len(made) % groups
+        sources = contracts[group::groups] + ids(made[group::groups])[LINKED - SOURCES:]
+        return {"sources": sources, "last_month": MONTHS[group]}
+
+    perks = ids(family.fill("/perks", PERKS, perk))
+    for perk in perks:
+        family.send(204, "PUT", f"/marks/{perk}", {"need": "used"})
+    family.fill("/discounts", DISCOUNTS, lambda made: {
+        "contract_id": contracts[len(made) % CONTRACTS],
+        "cents_off": 0,
+        "sources": perks[len(made) % groups::groups][:SOURCES],
+    })
+
+    notices = [(id, MONTHS[0]) for id in contracts[groups:]]
+    notices += zip(contracts[:groups], MONTHS[1:])
+    assert family.plan([]) == (1000 * (12 * CONTRACTS - sum(range(1, groups + 1))), notices)
+    assert family.plan([], perks) == (1000 * 12 * CONTRACTS, [(id, MONTHS[0]) for id in contracts])
+
+
+def check_slowest_plan(family):
+    """Half of the contracts are rings by themselves. The rest are a chain that's free from either
+    end, and each end needs every other one of the rings. So each search for a ring has to follow
+    the whole chain, and the other way from the last."""
+    rings, price = CONTRACTS // 2, 120_000
+    contracts = ids(family.fill("/contracts", CONTRACTS, lambda made: {
+        "monthly_cents": 1000 + len(made) if len(made) < rings else price,
+    }))
+
+    def perk(made):
+        if len(made) < rings:
+            return {"sources": [contracts[len(made)]]}
+        if len(made) < PERKS - SOURCES:
+            return {"sources": ids(made[-SOURCES:])}
+        return {"sources": ids(made[-SOURCES:]), "last_month": "2000-01"}
+
+    perks = ids(family.fill("/perks", PERKS, perk))
+    deals = [(contracts[at], 1000 + at, [perks[at]]) for at in range(rings)]
+    chain, kept_rings = contracts[rings:], contracts[LINKED:rings]
+    for end, backers in [(chain[0], kept_rings[::2]), (chain[-1], kept_rings[1::2])]:
+        deals += [(end, price // len(backers), [backer]) for backer in backers]
+    for at, id in enumerate(chain):
+        deals += [(id, price // 4, chain[max(at - 1, 0):at] + chain[at + 1:at + 2])] * 4
+    deals += [(chain[0], 0, [id]) for id in contracts[:LINKED]]
+
+    def discount(made):
+        id, cents, sources = deals[len(made) % len(deals)]
+        expired = perks[len(sources) - SOURCES:]
+        return {"contract_id": id, "cents_off": cents, "sources": expired + sources}
+
+    family.fill("/discounts", DISCOUNTS, discount)
+
+    # This takes about 4 s after `stet build`, but scripts get a build that's nearly 3 times slower.
+    saving, notices = family.plan(contracts[LINKED:], seconds=3 * PLAN_SECONDS)
+    assert saving == 12 * sum(range(1000, 1000 + LINKED))
+    assert notices == [(id, MONTHS[0]) for id in contracts[:LINKED]]
 
 
 server = start()
@@ -190,6 +274,8 @@ try:
     check_savings(family, contracts)
     check_longest_replies(family, contracts, perks)
     check_rings(Family())
+    check_full_groups(Family())
+    check_slowest_plan(Family())
 finally:
     server.kill()
     server.wait()
