@@ -4,6 +4,8 @@
 // ways to have ended the same ones by some month, only the best can be part of the best year. For
 // ten contracts that leaves 1,024 schedules to carry forward, out of 13 to the tenth power.
 
+part proofs/schedule
+
 import ./comparison { Elapsed }
 import ./household { Cents }
 
@@ -31,19 +33,45 @@ fn Schedule.beats(self, other: Schedule) -> Bool {
 // Returns none if no schedule is allowed.
 pub fn cheapest(count: Size, year: [Prices]) -> Schedule? {
   require year.size == 12, every prices in year { prices.fees.size == count }
+  claim if result is some(chosen) {
+    chosen.ends.size == count and cost(chosen.ends, year) == chosen.cents
+  }
+
+  // No schedule that's allowed costs less.
+  claim every ends: List<End> {
+    if ends.size == count and cost(ends, year) is some(cents) {
+      result is some(chosen) and chosen.cents <= cents
+    }
+  }
 
   var best = Map<Ended, Schedule>()
   offer(edit best, Schedule { ends: List.filled(count, End(no_end)), cents: 0 })
   for month, prices in year {
+    invariant are_best(best, count, year, month, 0)
+
     for at, fee in prices.fees {
+      invariant are_best(best, count, year, month, at)
+
+      spec before = best
       if fee is some(cents) { offer_endings(edit best, at, month, cents) }
+      proof after_endings(before, best, count, year, month, at)
     }
 
+    spec unbilled = best
     best = billed(best, prices.bills)
+    proof after_bill(unbilled, best, count, year, month)
   }
 
   var winner: Schedule? = none
   for _, schedule in best {
+    invariant if winner is some(chosen) {
+      any _, each in best { each == chosen }
+    }
+
+    invariant every ended, each in best {
+      _rest.has(ended) or (winner is some(chosen) and chosen.cents <= each.cents)
+    }
+
     if winner is some(other) and not schedule.beats(other) { continue }
     winner = schedule
   }
@@ -52,6 +80,12 @@ pub fn cheapest(count: Size, year: [Prices]) -> Schedule? {
 }
 
 fn offer(edit best: Map<Ended, Schedule>, take schedule: Schedule) {
+  claim has_as_cheap(best, ended_in(schedule.ends), schedule.cents)
+  claim every ended, each in old best { has_as_cheap(best, ended, each.cents) }
+  claim every ended, each in best {
+    (old best).get(ended) == each or (each == schedule and ended == ended_in(each.ends))
+  }
+
   ended = schedule.ends.map(end => end != no_end)
   if best.get(ended) is some(other) and not schedule.beats(other) { return }
   best[ended] = schedule
@@ -59,7 +93,18 @@ fn offer(edit best: Map<Ended, Schedule>, take schedule: Schedule) {
 
 // Offers each schedule in which this contract is still running again, with it ended in this month.
 fn offer_endings(edit best: Map<Ended, Schedule>, at: Size, month: Elapsed, fee: Cents) {
-  for schedule in best.values() {
+  claim has_endings(best, old best, at, month, fee)
+
+  schedules = best.values()
+  for done, schedule in schedules {
+    invariant every ended, each in old best { has_as_cheap(best, ended, each.cents) }
+    invariant every each in schedules[..done] { has_ending(best, each, at, month, fee) }
+    invariant every ended, each in best {
+      (old best).get(ended) == each
+        or (ended == ended_in(each.ends)
+          and any earlier in schedules { each.is_ending_of(earlier, at, month, fee) })
+    }
+
     if schedule.ends[at] == no_end {
       var ends = copy schedule.ends
       ends[at] = month
@@ -70,6 +115,8 @@ fn offer_endings(edit best: Map<Ended, Schedule>, at: Size, month: Elapsed, fee:
 
 // Adds a month's bill to each schedule, and drops those that the month doesn't allow.
 fn billed(best: Map<Ended, Schedule>, bills: Map<Ended, Int>) -> Map<Ended, Schedule> {
+  claim is_billed(result, best, bills)
+
   var allowed = Map<Ended, Schedule>()
   for ended, schedule in best {
     if bills.get(ended) is some(cents) {

@@ -1,0 +1,216 @@
+// The terms and lemmas for the proof that no schedule is cheaper.
+part of schedule
+
+// The year's bills and fees, or none if one of them isn't allowed.
+spec fn cost(ends: [End], year: [Prices]) -> Int? { spent(ends, year, 12, 0) }
+
+// What the months before `month` cost, plus that month's fees for the first `at` contracts.
+spec fn spent(ends: [End], year: [Prices], month: Int, at: Int) -> Int? {
+  decreases (max(month, 0), max(at, 0))
+
+  if at > 0 {
+    before = try spent(ends, year, month, at - 1)
+    if (try ends.get(at - 1)) != month { return before }
+    fee = try (try year.get(month)).fees.get(at - 1)
+    return before + try fee
+  }
+
+  if month <= 0 { return 0 }
+  bill = try (try year.get(month - 1)).bills.get(ended_by(ends, month, 0))
+  bill + try spent(ends, year, month - 1, ends.size)
+}
+
+spec fn ended_in(ends: [End]) -> [Bool] { ends.map(end => end != no_end) }
+
+// Which contracts have ended by that point in the search.
+spec fn ended_by(ends: [End], month: Int, at: Int) -> [Bool] {
+  claim result.size == ends.size
+  claim every i in 0..ends.size {
+    result[i] == (ends[i] < month or (ends[i] == month and i < at))
+  }
+
+  range_list(0, ends.size).map(i => ends[i] < month or (ends[i] == month and i < at))
+}
+
+spec fn has_as_cheap(best: Map<Ended, Schedule>, ended: [Bool], cents: Int) -> Bool {
+  best.get(ended) is some(schedule) and schedule.cents <= cents
+}
+
+spec fn Schedule.is_right(
+  self,
+  ended: [Bool],
+  count: Int,
+  year: [Prices],
+  month: Int,
+  at: Int,
+) -> Bool {
+  @ends.size == count
+    and ended == ended_in(@ends)
+    and ended == ended_by(@ends, month, at)
+    and spent(@ends, year, month, at) == @cents
+}
+
+// Each of `best` has its true cost so far, and no schedule that has ended the same ones costs less.
+spec fn are_best(
+  best: Map<Ended, Schedule>,
+  count: Int,
+  year: [Prices],
+  month: Int,
+  at: Int,
+) -> Bool {
+  (every ended, each in best { each.is_right(ended, count, year, month, at) })
+    and every ends: List<End> {
+      if ends.size == count and spent(ends, year, month, at) is some(cents) {
+        has_as_cheap(best, ended_by(ends, month, at), cents)
+      }
+    }
+}
+
+spec fn Schedule.is_ending_of(self, earlier: Schedule, at: Int, month: End, fee: Int) -> Bool {
+  0 <= at < earlier.ends.size
+    and earlier.ends[at] == no_end
+    and @ends == earlier.ends.with_item_at(at, month)
+    and @cents == earlier.cents + fee
+}
+
+spec fn has_ending(
+  best: Map<Ended, Schedule>,
+  earlier: Schedule,
+  at: Int,
+  month: End,
+  fee: Int,
+) -> Bool {
+  if 0 <= at < earlier.ends.size and earlier.ends[at] == no_end {
+    has_as_cheap(best, ended_in(earlier.ends.with_item_at(at, month)), earlier.cents + fee)
+  } else {
+    true
+  }
+}
+
+spec fn has_endings(
+  after: Map<Ended, Schedule>,
+  before: Map<Ended, Schedule>,
+  at: Int,
+  month: End,
+  fee: Int,
+) -> Bool {
+  (every ended, each in before {
+    has_as_cheap(after, ended, each.cents) and has_ending(after, each, at, month, fee)
+  })
+    and every ended, each in after {
+      before.get(ended) == each
+        or (ended == ended_in(each.ends)
+          and any _, earlier in before { each.is_ending_of(earlier, at, month, fee) })
+    }
+}
+
+spec fn is_billed(
+  after: Map<Ended, Schedule>,
+  before: Map<Ended, Schedule>,
+  bills: Map<Ended, Int>,
+) -> Bool {
+  every ended: Ended {
+    if before.get(ended) is some(earlier) and bills.get(ended) is some(bill) {
+      after.get(ended) is some(each)
+        and each.ends == earlier.ends
+        and each.cents == earlier.cents + bill
+    } else {
+      not after.has(ended)
+    }
+  }
+}
+
+// What's been spent doesn't depend on the ends that are still to come.
+proof fn same_so_far(first: [End], second: [End], year: [Prices], month: Int, at: Int) {
+  require first.size == second.size, 0 <= month, 0 <= at <= first.size
+  require every i in 0..first.size {
+    first[i] == second[i]
+      or (not ended_by(first, month, at)[i] and not ended_by(second, month, at)[i])
+  }
+
+  decreases (month, at)
+  claim spent(first, year, month, at) == spent(second, year, month, at)
+
+  if at > 0 {
+    same_so_far(first, second, year, month, at - 1)
+  } else if month > 0 {
+    same_so_far(first, second, year, month - 1, first.size)
+    prove ended_by(first, month, 0) == ended_by(second, month, 0)
+  }
+}
+
+proof fn after_endings(
+  before: Map<Ended, Schedule>,
+  after: Map<Ended, Schedule>,
+  count: Int,
+  year: [Prices],
+  month: Elapsed,
+  at: Int,
+) {
+  require year.size == 12, year[month].fees.size == count, 0 <= at < count
+  require are_best(before, count, year, month, at)
+  require if year[month].fees[at] is some(fee) {
+    has_endings(after, before, at, month, fee)
+  } else {
+    identical(after, before)
+  }
+
+  claim are_best(after, count, year, month, at + 1)
+
+  prove every ended, each in before { each.is_right(ended, count, year, month, at + 1) } by {
+    prove ended_in(each.ends)[at] == ended_by(each.ends, month, at)[at]
+    prove each.ends[at] != month
+    prove ended_by(each.ends, month, at + 1) == ended_by(each.ends, month, at)
+  }
+
+  prove every ended, each in after { each.is_right(ended, count, year, month, at + 1) } by {
+    if year[month].fees[at] is some(fee) {
+      prove every key, earlier in before {
+        if each.is_ending_of(earlier, at, month, fee) {
+          each.is_right(ended_in(each.ends), count, year, month, at + 1)
+        }
+      } by {
+        same_so_far(each.ends, earlier.ends, year, month, at)
+        prove every i in 0..count {
+          ended_in(earlier.ends)[i] == ended_by(earlier.ends, month, at)[i]
+        }
+
+        prove ended_in(each.ends) == ended_by(each.ends, month, at + 1)
+      }
+    }
+  }
+
+  prove every ends: List<End> {
+    if ends.size == count and spent(ends, year, month, at + 1) is some(cents) {
+      has_as_cheap(after, ended_by(ends, month, at + 1), cents)
+    }
+  } by {
+    prove spent(ends, year, month, at) is not none
+    if before.get(ended_by(ends, month, at)) is some(earlier) {
+      prove earlier.is_right(ended_by(ends, month, at), count, year, month, at)
+      if ends[at] == month {
+        prove every i in 0..count { ended_in(earlier.ends)[i] == ended_by(ends, month, at)[i] }
+        prove earlier.ends[at] == no_end
+        prove ended_in(earlier.ends.with_item_at(at, month)) == ended_by(ends, month, at + 1)
+      } else {
+        prove ended_by(ends, month, at + 1) == ended_by(ends, month, at)
+      }
+    }
+  }
+}
+
+proof fn after_bill(
+  before: Map<Ended, Schedule>,
+  after: Map<Ended, Schedule>,
+  count: Int,
+  year: [Prices],
+  month: Elapsed,
+) {
+  require year.size == 12, count >= 0
+  require are_best(before, count, year, month, count), is_billed(after, before, year[month].bills)
+  claim are_best(after, count, year, month + 1, 0)
+
+  prove every ends: List<End> {
+    if ends.size == count { ended_by(ends, month + 1, 0) == ended_by(ends, month, count) }
+  }
+}
