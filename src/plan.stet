@@ -4,11 +4,11 @@
 import format { Flat }
 import json { Json }
 import time { YearMonth }
-import ./bills { Bill, exit_fee }
+import ./bills { Bill, exit_fee, owed_for }
 import ./comparison { Comparison, Elapsed, Named, Year }
 import ./groups { groups_of }
-import ./holdings { Offers }
-import ./household { Cents, Contract, Household, Item }
+import ./holdings { Holdings, Offers }
+import ./household { Cents, Contract, Household, Item, Need }
 import ./schedule { Ended, Prices, every_ended, no_end }
 
 // The most contracts that a group can leave to the plan. Each one more would double the work.
@@ -16,6 +16,14 @@ pub const max_linked = 10
 
 // These have the ids of the contracts that mustn't be canceled, and of what's used but can go.
 pub data Wishes { keep: Set<Int> = Set(), may_lose: Set<Int> = Set() }
+
+fn Wishes.protects(self, id: Int, need: Need) -> Bool {
+  match need {
+    :unused => false
+    :used => not @may_lose.has(id)
+    :essential => true
+  }
+}
 
 // `ends` is the first unbilled month, in which `exit_fee_cents` is due.
 pub data Notice is Json {
@@ -32,6 +40,10 @@ pub data Plan is Json { comparison: Flat<Comparison>, notices: List<Notice> }
 pub type Advice = planned(Plan) | too_many_linked(List<Named>)
 
 pub fn advise(year: Year, wishes: Wishes) -> Advice {
+  claim if result is :planned(plan) {
+    every notice in plan.notices { not wishes.keep.has(notice.id) }
+  }
+
   groups = groups_of(year.home)
   crowded = groups.map(group => choices_in(group, wishes)).filter(each => each.size > max_linked)
   if not crowded.is_empty() {
@@ -43,14 +55,31 @@ pub fn advise(year: Year, wishes: Wishes) -> Advice {
   months = year.months.map(offers => offers.month)
   var canceled = Map<Int, Elapsed>()
   for group in groups { add_cancellations(edit canceled, group, months, wishes) }
+  :planned(Plan(year, canceled, wishes))
+}
 
-  // The search only proposes. What's said of its notices comes from comparing them.
-  :compared(comparison) = year.compare(canceled) else panic("the plan takes away an essential")
-  if not comparison.given_up.all(lost => wishes.may_lose.has(lost.id)) {
-    panic("the plan takes away something that's used")
+// The search only proposes. What's said of its notices comes from comparing them.
+fn Plan.new(year: Year, canceled: Map<Int, Elapsed>, wishes: Wishes) -> Plan {
+  claim year.compare(canceled) is :compared(comparison) and comparison == result.comparison.value
+  claim are_notices(result.notices, canceled, year)
+
+  // Whatever it takes away is replaced, unused, or something used that the family said it may lose.
+  claim every month in result.comparison.value.months {
+    every loss in month.lost {
+      loss.is_replaced
+        or loss.need is :unused
+        or (loss.need is :used and wishes.may_lose.has(loss.id))
+    }
   }
 
-  :planned(Plan { comparison: Flat(comparison), notices: notices_of(year.home, canceled, months) })
+  :compared(comparison) = year.compare(canceled) else panic("the plan takes away an essential")
+  for month in comparison.months {
+    if month.lost.any(loss => not loss.is_replaced and wishes.protects(loss.id, loss.need)) {
+      panic("the plan takes away something that's used")
+    }
+  }
+
+  Plan { comparison: Flat(comparison), notices: notices_of(canceled, year) }
 }
 
 // A contract that the plan may cancel.
@@ -69,6 +98,8 @@ fn add_cancellations(
   months: [YearMonth],
   wishes: Wishes,
 ) {
+  claim every id in wishes.keep { canceled.has(id) == (old canceled).has(id) }
+
   choices = choices_in(group, wishes)
   prices = List.filled_by(months.size, elapsed => Prices {
     fees: choices.map(choice => {
@@ -88,17 +119,28 @@ fn add_cancellations(
 
 // The group's bill in one month, for each set of choices that it can do without.
 fn allowed_bills(offers: Offers, choices: [Choice], wishes: Wishes) -> Map<Ended, Int> {
+  claim every ended: Ended {
+    if ended.size == choices.size { is_priced(result, ended, offers, choices, wishes) }
+  }
+
   items = offers.home.items
   before = offers.holdings(Set())
-  needed = items.filter(item => must_stay(item, wishes) and before.standing(item) is not :gone)
+  needed =
+    items.filter(item => wishes.protects(item.id, item.need) and before.standing(item) is not :gone)
   var bills = Map<Ended, Int>()
-  for ended in every_ended(choices.size) {
-    var ids = Set<Int>()
-    for at, choice in choices {
-      if ended[at] { ids.add(choice.id) }
+  all = every_ended(choices.size)
+  for done, ended in all {
+    invariant every other: Ended {
+      if all[..done].has(other) {
+        is_priced(bills, other, offers, choices, wishes)
+      } else {
+        not bills.has(other)
+      }
     }
 
-    after = offers.holdings(ids)
+    after = offers.holdings(ids_of(choices, ended))
+    prove needed.all(item => after.standing(item) is not :gone)
+      == is_allowed(items, before, after, wishes)
     if needed.all(item => after.standing(item) is not :gone) {
       bills[ended] = Bill(items, after, Set()).total_cents
     }
@@ -107,23 +149,31 @@ fn allowed_bills(offers: Offers, choices: [Choice], wishes: Wishes) -> Map<Ended
   bills
 }
 
-fn must_stay(item: Item, wishes: Wishes) -> Bool {
-  match item.need {
-    :unused => false
-    :used => not wishes.may_lose.has(item.id)
-    :essential => true
+fn ids_of(choices: [Choice], ended: Ended) -> Set<Int> {
+  require ended.size == choices.size
+  claim every id: Int {
+    result.has(id) == any at in 0..choices.size { ended[at] and choices[at].id == id }
   }
+
+  var ids = Set<Int>()
+  for at, choice in choices {
+    if ended[at] { ids.add(choice.id) }
+  }
+
+  ids
 }
 
-fn notices_of(home: Household, canceled: Map<Int, Elapsed>, months: [YearMonth]) -> List<Notice> {
-  var notices = home.items.filter_map(item => {
+fn notices_of(canceled: Map<Int, Elapsed>, year: Year) -> List<Notice> {
+  claim are_notices(result, canceled, year)
+
+  var notices = year.home.items.filter_map(item => {
     given = try canceled.get(item.id)
     :contract(contract) = item.terms else return none
-    ends = months[given + contract.notice_months]
+    ends = year.months[given + contract.notice_months].month
     Notice {
       id: item.id,
       name: item.name,
-      month: months[given],
+      month: year.months[given].month,
       ends,
       exit_fee_cents: exit_fee(contract, ends),
     }
@@ -131,4 +181,54 @@ fn notices_of(home: Household, canceled: Map<Int, Elapsed>, months: [YearMonth])
 
   notices.sort_by(notice => notice.month)
   notices
+}
+
+// With these choices ended, `bills` has the month's real bill if that's allowed, and otherwise
+// none.
+spec fn is_priced(
+  bills: Map<Ended, Int>,
+  ended: Ended,
+  offers: Offers,
+  choices: [Choice],
+  wishes: Wishes,
+) -> Bool {
+  after = offers.holdings(ids_of(choices, ended))
+  if is_allowed(offers.home.items, offers.holdings(Set()), after, wishes) {
+    bills.get(ended) == offers.home.items.sum(item => owed_for(item, after, Set()))
+  } else {
+    not bills.has(ended)
+  }
+}
+
+// Nothing that's essential is taken away, nor anything that's used unless the family said it may
+// be.
+spec fn is_allowed(items: [Item], before: Holdings, after: Holdings, wishes: Wishes) -> Bool {
+  every item in items {
+    if before.standing(item) is not :gone and after.standing(item) is :gone {
+      item.need is :unused or (item.need is :used and wishes.may_lose.has(item.id))
+    }
+  }
+}
+
+// There's a notice for each contract that's canceled, and for nothing else.
+spec fn are_notices(notices: [Notice], canceled: Map<Int, Elapsed>, year: Year) -> Bool {
+  every notice: Notice {
+    notices.has(notice) == any item in year.home.items { notice.describes(item, canceled, year) }
+  }
+}
+
+spec fn Notice.describes(self, item: Item, canceled: Map<Int, Elapsed>, year: Year) -> Bool {
+  @id == item.id
+    and @name == item.name
+    and item.terms is :contract(contract)
+    and canceled.get(item.id) is some(given)
+    and given + contract.notice_months < 12
+    and @month == year.months[given].month
+    and @ends == year.months[given + contract.notice_months].month
+    and @exit_fee_cents
+      == if contract.exit_fee_last_month is some(last) and last < @ends {
+        0
+      } else {
+        contract.exit_fee_cents
+      }
 }

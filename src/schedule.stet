@@ -129,8 +129,18 @@ fn billed(best: Map<Ended, Schedule>, bills: Map<Ended, Int>) -> Map<Ended, Sche
 
 // Every way that some of this many contracts could have ended.
 pub fn every_ended(count: Size) -> List<Ended> {
+  claim every ended: Ended { result.has(ended) == (ended.size == count) }
+
   var all: List<Ended> = [[]]
-  for _ in 0..count {
+  for done in 0..count {
+    invariant every ended: Ended { all.has(ended) == (ended.size == done) }
+
+    prove every ended: Ended {
+      if ended.size == done + 1 {
+        all.has(ended[..done]) and ended == ended[..done] + [ended[done]]
+      }
+    }
+
     all = all.flat_map(some_ended => [some_ended + [false], some_ended + [true]])
   }
 
