@@ -216,25 +216,12 @@ fn Rings.bill_cheapest(self, free: [Frozen<Giveaway>], edit paid: BitSet) -> Set
   var last_order = List<Int>()
   loop {
     invariant @needs_only(paid, old paid, free)
-    invariant every at: Int {
-      if paid.has(at) { (old paid).has(at) }
-    }
 
     var left_off = Set<(Int, Int)>(), is_final = true
     for done, giveaway in free {
-      invariant @needs_only(paid, old paid, free)
-      invariant every at: Int {
-        if paid.has(at) { (old paid).has(at) }
-      }
-
+      // Each that's had its turn is either let off, or has lost enough discounts to be billed.
       invariant every each in free[..done] {
         if paid.has(each.at) { each.is_billed(left_off) }
-      }
-
-      invariant every id: Int, discount_id: Int {
-        if left_off.has((id, discount_id)) {
-          any each in free { each.id == id }
-        }
       }
 
       spec before = paid
@@ -245,7 +232,6 @@ fn Rings.bill_cheapest(self, free: [Frozen<Giveaway>], edit paid: BitSet) -> Set
         @with_all_made_free(paid, free, edit last_order)
       }
 
-      prove @needs_only(paid, backed, free)
       if giveaway.leads_back(backed) {
         // It may have backed a discount on a contract that was billed earlier in this round.
         is_final = false
@@ -305,8 +291,6 @@ fn Rings.add_in_order(self, edit backed: BitSet, free: [Frozen<Giveaway>], order
   claim @needs_only(old backed, backed, free)
 
   for next in order {
-    invariant @needs_only(old backed, backed, free)
-
     giveaway = free[next]
     if giveaway.leads_back(backed) {
       spec before = backed

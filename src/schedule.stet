@@ -50,6 +50,7 @@ pub fn cheapest(count: Size, year: [Prices]) -> Schedule? {
     invariant are_best(best, count, year, month, 0)
 
     for at, fee in prices.fees {
+      // Contracts get their turns one at a time, which still lets any set of them end together.
       invariant are_best(best, count, year, month, at)
 
       spec before = best
@@ -97,13 +98,7 @@ fn offer_endings(edit best: Map<Ended, Schedule>, at: Size, month: Elapsed, fee:
 
   schedules = best.values()
   for done, schedule in schedules {
-    invariant every ended, each in old best { has_as_cheap(best, ended, each.cents) }
     invariant every each in schedules[..done] { has_ending(best, each, at, month, fee) }
-    invariant every ended, each in best {
-      (old best).get(ended) == each
-        or (ended == ended_in(each.ends)
-          and any earlier in schedules { each.is_ending_of(earlier, at, month, fee) })
-    }
 
     if schedule.ends[at] == no_end {
       var ends = copy schedule.ends

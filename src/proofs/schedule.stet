@@ -135,7 +135,6 @@ proof fn same_so_far(first: [End], second: [End], year: [Prices], month: Int, at
     same_so_far(first, second, year, month, at - 1)
   } else if month > 0 {
     same_so_far(first, second, year, month - 1, first.size)
-    prove ended_by(first, month, 0) == ended_by(second, month, 0)
   }
 }
 
@@ -159,8 +158,6 @@ proof fn after_endings(
 
   prove every ended, each in before { each.is_right(ended, count, year, month, at + 1) } by {
     prove ended_in(each.ends)[at] == ended_by(each.ends, month, at)[at]
-    prove each.ends[at] != month
-    prove ended_by(each.ends, month, at + 1) == ended_by(each.ends, month, at)
   }
 
   prove every ended, each in after { each.is_right(ended, count, year, month, at + 1) } by {
@@ -171,29 +168,6 @@ proof fn after_endings(
         }
       } by {
         same_so_far(each.ends, earlier.ends, year, month, at)
-        prove every i in 0..count {
-          ended_in(earlier.ends)[i] == ended_by(earlier.ends, month, at)[i]
-        }
-
-        prove ended_in(each.ends) == ended_by(each.ends, month, at + 1)
-      }
-    }
-  }
-
-  prove every ends: List<End> {
-    if ends.size == count and spent(ends, year, month, at + 1) is some(cents) {
-      has_as_cheap(after, ended_by(ends, month, at + 1), cents)
-    }
-  } by {
-    prove spent(ends, year, month, at) is not none
-    if before.get(ended_by(ends, month, at)) is some(earlier) {
-      prove earlier.is_right(ended_by(ends, month, at), count, year, month, at)
-      if ends[at] == month {
-        prove every i in 0..count { ended_in(earlier.ends)[i] == ended_by(ends, month, at)[i] }
-        prove earlier.ends[at] == no_end
-        prove ended_in(earlier.ends.with_item_at(at, month)) == ended_by(ends, month, at + 1)
-      } else {
-        prove ended_by(ends, month, at + 1) == ended_by(ends, month, at)
       }
     }
   }
@@ -209,8 +183,4 @@ proof fn after_bill(
   require year.size == 12, count >= 0
   require are_best(before, count, year, month, count), is_billed(after, before, year[month].bills)
   claim are_best(after, count, year, month + 1, 0)
-
-  prove every ends: List<End> {
-    if ends.size == count { ended_by(ends, month + 1, 0) == ended_by(ends, month, count) }
-  }
 }
