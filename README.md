@@ -36,7 +36,7 @@ curl -s "$home/plan?start=2027-02" -H "$auth" | field notices
 
 The internet's bills come to $600 a year, but canceling it saves $300, once the video and the delivery
 are paid for. So the cheaper phone plan ranks first, at $310. The plan cancels both, and saves $730,
-which is more than those two added up. Its `notices` are:
+which is more than those two added up. It has these `notices`:
 
 ```json
 [{"id": 2, "name": "Phone", "month": "2027-02", "ends": "2027-02", "exit_fee_cents": 5000},
@@ -174,10 +174,22 @@ numbers are those of the rules in NOTES.md. They cover only the twelve months th
   what it gives up, best first (6). In a tie, whichever gives up fewer things is first. `blocked` has
   every contract whose comparison is refused and no other, with what needs a price. No contract is
   listed twice. (src/ranking.stet)
+- A canceled contract is billed until its notice months have passed, counting from the month of its
+  notice, and its fee falls in the next. The test of a named month passes if, and only if, it isn't
+  before the year and the contract then ends within it. (src/savings.stet)
+- A plan's reply is the comparison of its own notices (11). Each notice has the right end and fee, and
+  none is for a contract in `keep`. (src/plan.stet)
+- A group's table of bills for a month has the real bill for every set of its choices that could have
+  ended, and leaves out just the sets that take away something that they mustn't (12). Given twelve
+  such tables and the fees, no choice of months costs less than the search's (10). That this makes the
+  whole plan the best is only tested. (src/schedule.stet)
 
 ## What's checked at run time
 The database refuses a write that leaves a family without a parent, or that ties a source, a discount or
 a mark to another family's record or member. Tests see that it does.
+
+Every plan is checked against its own comparison before it's sent. If it took away an essential with no
+priced replacement, or something used that isn't in `may_lose`, the reply would be a 500 (12).
 
 ## What's only tested
 - That a month's replacements are the cheapest set of those that someone uses, that the older wins a
@@ -186,6 +198,11 @@ a mark to another family's record or member. Tests see that it does.
   that tries every such set (src/model.tests).
 - That only rings are billed, that the right contract in each is, and which discounts it keeps. The same
   model tries every set of free contracts to bill, for random households that are full of rings.
+- That the whole plan saves the most (10), which needs the groups to be right and not to affect one
+  another, and the search to be given the right contracts, months and fees. Also the rule for ties, and
+  the order of `notices`. For random households with up to three contracts that aren't kept, the plan
+  has to match a model that tries every month for every contract, and knows nothing of groups. The
+  groups have a model of their own, and the 409 and the options' 400s have examples.
 - Storing the records and reading them back, taking the strongest mark, and writing the replies. Random
   families add, edit and delete records through the routes, while their members mark things and leave.
   Their replies have to match the same model (src/drawn_family.tests).
@@ -199,5 +216,7 @@ a mark to another family's record or member. Tests see that it does.
   the database has already begun may still be saved.
 - That generated requests get no 500, and that writes which race can't pass a quota, or delete a
   source or something essential.
-- The quotas, and that records outlast a crash. At every quota, a ranking takes about 0.4 s, or about
-  1 s if every contract is free (test/largest.py).
+- The quotas, and that records outlast a crash.
+- How long an answer takes (test/largest.py). At every quota, after `stet build`, a ranking takes about
+  0.2 s and a plan under 1 s. The slowest family that we could make, whose 100 contracts are all free
+  through rings, gets its plan in about 4 s.

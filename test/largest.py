@@ -222,6 +222,7 @@ def check_full_groups(family):
     notices += zip(contracts[:groups], MONTHS[1:])
     assert family.plan([]) == (1000 * (12 * CONTRACTS - sum(range(1, groups + 1))), notices)
     assert family.plan([], perks) == (1000 * 12 * CONTRACTS, [(id, MONTHS[0]) for id in contracts])
+    assert family.plan(contracts[1:], contracts + perks) == (12_000, [(contracts[0], MONTHS[0])])
 
 
 def check_slowest_plan(family):
