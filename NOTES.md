@@ -1,7 +1,9 @@
 # Notes
 
 ## Open questions
-There are none.
+- Should `POST /contracts/ID/cancel` be able to take away an essential that has no priced replacement?
+  Its ticket lists no such refusal, but doesn't lift rule 4 either. So the rule is kept: the reply is 409
+  `essential_unpriced`, and nothing changes. There's no `even_if_essential` for this route.
 
 ## Rules that must always hold
 1. I keep a perk for as long as I keep any one of the things that qualify me for it, however long the
@@ -22,6 +24,9 @@ There are none.
 11. Comparing the plan's notices gives the same bills and saving, to the cent.
 12. The plan never takes away an essential without a priced replacement, nor anything else that we use
     unless we said that it may.
+13. Clearing away a canceled contract never deletes a perk that also leads back to another of ours.
+14. Nothing is left naming a source that's been deleted.
+15. A contract is cleared away whole, or nothing changes.
 
 ## Other rules
 - Every contract is billed monthly, and all of a family's amounts are in one currency.
@@ -49,7 +54,11 @@ There are none.
 - A perk that comes with a contract in a ring is never bought to end the ring, even if that would cost
   less than the contract's bill.
 - In a tie, the cancellation that gives up fewer things ranks first, and then the older contract.
-- Nothing can be deleted while it's a source of some other perk, or of another contract's discount.
+- `DELETE` refuses whatever is a source of some other perk, or of another contract's discount.
+- A perk leads back only through perks' sources, and never through a contract's discounts. One that led
+  back to no contract in the first place isn't cleared away with any.
+- Clearing away a contract looks for lost essentials in this month and the twelve after it. One that
+  has already run out blocks nothing, and is deleted like any other perk.
 - Deleting a contract deletes the discounts on it.
 - Removing a member deletes their marks, even essential ones, with no warning.
 - A family always has a parent.
