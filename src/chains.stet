@@ -14,7 +14,7 @@ pub spec fn is_chain(chain: [Item], items: [Item], month: YearMonth) -> Bool {
     and every at in 1..chain.size { comes_with(chain[at], chain[at - 1].id, month) }
 }
 
-// For one month, the perks that each item qualifies the family for.
+// The perks that each item qualifies the family for, in one month or whatever their dates.
 pub type Chains { perks_of: Map<Int, List<Int>> }
 
 pub spec fn Chains.links(self, source: Int, perk: Int) -> Bool {
@@ -36,6 +36,15 @@ pub fn Chains.new(items: [Item], month: YearMonth) -> Chains {
     if item.terms is :perk(condition) and condition.is_on_offer(month) {
       chains.add(item.id, condition.sources)
     }
+  }
+
+  chains
+}
+
+pub fn Chains.ignoring_dates(items: [Item]) -> Chains {
+  var chains = Chains { perks_of: Map() }
+  for item in items {
+    if item.terms is :perk(condition) { chains.add(item.id, condition.sources) }
   }
 
   chains
@@ -110,6 +119,13 @@ pub fn Chains.follow(self, start: Int, edit held: Set<Int>) {
 
     if held.add(id) and @perks_of.get(id) is some(perks) { waiting.extend(perks) }
   }
+}
+
+// Returns `starts`, and all that comes with any of them.
+pub fn Chains.all_from(self, starts: [Item]) -> Set<Int> {
+  var held = Set<Int>()
+  for start in starts { @follow(start.id, edit held) }
+  held
 }
 
 // Counts `start` and all that comes with it.

@@ -1,7 +1,7 @@
-// A slow, plain version of the comparison, the ranking and the plan, which calls none of the real
-// rules. It walks up from each item where they walk down, and it tries every set of replacements,
-// and of free contracts to bill, where they choose one. It has its own records for the replies, so
-// comparing JSON checks the API's names too.
+// A slow, plain version of the comparison, the ranking, the plan and clearing away, which calls
+// none of the real rules. It walks up from each item where they walk down, and it tries every set
+// of replacements, and of free contracts to bill, where they choose one. It has its own records for
+// the replies, so comparing JSON checks the API's names too.
 
 import format { Flat }
 import json { Json }
@@ -255,6 +255,41 @@ fn names(item: Item, source: Int) -> Bool {
     :perk(condition) => condition.sources.has(source)
     :contract(contract) => contract.discounts.any(each => each.condition.sources.has(source))
   }
+}
+
+// ## Clearing away a contract
+
+pub data Cleared is Json { perks: List<Named>, discounts: List<Named> }
+
+pub fn clear_away(items: [Item], id: Int) -> Cleared {
+  perks = items.filter(item => {
+    item.id != id and Set.of(contracts_behind(items, item.id, [])) == Set.of([id])
+  })
+
+  var discounts = List<Named>()
+  for item in items {
+    :contract(contract) = item.terms else continue
+    for discount in contract.discounts {
+      sources = discount.condition.sources
+      if item.id == id
+          or sources.all(source => source == id or perks.any(perk => perk.id == source)) {
+        discounts.push(Named { id: discount.id, name: discount.name })
+      }
+    }
+  }
+
+  Cleared {
+    perks: perks.map(perk => Named { id: perk.id, name: perk.name }).sorted_by(perk => perk.id),
+    discounts: discounts.sorted_by(discount => discount.id),
+  }
+}
+
+// The contract at the end of each path up through the sources. `asking` is the path so far.
+fn contracts_behind(items: [Item], id: Int, asking: [Int]) -> List<Int> {
+  if asking.has(id) { return [] }
+  item = items.first_where(each => each.id == id) else panic("a source is an item")
+  :perk(condition) = item.terms else return [id]
+  condition.sources.flat_map(source => contracts_behind(items, source, asking + [id]))
 }
 
 // ## One month
