@@ -1,7 +1,9 @@
 // Works out which records go with a contract that the family has canceled.
 
+import time { YearMonth }
 import ./chains { Chains }
 import ./comparison { Named }
+import ./holdings { can_be_rebought }
 import ./household { Household, Item }
 
 // `items` has the ids of the contract and of `perks`. Both lists have the oldest first.
@@ -35,4 +37,31 @@ fn discounts_going(item: Item, going: Set<Int>) -> List<Named> {
   contract.discounts
     .filter(discount => going.has(item.id) or discount.condition.sources.all(id => going.has(id)))
     .map(discount => Named { id: discount.id, name: discount.name })
+}
+
+// ## Essentials
+
+// The essentials with no priced replacement that the family has in some month, and wouldn't
+// have then without the items that are `going`. One may stay in the records and still be lost, if
+// its other sources run out.
+pub fn unpriced_losses(home: Household, going: Set<Int>, now: YearMonth) -> List<Named> {
+  staying = home.items.filter(item => not going.has(item.id))
+  lost = months_at_stake(now)
+    .map(month => held_in(home.items, month).difference(held_in(staying, month)))
+  home.items
+    .filter(item => item.need is :essential and item.replacement is none)
+    .filter(item => lost.any(ids => ids.has(item.id)))
+    .map(item => Named { id: item.id, name: item.name })
+}
+
+// A contract is cleared away at once, so this month counts, as well as the year that's compared.
+fn months_at_stake(now: YearMonth) -> List<YearMonth> {
+  List.filled_by(13, ahead => now.plus_months(ahead) else panic("the calendar has ended"))
+}
+
+// What qualifies the family for perks in this month, if it cancels none of `items`. This is all
+// that has to be known here of `Holdings`, which take too long to work out inside a transaction.
+fn held_in(items: [Item], month: YearMonth) -> Set<Int> {
+  paid_for = items.filter(item => item.terms is :contract(_) or can_be_rebought(item))
+  Chains(items, month).all_from(paid_for)
 }

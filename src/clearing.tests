@@ -2,7 +2,7 @@ import json
 import random
 import sim
 import ./model
-import ./samples { contract, discounted, january, month, perk }
+import ./samples { contract, discounted, essential, january, month, perk, priced, used }
 
 // The ids of the perks and of the discounts that go with contract 1.
 fn cleared(items: List<Item>) -> (List<Int>, List<Int>) {
@@ -68,6 +68,78 @@ test "what goes with a contract is what a plain model says" (seed: sim.Seed) {
       expect json.encode(clearing.perks) == json.encode(expected.perks)
       expect json.encode(clearing.discounts) == json.encode(expected.discounts)
       expect clearing.items == Set.of(expected.perks.map(each => each.id) + [item.id])
+    }
+  }
+}
+
+// ## Essentials
+
+// The ids of the essentials that stop contract 1 from being cleared away in January 2027.
+fn blockers(items: List<Item>) -> List<Int> {
+  home = Household { items }
+  unpriced_losses(home, clearing_of(home, 1).items, january()).map(each => each.id)
+}
+
+test "only an essential with no price is in the way" {
+  items: List<Item> = [
+    essential(contract(1, 10)),
+    used(perk(2, [1])),
+    priced(essential(perk(3, [2])), 5),
+    essential(perk(4, [3])),
+  ]
+  expect blockers(items) == [1, 4]
+}
+
+test "an essential is in the way through its last month" {
+  for (last, expected) in [("2026-12", 0), ("2027-01", 1), ("9999-12", 1)] {
+    expect blockers([contract(1, 10), essential(perk(2, [1], month(last)))]).size == expected
+  }
+}
+
+test "an essential that stays is in the way if its other source ends before the year does" {
+  for (last, expected) in [("2026-12", 1), ("2027-12", 1), ("2028-01", 0)] {
+    items: List<Item> = [
+      contract(1, 10),
+      contract(2, 10),
+      perk(3, [2], month(last)),
+      essential(perk(4, [1, 3])),
+    ]
+    expect blockers(items).size == expected
+  }
+}
+
+test "a replacement keeps an essential perk only if the replaced item stays" {
+  video = priced(used(perk(3, [1, 5])), 5, keeps_perks: true)
+  items: List<Item> = [contract(1, 10), contract(2, 10), video, essential(perk(4, [3]))]
+  expect blockers(items + [perk(5, [1])]) == [4]
+  expect blockers(items + [perk(5, [2], month("2000-01"))]).is_empty()
+}
+
+test "the essentials in the way are those of a plain model" (seed: sim.Seed) {
+  var rng = random.new(seed)
+  for _ in 0..20 {
+    // A year starts in the month after the clock's.
+    now = model.any_start(edit rng).plus_months(-1) else panic("that's in the calendar")
+    home = Household { items: model.any_items(edit rng, now) }
+    for item in home.items.filter(item => item.terms is :contract(_)) {
+      expect json.encode(unpriced_losses(home, clearing_of(home, item.id).items, now))
+        == json.encode(model.lost_by_clearing(home.items, item.id, now))
+    }
+  }
+}
+
+test "whatever stops a comparison also stops the contract from being cleared away" (
+  seed: sim.Seed,
+) {
+  var rng = random.new(seed)
+  for _ in 0..20 {
+    items = model.any_items(edit rng, january())
+    home = Household { items }
+    for item in items.filter(item => item.terms is :contract(_)) {
+      :unpriced(unpriced) =
+        model.compare(items, [model.Cancel { id: item.id }], month("2027-02")) else continue
+      losses = unpriced_losses(home, clearing_of(home, item.id).items, january())
+      expect unpriced.all(each => losses.any(loss => loss.id == each.id))
     }
   }
 }

@@ -33,7 +33,7 @@ pub type Offers {
   claim is_thrifty(@buying_order, @chains)
 
 // Whether the family would replace the item with something that keeps its perks.
-fn can_be_rebought(item: Item) -> Bool {
+pub fn can_be_rebought(item: Item) -> Bool {
   item.wanted_replacement() is some(replacement) and replacement.keeps_perks
 }
 

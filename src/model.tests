@@ -284,6 +284,42 @@ pub fn clear_away(items: [Item], id: Int) -> Cleared {
   }
 }
 
+// The items as they are once the contract has been cleared away.
+pub fn left_after(items: [Item], id: Int) -> List<Item> {
+  cleared = clear_away(items, id)
+  gone = cleared.perks.map(perk => perk.id) + [id]
+  var left = items.filter(item => not gone.has(item.id))
+  for edit item in left {
+    match edit item.terms {
+      :perk(condition) => condition.sources.retain(source => not gone.has(source))
+      :contract(contract) => {
+        contract.discounts.retain(discount => cleared.discounts.all(each => each.id != discount.id))
+        for edit discount in contract.discounts {
+          discount.condition.sources.retain(source => not gone.has(source))
+        }
+      }
+    }
+  }
+
+  left
+}
+
+// The essentials with no price that clearing it away would take, now or in the coming year.
+pub fn lost_by_clearing(items: [Item], id: Int, now: YearMonth) -> List<Named> {
+  left = left_after(items, id)
+  var lost = List<Named>()
+  for item in items.filter(item => item.need == :essential and item.replacement is none) {
+    for elapsed in 0..=12 {
+      is_kept = left.any(each => each.id == item.id) and cheapest(left, [], now, elapsed).has(item)
+      if not is_kept and cheapest(items, [], now, elapsed).has(item) {
+        lost.push_unique(Named { id: item.id, name: item.name })
+      }
+    }
+  }
+
+  lost
+}
+
 // The contract at the end of each path up through the sources. `asking` is the path so far.
 fn contracts_behind(items: [Item], id: Int, asking: [Int]) -> List<Int> {
   if asking.has(id) { return [] }
