@@ -57,6 +57,7 @@ bearer `token`. Every other path is under `/families/FAMILY_ID`, and needs a mem
 | `GET /contracts`, `/perks`, `/discounts`, `/marks` | Anyone | Lists them |
 | `POST /contracts`, `/perks`, `/discounts` | A parent | Adds one, and returns its `id` |
 | `PUT` or `DELETE` one of those, at `/ID` | A parent | Replaces or deletes it. Deleting what's marked essential needs `?even_if_essential=true` |
+| `POST /contracts/ID/cancel` | A parent | Clears away a contract that you've canceled, with the perks and discounts that depend on it |
 | `PUT /marks/ID` | Anyone | Sets their own `need` for a contract or a perk: `unused`, `used` or `essential`. The family's strongest mark counts |
 | `GET /comparison?cancel=ID` | Anyone | Compares the year with and without a contract. Repeat `cancel` for several, and write `cancel=ID@2027-05` to give notice later |
 | `GET /ranking` | Anyone | Ranks the contracts by what canceling each would save |
@@ -123,6 +124,23 @@ discounted contract to the discount's sources, whatever their dates and marks. A
 that's joined by links, in either direction, at any depth. If any has more than 10, the reply is 409
 `too_many_linked`, whose `contracts` has the `id` and `name` of each in those groups that isn't kept,
 oldest first. Keep some of them and ask again. Any other family gets its plan within 10 seconds.
+
+## Clearing away a canceled contract
+`POST /contracts/ID/cancel` has no body. It takes effect at once, whatever the contract's notice and fee,
+and is done whole or not at all. It deletes these, and their marks:
+- the contract, and the discounts on it.
+- each perk whose sources lead back to this contract, at any depth, and to no other, whatever the dates.
+- each discount whose sources are all being deleted.
+
+The deleted ids are taken out of the sources of whatever stays. No replacement is added, so enter one as a
+contract if you buy it. The reply has the deleted `perks` and `discounts`, each as `id` and `name`, oldest
+first.
+
+**It won't take away an essential that has no priced replacement.** If you have one in this month or any
+of the next twelve, and then wouldn't, nothing changes, and the reply is 409 `essential_unpriced` with
+`unpriced`, as for a comparison. That includes a perk that would stay in your records with only sources
+that run out. It also includes one that a comparison keeps through a deleted item's `keeps_perks`, since
+that replacement isn't added. Give the essential a price or another source, or have its mark lowered.
 
 ## Contracts that are free
 In a month when its discounts would bring a contract to $0, it's as free as a perk. So enough of them

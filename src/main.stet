@@ -8,6 +8,7 @@ import server/config
 import server/db { Db }
 import server/http
 import ./access { Bearer }
+import ./cancellations
 import ./contracts
 import ./database
 import ./discounts
@@ -19,6 +20,7 @@ import ./savings
 fn add_routes(edit router: http.Router<Bearer>) {
   families.add_routes(edit router)
   contracts.add_routes(edit router)
+  cancellations.add_routes(edit router)
   perks.add_routes(edit router)
   discounts.add_routes(edit router)
   marks.add_routes(edit router)

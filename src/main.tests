@@ -888,6 +888,163 @@ test "a plan's options name the family's own records, of the right kind" {
   })
 }
 
+// ## Clearing away a contract
+
+fn Person.clear_away(self, id: Int) -> Reply { @post("/contracts/{id}/cancel", "") }
+
+fn Person.add_perk(self, name: Str, sources: List<Int>) -> Int {
+  @add("/perks", "'name':'{name}','sources':{json.encode(sources)}")
+}
+
+fn Person.add_discount(self, name: Str, contract_id: Int, cents: Int, sources: List<Int>) -> Int {
+  terms = "'contract_id':{contract_id},'cents_off':{cents},'sources':{json.encode(sources)}"
+  @add("/discounts", "'name':'{name}',{terms}")
+}
+
+fn named(records: [(Int, Text)]) -> Text {
+  list_of(records.map(((id, name)) => "'id':{id},'name':'{name}'"))
+}
+
+fn expect_cleared(reply: Reply, perks: List<(Int, Text)>, discounts: List<(Int, Text)>) {
+  expect (reply.status(), reply.body)
+    == (200, object("'perks':{named(perks)},'discounts':{named(discounts)}"))
+}
+
+// How many contracts, perks, discounts and marks the family has.
+fn Person.counts(self) -> List<Int> {
+  kinds: List<Text> = ["contracts", "perks", "discounts", "marks"]
+  kinds.map(kind => @get("/{kind}").int_at("{kind}.size"))
+}
+
+data Chain { phone: Int, internet: Int, bundle: Int, video: Int, delivery: Int }
+
+fn Person.add_chain(self) -> Chain {
+  (phone, internet) = (@add_contract("Phone", 4000), @add_contract("Internet", 6000))
+  bundle = @add_discount("Bundle", internet, 1000, [phone])
+  video = @add_perk("Video", [internet])
+  Chain { phone, internet, bundle, video, delivery: @add_perk("Delivery", [video]) }
+}
+
+test "a canceled contract takes its discounts, and its perks at any depth" {
+  with_server(() => {
+    ann = sign_up("ann")
+    ids = ann.add_chain()
+    expect_cleared(
+      ann.clear_away(ids.internet),
+      [(ids.video, "Video"), (ids.delivery, "Delivery")],
+      [(ids.bundle, "Bundle")],
+    )
+    expect ann.counts() == [1, 0, 0, 0]
+    expect ann.ranking().json_at("worthwhile") == list_of([saves(ids.phone, "Phone", 48_000)])
+  })
+}
+
+test "a canceled contract takes a discount that it gave, and leaves the other's perks" {
+  with_server(() => {
+    ann = sign_up("ann")
+    ids = ann.add_chain()
+    perks = ann.get("/perks").body
+    expect_cleared(ann.clear_away(ids.phone), [], [(ids.bundle, "Bundle")])
+    expect ann.get("/perks").body == perks
+    expect ann.ranking().json_at("worthwhile") == list_of([saves(ids.internet, "Internet", 72_000)])
+  })
+}
+
+test "a contract goes at once whatever its notice and fee, and a shared perk stays marked" {
+  with_server(() => {
+    ann = sign_up("ann")
+    phone = ann.add_contract("Phone", 4000)
+    music_plan = ann.add_contract("Music Plan", 1100, "'notice_months':2,'exit_fee_cents':5000")
+    music = ann.add_perk("Music", [phone, music_plan])
+    ann.mark(music, "used")
+    expect_cleared(ann.clear_away(music_plan), [], [])
+    expect ann.get("/perks").json_at("perks")
+      == list_of(["'id':{music},'name':'Music','sources':[{phone}]"])
+    expect ann.get("/marks").json_at("marks")
+      == list_of(["'item_id':{music},'member_id':{ann.id},'need':'used'"])
+
+    plan = ann.plan()
+    expect plan.json_at("notices") == "[]"
+    expect plan.int_at("if_kept_cents") == 48_000 and plan.int_at("if_canceled_cents") == 48_000
+  })
+}
+
+test "a ring of perks goes with its contract, and so do their marks" {
+  with_server(() => {
+    ann = sign_up("ann")
+    internet = ann.add_contract("Internet", 6000)
+    video = ann.add_perk("Video", [internet])
+    delivery = ann.add_perk("Delivery", [video])
+    ring = object("'name':'Video','sources':[{internet},{delivery}]")
+    expect ann.put("/perks/{video}", ring).status() == 204
+    ann.mark(delivery, "used")
+    expect_cleared(ann.clear_away(internet), [(video, "Video"), (delivery, "Delivery")], [])
+    expect ann.counts() == [0, 0, 0, 0]
+  })
+}
+
+test "a discount stays with the sources that it has left" {
+  with_server(() => {
+    ann = sign_up("ann")
+    (gym, phone) = (ann.add_contract("Gym", 5000), ann.add_contract("Phone", 4000))
+    internet = ann.add_contract("Internet", 6000)
+    video = ann.add_perk("Video", [internet])
+    partner = ann.add_discount("Partner", gym, 500, [video, phone])
+    promo = ann.add_discount("Promo", gym, 1000, [video])
+    expect_cleared(ann.clear_away(internet), [(video, "Video")], [(promo, "Promo")])
+    expect ann.get("/discounts").json_at("discounts") == list_of([
+      "'id':{partner},'name':'Partner','contract_id':{gym},'cents_off':500,'sources':[{phone}]",
+    ])
+    expect ann.cancel(gym).int_at("saving_cents") == 54_000
+  })
+}
+
+test "only a parent clears away a contract, which has to be one that the family has" {
+  with_server(() => {
+    ann = sign_up("ann")
+    (kit, theirs) = (ann.add_member("kit"), sign_up("zed").add_contract("Phone", 4000))
+    internet = ann.add_contract("Internet", 6000)
+    video = ann.add_perk("Video", [internet])
+    rows = test_db.read_rows()
+    expect kit.clear_away(internet).status() == 403
+    for id in [video, theirs] { expect ann.clear_away(id).status() == 404 }
+    deletion = ann.delete("/contracts/{internet}")
+    expect deletion.status() == 409 and deletion.text_at("code") == "still_a_source"
+    expect test_db.read_rows() == rows
+
+    expect_cleared(ann.clear_away(internet), [(video, "Video")], [])
+    expect ann.clear_away(internet).status() == 404
+  })
+}
+
+test "anyone's essential stops a contract from being cleared away, until it's priced" {
+  with_server(() => {
+    ann = sign_up("ann")
+    (kit, ids) = (ann.add_member("kit"), ann.add_chain())
+    kit.mark(ids.delivery, "essential")
+    rows = test_db.read_rows()
+    refusal = ann.clear_away(ids.internet)
+    expect refusal.status() == 409 and refusal.text_at("code") == "essential_unpriced"
+    expect refusal.json_at("unpriced") == named([(ids.delivery, "Delivery")])
+    expect test_db.read_rows() == rows
+
+    priced = "'name':'Delivery','sources':[{ids.video}],'replacement':{object("'monthly_cents':1")}"
+    expect ann.put("/perks/{ids.delivery}", object(priced)).status() == 204
+    expect ann.clear_away(ids.internet).status() == 200
+    expect ann.counts() == [1, 0, 0, 0]
+  })
+}
+
+test "a contract can be cleared away once its essential has run out" {
+  with_server(() => {
+    ann = sign_up("ann")
+    plans = ann.add_plans("'last_month':'2027-03'")
+    expect ann.clear_away(plans.phone).status() == 409
+    move_clock(31 * 24h)  // to 2027-04-01
+    expect_cleared(ann.clear_away(plans.phone), [(plans.cloud, "Cloud")], [])
+  })
+}
+
 // ## Drawn families
 
 // Two families take turns, so each also shows that the other's records don't reach its replies.
@@ -939,6 +1096,10 @@ test "the database refuses a record that reaches into another family" {
   })
 }
 
+fn success_of(write: Call) -> Int {
+  if write.method != "POST" { 204 } else if write.path.ends_with("/cancel") { 200 } else { 201 }
+}
+
 test "no write is done again when it's repeated under its idempotency key" {
   with_server(() => {
     for at, write in every_write(sign_up("ann")) {
@@ -946,7 +1107,7 @@ test "no write is done again when it's repeated under its idempotency key" {
       first = call.send()
       rows = test_db.read_rows()
       repeat = call.send()
-      expect first.status() is 201 | 204 and test_db.read_rows() == rows
+      expect first.status() == success_of(call) and test_db.read_rows() == rows
 
       // A token is never stored, so a reply that has one can't be sent again.
       if first.contains(`"token"`) {
@@ -983,7 +1144,7 @@ test "no write that's under way is saved once its sender has lost access" {
     )
 
     if meanwhile is :nothing {
-      expect statuses.all(status => status is 201 | 204) and test_db.read_rows() != rows
+      expect statuses == calls.map(success_of) and test_db.read_rows() != rows
     } else {
       refusal: Int = if meanwhile is :is_removed { 404 } else { 401 }
       expect statuses == List.filled(calls.size, refusal) and test_db.read_rows() == rows
@@ -1091,6 +1252,7 @@ test "no reply to another family depends on what's in ours" {
       _ = zed.post("/perks", object("'name':'Probe','sources':[{id}]"))
       _ = zed.put("/marks/{id}", object("'need':'used'"))
       for path in ["/contracts", "/perks"] { _ = zed.delete("{path}/{id}") }
+      _ = zed.clear_away(id)
     }
 
     _ = zed.delete("/members/{ann.id}")

@@ -99,11 +99,13 @@ fn month_of_notice(contract: Contract, month: YearMonth, start: YearMonth) -> El
 fn encode_outcome(outcome: Outcome) -> (u16, Text) {
   match outcome {
     :compared(compared) => (200, json.encode(compared))
-    :unpriced(unpriced) => {
-      why = "Something essential would be lost, and it has no priced replacement."
-      (409, json.encode(Refusal { error: why, code: "essential_unpriced", unpriced }))
-    }
+    :unpriced(unpriced) => (409, encode_refusal(unpriced))
   }
+}
+
+pub fn encode_refusal(unpriced: List<Named>) -> Text {
+  why = "Something essential would be lost, and it has no priced replacement."
+  json.encode(Refusal { error: why, code: "essential_unpriced", unpriced })
 }
 
 data Period is http.Query { start: YearMonth? = none }
@@ -164,11 +166,14 @@ fn encode_advice(advice: Advice) -> (u16, Text) {
   }
 }
 
+pub fn this_month() -> YearMonth {
+  today = time.date(Clock.now())
+  YearMonth { year: today.year, month: today.month }
+}
+
 // This month's bills are taken to be due already.
 fn next_month() -> YearMonth {
-  today = time.date(Clock.now())
-  YearMonth { year: today.year, month: today.month }.plus_months(1)
-    else panic("the calendar has ended")
+  this_month().plus_months(1) else panic("the calendar has ended")
 }
 
 fn year_from(start: YearMonth, home: Household) -> Year {
@@ -177,7 +182,7 @@ fn year_from(start: YearMonth, home: Household) -> Year {
 
 // ## From rows to a household
 
-fn load(edit tx: Tx, caller: Relative) -> Household {
+pub fn load(edit tx: Tx, caller: Relative) -> Household {
   needs = marks.load_needs(edit tx, caller)
   all_discounts = discounts.load(edit tx, caller)
   paid = contracts.load(edit tx, caller).map(stored => {

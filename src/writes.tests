@@ -16,6 +16,10 @@ pub fn every_write(parent: Person) -> List<Call> {
     ("PUT", "/marks/:item_id", phone, "'need':'used'"),
   ]
 
+  canceled = parent.add("/contracts", contract)
+  _ = parent.add("/perks", "'name':'Music','sources':[{canceled}]")
+  writes.push(("POST", "/contracts/:id/cancel", canceled, ""))
+
   for (path, members) in [("/contracts", contract), ("/perks", perk), ("/discounts", discount)] {
     writes.push(("POST", path, none, members))
     writes.push(
