@@ -6,11 +6,12 @@ import time { YearMonth }
 import ./household { Condition, Discount, Item, Need }
 import ./model
 import ./people { Person, object, sign_up }
+import ./samples
 
 data Deal { contract_id: Int, discount: Discount }
 data Mark { item_id: Int, member_id: Int, need: Need }
 
-// Each list has the oldest first. An item's need and discounts are only filled in by `household`.
+// Each list has the oldest first. An item's need and discounts are only up to date in `household`.
 pub type Family {
   start: YearMonth,
   parent: Person,
@@ -41,6 +42,7 @@ table Change      | weight: F64 {
   edit_discount   | 2.0
   delete_item     | 3.0
   delete_discount | 1.0
+  clear_away      | 1.0
   mark            | 9.0
   replace_member  | 1.0
 }
@@ -60,6 +62,7 @@ pub fn Family.change(edit self, edit rng: Rng) {
     :edit_discount => @save_discount(deal?.discount.id, edit rng)
     :delete_item => @delete_item(item, even_if_essential: rng.chance(0.5))
     :delete_discount => if deal is some(doomed) { @delete_discount(doomed.discount.id) }
+    :clear_away => @clear_away(edit rng)
     :mark => @mark(item.id, edit rng)
     :replace_member => @replace_member(rng.below(@others.size))
   }
@@ -116,6 +119,31 @@ fn Family.delete_item(edit self, item: Item, even_if_essential: Bool) {
 fn Family.delete_discount(edit self, id: Int) {
   expect @parent.delete("/discounts/{id}").status() == 204
   @deals.retain(deal => deal.discount.id != id)
+}
+
+pub fn Family.clear_away(edit self, edit rng: Rng) {
+  id = rng.choice(@contract_ids()) else return
+  items = @household()
+  reply = @parent.post("/contracts/{id}/cancel", "")
+
+  // That's the month in which a scene begins.
+  unpriced = model.lost_by_clearing(items, id, samples.month("2027-03"))
+  if not unpriced.is_empty() {
+    expect (reply.status(), reply.json_at("unpriced")) == (409, json.encode(unpriced))
+    return
+  }
+
+  expect (reply.status(), reply.body) == (200, json.encode(model.clear_away(items, id)))
+  @items = model.left_after(items, id).sorted_by(item => item.id)
+  @deals.clear()
+  for item in @items {
+    :contract(contract) = item.terms else continue
+    for discount in contract.discounts { @deals.push(Deal { contract_id: item.id, discount }) }
+  }
+
+  @deals.sort_by(each => each.discount.id)
+  left = @ids()
+  @marks.retain(mark => left.has(mark.item_id))
 }
 
 fn Family.mark(edit self, item_id: Int, edit rng: Rng) {

@@ -916,6 +916,10 @@ fn Person.counts(self) -> List<Int> {
   kinds.map(kind => @get("/{kind}").int_at("{kind}.size"))
 }
 
+fn Person.records(self) -> List<Text> {
+  ["/contracts", "/perks", "/discounts", "/marks"].map(path => @get(path).body)
+}
+
 data Chain { phone: Int, internet: Int, bundle: Int, video: Int, delivery: Int }
 
 fn Person.add_chain(self) -> Chain {
@@ -1045,6 +1049,73 @@ test "a contract can be cleared away once its essential has run out" {
   })
 }
 
+test "whatever fails, a contract is cleared away whole or not at all, and a retry is told what went" {
+  with_server(() => {
+    var ann = sign_up("ann")
+    ids = ann.add_chain()
+    _ = ann.add_perk("Music", [ids.phone, ids.video])
+    ann.mark(ids.delivery, "used")
+    before = ann.records()
+    ann.client = ann.client.with_header("idempotency-key", "k")
+    first = simulate(() => ann.clear_away(ids.internet))
+    found = ann.records()
+
+    expect_cleared(
+      ann.clear_away(ids.internet),
+      [(ids.video, "Video"), (ids.delivery, "Delivery")],
+      [(ids.bundle, "Bundle")],
+    )
+    expect ann.counts() == [1, 1, 0, 0]
+    expect found == ann.records() or (found == before and first.end is not :status(200))
+  })
+}
+
+// Sends both at once, and returns their statuses.
+fn Person.race(
+  self,
+  first: concurrent fn() -> Reply,
+  second: concurrent fn() -> Reply,
+) -> (Int, Int) {
+  @open_connections()
+  replies = simulate(only: [], () => tasks.all(first, second))
+  (replies.0.status(), replies.1.status())
+}
+
+test "of two contracts that are cleared away at once, the later takes the perk that they shared" {
+  with_server(() => {
+    ann = sign_up("ann")
+    (phone, internet) = (ann.add_contract("Phone", 4000), ann.add_contract("Internet", 6000))
+    _ = ann.add_perk("Music", [phone, internet])
+    expect ann.race(() => ann.clear_away(phone), () => ann.clear_away(internet)) == (200, 200)
+    expect ann.counts() == [0, 0, 0, 0]
+  })
+}
+
+test "a perk that gets another source as its contract is cleared away either stays, or was gone" {
+  with_server(() => {
+    ann = sign_up("ann")
+    ids = ann.add_chain()
+    shared_perk = object("'name':'Video','sources':[{ids.phone},{ids.internet}]")
+    statuses =
+      ann.race(() => ann.put("/perks/{ids.video}", shared_perk), () => ann.clear_away(ids.internet))
+    perks = ann.counts()[1]
+    expect (statuses == (204, 200) and perks == 2) or (statuses == (404, 200) and perks == 0)
+  })
+}
+
+test "an essential mark that races a contract being cleared away either stops it, or is refused" {
+  with_server(() => {
+    ann = sign_up("ann")
+    (kit, ids) = (ann.add_member("kit"), ann.add_chain())
+    statuses = ann.race(
+      () => kit.put("/marks/{ids.delivery}", `{"need":"essential"}`),
+      () => ann.clear_away(ids.internet),
+    )
+    perks = ann.counts()[1]
+    expect (statuses == (204, 409) and perks == 2) or (statuses == (404, 200) and perks == 0)
+  })
+}
+
 // ## Drawn families
 
 // Two families take turns, so each also shows that the other's records don't reach its replies.
@@ -1064,6 +1135,8 @@ test "drawn families get the model's answers, as their records and marks change"
       }
     }
 
+    for family in families { family.check_listings() }
+    for edit family in families { family.clear_away(edit rng) }
     for family in families { family.check_listings() }
   })
 }
@@ -1166,6 +1239,10 @@ fn set_up_family(name: Str) -> Customer {
     deal = "'name':'{name} deal','contract_id':{phone},{amount},'sources':[{video}],'last_month':'2027-09'"
     _ = parent.put("/discounts/{parent.add("/discounts", deal)}", object(deal))
   }
+
+  // The search for a 500 starts from these, and may not find them by itself.
+  expect parent.delete("/perks/{parent.add("/perks", perk)}").status() == 204
+  expect parent.clear_away(parent.add("/contracts", terms)).status() == 200
 
   for member in [copy parent, copy child] { member.mark(video, "used") }
   for path in [

@@ -59,6 +59,12 @@ class Family:
         print(f"GET {path[:30] or '/'}: {time.monotonic() - began:.2f} s")
         return reply
 
+    def clear_away(self, contract, expected=200):
+        began = time.monotonic()
+        reply = self.send(expected, "POST", f"/contracts/{contract}/cancel")
+        print(f"POST /contracts/{contract}/cancel: {time.monotonic() - began:.2f} s")
+        return reply
+
     def plan(self, keep, may_lose=(), seconds=PLAN_SECONDS):
         """Sees that it comes in time, and that comparing its notices gives the same reply."""
         options = [f"&keep={id}" for id in keep] + [f"&may_lose={id}" for id in may_lose]
@@ -263,6 +269,27 @@ def check_slowest_plan(family):
     assert notices == [(id, MONTHS[0]) for id in contracts[:LINKED]]
 
 
+def check_clearing(family):
+    """The last contract takes only its own discounts, and the first takes all that's left."""
+    contracts, perks = build(family)
+    discounts = ids(family.send(200, "GET", "/discounts")["discounts"])
+    own = discounts[CONTRACTS - 1::CONTRACTS]
+    cleared = family.clear_away(contracts[-1])
+    assert (cleared["perks"], ids(cleared["discounts"])) == ([], own)
+
+    unpriced = {"name": NAME, "sources": perks[-SOURCES:]}
+    family.send(204, "PUT", f"/perks/{perks[-1]}", unpriced)
+    assert ids(family.clear_away(contracts[0], 409)["unpriced"]) == perks[-1:]
+
+    family.send(204, "PUT", f"/marks/{perks[-1]}", {"need": "used"})
+    cleared = family.clear_away(contracts[0])
+    assert ids(cleared["perks"]) == perks
+    assert ids(cleared["discounts"]) == [id for id in discounts if id not in own]
+    assert ids(family.send(200, "GET", "/contracts")["contracts"]) == contracts[1:-1]
+    for path in ["perks", "discounts", "marks"]:
+        assert family.send(200, "GET", f"/{path}")[path] == []
+
+
 server = start()
 try:
     family = Family()
@@ -277,6 +304,7 @@ try:
     check_rings(Family())
     check_full_groups(Family())
     check_slowest_plan(Family())
+    check_clearing(Family())
 finally:
     server.kill()
     server.wait()
