@@ -3,7 +3,8 @@
 ## Open questions
 - Should `POST /contracts/ID/cancel` be able to take away an essential that has no priced replacement?
   Its ticket lists no such refusal, but doesn't lift rule 4 either. So the rule is kept: the reply is 409
-  `essential_unpriced`, and nothing changes. There's no `even_if_essential` for this route.
+  `essential_unpriced`, and nothing changes. There's no `even_if_essential` for this route. An essential
+  that has a price is deleted without that flag, though `DELETE` would ask for it.
 
 ## Rules that must always hold
 1. I keep a perk for as long as I keep any one of the things that qualify me for it, however long the

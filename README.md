@@ -163,7 +163,7 @@ it free.
 ## What's proved
 These hold for any records. Each proof starts once the records have been read from the database, and
 stops before the answer is written as JSON. None says that an answer comes in time, or at all. The
-numbers are those of the rules in NOTES.md. They cover only the twelve months that are compared.
+numbers are those of the rules in NOTES.md. Those about savings cover only the twelve months that are compared.
 
 - A perk that's still on offer survives while any one of its sources does, at any depth (1).
   (src/holdings.stet)
@@ -201,10 +201,16 @@ numbers are those of the rules in NOTES.md. They cover only the twelve months th
   ended, and leaves out just the sets that take away something that they mustn't (12). Given twelve
   such tables and the fees, no choice of months costs less than the search's (10). That this makes the
   whole plan the best is only tested. (src/schedule.stet)
+- What's chosen to go with a canceled contract is exactly the perks that lead back to it and to no other
+  (13), the discounts on it, and those whose sources all go. No other contract is chosen, and no perk that
+  stays loses its last source. Deleting what was chosen is only tested. (src/clearing.stet)
+- The essentials that are found to be in its way are exactly those with no price that the family has in
+  this month or one of the next twelve, and then wouldn't (4). That the route then refuses is only tested.
 
 ## What's checked at run time
 The database refuses a write that leaves a family without a parent, or that ties a source, a discount or
-a mark to another family's record or member. Tests see that it does.
+a mark to another family's record or member. Tests see that it does. It also refuses to delete an item
+that's still named as a source (14).
 
 Every plan is checked against its own comparison before it's sent. If it took away an essential with no
 priced replacement, or something used that isn't in `may_lose`, the reply would be a 500 (12).
@@ -224,6 +230,10 @@ priced replacement, or something used that isn't in `may_lose`, the reply would 
 - Storing the records and reading them back, taking the strongest mark, and writing the replies. Random
   families add, edit and delete records through the routes, while their members mark things and leave.
   Their replies have to match the same model (src/drawn_family.tests).
+- That clearing away a contract deletes what was chosen, lists it oldest first and changes nothing else
+  but the sources. Those same families do it too, and their records then have to match the model's. That
+  it's done whole or not at all (15) is tried with crashes and lost replies, and in races with another
+  cancellation, a new source and an essential mark.
 - That the year starts next month, unless `start` is given.
 - That families are kept apart, that only parents change the records, and that each member changes
   only their own marks (7). Every route is tried as each kind of caller. Another family's replies are
@@ -237,4 +247,4 @@ priced replacement, or something used that isn't in `may_lose`, the reply would 
 - The quotas, and that records outlast a crash.
 - How long an answer takes (test/largest.py). At every quota, after `stet build`, a ranking takes about
   0.2 s and a plan under 1 s. The slowest family that we could make, whose 100 contracts are all free
-  through rings, gets its plan in about 4 s.
+  through rings, gets its plan in about 4 s. Clearing away a contract takes under 0.1 s.

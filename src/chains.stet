@@ -41,7 +41,15 @@ pub fn Chains.new(items: [Item], month: YearMonth) -> Chains {
   chains
 }
 
+pub spec fn is_perk_of(item: Item, source: Int) -> Bool {
+  item.terms is :perk(condition) and condition.sources.has(source)
+}
+
 pub fn Chains.ignoring_dates(items: [Item]) -> Chains {
+  claim every source: Int, perk: Int {
+    result.links(source, perk) == any item in items { item.id == perk and is_perk_of(item, source) }
+  }
+
   var chains = Chains { perks_of: Map() }
   for item in items {
     if item.terms is :perk(condition) { chains.add(item.id, condition.sources) }
@@ -86,11 +94,19 @@ pub spec fn Chains.brings(self, start: Int, perk: Int) -> Bool {
   }
 }
 
+pub spec fn Chains.has_source_in(self, held: Set<Int>, perk: Int) -> Bool {
+  any source in held { @links(source, perk) }
+}
+
 // Adds `start` to `held`, along with all that comes with it.
 pub fn Chains.follow(self, start: Int, edit held: Set<Int>) {
   claim held.has(start) and every id in old held { held.has(id) }
   claim if @is_complete(old held) { @is_complete(held) }
   claim every id in held { (old held).has(id) or @brings(start, id) }
+  claim every id in held {
+    (old held).has(id) or id == start or @has_source_in(held, id)
+  }
+
   claim every ring: Set<Int> {
     if @is_ring(ring) and not ring.has(start) {
       every id in ring { held.has(id) == (old held).has(id) }
@@ -103,6 +119,11 @@ pub fn Chains.follow(self, start: Int, edit held: Set<Int>) {
     invariant every kept in old held { held.has(kept) }
     invariant every next in waiting { @brings(start, next) }
     invariant every found in held { (old held).has(found) or @brings(start, found) }
+    invariant every next in waiting { next == start or @has_source_in(held, next) }
+    invariant every found in held {
+      (old held).has(found) or found == start or @has_source_in(held, found)
+    }
+
     invariant if @is_complete(old held) {
       every source: Int, perk: Int {
         if held.has(source) and @links(source, perk) { held.has(perk) or waiting.has(perk) }
@@ -123,8 +144,29 @@ pub fn Chains.follow(self, start: Int, edit held: Set<Int>) {
 
 // Returns `starts`, and all that comes with any of them.
 pub fn Chains.all_from(self, starts: [Item]) -> Set<Int> {
+  claim @is_complete(result) and every start in starts { result.has(start.id) }
+  claim every id in result {
+    any start in starts { @brings(start.id, id) }
+  }
+
+  claim every id in result {
+    @has_source_in(result, id) or any start in starts { start.id == id }
+  }
+
   var held = Set<Int>()
-  for start in starts { @follow(start.id, edit held) }
+  for at, start in starts {
+    invariant every id in held {
+      @has_source_in(held, id) or any each in starts { each.id == id }
+    }
+
+    invariant @is_complete(held) and every done in starts[..at] { held.has(done.id) }
+    invariant every id in held {
+      any each in starts { @brings(each.id, id) }
+    }
+
+    @follow(start.id, edit held)
+  }
+
   held
 }
 
