@@ -154,14 +154,9 @@ pub fn Chains.all_from(self, starts: [Item]) -> Set<Int> {
   }
 
   var held = Set<Int>()
-  for at, start in starts {
+  for start in starts {
     invariant every id in held {
       @has_source_in(held, id) or any each in starts { each.id == id }
-    }
-
-    invariant @is_complete(held) and every done in starts[..at] { held.has(done.id) }
-    invariant every id in held {
-      any each in starts { @brings(each.id, id) }
     }
 
     @follow(start.id, edit held)

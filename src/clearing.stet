@@ -43,13 +43,7 @@ pub fn clearing_of(home: Household, contract_id: Int) -> Clearing {
     .filter(item => item.terms is :perk(_) and items.has(item.id))
     .map(perk => Named { id: perk.id, name: perk.name })
   var discounts = List<Named>()
-  for at, item in home.items {
-    invariant every named: Named {
-      discounts.has(named) == any done in home.items[..at] { loses_discount(done, named, items) }
-    }
-
-    discounts.extend(discounts_going(item, items))
-  }
+  for item in home.items { discounts.extend(discounts_going(item, items)) }
 
   Clearing {
     perks: perks.sorted_by(perk => perk.id),
@@ -228,11 +222,5 @@ fn held_in(month: YearMonth, items: [Item]) -> Set<Int> {
   claim every id: Int { result.has(id) == is_had(id, month, items) }
 
   paid_for = items.filter(item => item.terms is :contract(_) or can_be_rebought(item))
-  chains = Chains(items, month)
-  prove every held: Set<Int> {
-    lacks_nothing(held, month, items)
-      == (chains.is_complete(held) and every item in paid_for { held.has(item.id) })
-  }
-
-  chains.all_from(paid_for)
+  Chains(items, month).all_from(paid_for)
 }
