@@ -60,6 +60,7 @@
   back to no contract in the first place isn't cleared away with any.
 - Clearing away a contract looks for lost essentials in this month and the twelve after it. One that
   has already run out blocks nothing, and is deleted like any other perk.
+- A retry of that request under its idempotency key gets the first reply, with the deleted records' names.
 - Deleting a contract deletes the discounts on it.
 - Removing a member deletes their marks, even essential ones, with no warning.
 - A family always has a parent.
