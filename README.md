@@ -161,16 +161,19 @@ contract is billed only if it's the cheapest in some ring, and never if the othe
 it free.
 
 ## What's proved
-These hold for any records. Each proof starts once the records have been read from the database, and
-stops before the answer is written as JSON. None says that an answer comes in time, or at all. The
-numbers are those of the rules in NOTES.md. Those about savings cover only the twelve months that are compared.
+These hold for any records. Each proof starts once the request and the records have been read, and stops
+before the answer is written as JSON or anything is saved. None says that an answer comes in time, or at
+all. The numbers are those of the rules in NOTES.md.
 
+**In comparisons, rankings and plans,** for the twelve months that are compared and no further:
 - A perk that's still on offer survives while any one of its sources does, at any depth (1).
   (src/holdings.stet)
 - Every perk, and every contract whose discounts bring it to $0, leads back to something that's paid
   for or to an introductory offer (2). No discount is left off a contract that would still cost
-  something with all of them. Which free contracts are billed, and what they keep, is only tested.
-- Whatever is used and has a priced replacement is never gone (4), and nothing unused is replaced (5).
+  something with all of them. That a free contract is billed only if it's in a ring, which one is, and
+  which discounts it keeps, are only tested.
+- If something that's used or essential is missing and has a priced replacement, that's bought (4).
+  Nothing unused is replaced (5).
 - A perk that comes with a running contract, or with a replacement that keeps its perks, is free at any
   depth, and so is never replaced (5). Of used perks whose replacements would bring one another back,
   only the cheapest is bought.
@@ -193,19 +196,22 @@ numbers are those of the rules in NOTES.md. Those about savings cover only the t
   every contract whose comparison is refused and no other, with what needs a price. No contract is
   listed twice. (src/ranking.stet)
 - A canceled contract is billed until its notice months have passed, counting from the month of its
-  notice, and its fee falls in the next. The test of a named month passes if, and only if, it isn't
-  before the year and the contract then ends within it. (src/savings.stet)
+  notice, and its fee falls in the next. A month of notice is accepted if, and only if, it isn't before
+  the year and the contract then ends within it. (src/savings.stet)
 - A plan's reply is the comparison of its own notices (11). Each notice has the right end and fee, and
   none is for a contract in `keep`. (src/plan.stet)
-- A group's table of bills for a month has the real bill for every set of its choices that could have
-  ended, and leaves out just the sets that take away something that they mustn't (12). Given twelve
-  such tables and the fees, no choice of months costs less than the search's (10). That this makes the
-  whole plan the best is only tested. (src/schedule.stet)
-- What's chosen to go with a canceled contract is exactly the perks that lead back to it and to no other
-  (13), the discounts on it, and those whose sources all go. No other contract is chosen, and no perk that
-  stays loses its last source. Deleting what was chosen is only tested. (src/clearing.stet)
-- The essentials that are found to be in its way are exactly those with no price that the family has in
-  this month or one of the next twelve, and then wouldn't (4). That the route then refuses is only tested.
+- That the plan saves the most (10) is only tested, but two steps of it are proved. Within a group, each
+  combination of canceled contracts is given its real bill for each month, and is ruled out just when it
+  takes away something that it mustn't (12). And for the bills and fees that it's given, the search finds
+  the cheapest months to cancel in. (src/plan.stet, src/schedule.stet)
+
+**In clearing away a contract,** the choices are proved. Deleting or refusing as chosen is only tested.
+- What's chosen to go is exactly the contract, the perks that lead back to it and to no other (13), the
+  discounts on it, and the discounts whose sources all go. A perk that stays keeps a source, though that
+  may be one that has run out. (src/clearing.stet)
+- The essentials that stop it are exactly those with no priced replacement that the family has in this
+  month or one of the next twelve, and then wouldn't (4). One that has a price doesn't stop it, and is
+  deleted like anything else, with no replacement added.
 
 ## What's checked at run time
 The database refuses a write that leaves a family without a parent, or that ties a source, a discount or
@@ -234,7 +240,7 @@ priced replacement, or something used that isn't in `may_lose`, the reply would 
   but the sources. Those same families do it too, and their records then have to match the model's. That
   it's done whole or not at all (15) is tried with crashes and lost replies, and in races with another
   cancellation, a new source and an essential mark.
-- That the year starts next month, unless `start` is given.
+- Reading `cancel`, `keep`, `may_lose` and `start`, and that the year otherwise starts next month.
 - That families are kept apart, that only parents change the records, and that each member changes
   only their own marks (7). Every route is tried as each kind of caller. Another family's replies are
   also compared, byte for byte, in two worlds where our records differ. Those have the same number of
