@@ -38,3 +38,41 @@ Each of these was seen, and could hurt a user. All but 3 and 7 follow from rules
    rings, used marks, priced replacements and one replacement bought that keeps its perks took 6.4 to 12.1 s,
    one request at a time, and often over 10. That's past README.md's promise. It isn't counted as a bug,
    since no real family has 100 contracts that are all free through rings, and this machine is slower.
+
+## 2027-01-09, a second review, at 281aec4
+**No bug was found.** This one looked where the first didn't, on the running program, over HTTP.
+
+- 600 larger random families, against a new model written from README.md. Half had 60 to 100 contracts, and
+  a third were full of rings. About 3,500 comparisons with mixed months of notice matched line by line, or
+  in what they refused. So did 300 plans of 7 to 10 contracts, with `keep`, `may_lose` and ties.
+- Four copies of the server, started at once on an empty schema. Across them: twins under one key, parents
+  who remove each other, and replaced tokens.
+- 1,900 rounds of adding, comparing and clearing away, while database connections were being killed. Also a
+  database that's unreachable, one that stalls, and a commit whose answer is lost. Every retry was done
+  once, and no plan saw half of a write.
+- 48 families writing at once, and 300 slow plans at once, during which another family's ranking took
+  0.03 s. Among 30,000 other families, a small family's requests each took under 0.01 s.
+- One key used by two members, by strangers signing up, after a new token, and for a 350 KB reply. The limit
+  on sign-ups, odd JSON, months and queries, the wrong methods on `/cancel`, and README.md's example.
+
+### For the owner to decide
+Each of these was seen, and could hurt a user. 8 to 10 follow from rules in README.md or NOTES.md.
+
+8. **The plan can advise losing an essential just after its year.** This is 4's limit, but it needs no long
+   notice. Internet is $60 and used, and Trial is its perk through 2028-01. Backup is an unpriced essential
+   perk of Trial or of Phone, which is $10. From 2027-02, the plan cancels Phone at once, with nothing in
+   `running_out` or `given_up`. Clearing Phone away then gets 200, and Backup is gone from 2028-02. With
+   `start=2027-03`, the same cancellation gets 409.
+9. **The plan can save $10 and cost $480 the year after.** Take 8, and give Backup a $50 replacement and
+   Phone a $200 exit fee through 2027-12. The plan cancels Phone in 2028-01, to save 1000. Being without it
+   for the next twelve months saves -48000, and the reply has no hint of that.
+10. **One lost reply can lock out an only parent for good.** They replace their own token under a key, and
+    don't get the reply. The retry gets 401, as does everything else that they send.
+11. **Clearing away ignores a body.** `POST /contracts/ID/cancel` with `{"month": "2027-06"}`, or with
+    `?month=2027-06`, gets 200 and deletes at once. A parent who has just read the plan's `month` could
+    send that, and there's no undo. An unknown field in a new contract gets 400.
+12. **One parent's edit can silently undo another's.** Both read a $10 contract. Ann saves a $200 exit fee,
+    and Bob then saves a price of $11 from his copy. Both get 204, the fee is gone, and the ranking says
+    that canceling saves 13200, where Ann's fee would make it a loss.
+13. **`/healthz` says `ok` while the database is unreachable,** and writes get 503. A load balancer would
+    keep sending families to that copy.
