@@ -1116,6 +1116,78 @@ test "an essential mark that races a contract being cleared away either stops it
   })
 }
 
+// ## Essentials after the year
+
+data Backed { internet: Int, phone: Int, backup: Int }
+
+// Backup is essential. It comes with the phone, or with a trial that comes with the internet.
+fn Person.add_backup(self, trial_last_month: Str, backup_terms: Str = "") -> Backed {
+  (internet, phone) = (@add_contract("Internet", 6000), @add_contract("Phone", 1000))
+  trial = @add("/perks", "'name':'Trial','sources':[{internet}],'last_month':'{trial_last_month}'")
+  backup = @add("/perks", "'name':'Backup','sources':[{trial},{phone}]{backup_terms}")
+  @mark(internet, "used")
+  @mark(backup, "essential")
+  Backed { internet, phone, backup }
+}
+
+fn expect_unpriced(reply: Reply, unpriced: Str) {
+  expect reply.status() == 409 and reply.text_at("code") == "essential_unpriced"
+  expect reply.json_at("unpriced") == unpriced
+}
+
+test "a contract isn't canceled if an essential would go when a trial ends, however late" {
+  trial_last_month = each("2028-01", "2040-06", "9999-12")
+  with_server(() => {
+    ann = sign_up("ann")
+    ids = ann.add_backup(trial_last_month)
+    backup = named([(ids.backup, "Backup")])
+    expect_unpriced(ann.cancel(ids.phone), backup)
+
+    ranking = ann.ranking()
+    given_up = named([(ids.internet, "Internet")])
+    expect ranking.json_at("worthwhile")
+      == list_of([saves(ids.internet, "Internet", 72_000).replace("[]", given_up)])
+    expect ranking.json_at("blocked")
+      == list_of(["'id':{ids.phone},'name':'Phone','unpriced':{backup}"])
+    expect ranking.json_at("running_out") == "[]"
+
+    expect summary_of(ann.plan()) == (0, "")
+    expect summary_of(ann.plan("may_lose={ids.internet}")) == (72_000, "Internet 2027-02")
+
+    rows = test_db.read_rows()
+    expect_unpriced(ann.clear_away(ids.phone), backup)
+    expect test_db.read_rows() == rows
+  })
+}
+
+test "it is canceled if the essential has a price, or ends with the trial anyway" {
+  terms = each(`,'replacement':{'monthly_cents':5000}`, ",'last_month':'2028-01'")
+  with_server(() => {
+    ann = sign_up("ann")
+    phone = ann.add_backup("2028-01", terms).phone
+    expect ann.cancel(phone).int_at("saving_cents") == 12_000
+    expect ann.cancel(phone).json_at("running_out") == "[]"
+    expect_cleared(ann.clear_away(phone), [], [])
+  })
+}
+
+test "a notice that runs past the year hides a fee and what's used, but not an essential" {
+  with_server(() => {
+    ann = sign_up("ann")
+    phone = ann.add_contract("Phone", 1000, "'notice_months':12,'exit_fee_cents':50000")
+    backup = ann.add_perk("Backup", [phone])
+    ann.mark(backup, "essential")
+    unpriced = named([(backup, "Backup")])
+    expect_unpriced(ann.cancel(phone), unpriced)
+    expect ann.ranking().json_at("blocked")
+      == list_of(["'id':{phone},'name':'Phone','unpriced':{unpriced}"])
+
+    ann.mark(backup, "used")
+    expect ann.cancel(phone).int_at("saving_cents") == 0
+    expect ann.cancel(phone).json_at("given_up") == "[]"
+  })
+}
+
 // ## Drawn families
 
 // Two families take turns, so each also shows that the other's records don't reach its replies.
