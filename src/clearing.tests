@@ -120,10 +120,12 @@ test "the essentials in the way are those of a plain model" (seed: sim.Seed) {
   for _ in 0..20 {
     // A year starts in the month after the clock's.
     now = model.any_start(edit rng).plus_months(-1) else panic("that's in the calendar")
-    home = Household { items: model.any_items(edit rng, now) }
-    for item in home.items.filter(item => item.terms is :contract(_)) {
-      expect json.encode(unpriced_losses(home, clearing_of(home, item.id).items, now))
-        == json.encode(model.lost_by_clearing(home.items, item.id, now))
+    for items in [model.any_items(edit rng, now), model.any_trials(edit rng, now)] {
+      home = Household { items }
+      for item in items.filter(item => item.terms is :contract(_)) {
+        expect json.encode(unpriced_losses(home, clearing_of(home, item.id).items, now))
+          == json.encode(model.lost_by_clearing(items, item.id, now))
+      }
     }
   }
 }

@@ -163,6 +163,17 @@ test "and so is one with rings of free contracts" (seed: sim.Seed) {
   }
 }
 
+test "and so is one with trials and notices that outlast the year" (seed: sim.Seed) {
+  var rng = random.new(seed)
+  for _ in 0..50 {
+    start = model.any_start(edit rng)
+    items = model.any_trials(edit rng, start)
+    canceled = items.filter(_ => rng.chance(0.4)).map(item => model.any_cancel(edit rng, item.id))
+    expect outcome_with(canceled, items, start).json()
+      == json.encode(model.compare(items, canceled, start))
+  }
+}
+
 test "canceling what nobody uses and nothing depends on is never refused" (seed: sim.Seed) {
   var rng = random.new(seed)
   for _ in 0..20 {

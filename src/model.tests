@@ -55,15 +55,16 @@ pub data Cancel { id: Int, wait: Int = 0 }
 // The older of two items is the one that's earlier in `items`.
 pub fn compare(items: [Item], canceled: [Cancel], start: YearMonth) -> Outcome {
   var year = Comparison { running_out: running_out(items, start) }, unpriced = List<Named>()
-  for elapsed in 0..12 {
+  for elapsed in all_months(items, canceled, start) {
     before = cheapest(items, [], start, elapsed)
     after = cheapest(items, canceled, start, elapsed)
     for item in items.filter(item => before.has(item) and not after.has(item)) {
       named = Named { id: item.id, name: item.name }
       if item.need == :essential { unpriced.push_unique(named) }
-      if item.need == :used { year.given_up.push_unique(named) }
+      if item.need == :used and elapsed < 12 { year.given_up.push_unique(named) }
     }
 
+    if elapsed >= 12 { continue }
     month = compare_month(before, after)
     year.saving_cents += month.saving_cents
     year.if_kept_cents += month.if_kept.total_cents
@@ -72,6 +73,19 @@ pub fn compare(items: [Item], canceled: [Cancel], start: YearMonth) -> Outcome {
   }
 
   if unpriced.is_empty() { :compared(year) } else { :unpriced(unpriced) }
+}
+
+// The year's months, and then each in which a perk has just run out or a canceled contract has just
+// ended. In any other month, however late, the family has what it had in the one before.
+fn all_months(items: [Item], canceled: [Cancel], start: YearMonth) -> List<Int> {
+  changes = items.filter_map(item => match item.terms {
+    :perk(condition) =>
+      months_since_year_0(try condition.last_month) + 1 - months_since_year_0(start)
+    :contract(contract) =>
+      (try canceled.first_where(each => each.id == item.id)).wait + contract.notice_months
+  })
+
+  List.filled_by(12, elapsed => Int(elapsed)) + changes.filter(elapsed => elapsed >= 12).sorted()
 }
 
 pub fn ends_in_year(items: [Item], cancel: Cancel) -> Bool {
@@ -200,7 +214,7 @@ fn cost_of(
   edit known: Map<(Int, List<Int>), Int?>,
 ) -> Int? {
   var cents = 0
-  for elapsed in 0..12 {
+  for elapsed in all_months(items, canceled, start) {
     stages = items.map(item => {
       :contract(contract) = item.terms else return -1
       cancel = canceled.first_where(each => each.id == item.id) else return -1
@@ -211,6 +225,10 @@ fn cost_of(
       (before, after) =
         (cheapest(items, [], start, elapsed), cheapest(items, canceled, start, elapsed))
       lost = items.filter(item => before.has(item) and not after.has(item))
+      if elapsed >= 12 {
+        return if lost.any(item => item.need == :essential) { none } else { 0 }
+      }
+
       if lost.any(item => item.need != :unused and not may_lose.has(item.id)) { return none }
       after.bill().total_cents
     })
@@ -304,12 +322,12 @@ pub fn left_after(items: [Item], id: Int) -> List<Item> {
   left
 }
 
-// The essentials with no price that clearing it away would take, now or in the coming year.
+// The essentials with no price that clearing it away would take, now or in any later month.
 pub fn lost_by_clearing(items: [Item], id: Int, now: YearMonth) -> List<Named> {
   left = left_after(items, id)
   var lost = List<Named>()
   for item in items.filter(item => item.need == :essential and item.replacement is none) {
-    for elapsed in 0..=12 {
+    for elapsed in all_months(items, [], now) {
       is_kept = left.any(each => each.id == item.id) and cheapest(left, [], now, elapsed).has(item)
       if not is_kept and cheapest(items, [], now, elapsed).has(item) {
         lost.push_unique(Named { id: item.id, name: item.name })
@@ -569,6 +587,43 @@ pub fn any_rings(edit rng: random.Rng, start: YearMonth) -> List<Item> {
 
     item.need = any_need(edit rng)
     item.replacement = any_replacement(edit rng)
+    items.push(item)
+  }
+
+  rng.shuffle(edit items)
+  items
+}
+
+// These have several contracts, and trials that end around the end of the year or long after it.
+// Some of their perks are essential and have no price, so that those are often lost late.
+pub fn any_trials(edit rng: random.Rng, start: YearMonth) -> List<Item> {
+  ids = List.filled_by(Size(rng.between(4, 7)), id => Int(id))
+  contracts = rng.between(2, 3)
+  var items = List<Item>()
+  for id in ids {
+    // Most sources are older, which makes for long chains.
+    var condition =
+      any_condition(edit rng, if rng.chance(0.8) { ids[..max(id, 1)] } else { ids }, start)
+    condition.last_month = if rng.chance(0.4) {
+      none
+    } else {
+      start.plus_months(rng.between(9, 30))
+    }
+
+    var item = Item { id, name: "item {id}", terms: :perk(condition) }
+    if id < contracts {
+      var contract = any_contract(edit rng, start)
+      if rng.chance(0.2) { contract.notice_months = Months(rng.between(9, 30)) }
+      item.terms = :contract(contract)
+    }
+
+    if id > contracts and rng.chance(0.5) {
+      item.need = :essential
+    } else if rng.chance(0.3) {
+      item.need = any_need(edit rng)
+      item.replacement = any_replacement(edit rng)
+    }
+
     items.push(item)
   }
 

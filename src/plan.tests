@@ -87,6 +87,14 @@ test "and so is one with rings of free contracts" (seed: sim.Seed) {
   }
 }
 
+test "and so is one with trials that outlast the year" (seed: sim.Seed) {
+  var rng = random.new(seed)
+  for _ in 0..5 {
+    start = model.any_start(edit rng)
+    check_against_model(model.any_trials(edit rng, start), start, edit rng)
+  }
+}
+
 // Otherwise a change to the generator could leave the model with nothing to check.
 test "the drawn plans wait, pay fees, give things up and span groups" {
   var rng = random.new(1), plans = List<Plan>(), spanning = 0
