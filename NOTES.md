@@ -1,10 +1,7 @@
 # Notes
 
 ## Open questions
-- Should `POST /contracts/ID/cancel` be able to take away an essential that has no priced replacement?
-  Its ticket lists no such refusal, but doesn't lift rule 4 either. So the rule is kept: the reply is 409
-  `essential_unpriced`, and nothing changes. There's no `even_if_essential` for this route. An essential
-  that has a price is deleted without that flag, though `DELETE` would ask for it.
+None.
 
 ## Rules that must always hold
 1. I keep a perk for as long as I keep any one of the things that qualify me for it, however long the
@@ -12,8 +9,9 @@
 2. Whatever we get for nothing, whether it's a perk or a contract, leads back to something that we pay
    for or to an introductory offer. So free things never keep one another alive.
 3. The saving that I'm told is the difference between the two years' bills, to the cent.
-4. No cancellation takes away something that one of us marked essential without a priced replacement.
-   We're told of any unpriced essential that runs out by itself.
+4. No cancellation takes away something that one of us marked essential without a priced replacement,
+   however late the loss would come. We're told of any unpriced essential that runs out by itself
+   within the year.
 5. We're never charged to replace something that nobody uses, or that we still get for free.
 6. The ranking has every cancellation that saves us money and no other, with the best first.
 7. No other family sees or changes what's ours. Only parents change the contracts, and only I make
@@ -32,11 +30,14 @@
 ## Other rules
 - Every contract is billed monthly, and all of a family's amounts are in one currency.
 - Months are those of UTC. A `start` may be in the past, and still uses today's records.
-- Only twelve months are compared. With a year's notice, a plain `cancel` doesn't count a contract's exit
-  fee, or name an essential that goes with it. Naming any month for that contract gets 400, even the
-  first, and the plan never cancels it.
-- The plan looks no further than its year either. It may cancel something in the last month for a small
-  gain, though that costs more in the year after.
+- With a year's notice, a plain `cancel` doesn't count a contract's exit fee, or name anything that's only
+  used and goes with it. Naming any month for that contract gets 400, even the first, and the plan never
+  cancels it.
+- The plan weighs no bill after its year. It may cancel something in the last month for a small gain,
+  though that costs more in the year after.
+- A last month of 9999-12 is an end like any other, so an essential can be lost after it.
+- A comparison's `unpriced` has the soonest loss first. In a tie, contracts come before perks, and then
+  the oldest.
 - `may_lose` can name something that nobody uses, which changes nothing. It covers only what it names,
   and not the perks that come with that. A contract can be in both `keep` and `may_lose`.
 - A contract counts toward a group's ten even if the plan couldn't cancel it, unless it's in `keep`. One
@@ -58,8 +59,8 @@
 - `DELETE` refuses whatever is a source of some other perk, or of another contract's discount.
 - A perk leads back only through perks' sources, and never through a contract's discounts. One that led
   back to no contract in the first place isn't cleared away with any.
-- Clearing away a contract looks for lost essentials in this month and the twelve after it. One that
-  has already run out blocks nothing, and is deleted like any other perk.
+- An essential that has already run out doesn't stop a contract from being cleared away, and is deleted
+  like any other perk. Nor does one that has a price, though `DELETE` would ask for `even_if_essential`.
 - A retry of that request under its idempotency key gets the first reply, with the deleted records' names.
 - Deleting a contract deletes the discounts on it.
 - Removing a member deletes their marks, even essential ones, with no warning.

@@ -78,11 +78,15 @@ bearer `token`. Every other path is under `/families/FAMILY_ID`, and needs a mem
 The year starts next month, or at `?start=2027-09`, and notice is given as it starts. A comparison has
 `saving_cents`, `if_kept_cents`, `if_canceled_cents`, `given_up` (what's used, but lost with no
 replacement), `running_out` and twelve `months`. Each of those has both bills line by line, its
-`saving_cents`, and what's `lost` and the `lost_discounts`. If the cancellation takes away an essential
-with no priced replacement, in a month when you'd otherwise have it, the reply is a 409 that lists it
-as `unpriced`. A ranking has the `worthwhile` cancellations, best first, and those that are `blocked`
-in that way. Their savings don't add up, since two contracts may share a perk, so compare them together
-or ask for a plan.
+`saving_cents`, and what's `lost` and the `lost_discounts`. A ranking has the `worthwhile` cancellations,
+best first, and those that are `blocked`. Their savings don't add up, since two contracts may share a
+perk, so compare them together or ask for a plan.
+
+**An essential with no priced replacement is never taken away, however late.** It would be if, in any month
+from the start on, you'd have it without the cancellation and not with it. That may be after a notice that
+runs past the year, or when a trial ends years from now. The comparison is then 409 `essential_unpriced`,
+which lists it as `unpriced`, and the ranking has the contract as `blocked`. Bills, fees, `running_out` and
+what's only used cover just the twelve months.
 
 With `cancel=12@2027-05`, notice on contract 12 is given as May starts, and its notice months count from
 then. The two forms can be mixed, and the plain one means the first month. The reply is a 400 if a month
@@ -108,7 +112,8 @@ amount is at most 100,000,000 cents, a notice 1,200 months and a name 100 charac
 ## The plan
 The plan chooses contracts to cancel, each with a month of notice that a comparison would accept, so as
 to save the most over the year. It takes away nothing that's used or essential and has no priced
-replacement, in a month when you'd otherwise have it. It takes `start`, and any number of these:
+replacement, in a month when you'd otherwise have it. For what's used, that's any of the twelve, and for an
+essential it's any month, however late. It takes `start`, and any number of these:
 - `keep=ID` names a contract that it mustn't cancel.
 - `may_lose=ID` names a contract or a perk that you use but could do without. If that has a priced
   replacement, it's still replaced. An essential gets 400.
@@ -137,10 +142,11 @@ contract if you buy it. The reply has the deleted `perks` and `discounts`, each 
 first.
 
 **It won't take away an essential that has no priced replacement.** If you have one in this month or any
-of the next twelve, and then wouldn't, nothing changes, and the reply is 409 `essential_unpriced` with
+later one, and then wouldn't, nothing changes, and the reply is 409 `essential_unpriced` with
 `unpriced`, as for a comparison. That includes a perk that would stay in your records with only sources
 that run out. It also includes one that a comparison keeps through a deleted item's `keeps_perks`, since
 that replacement isn't added. Give the essential a price or another source, or have its mark lowered.
+No flag gets past this.
 
 ## Contracts that are free
 In a month when its discounts would bring a contract to $0, it's as free as a perk. So enough of them

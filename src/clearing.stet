@@ -1,10 +1,10 @@
 // Works out which records go with a contract that the family has canceled.
 
 import time { YearMonth }
-import ./chains { Chains, comes_with, is_perk_of }
+import ./chains { Chains, is_perk_of }
 import ./comparison { Named }
-import ./holdings { can_be_rebought }
 import ./household { Household, Item }
+import ./lifetimes { Outlook, essentials_lost, is_all_unpriced }
 
 // `items` has the ids of the contract and of `perks`. Both lists have the oldest first.
 pub data Clearing { items: Set<Int>, perks: List<Named>, discounts: List<Named> }
@@ -155,72 +155,18 @@ fn discounts_going(item: Item, going: Set<Int>) -> List<Named> {
 
 // ## Essentials
 
-// The essentials with no priced replacement that the family has in some month, and wouldn't
-// have then without the items that are `going`. One may stay in the records and still be lost, if
-// its other sources run out.
+// The essentials with no priced replacement that the family has in some month from `now` on, and
+// wouldn't have then without the items that are `going`. One may stay in the records and still be
+// lost, if its other sources run out.
 pub fn unpriced_losses(home: Household, going: Set<Int>, now: YearMonth) -> List<Named> {
-  claim every named: Named {
-    result.has(named) == any item in home.items {
-      item.need is :essential
-        and item.replacement is none
-        and named == Named { id: item.id, name: item.name }
-        and any month in months_at_stake(now) { is_lost(item.id, month, home.items, going) }
-    }
-  }
+  claim is_all_unpriced(
+    result,
+    home.items,
+    home.items.filter(item => not going.has(item.id)),
+    now,
+    Map(),
+  )
 
-  months = months_at_stake(now)
-  var lost = Set<Int>()
-  for at, month in months {
-    invariant every id: Int {
-      lost.has(id) == any done in months[..at] { is_lost(id, done, home.items, going) }
-    }
-
-    lost.add_all(lost_in(month, home.items, going))
-  }
-
-  home.items
-    .filter(item => item.need is :essential and item.replacement is none and lost.has(item.id))
-    .map(item => Named { id: item.id, name: item.name })
-}
-
-// A contract is cleared away at once, so this month counts, as well as the year that's compared.
-fn months_at_stake(now: YearMonth) -> List<YearMonth> {
-  claim result.size == 13 and every ahead, month in result { now.months_until(month) == ahead }
-
-  List.filled_by(13, ahead => now.plus_months(ahead) else panic("the calendar has ended"))
-}
-
-spec fn is_lost(id: Int, month: YearMonth, items: [Item], going: Set<Int>) -> Bool {
-  is_had(id, month, items) and not is_had(id, month, items.filter(item => not going.has(item.id)))
-}
-
-fn lost_in(month: YearMonth, items: [Item], going: Set<Int>) -> Set<Int> {
-  claim every id: Int { result.has(id) == is_lost(id, month, items, going) }
-
-  held_in(month, items).difference(held_in(month, items.filter(item => not going.has(item.id))))
-}
-
-// `held` has each contract, each replacement that keeps its perks, and all that comes with those.
-spec fn lacks_nothing(held: Set<Int>, month: YearMonth, items: [Item]) -> Bool {
-  every item in items {
-    (if item.terms is :contract(_) or can_be_rebought(item) { held.has(item.id) })
-      and every source: Int {
-        if held.has(source) and comes_with(item, source, month) { held.has(item.id) }
-      }
-  }
-}
-
-spec fn is_had(id: Int, month: YearMonth, items: [Item]) -> Bool {
-  every held: Set<Int> {
-    if lacks_nothing(held, month, items) { held.has(id) }
-  }
-}
-
-// What qualifies the family for perks in this month. `Holdings` would say the same, but they also
-// choose the cheapest replacements, which is slow work to do inside a transaction.
-fn held_in(month: YearMonth, items: [Item]) -> Set<Int> {
-  claim every id: Int { result.has(id) == is_had(id, month, items) }
-
-  paid_for = items.filter(item => item.terms is :contract(_) or can_be_rebought(item))
-  Chains(items, month).all_from(paid_for)
+  left = home.items.filter(item => not going.has(item.id))
+  essentials_lost(home.items, Outlook(home.items, now).lifetimes(), Outlook(left, now).lifetimes())
 }

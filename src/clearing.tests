@@ -96,15 +96,11 @@ test "an essential is in the way through its last month" {
   }
 }
 
-test "an essential that stays is in the way if its other source ends before the year does" {
-  for (last, expected) in [("2026-12", 1), ("2027-12", 1), ("2028-01", 0)] {
-    items: List<Item> = [
-      contract(1, 10),
-      contract(2, 10),
-      perk(3, [2], month(last)),
-      essential(perk(4, [1, 3])),
-    ]
-    expect blockers(items).size == expected
+test "an essential that stays is in the way if its other source ends before it does" {
+  for last in ["2026-12", "2027-12", "2028-01", "2040-06", "9999-12"] {
+    items: List<Item> = [contract(1, 10), contract(2, 10), perk(3, [2], month(last))]
+    expect blockers(items + [essential(perk(4, [1, 3]))]) == [4]
+    expect blockers(items + [essential(perk(4, [1, 3], month(last)))]).is_empty()
   }
 }
 

@@ -5,6 +5,7 @@ import time { YearMonth }
 import ./bills { Bill, is_earned }
 import ./holdings { Holdings, Offers }
 import ./household { Household, Item, Need }
+import ./lifetimes { Endings, Lifetimes, Outlook, essentials_lost, is_all_unpriced }
 
 pub data Named is Json { id: Int, name: Text }
 
@@ -54,6 +55,8 @@ pub type Year {
   pub readonly months: List<Offers>,
   kept: List<Holdings>,  // What the family has in each month if it cancels nothing.
   pub readonly running_out: List<RunningOut>,
+  outlook: Outlook,
+  lifetimes: Lifetimes,  // How long it has each item if it cancels nothing.
 }
   claim @months.size == 12 and @kept.size == 12
   claim every offers in @months { identical(offers.home, @home) }
@@ -70,7 +73,9 @@ pub fn Year.new(home: Household, start: YearMonth) -> Year? {
   var months = List<Offers>()
   for elapsed in 0..12 { months.push(Offers(home, try start.plus_months(elapsed))) }
   kept = months.map(offers => offers.holdings(Set()))
-  Year { home, months, running_out: running_out_in(home.items, kept), kept }
+  running_out = running_out_in(home.items, kept)
+  outlook = Outlook(home.items, start)
+  Year { home, months, kept, running_out, lifetimes: outlook.lifetimes(), outlook }
 }
 
 // Only perks can run out, and `items` has those oldest first.
@@ -86,9 +91,23 @@ fn running_out_in(items: [Item], kept: [Holdings]) -> List<RunningOut> {
 
 // `canceled` has some contracts' ids, each with the month at whose start it's given notice.
 pub fn Year.compare(self, canceled: Map<Int, Elapsed>) -> Outcome {
-  // A saving is stated if, and only if, the cancellation takes away nothing essential in any month.
-  claim (result is :compared(_)) == every elapsed, offers in @months {
-    keeps_essentials(@home.items, @kept[elapsed], holdings_after(offers, canceled, elapsed))
+  // A saving is stated if, and only if, the cancellation takes away no unpriced essential in any
+  // month, however late. A refusal names those that it would take away, and nothing else.
+  claim is_all_unpriced(
+    if result is :unpriced(unpriced) { unpriced } else { [] },
+    @home.items,
+    @home.items,
+    @months[0].month,
+    endings_of(@home.items, canceled),
+  )
+
+  claim if result is :unpriced(unpriced) { not unpriced.is_empty() }
+
+  // So the bills that are stated never leave out an essential that the family would otherwise have.
+  claim if result is :compared(_) {
+    every elapsed, offers in @months {
+      keeps_essentials(@home.items, @kept[elapsed], holdings_after(offers, canceled, elapsed))
+    }
   }
 
   claim if result is :compared(comparison) {
@@ -118,30 +137,15 @@ pub fn Year.compare(self, canceled: Map<Int, Elapsed>) -> Outcome {
       and comparison.running_out == @running_out
   }
 
-  // A refusal names the essentials that it would take away, and nothing else.
-  claim if result is :unpriced(unpriced) {
-    every named: Named {
-      unpriced.has(named) == any elapsed in 0..12 {
-        loses_essential(
-          named,
-          @home.items,
-          @kept[elapsed],
-          holdings_after(@months[elapsed], canceled, elapsed),
-        )
-      }
-    }
+  items = @home.items
+  shortened = @outlook.lifetimes(endings_of(items, canceled))
+  unpriced = essentials_lost(items, @lifetimes, shortened)
+  if not unpriced.is_empty() {
+    return :unpriced(unpriced.sorted_by(lost => shortened.of(lost.id)))
   }
 
-  var months = List<ComparedMonth>(), unpriced = Set<Named>()
+  var months = List<ComparedMonth>()
   for elapsed, offers in @months {
-    invariant unpriced.is_empty() == every earlier in 0..elapsed {
-      keeps_essentials(
-        @home.items,
-        @kept[earlier],
-        holdings_after(@months[earlier], canceled, earlier),
-      )
-    }
-
     invariant months.size == elapsed
     invariant every earlier in 0..elapsed {
       months[earlier].has_bills_of(
@@ -160,40 +164,22 @@ pub fn Year.compare(self, canceled: Map<Int, Elapsed>) -> Outcome {
       )
     }
 
-    invariant every named: Named {
-      unpriced.has(named) == any earlier in 0..elapsed {
-        loses_essential(
-          named,
-          @home.items,
-          @kept[earlier],
-          holdings_after(@months[earlier], canceled, earlier),
-        )
-      }
-    }
-
-    items = @home.items
     (before, after) = (@kept[elapsed], holdings_after(offers, canceled, elapsed))
-    note_lost_essentials(edit unpriced, items, before, after)
     months.push(ComparedMonth(items, before, after, leaving(items, canceled, elapsed)))
   }
 
-  if not unpriced.is_empty() { return :unpriced(unpriced.into_list()) }
   :compared(Comparison(months, @running_out))
 }
 
-fn note_lost_essentials(edit lost: Set<Named>, items: [Item], before: Holdings, after: Holdings) {
-  claim lost.is_empty() == ((old lost).is_empty() and keeps_essentials(items, before, after))
-  claim every named: Named {
-    lost.has(named) == ((old lost).has(named) or loses_essential(named, items, before, after))
-  }
-
+fn endings_of(items: [Item], canceled: Map<Int, Elapsed>) -> Endings {
+  var endings = Endings()
   for item in items {
-    if item.need is :essential
-        and after.standing(item) is :gone
-        and before.standing(item) is not :gone {
-      lost.add(Named { id: item.id, name: item.name })
+    if canceled.get(item.id) is some(given) and item.terms is :contract(contract) {
+      endings[item.id] = given + contract.notice_months
     }
   }
+
+  endings
 }
 
 fn holdings_after(offers: Offers, canceled: Map<Int, Elapsed>, elapsed: Int) -> Holdings {
@@ -398,16 +384,6 @@ spec fn loses_discount(named: Named, item: Item, before: Holdings, after: Holdin
         and is_earned(item.id, discount, before)
         and not is_earned(item.id, discount, after)
     }
-}
-
-spec fn loses_essential(named: Named, items: [Item], before: Holdings, after: Holdings) -> Bool {
-  any item in items {
-    named.id == item.id
-      and named.name == item.name
-      and item.need is :essential
-      and before.standing(item) is not :gone
-      and after.standing(item) is :gone
-  }
 }
 
 spec fn ComparedMonth.has_bills_of(

@@ -71,8 +71,21 @@ test "a later notice counts from its own month, and so does the fee" {
 }
 
 test "a notice of a year saves nothing in that year" {
-  gym = with_terms(essential(contract(1, 100)), terms => terms.notice_months = 12)
+  gym = with_terms(used(contract(1, 100)), terms => terms.notice_months = 12)
   expect compared([1], [gym]).saving_cents == 0
+}
+
+test "the longest notice still takes an essential away, even after the calendar's end" {
+  gym = with_terms(essential(contract(1, 100)), terms => terms.notice_months = 1200)
+  for start in [january(), month("9999-01")] { expect outcome([1], [gym], start) is :unpriced(_) }
+}
+
+test "a notice that outlasts the year takes an essential only if it ends first" {
+  cloud = essential(perk(2, [1], month("2029-12")))
+  for (notice_months, is_refused) in [(35, true), (36, false)] {
+    phone = with_terms(contract(1, 100), terms => terms.notice_months = notice_months)
+    expect (outcome([1], [phone, copy cloud]) is :unpriced(_)) == is_refused
+  }
 }
 
 test "a perk that runs out anyway is replaced in both years" {

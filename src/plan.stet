@@ -9,6 +9,7 @@ import ./comparison { Comparison, Elapsed, Named, Year }
 import ./groups { groups_of }
 import ./holdings { Holdings, Offers }
 import ./household { Cents, Contract, Household, Item, Need }
+import ./lifetimes { Endings, Outlook, essentials_lost }
 import ./schedule { Ended, Prices, every_ended, no_end }
 
 // The most contracts that a group can leave to the plan. Each one more would double the work.
@@ -101,13 +102,16 @@ fn add_cancellations(
   claim every id in wishes.keep { canceled.has(id) == (old canceled).has(id) }
 
   choices = choices_in(group, wishes)
-  prices = List.filled_by(months.size, elapsed => Prices {
+  var prices = List.filled_by(months.size, elapsed => Prices {
     fees: choices.map(choice => {
       if elapsed < choice.contract.notice_months { return none }
       exit_fee(choice.contract, months[elapsed])
     }),
     bills: allowed_bills(Offers(group, months[elapsed]), choices, wishes),
   })
+
+  // Whatever is canceled has ended by the last month, so that month decides what's lost later.
+  drop_later_losses(edit prices[11].bills, Outlook(group.items, months[11]), choices)
 
   best = schedule.cheapest(choices.size, prices) else panic("canceling nothing is always allowed")
   for at, end in best.ends {
@@ -147,6 +151,18 @@ fn allowed_bills(offers: Offers, choices: [Choice], wishes: Wishes) -> Map<Ended
   }
 
   bills
+}
+
+// Rules out each set of choices whose end would take away an essential, however long afterward.
+fn drop_later_losses(edit bills: Map<Ended, Int>, outlook: Outlook, choices: [Choice]) {
+  before = outlook.lifetimes()
+  bills.retain((ended, _) => {
+    essentials_lost(outlook.items, before, outlook.lifetimes(ended_now(choices, ended))).is_empty()
+  })
+}
+
+fn ended_now(choices: [Choice], ended: Ended) -> Endings {
+  Map.of(ids_of(choices, ended).keys(), id => (id, 0))
 }
 
 fn ids_of(choices: [Choice], ended: Ended) -> Set<Int> {

@@ -231,6 +231,31 @@ def check_full_groups(family):
     assert family.plan(contracts[1:], contracts + perks) == (12_000, [(contracts[0], MONTHS[0])])
 
 
+def check_late_losses(family):
+    """Every perk is essential and ends in a month of its own, long after the year. Each hangs on
+    as many others as can be, and on a chain from the ten contracts, so one of those has to stay."""
+    contracts = ids(family.fill("/contracts", CONTRACTS, lambda _: {"monthly_cents": 1000}))
+    perks = ids(family.fill("/perks", PERKS, lambda made: {
+        "sources": ids(made[-SOURCES:]) or contracts[:LINKED],
+        "last_month": f"{9999 - len(made)}-12",
+    }))
+    for perk in perks:
+        family.send(204, "PUT", f"/marks/{perk}", {"need": "essential"})
+
+    notices = [(id, MONTHS[0]) for id in contracts[1:]]
+    assert family.plan([]) == (12 * 1000 * (CONTRACTS - 1), notices)
+
+    # With only a trial from the others, the first perk and all the rest need the first contract.
+    trial = {"name": NAME, "sources": contracts[1:LINKED], "last_month": "5000-01"}
+    family.send(204, "PUT", f"/perks/{perks[-1]}", trial)
+    family.send(204, "PUT", f"/marks/{perks[-1]}", {"need": "unused"})
+    family.send(204, "PUT", f"/perks/{perks[0]}", {"name": NAME, "sources": [contracts[0], perks[-1]]})
+    assert family.plan([]) == (12 * 1000 * (CONTRACTS - 1), notices)
+    blocked = family.timed_get("/ranking")["blocked"]
+    assert [(entry["id"], ids(entry["unpriced"])) for entry in blocked] == [(contracts[0], perks[:-1])]
+    assert ids(family.clear_away(contracts[0], 409)["unpriced"]) == perks[:-1]
+
+
 def check_slowest_plan(family):
     """Half of the contracts are rings by themselves. The rest are a chain that's free from either
     end, and each end needs every other one of the rings. So each search for a ring has to follow
@@ -303,6 +328,7 @@ try:
     check_longest_replies(family, contracts, perks)
     check_rings(Family())
     check_full_groups(Family())
+    check_late_losses(Family())
     check_slowest_plan(Family())
     check_clearing(Family())
 finally:
