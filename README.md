@@ -171,7 +171,7 @@ These hold for any records. Each proof starts once the request and the records h
 before the answer is written as JSON or anything is saved. None says that an answer comes in time, or at
 all. The numbers are those of the rules in NOTES.md.
 
-**In comparisons, rankings and plans,** for the twelve months that are compared and no further:
+**In comparisons, rankings and plans,** for the twelve months that are compared, unless it says otherwise:
 - A perk that's still on offer survives while any one of its sources does, at any depth (1).
   (src/holdings.stet)
 - Every perk, and every contract whose discounts bring it to $0, leads back to something that's paid
@@ -189,9 +189,10 @@ all. The numbers are those of the rules in NOTES.md.
   (src/bills.stet)
 - The stated saving is the difference between the two years' bills, and the sum of the twelve months'
   savings, to the cent (3). (src/comparison.stet)
-- A saving is stated if, and only if, the family still has or replaces each essential in every month
-  that it would have it without the cancellation (4). Otherwise `unpriced` names exactly the essentials
-  that are taken away.
+- A saving is stated if, and only if, the cancellation takes away no unpriced essential in any month from
+  the start on, however late (4). Otherwise `unpriced` names exactly those that are taken away. The twelve
+  months' bills agree with that, so a stated saving never comes from going without one.
+  (src/lifetimes.stet)
 - `running_out`, in a comparison and in the ranking, names exactly the essentials that are gone in some
   month with nothing canceled, each with the first such month (4).
 - `lost` names exactly the contracts and perks that the cancellation takes away in a month, and
@@ -208,15 +209,16 @@ all. The numbers are those of the rules in NOTES.md.
   none is for a contract in `keep`. (src/plan.stet)
 - That the plan saves the most (10) is only tested, but two steps of it are proved. Within a group, each
   combination of canceled contracts is given its real bill for each month, and is ruled out just when it
-  takes away something that it mustn't (12). And for the bills and fees that it's given, the search finds
-  the cheapest months to cancel in. (src/plan.stet, src/schedule.stet)
+  takes away something that it mustn't (12). In the last month, that includes an essential that would be
+  lost at any later time. And for the bills and fees that it's given, the search finds the cheapest months
+  to cancel in. (src/plan.stet, src/schedule.stet)
 
 **In clearing away a contract,** the choices are proved. Deleting or refusing as chosen is only tested.
 - What's chosen to go is exactly the contract, the perks that lead back to it and to no other (13), the
   discounts on it, and the discounts whose sources all go. A perk that stays keeps a source, though that
   may be one that has run out. (src/clearing.stet)
 - The essentials that stop it are exactly those with no priced replacement that the family has in this
-  month or one of the next twelve, and then wouldn't (4). One that has a price doesn't stop it, and is
+  month or any later one, and then wouldn't (4). One that has a price doesn't stop it, and is
   deleted like anything else, with no replacement added.
 
 ## What's checked at run time
@@ -225,13 +227,13 @@ a mark to another family's record or member. Tests see that it does. It also ref
 that's still named as a source (14).
 
 Every plan is checked against its own comparison before it's sent. If it took away an essential with no
-priced replacement, or something used that isn't in `may_lose`, the reply would be a 500 (12).
+priced replacement, however late, or something used that isn't in `may_lose`, the reply would be a 500 (12).
 
 ## What's only tested
 - That a month's replacements are the cheapest set of those that someone uses, that the older wins a
   tie, and the order and repeats in a comparison's lists and in `running_out`. For random households of
   up to seven items, starting in any month, whole comparisons and rankings have to match a plain model
-  that tries every such set (src/model.tests).
+  that tries every such set (src/model.tests). Some have trials and notices that outlast the year.
 - That only rings are billed, that the right contract in each is, and which discounts it keeps. The same
   model tries every set of free contracts to bill, for random households that are full of rings.
 - That the whole plan saves the most (10), which needs the groups to be right and not to affect one

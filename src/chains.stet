@@ -80,6 +80,13 @@ pub spec fn Chains.is_complete(self, held: Set<Int>) -> Bool {
   }
 }
 
+// The same, of a list, which unlike a Set is something that a proof can build.
+pub spec fn Chains.is_closed(self, ids: [Int]) -> Bool {
+  every source: Int, perk: Int {
+    if ids.has(source) and @links(source, perk) { ids.has(perk) }
+  }
+}
+
 // The items in `ring` have no sources but one another.
 pub spec fn Chains.is_ring(self, ring: Set<Int>) -> Bool {
   every source: Int, perk: Int {
@@ -107,6 +114,12 @@ pub fn Chains.follow(self, start: Int, edit held: Set<Int>) {
     (old held).has(id) or id == start or @has_source_in(held, id)
   }
 
+  claim every ids: List<Int> {
+    if @is_closed(ids) and ids.has(start) {
+      every id in held { (old held).has(id) or ids.has(id) }
+    }
+  }
+
   claim every ring: Set<Int> {
     if @is_ring(ring) and not ring.has(start) {
       every id in ring { held.has(id) == (old held).has(id) }
@@ -127,6 +140,13 @@ pub fn Chains.follow(self, start: Int, edit held: Set<Int>) {
     invariant if @is_complete(old held) {
       every source: Int, perk: Int {
         if held.has(source) and @links(source, perk) { held.has(perk) or waiting.has(perk) }
+      }
+    }
+
+    invariant every ids: List<Int> {
+      if @is_closed(ids) and ids.has(start) {
+        (every next in waiting { ids.has(next) })
+          and every found in held { (old held).has(found) or ids.has(found) }
       }
     }
 

@@ -5,7 +5,7 @@ import time { YearMonth }
 import ./bills { Bill, is_earned }
 import ./holdings { Holdings, Offers }
 import ./household { Household, Item, Need }
-import ./lifetimes { Endings, Lifetimes, Outlook, essentials_lost, is_all_unpriced }
+import ./lifetimes { Endings, Lifetimes, Outlook, essentials_lost, holdings_agree, is_all_unpriced }
 
 pub data Named is Json { id: Int, name: Text }
 
@@ -62,6 +62,14 @@ pub type Year {
   claim every offers in @months { identical(offers.home, @home) }
   claim every elapsed, offers in @months { identical(@kept[elapsed], offers.holdings(Set())) }
   claim is_all_running_out(@running_out, @home.items, @kept)
+  claim every elapsed, offers in @months { @outlook.start.months_until(offers.month) == elapsed }
+  claim every elapsed, holdings in @kept {
+    holdings.month == @months[elapsed].month
+      and holdings.ended.is_empty()
+      and holdings.are_exact(@home.items)
+  }
+  claim identical(@outlook.items, @home.items)
+  claim @lifetimes.are_of(@home.items, @outlook.start, Map())
 
 // Returns none if the year would run past the end of the calendar.
 pub fn Year.new(home: Household, start: YearMonth) -> Year? {
@@ -93,15 +101,10 @@ fn running_out_in(items: [Item], kept: [Holdings]) -> List<RunningOut> {
 pub fn Year.compare(self, canceled: Map<Int, Elapsed>) -> Outcome {
   // A saving is stated if, and only if, the cancellation takes away no unpriced essential in any
   // month, however late. A refusal names those that it would take away, and nothing else.
-  claim is_all_unpriced(
-    if result is :unpriced(unpriced) { unpriced } else { [] },
-    @home.items,
-    @home.items,
-    @months[0].month,
-    endings_of(@home.items, canceled),
-  )
-
-  claim if result is :unpriced(unpriced) { not unpriced.is_empty() }
+  claim match result {
+    :compared(_) => @are_unpriced([], canceled)
+    :unpriced(unpriced) => @are_unpriced(unpriced, canceled) and not unpriced.is_empty()
+  }
 
   // So the bills that are stated never leave out an essential that the family would otherwise have.
   claim if result is :compared(_) {
@@ -138,14 +141,25 @@ pub fn Year.compare(self, canceled: Map<Int, Elapsed>) -> Outcome {
   }
 
   items = @home.items
-  shortened = @outlook.lifetimes(endings_of(items, canceled))
+  endings = endings_of(@home, canceled)
+  shortened = @outlook.lifetimes(endings)
   unpriced = essentials_lost(items, @lifetimes, shortened)
+  prove @outlook.start == @months[0].month
+  prove @are_unpriced(unpriced, canceled)
   if not unpriced.is_empty() {
     return :unpriced(unpriced.sorted_by(lost => shortened.of(lost.id)))
   }
 
   var months = List<ComparedMonth>()
   for elapsed, offers in @months {
+    invariant every earlier in 0..elapsed {
+      keeps_essentials(
+        @home.items,
+        @kept[earlier],
+        holdings_after(@months[earlier], canceled, earlier),
+      )
+    }
+
     invariant months.size == elapsed
     invariant every earlier in 0..elapsed {
       months[earlier].has_bills_of(
@@ -165,15 +179,33 @@ pub fn Year.compare(self, canceled: Map<Int, Elapsed>) -> Outcome {
     }
 
     (before, after) = (@kept[elapsed], holdings_after(offers, canceled, elapsed))
+    proof holdings_agree(before, items, @outlook.start, Map(), elapsed)
+    proof holdings_agree(after, items, @outlook.start, endings, elapsed)
+    prove every item in items {
+      if item.need is :essential and item.replacement is none {
+        @lifetimes.of(item.id) <= shortened.of(item.id)
+      }
+    }
+
+    prove keeps_essentials(items, before, after)
     months.push(ComparedMonth(items, before, after, leaving(items, canceled, elapsed)))
   }
 
   :compared(Comparison(months, @running_out))
 }
 
-fn endings_of(items: [Item], canceled: Map<Int, Elapsed>) -> Endings {
+fn endings_of(home: Household, canceled: Map<Int, Elapsed>) -> Endings {
+  claim every item in home.items {
+    if item.terms is :contract(contract) {
+      match canceled.get(item.id) {
+        some(given) => result.get(item.id) is some(end) and end == given + contract.notice_months
+        none => not result.has(item.id)
+      }
+    }
+  }
+
   var endings = Endings()
-  for item in items {
+  for item in home.items {
     if canceled.get(item.id) is some(given) and item.terms is :contract(contract) {
       endings[item.id] = given + contract.notice_months
     }
@@ -183,6 +215,8 @@ fn endings_of(items: [Item], canceled: Map<Int, Elapsed>) -> Endings {
 }
 
 fn holdings_after(offers: Offers, canceled: Map<Int, Elapsed>, elapsed: Int) -> Holdings {
+  claim result.month == offers.month and result.are_exact(offers.home.items)
+
   // Only what's canceled stops being paid for, and only once its notice is over.
   claim every item in offers.home.items {
     if item.terms is :contract(contract) {
@@ -305,6 +339,10 @@ fn given_up_in(months: [ComparedMonth]) -> List<Named> {
   }
 
   given_up.into_list()
+}
+
+spec fn Year.are_unpriced(self, unpriced: [Named], canceled: Map<Int, Elapsed>) -> Bool {
+  is_all_unpriced(unpriced, @home.items, @home.items, @months[0].month, endings_of(@home, canceled))
 }
 
 // The family still has each essential that it would have in this month if it canceled nothing.

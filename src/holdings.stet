@@ -95,7 +95,7 @@ fn price_of(item: Item) -> Int { item.replacement?.monthly_cents else 0 }
 // `held` has each item that qualifies the family for perks, which includes all that are `rebought`.
 pub type Holdings {
   pub readonly month: YearMonth,
-  ended: Set<Int>,
+  pub readonly ended: Set<Int>,
   rebought: Set<Int>,
   pub readonly held: Set<Int>,
   // The contract and id of each discount that's lost to a ring.
@@ -131,7 +131,7 @@ pub fn Holdings.standing(self, item: Item) -> Standing {
 
 // `ended` has the ids of the contracts that the family no longer pays for.
 pub fn Offers.holdings(self, ended: Set<Int>) -> Holdings {
-  claim result.month == @month
+  claim result.month == @month and result.ended == ended
   claim every item in @home.items {
     result.held.has(item.id) == result.standing(item).qualifies()
   }
@@ -159,6 +159,9 @@ pub fn Offers.holdings(self, ended: Set<Int>) -> Holdings {
       }
     }
   }
+
+  // It has all that its contracts and replacements bring, and nothing else.
+  claim result.are_exact(@home.items)
 
   // A contract that still costs something after all its discounts loses none of them to a ring.
   claim every item in @home.items {
@@ -199,6 +202,7 @@ pub fn Offers.holdings(self, ended: Set<Int>) -> Holdings {
   for at, item in @home.items {
     invariant @is_consistent(holdings)
     invariant holdings.rebought.is_empty()
+    invariant has_no_more(holdings.held, @home.items, @month, ended)
     invariant every done in @home.items[..at] {
       if is_running(done, ended) { holdings.held.has(done.id) }
     }
@@ -209,6 +213,7 @@ pub fn Offers.holdings(self, ended: Set<Int>) -> Holdings {
   for at, item in @buying_order {
     invariant @is_consistent(holdings)
     invariant @wastes_nothing(holdings)
+    invariant has_no_more(holdings.held, @home.items, @month, ended)
     invariant every other in @home.items {
       if is_running(other, ended) { holdings.held.has(other.id) }
     }
@@ -235,6 +240,30 @@ spec fn Offers.is_consistent(self, holdings: Holdings) -> Bool {
         every id in ring { not holdings.held.has(id) }
       }
     }
+}
+
+// `held` has each running contract, each replacement that keeps its perks, and all that comes with
+// those.
+pub spec fn is_enough(held: [Int], items: [Item], month: YearMonth, ended: Set<Int>) -> Bool {
+  every item in items {
+    (if is_running(item, ended) or can_be_rebought(item) { held.has(item.id) })
+      and every source: Int {
+        if held.has(source) and comes_with(item, source, month) { held.has(item.id) }
+      }
+  }
+}
+
+spec fn has_no_more(held: Set<Int>, items: [Item], month: YearMonth, ended: Set<Int>) -> Bool {
+  every enough: List<Int> {
+    if is_enough(enough, items, month, ended) {
+      every id in held { enough.has(id) }
+    }
+  }
+}
+
+pub spec fn Holdings.are_exact(self, items: [Item]) -> Bool {
+  opaque
+  is_enough(@held.keys(), items, @month, @ended) and has_no_more(@held, items, @month, @ended)
 }
 
 // Each replacement is the best way to get its item, and nothing else that's paid for brings that.

@@ -2,9 +2,12 @@
 // out and contracts only end, so what's gone never comes back, and one number for each item says
 // all the months in which the family has it.
 
+part proofs/lifetimes
+
 import time { YearMonth }
+import ./chains { comes_with }
 import ./comparison { Named }
-import ./holdings { can_be_rebought }
+import ./holdings { Holdings, can_be_rebought, is_enough }
 import ./household { Condition, Item }
 
 // Months are counted from a start, and not named, since a loss can come after the calendar's end.
@@ -19,6 +22,7 @@ data Span { id: Int, months: Int }
 fn Span.outlasts(self, other: Span) -> Bool { @months > other.months }
 
 pub type Lifetimes { months: Map<Int, Int> }
+  claim every _, months in @months { months > 0 }
 
 // For how many months the item qualifies the family for perks.
 pub fn Lifetimes.of(self, id: Int) -> Int { @months.get(id) else 0 }
@@ -30,16 +34,37 @@ pub type Outlook {
   pub readonly start: YearMonth,
   perks_of: Map<Int, List<Span>>,
 }
+  claim are_offers(@perks_of, @items, @start)
 
 pub fn Outlook.new(items: [Item], start: YearMonth) -> Outlook {
+  claim identical(result.items, items) and result.start == start
+
   var perks_of = Map<Int, List<Span>>()
-  for item in items {
+  for at, item in items {
+    invariant are_offers(perks_of, items[..at], start)
+
     :perk(condition) = item.terms else continue
     offer = Span { id: item.id, months: months_on_offer(condition, start) }
-    for source in condition.sources { perks_of.get_or_insert(source, []).push(offer) }
+    add_offer(edit perks_of, offer, condition.sources)
   }
 
   Outlook { items, start, perks_of }
+}
+
+fn add_offer(edit perks_of: Map<Int, List<Span>>, offer: Span, sources: [Int]) {
+  claim every source: Int, perk: Span {
+    links(perks_of, source, perk)
+      == (links(old perks_of, source, perk) or (perk == offer and sources.has(source)))
+  }
+
+  for at, each in sources {
+    invariant every source: Int, perk: Span {
+      links(perks_of, source, perk)
+        == (links(old perks_of, source, perk) or (perk == offer and sources[..at].has(source)))
+    }
+
+    perks_of.get_or_insert(each, []).push(offer)
+  }
 }
 
 fn months_on_offer(condition: Condition, start: YearMonth) -> Int {
@@ -49,17 +74,48 @@ fn months_on_offer(condition: Condition, start: YearMonth) -> Int {
 // A perk lasts as long as its longest-lived source, while it's on offer. Taking the longest first
 // follows each item once, however many dates there are.
 pub fn Outlook.lifetimes(self, endings: Endings = Map()) -> Lifetimes {
+  claim result.are_of(@items, @start, endings)
+
   var found = Lifetimes { months: Map() }, waiting = Heap<Span>()
-  for item in @items {
+  for at, item in @items {
+    invariant every id: Int { @lasts(id, found.of(id), endings) }
+    invariant every span in waiting.items() { span.months <= found.of(span.id) }
+    invariant every id: Int { found.of(id) == 0 or is_waiting(id, found, waiting.items()) }
+    invariant every done in @items[..at] { months_paid_for(done, endings) <= found.of(done.id) }
+
     found.lengthen(Span { id: item.id, months: months_paid_for(item, endings) }, edit waiting)
   }
 
   while waiting.pop(Span.outlasts) is some(source) {
+    invariant every id: Int { @lasts(id, found.of(id), endings) }
+    invariant every span in waiting.items() { span.months <= found.of(span.id) }
+    invariant every id: Int {
+      @is_followed(id, found) or is_waiting(id, found, waiting.items())
+    }
+
+    invariant every item in @items { months_paid_for(item, endings) <= found.of(item.id) }
+
     if source.months < found.of(source.id) { continue }
     perks = @perks_of.get(source.id) else continue
-    for perk in perks {
+    for at, perk in perks {
+      invariant every id: Int { @lasts(id, found.of(id), endings) }
+      invariant every span in waiting.items() { span.months <= found.of(span.id) }
+      invariant every id: Int {
+        @is_followed(id, found)
+          or is_waiting(id, found, waiting.items())
+          or (id == source.id and found.of(id) == source.months)
+      }
+
+      invariant every item in @items { months_paid_for(item, endings) <= found.of(item.id) }
+      invariant source.months <= found.of(source.id)
+      invariant every done in perks[..at] { min(done.months, source.months) <= found.of(done.id) }
+
       found.lengthen(Span { id: perk.id, months: min(perk.months, source.months) }, edit waiting)
     }
+  }
+
+  prove every elapsed in 0..for_good { found.covers(@items, @start, endings, elapsed) } by {
+    none_lasts_longer(self, found, endings, elapsed)
   }
 
   found
@@ -71,6 +127,16 @@ fn months_paid_for(item: Item, endings: Endings) -> Int {
 }
 
 fn Lifetimes.lengthen(edit self, span: Span, edit waiting: Heap<Span>) {
+  claim every id: Int {
+    @of(id) == if id == span.id { max((old self).of(id), span.months) } else { (old self).of(id) }
+  }
+
+  claim every other: Span {
+    waiting.items().has(other)
+      == ((old waiting).items().has(other)
+        or (other == span and (old self).of(span.id) < span.months))
+  }
+
   if span.months <= @of(span.id) { return }
   @months[span.id] = span.months
   waiting.push(span, Span.outlasts)
@@ -78,15 +144,60 @@ fn Lifetimes.lengthen(edit self, span: Span, edit waiting: Heap<Span>) {
 
 // The essentials with no priced replacement that end sooner `after` a cancellation than `before`.
 pub fn essentials_lost(items: [Item], before: Lifetimes, after: Lifetimes) -> List<Named> {
+  claim every left: List<Item>, start: YearMonth, endings: Endings {
+    if before.are_of(items, start, Map()) and after.are_of(left, start, endings) {
+      is_all_unpriced(result, items, left, start, endings)
+    }
+  } by {
+    prove every id: Int {
+      (after.of(id) < before.of(id)) == is_taken_away(id, items, left, start, endings)
+    } by {
+      if after.of(id) < before.of(id) {
+        prove is_had(id, items, start, Map(), after.of(id))
+        prove not is_had(id, left, start, endings, after.of(id))
+      }
+    }
+  }
+
   items
     .filter(item => item.need is :essential and item.replacement is none)
     .filter(item => after.of(item.id) < before.of(item.id))
     .map(item => Named { id: item.id, name: item.name })
 }
 
+// Whether these endings take one of those away. `before` has the lifetimes with nothing canceled.
+pub fn Outlook.loses_any(self, before: Lifetimes, endings: Endings) -> Bool {
+  claim if before.are_of(@items, @start, Map()) { result == @loses_essential(endings) }
+
+  lost = essentials_lost(@items, before, @lifetimes(endings))
+  prove if before.are_of(@items, @start, Map()) {
+    is_all_unpriced(lost, @items, @items, @start, endings)
+  }
+
+  prove if lost.size > 0 { lost.has(lost[0]) }
+  prove every item in @items {
+    if before.are_of(@items, @start, Map())
+        and item.need is :essential
+        and item.replacement is none
+        and is_taken_away(item.id, @items, @items, @start, endings) {
+      lost.has(Named { id: item.id, name: item.name })
+    }
+  }
+
+  not lost.is_empty()
+}
+
+pub spec fn Lifetimes.are_of(self, items: [Item], start: YearMonth, endings: Endings) -> Bool {
+  every elapsed in 0..for_good {
+    every id: Int {
+      (elapsed < @of(id)) == is_had(id, items, start, endings, elapsed)
+    }
+  }
+}
+
 // `held` has what the family pays for in this month, and all that comes with that.
 pub spec fn lacks_nothing(
-  held: Set<Int>,
+  held: [Int],
   items: [Item],
   start: YearMonth,
   endings: Endings,
@@ -119,7 +230,8 @@ pub spec fn is_had(
   endings: Endings,
   elapsed: Int,
 ) -> Bool {
-  every held: Set<Int> {
+  opaque
+  every held: List<Int> {
     if lacks_nothing(held, items, start, endings, elapsed) { held.has(id) }
   }
 }
@@ -133,6 +245,7 @@ pub spec fn is_taken_away(
   start: YearMonth,
   endings: Endings,
 ) -> Bool {
+  opaque
   any elapsed in 0..for_good {
     is_had(id, items, start, Map(), elapsed) and not is_had(id, left, start, endings, elapsed)
   }
@@ -153,5 +266,13 @@ pub spec fn is_all_unpriced(
         and item.replacement is none
         and is_taken_away(item.id, items, left, start, endings)
     }
+  }
+}
+
+pub spec fn Outlook.loses_essential(self, endings: Endings) -> Bool {
+  any item in @items {
+    item.need is :essential
+      and item.replacement is none
+      and is_taken_away(item.id, @items, @items, @start, endings)
   }
 }

@@ -9,7 +9,7 @@ import ./comparison { Comparison, Elapsed, Named, Year }
 import ./groups { groups_of }
 import ./holdings { Holdings, Offers }
 import ./household { Cents, Contract, Household, Item, Need }
-import ./lifetimes { Endings, Outlook, essentials_lost }
+import ./lifetimes { Endings, Outlook }
 import ./schedule { Ended, Prices, every_ended, no_end }
 
 // The most contracts that a group can leave to the plan. Each one more would double the work.
@@ -155,13 +155,27 @@ fn allowed_bills(offers: Offers, choices: [Choice], wishes: Wishes) -> Map<Ended
 
 // Rules out each set of choices whose end would take away an essential, however long afterward.
 fn drop_later_losses(edit bills: Map<Ended, Int>, outlook: Outlook, choices: [Choice]) {
+  claim every ended: Ended {
+    if ended.size == choices.size {
+      bills.get(ended)
+        == if outlook.loses_essential(ended_now(choices, ended)) {
+          none
+        } else {
+          (old bills).get(ended)
+        }
+    }
+  }
+
   before = outlook.lifetimes()
-  bills.retain((ended, _) => {
-    essentials_lost(outlook.items, before, outlook.lifetimes(ended_now(choices, ended))).is_empty()
-  })
+  bills.retain((ended, _) => not outlook.loses_any(before, ended_now(choices, ended)))
 }
 
 fn ended_now(choices: [Choice], ended: Ended) -> Endings {
+  require ended.size == choices.size
+  claim every id: Int {
+    result.get(id) == if ids_of(choices, ended).has(id) { some(0) } else { none }
+  }
+
   Map.of(ids_of(choices, ended).keys(), id => (id, 0))
 }
 

@@ -1,0 +1,104 @@
+// Why the lifetimes that are found are exact, and why they agree with each month's holdings.
+part of lifetimes
+
+spec fn links(perks_of: Map<Int, List<Span>>, source: Int, perk: Span) -> Bool {
+  perks_of.get(source) is some(perks) and perks.has(perk)
+}
+
+spec fn are_offers(perks_of: Map<Int, List<Span>>, items: [Item], start: YearMonth) -> Bool {
+  every source: Int, perk: Span {
+    links(perks_of, source, perk) == any item in items {
+      item.id == perk.id
+        and item.terms is :perk(condition)
+        and condition.sources.has(source)
+        and perk.months == months_on_offer(condition, start)
+    }
+  }
+}
+
+// The family has the item for at least this many months.
+spec fn Outlook.lasts(self, id: Int, months: Int, endings: Endings) -> Bool {
+  every elapsed in 0..months { is_had(id, @items, @start, endings, elapsed) }
+}
+
+spec fn is_waiting(id: Int, found: Lifetimes, waiting: [Span]) -> Bool {
+  waiting.has(Span { id, months: found.of(id) })
+}
+
+// Each of the source's perks is known to last as long as the source gives it.
+spec fn Outlook.is_followed(self, source: Int, found: Lifetimes) -> Bool {
+  every perk: Span {
+    if links(@perks_of, source, perk) { min(perk.months, found.of(source)) <= found.of(perk.id) }
+  }
+}
+
+spec fn Lifetimes.covers(
+  self,
+  items: [Item],
+  start: YearMonth,
+  endings: Endings,
+  elapsed: Int,
+) -> Bool {
+  every id: Int {
+    if is_had(id, items, start, endings, elapsed) { elapsed < @of(id) }
+  }
+}
+
+// Once every source is followed, what's left in any month lacks nothing. So that's all there is.
+proof fn none_lasts_longer(outlook: Outlook, found: Lifetimes, endings: Endings, elapsed: Int) {
+  require 0 <= elapsed < for_good
+  require every id: Int { outlook.is_followed(id, found) }
+  require every item in outlook.items { months_paid_for(item, endings) <= found.of(item.id) }
+  claim found.covers(outlook.items, outlook.start, endings, elapsed)
+
+  held = found.months.keys().filter(id => elapsed < found.of(id))
+  prove every id: Int { found.months.keys().has(id) == found.months.has(id) }
+  prove every id: Int { held.has(id) == (elapsed < found.of(id)) }
+  prove every item in outlook.items {
+    every source: Int {
+      if held.has(source) and still_comes_with(item, source, outlook.start, elapsed) {
+        held.has(item.id)
+      }
+    }
+  } by {
+    if item.terms is :perk(condition) and condition.sources.has(source) {
+      spec offer = Span { id: item.id, months: months_on_offer(condition, outlook.start) }
+      prove links(outlook.perks_of, source, offer)
+      prove outlook.is_followed(source, found)
+    }
+  }
+
+  prove lacks_nothing(held, outlook.items, outlook.start, endings, elapsed)
+}
+
+// A month's holdings have just what the family has then, if the same contracts have ended.
+pub proof fn holdings_agree(
+  holdings: Holdings,
+  items: [Item],
+  start: YearMonth,
+  endings: Endings,
+  elapsed: Int,
+) {
+  require start.months_until(holdings.month) == elapsed and holdings.are_exact(items)
+  require every item in items {
+    if item.terms is :contract(_) {
+      (holdings.standing(item) is :paid)
+        == not (endings.get(item.id) is some(end) and end <= elapsed)
+    }
+  }
+
+  claim every id: Int {
+    holdings.held.has(id) == is_had(id, items, start, endings, elapsed)
+  }
+
+  prove every item in items {
+    every source: Int {
+      comes_with(item, source, holdings.month) == still_comes_with(item, source, start, elapsed)
+    }
+  }
+
+  prove every held: List<Int> {
+    is_enough(held, items, holdings.month, holdings.ended)
+      == lacks_nothing(held, items, start, endings, elapsed)
+  }
+}
