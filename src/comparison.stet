@@ -144,7 +144,6 @@ pub fn Year.compare(self, canceled: Map<Int, Elapsed>) -> Outcome {
   endings = endings_of(@home, canceled)
   shortened = @outlook.lifetimes(endings)
   unpriced = essentials_lost(items, @lifetimes, shortened)
-  prove @outlook.start == @months[0].month
   prove @are_unpriced(unpriced, canceled)
   if not unpriced.is_empty() {
     return :unpriced(unpriced.sorted_by(lost => shortened.of(lost.id)))
@@ -225,7 +224,17 @@ fn holdings_after(offers: Offers, canceled: Map<Int, Elapsed>, elapsed: Int) -> 
     }
   }
 
-  offers.holdings(with_end(offers.home.items, canceled, end => end <= elapsed))
+  ended = with_end(offers.home.items, canceled, end => end <= elapsed)
+
+  // No two items share an id, so a contract isn't ended by another's notice.
+  prove every item in offers.home.items {
+    if item.terms is :contract(contract) {
+      ended.has(item.id)
+        == (canceled.get(item.id) is some(given) and given + contract.notice_months <= elapsed)
+    }
+  }
+
+  offers.holdings(ended)
 }
 
 fn leaving(items: [Item], canceled: Map<Int, Elapsed>, elapsed: Int) -> Set<Int> {

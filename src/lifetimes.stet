@@ -40,9 +40,7 @@ pub fn Outlook.new(items: [Item], start: YearMonth) -> Outlook {
   claim identical(result.items, items) and result.start == start
 
   var perks_of = Map<Int, List<Span>>()
-  for at, item in items {
-    invariant are_offers(perks_of, items[..at], start)
-
+  for item in items {
     :perk(condition) = item.terms else continue
     offer = Span { id: item.id, months: months_on_offer(condition, start) }
     add_offer(edit perks_of, offer, condition.sources)
@@ -152,10 +150,7 @@ pub fn essentials_lost(items: [Item], before: Lifetimes, after: Lifetimes) -> Li
     prove every id: Int {
       (after.of(id) < before.of(id)) == is_taken_away(id, items, left, start, endings)
     } by {
-      if after.of(id) < before.of(id) {
-        prove is_had(id, items, start, Map(), after.of(id))
-        prove not is_had(id, left, start, endings, after.of(id))
-      }
+      if after.of(id) < before.of(id) { prove is_had(id, items, start, Map(), after.of(id)) }
     }
   }
 
@@ -175,14 +170,6 @@ pub fn Outlook.loses_any(self, before: Lifetimes, endings: Endings) -> Bool {
   }
 
   prove if lost.size > 0 { lost.has(lost[0]) }
-  prove every item in @items {
-    if before.are_of(@items, @start, Map())
-        and item.need is :essential
-        and item.replacement is none
-        and is_taken_away(item.id, @items, @items, @start, endings) {
-      lost.has(Named { id: item.id, name: item.name })
-    }
-  }
 
   not lost.is_empty()
 }

@@ -52,8 +52,6 @@ proof fn none_lasts_longer(outlook: Outlook, found: Lifetimes, endings: Endings,
   claim found.covers(outlook.items, outlook.start, endings, elapsed)
 
   held = found.months.keys().filter(id => elapsed < found.of(id))
-  prove every id: Int { found.months.keys().has(id) == found.months.has(id) }
-  prove every id: Int { held.has(id) == (elapsed < found.of(id)) }
   prove every item in outlook.items {
     every source: Int {
       if held.has(source) and still_comes_with(item, source, outlook.start, elapsed) {
@@ -64,7 +62,6 @@ proof fn none_lasts_longer(outlook: Outlook, found: Lifetimes, endings: Endings,
     if item.terms is :perk(condition) and condition.sources.has(source) {
       spec offer = Span { id: item.id, months: months_on_offer(condition, outlook.start) }
       prove links(outlook.perks_of, source, offer)
-      prove outlook.is_followed(source, found)
     }
   }
 
@@ -89,16 +86,5 @@ pub proof fn holdings_agree(
 
   claim every id: Int {
     holdings.held.has(id) == is_had(id, items, start, endings, elapsed)
-  }
-
-  prove every item in items {
-    every source: Int {
-      comes_with(item, source, holdings.month) == still_comes_with(item, source, start, elapsed)
-    }
-  }
-
-  prove every held: List<Int> {
-    is_enough(held, items, holdings.month, holdings.ended)
-      == lacks_nothing(held, items, start, endings, elapsed)
   }
 }
