@@ -1188,6 +1188,54 @@ test "a notice that runs past the year hides a fee and what's used, but not an e
   })
 }
 
+// ## What a route doesn't take
+
+fn expect_unknown_option(reply: Reply, name: Str) {
+  expect reply.status() == 400 and reply.text_at("field") == name
+}
+
+test "an option that's misspelled, or is another route's, is refused by its name" {
+  with_server(() => {
+    ann = sign_up("ann")
+    phone = ann.add_contract("Phone", 1000)
+    for (path, name) in [
+      ("/plan?kep={phone}", "kep"),
+      ("/plan?Keep={phone}", "Keep"),
+      ("/plan?keep[]={phone}", "keep[]"),
+      ("/plan?keep%5B%5D={phone}", "keep[]"),
+      ("/plan?keep={phone}&start=2027-02&kep", "kep"),
+      ("/comparison?cancle={phone}", "cancle"),
+      ("/ranking?keep={phone}", "keep"),
+      ("/contracts?x=1", "x"),
+    ] {
+      expect_unknown_option(ann.get(path), name)
+    }
+
+    for query in ["keep={phone}", "%6Beep={phone}&"] {
+      expect summary_of(ann.plan(query)) == (0, "")
+    }
+  })
+}
+
+test "a contract isn't cleared away or deleted at once by a request that names a month" {
+  with_server(() => {
+    ann = sign_up("ann")
+    phone = ann.add_contract("Phone", 1000)
+    rows = test_db.read_rows()
+    for (method, end) in [("POST", "/cancel"), ("DELETE", "")] {
+      path = "{ann.home}/contracts/{phone}{end}"
+      expect_unknown_option(
+        ann.client.new_request(method, "{path}?month=2027-06", "").send(),
+        "month",
+      )
+      expect ann.client.new_request(method, path, `{"month": "2027-06"}`).send().status() == 400
+    }
+
+    expect test_db.read_rows() == rows
+    expect_cleared(ann.clear_away(phone), [], [])
+  })
+}
+
 // ## Drawn families
 
 // Two families take turns, so each also shows that the other's records don't reach its replies.
