@@ -8,7 +8,7 @@ import tasks
 import server/access_test { Customer }
 import server/db { Schema }
 import server/request_search
-import server/scenarios { Call, Reply, anonymous, as_user, move_clock, wait }
+import server/scenarios { Call, Reply, anonymous, as_user, move_clock, served_routes, wait }
 import server/test_db
 import server/two_worlds
 import ./drawn_family
@@ -1236,6 +1236,57 @@ test "a contract isn't cleared away or deleted at once by a request that names a
   })
 }
 
+// The options that README.md gives each route.
+fn options_of(method: Str, path: Str) -> List<Text> {
+  if path.contains("/comparison") { return ["cancel", "start"] }
+  if path.contains("/ranking") { return ["start"] }
+  if path.contains("/plan") { return ["keep", "may_lose", "start"] }
+  deletes_item = method == "DELETE" and (path.contains("/contracts/") or path.contains("/perks/"))
+  if deletes_item { ["even_if_essential"] } else { [] }
+}
+
+// This finds each route by itself, including any that's added later.
+test "every route refuses each option that isn't its own, and nothing changes" {
+  set_time_limit(2m)
+  with_server(() => {
+    ann = sign_up("ann")
+    var calls = every_write(ann)
+    calls.push(anonymous().new_request("POST", "/families", `{"name":"Bo's","parent_name":"bo"}`))
+    for (method, pattern) in served_routes() {
+      path = pattern.strip_prefix("/families/:family") else continue
+      if method == "GET" {
+        calls.push(ann.client.new_request("GET", "{ann.home}{path}", ""))
+      }
+    }
+
+    expect calls.size == served_routes().count(((_, pattern)) => pattern.starts_with("/families"))
+    rows = test_db.read_rows()
+    for call in calls {
+      for name in ["cancel", "start", "keep", "may_lose", "even_if_essential", "Start", "id"] {
+        if options_of(call.method, call.path).has(name) { continue }
+        expect_unknown_option(Call { ..call, path: "{call.path}?{name}=1" }.send(), name)
+      }
+    }
+
+    expect test_db.read_rows() == rows
+  })
+}
+
+test "every write that works without a body refuses one, and nothing changes" {
+  with_server(() => {
+    calls = every_write(sign_up("ann")).filter(call => call.body.is_empty())
+    rows = test_db.read_rows()
+    for call in calls {
+      for body in [`{}`, "null", " ", "not JSON"] {
+        expect Call { ..call, body }.send().status() == 400
+      }
+    }
+
+    expect test_db.read_rows() == rows
+    for call in calls { expect call.send().status() == success_of(call) }
+  })
+}
+
 // ## Drawn families
 
 // Two families take turns, so each also shows that the other's records don't reach its replies.
@@ -1320,7 +1371,13 @@ test "no write that's under way is saved once its sender has lost access" {
   with_server(() => {
     ann = sign_up("ann")
     bo = ann.add_member("bo", "parent")
-    calls = every_write(Person { ..bo, client: bo.client.with_slow_body(2s) })
+    writes = every_write(bo)
+
+    // A body can be held back even from a route that takes none. Its sender is checked first.
+    calls = writes.map(call => {
+      Call { ..call, body: if call.body.is_empty() { `{}` } else { call.body }, send_duration: 2s }
+    })
+
     (statuses, rows) = tasks.all(
       () => tasks.map_index(calls.size, i => calls[i].send().status()),
       () => {
@@ -1337,7 +1394,9 @@ test "no write that's under way is saved once its sender has lost access" {
     )
 
     if meanwhile is :nothing {
-      expect statuses == calls.map(success_of) and test_db.read_rows() != rows
+      expect statuses
+        == writes.map(call => if call.body.is_empty() { 400 } else { success_of(call) })
+      expect test_db.read_rows() != rows
     } else {
       refusal: Int = if meanwhile is :is_removed { 404 } else { 401 }
       expect statuses == List.filled(calls.size, refusal) and test_db.read_rows() == rows

@@ -2,8 +2,8 @@
 import server/scenarios { Call, fill_in_path, served_routes }
 import ./people { Person, object }
 
-// Adds the records that the requests need. They work in any order, and have a body even where the
-// route reads none, since a caller can send one.
+// Adds the records that the requests need. They work in any order, and have a body only where the
+// route takes one.
 pub fn every_write(parent: Person) -> List<Call> {
   contract = "'name':'Phone','monthly_cents':4000"
   phone = parent.add("/contracts", contract)
@@ -36,6 +36,7 @@ pub fn every_write(parent: Person) -> List<Call> {
 
   writes.map(((method, pattern, id, members)) => {
     path = if id is some(known) { fill_in_path(pattern, ["{known}"])[0] } else { pattern }
-    parent.client.new_request(method, "{parent.home}{path}", object(members))
+    body = if members.is_empty() { "" } else { object(members) }
+    parent.client.new_request(method, "{parent.home}{path}", body)
   })
 }
