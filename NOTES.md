@@ -68,6 +68,8 @@ None.
 - Parents are trusted with tokens. A parent is shown each one that they make, and can replace anyone's,
   so they can act as anyone, despite rule 7. Those tokens still work after that parent is removed.
 - An only parent who loses their token has no way back in.
+- A caller who isn't let in gets 401, 403 or 404 before any 400 for an option or a body. Of several unknown
+  options, the first is named. A `GET`'s body is ignored.
 - A family's records are limited, but its requests aren't.
 - All ids come from one counter. So the gaps between a family's own show how many members and records
   other families added meanwhile, though not whose or what.

@@ -48,6 +48,10 @@ Bodies are JSON, amounts are whole cents, and months look like `2027-03`. A fiel
 left out. `POST /families` takes `name` and `parent_name`, and returns `family_id`, `member_id` and a
 bearer `token`. Every other path is under `/families/FAMILY_ID`, and needs a member's token.
 
+A query option that a route doesn't take gets 400, with its name in `field`. Names are matched exactly,
+including case. A write that takes no body gets 400 if it's sent one, even `{}`. Nothing changes in either
+case.
+
 | Route | Who | What |
 |-|-|-|
 | `GET` of the family itself | Anyone in it | Its name and members |
@@ -249,6 +253,8 @@ priced replacement, however late, or something used that isn't in `may_lose`, th
   it's done whole or not at all (15) is tried with crashes and lost replies, and in races with another
   cancellation, a new source and an essential mark.
 - Reading `cancel`, `keep`, `may_lose` and `start`, and that the year otherwise starts next month.
+- That an option which a route doesn't take is refused, and so is a body on a write that takes none. Both
+  are tried on every route.
 - That families are kept apart, that only parents change the records, and that each member changes
   only their own marks (7). Every route is tried as each kind of caller. Another family's replies are
   also compared, byte for byte, in two worlds where our records differ. Those have the same number of

@@ -7,6 +7,7 @@ import server/verbs { Verbs }
 import ./access { Bearer, Parent }
 import ./clearing { Clearing, clearing_of, unpriced_losses }
 import ./comparison { Named }
+import ./inputs { NoBody, NoOptions }
 import ./savings
 
 pub fn add_routes(edit router: http.Router<Bearer>) {
@@ -15,7 +16,7 @@ pub fn add_routes(edit router: http.Router<Bearer>) {
 
 data Cleared is Json { perks: List<Named>, discounts: List<Named> }
 
-fn cancel(parent: Parent, edit tx: Tx, id: Int) -> http.Response {
+fn cancel(parent: Parent, edit tx: Tx, id: Int, _: NoOptions, _: NoBody) -> http.Response {
   home = savings.load(edit tx, parent.relative)
   _ = error.found(home.contract(id))
   going = clearing_of(home, id)

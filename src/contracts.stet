@@ -10,6 +10,7 @@ import server/row
 import server/verbs { Verbs }
 import ./access { Bearer, Parent, Relative }
 import ./household { Cents, Months, Replacement }
+import ./inputs { NoBody, NoOptions, Only }
 import ./items { Added, ItemRow }
 import ./quotas { Name }
 
@@ -41,7 +42,7 @@ pub fn load(edit tx: Tx, caller: Relative) -> List<Stored> {
 data Listed is Json { id: Int, name: Text, prices: Flat<Prices>, replacement: Replacement? }
 data Listing is Json { contracts: List<Listed> }
 
-fn list(caller: Relative, edit tx: Tx) -> Listing {
+fn list(caller: Relative, edit tx: Tx, _: NoOptions) -> Listing {
   Listing {
     contracts: load(edit tx, caller).map(stored => Listed {
       id: stored.item.id,
@@ -54,7 +55,7 @@ fn list(caller: Relative, edit tx: Tx) -> Listing {
 
 data ContractRow is Row { id: Int, prices: Prices }
 
-fn add(parent: Parent, edit tx: Tx, form: Form) -> Created<Added> {
+fn add(parent: Parent, edit tx: Tx, _: NoOptions, form: Form) -> Created<Added> {
   contracts = access.editable_contracts(parent)
   quotas.check_room(
     row.required(tx.one<Int>("select count(*) from {contracts}")),
@@ -65,7 +66,7 @@ fn add(parent: Parent, edit tx: Tx, form: Form) -> Created<Added> {
   Created(Added { id })
 }
 
-fn update(parent: Parent, edit tx: Tx, id: Int, form: Form) {
+fn update(parent: Parent, edit tx: Tx, id: Int, _: NoOptions, form: Form) {
   contracts = access.editable_contracts(parent)
   before = error.found(tx.find<ContractRow>(contracts, id))
   tx.save(contracts, before, ContractRow { id, prices: form.prices.value })
@@ -73,7 +74,14 @@ fn update(parent: Parent, edit tx: Tx, id: Int, form: Form) {
 }
 
 // Its discounts are deleted with it.
-fn remove(parent: Parent, edit tx: Tx, id: Int, removal: items.Removal) {
+fn remove(
+  parent: Parent,
+  edit tx: Tx,
+  id: Int,
+  _: Only<items.Removal>,
+  removal: items.Removal,
+  _: NoBody,
+) {
   tx.must_change("delete from {access.editable_contracts(parent)} where id = {id}")
   items.remove(edit tx, parent, id, removal)
 }

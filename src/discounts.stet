@@ -10,6 +10,7 @@ import server/row
 import server/verbs { Verbs }
 import ./access { Bearer, Parent, Relative }
 import ./household { Cents, Percent }
+import ./inputs { NoBody, NoOptions }
 import ./items { Added, Sources }
 import ./quotas { Name }
 
@@ -52,9 +53,11 @@ pub fn load(edit tx: Tx, caller: Relative) -> List<Stored> {
 
 data Listing is Json { discounts: List<Stored> }
 
-fn list(caller: Relative, edit tx: Tx) -> Listing { Listing { discounts: load(edit tx, caller) } }
+fn list(caller: Relative, edit tx: Tx, _: NoOptions) -> Listing {
+  Listing { discounts: load(edit tx, caller) }
+}
 
-fn add(parent: Parent, edit tx: Tx, form: Form) -> Created<Added> {
+fn add(parent: Parent, edit tx: Tx, _: NoOptions, form: Form) -> Created<Added> {
   check_form(edit tx, parent.relative, form)
   discounts = access.editable_discounts(parent)
   quotas.check_room(
@@ -71,7 +74,7 @@ fn add(parent: Parent, edit tx: Tx, form: Form) -> Created<Added> {
   Created(Added { id })
 }
 
-fn update(parent: Parent, edit tx: Tx, id: Int, form: Form) {
+fn update(parent: Parent, edit tx: Tx, id: Int, _: NoOptions, form: Form) {
   check_form(edit tx, parent.relative, form)
   tx.must_change("""
     update {access.editable_discounts(parent)}
@@ -105,6 +108,6 @@ fn set_sources(edit tx: Tx, parent: Parent, discount_id: Int, given: Sources) {
   _ = tx.insert_all(links, sources.map(source_id => Link { discount_id, source_id }))
 }
 
-fn remove(parent: Parent, edit tx: Tx, id: Int) {
+fn remove(parent: Parent, edit tx: Tx, id: Int, _: NoOptions, _: NoBody) {
   tx.must_change("delete from {access.editable_discounts(parent)} where id = {id}")
 }

@@ -9,6 +9,7 @@ import server/rate
 import server/row
 import server/verbs { Verbs }
 import ./access { Bearer, Members, Parent, Relative, Role }
+import ./inputs { NoBody, NoOptions }
 import ./quotas { Name }
 
 pub fn add_routes(edit router: http.Router<Bearer>) {
@@ -25,7 +26,7 @@ SignUps is http.Limit { rate = rate.Rate { name: "sign_ups", n: 60, per: 1h } }
 data NewFamily is Json { name: Name, parent_name: Name }
 data Founded is Json { family_id: Uuid, member_id: Int }
 
-fn sign_up(_: Anyone<SignUps>, edit tx: Tx, new: NewFamily) -> http.Response {
+fn sign_up(_: Anyone<SignUps>, edit tx: Tx, _: NoOptions, new: NewFamily) -> http.Response {
   (family_id, members) = access.found_family(edit tx, new.name)
   token = auth.new_token()
   member_id =
@@ -36,7 +37,7 @@ fn sign_up(_: Anyone<SignUps>, edit tx: Tx, new: NewFamily) -> http.Response {
 data NewMember is Json { name: Name, role: Role }
 data Added is Json { member_id: Int }
 
-fn add_member(parent: Parent, edit tx: Tx, new: NewMember) -> http.Response {
+fn add_member(parent: Parent, edit tx: Tx, _: NoOptions, new: NewMember) -> http.Response {
   members = access.editable_members(parent)
   quotas.check_room(row.required(tx.one<Int>("select count(*) from {members}")), quotas.max_members)
   token = auth.new_token()
@@ -59,7 +60,7 @@ fn insert_member(
 data Member is Json, Row { id: Int, name: Text, role: Role }
 data Family is Json { name: Text, members: List<Member> }
 
-fn show_family(caller: Relative, edit tx: Tx) -> Family {
+fn show_family(caller: Relative, edit tx: Tx, _: NoOptions) -> Family {
   Family {
     name: row.required(tx.one<Text>("select name from {access.family_of(caller)}")),
     members: tx.all<Member>("select id, name, role from {access.members(caller)} order by id"),
@@ -67,12 +68,12 @@ fn show_family(caller: Relative, edit tx: Tx) -> Family {
 }
 
 // The database refuses to leave a family without a parent.
-fn remove_member(parent: Parent, edit tx: Tx, id: Int) {
+fn remove_member(parent: Parent, edit tx: Tx, id: Int, _: NoOptions, _: NoBody) {
   tx.must_change("delete from {access.editable_members(parent)} where id = {id}")
 }
 
 // The member's last token stops working.
-fn replace_token(caller: Relative, edit tx: Tx, id: Int) -> http.Response {
+fn replace_token(caller: Relative, edit tx: Tx, id: Int, _: NoOptions, _: NoBody) -> http.Response {
   token = auth.new_token()
   tx.must_change(access.replace_token(caller, id, token.hash))
   http.json_with_token(201, "token", token)

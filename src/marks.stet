@@ -7,6 +7,7 @@ import server/http
 import server/verbs { Verbs }
 import ./access { Bearer, Relative }
 import ./household { Need }
+import ./inputs { NoOptions }
 
 pub fn add_routes(edit router: http.Router<Bearer>) {
   router.query("GET /families/:family/marks", list)
@@ -16,7 +17,7 @@ pub fn add_routes(edit router: http.Router<Bearer>) {
 data Mark is Json, Row { item_id: Int, member_id: Int, need: Need }
 data Listing is Json { marks: List<Mark> }
 
-fn list(caller: Relative, edit tx: Tx) -> Listing {
+fn list(caller: Relative, edit tx: Tx, _: NoOptions) -> Listing {
   Listing {
     marks: tx.all<Mark>("select * from {access.marks(caller)} order by item_id, member_id"),
   }
@@ -25,7 +26,7 @@ fn list(caller: Relative, edit tx: Tx) -> Listing {
 data Form is Json { need: Need }
 
 // An item that's unused has no mark.
-fn set(caller: Relative, edit tx: Tx, item_id: Int, form: Form) {
+fn set(caller: Relative, edit tx: Tx, item_id: Int, _: NoOptions, form: Form) {
   _ = error.found(tx.one<Int>("select id from {access.items(caller)} where id = {item_id}"))
   mine = access.own_marks(caller)
   tx.execute("delete from {mine} where item_id = {item_id}")

@@ -8,6 +8,7 @@ import server/row
 import server/verbs { Verbs }
 import ./access { Bearer, Parent, Relative }
 import ./household { Replacement }
+import ./inputs { NoBody, NoOptions, Only }
 import ./items { Added, ItemRow, Sources }
 import ./quotas { Name }
 
@@ -47,7 +48,7 @@ data Listed is Json {
 
 data Listing is Json { perks: List<Listed> }
 
-fn list(caller: Relative, edit tx: Tx) -> Listing {
+fn list(caller: Relative, edit tx: Tx, _: NoOptions) -> Listing {
   Listing {
     perks: load(edit tx, caller).map(stored => Listed {
       id: stored.item.id,
@@ -59,7 +60,7 @@ fn list(caller: Relative, edit tx: Tx) -> Listing {
   }
 }
 
-fn add(parent: Parent, edit tx: Tx, form: Form) -> Created<Added> {
+fn add(parent: Parent, edit tx: Tx, _: NoOptions, form: Form) -> Created<Added> {
   perks = access.editable_perks(parent)
   quotas.check_room(row.required(tx.one<Int>("select count(*) from {perks}")), quotas.max_perks)
   sources = items.checked_sources(edit tx, parent.relative, form.sources)
@@ -69,7 +70,7 @@ fn add(parent: Parent, edit tx: Tx, form: Form) -> Created<Added> {
   Created(Added { id })
 }
 
-fn update(parent: Parent, edit tx: Tx, id: Int, form: Form) {
+fn update(parent: Parent, edit tx: Tx, id: Int, _: NoOptions, form: Form) {
   tx.must_change(
     "update {access.editable_perks(parent)} set last_month = {form.last_month} where id = {id}"
   )
@@ -85,7 +86,14 @@ fn set_sources(edit tx: Tx, parent: Parent, perk_id: Int, sources: [Int]) {
   _ = tx.insert_all(links, sources.map(source_id => Link { perk_id, source_id }))
 }
 
-fn remove(parent: Parent, edit tx: Tx, id: Int, removal: items.Removal) {
+fn remove(
+  parent: Parent,
+  edit tx: Tx,
+  id: Int,
+  _: Only<items.Removal>,
+  removal: items.Removal,
+  _: NoBody,
+) {
   tx.must_change("delete from {access.editable_perks(parent)} where id = {id}")
   items.remove(edit tx, parent, id, removal)
 }

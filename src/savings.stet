@@ -11,6 +11,7 @@ import ./comparison { Elapsed, Named, Outcome, Year }
 import ./contracts
 import ./discounts
 import ./household { Condition, Contract, Discount, Household, Item, Need, Terms }
+import ./inputs { Only }
 import ./items { ItemRow }
 import ./marks
 import ./perks
@@ -53,7 +54,12 @@ type Canceled = List<Cancel> where not it.is_empty(), "has to name a contract, a
 data Proposal is http.Query { cancel: Canceled, start: YearMonth? = none }
 data Refusal is Json { error: Text, code: Text, unpriced: List<Named> }
 
-fn compare(caller: Relative, request: Request, proposal: Proposal) -> http.Response {
+fn compare(
+  caller: Relative,
+  request: Request,
+  _: Only<Proposal>,
+  proposal: Proposal,
+) -> http.Response {
   home = db.snapshot(tx => load(edit tx, caller))
   start = proposal.start else next_month()
   canceled = months_of_notice(proposal.cancel, home, start)
@@ -110,7 +116,7 @@ pub fn encode_refusal(unpriced: List<Named>) -> Text {
 
 data Period is http.Query { start: YearMonth? = none }
 
-fn rank(caller: Relative, request: Request, period: Period) -> http.Response {
+fn rank(caller: Relative, request: Request, _: Only<Period>, period: Period) -> http.Response {
   home = db.snapshot(tx => load(edit tx, caller))
   start = period.start else next_month()
   body = request.compute(() => json.encode(ranking.rank(year_from(start, home))))
@@ -125,7 +131,12 @@ data PlanQuery is http.Query {
 
 data TooManyLinked is Json { error: Text, code: Text, contracts: List<Named> }
 
-fn advise(caller: Relative, request: Request, query: PlanQuery) -> http.Response {
+fn advise(
+  caller: Relative,
+  request: Request,
+  _: Only<PlanQuery>,
+  query: PlanQuery,
+) -> http.Response {
   home = db.snapshot(tx => load(edit tx, caller))
   wishes = checked_wishes(query, home)
   start = query.start else next_month()
