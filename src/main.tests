@@ -118,6 +118,48 @@ test "members who are added at once don't pass the quota" {
   })
 }
 
+// ## Removing a parent
+
+// The status that each gets for a request that anyone in the family may send.
+fn access_of(people: [Person]) -> List<Int> { people.map(person => Int(person.get("").status())) }
+
+test "removing a parent stops every token but the sender's, and keeps the members and their marks" {
+  with_server(() => {
+    ann = sign_up("ann")
+    (bob, kid) = (ann.add_member("bob", "parent"), ann.add_member("kid"))
+    kid.mark(ann.add_contract("Phone", 1000), "essential")
+    marks = ann.get("/marks").body
+    added = bob.add_member("spare", "parent")
+    (spare, stranger) = (added.renew(added), sign_up("zed"))
+
+    expect ann.remove(bob).status() == 204
+    expect spare.remove(ann).status() == 401
+    expect access_of([copy ann, bob, spare, copy kid, stranger]) == [200, 401, 401, 401, 200]
+    expect ann.get("").json_at("members") == list_of([
+      "'id':{ann.id},'name':'ann','role':'parent'",
+      "'id':{kid.id},'name':'kid','role':'member'",
+      "'id':{added.id},'name':'spare','role':'parent'",
+    ])
+
+    expect ann.renew(kid).get("/marks").body == marks
+  })
+}
+
+test "a parent is only removed with a token that nobody else was shown" {
+  with_server(() => {
+    bob = sign_up("bob")
+    (ann, kid) = (bob.add_member("ann", "parent"), bob.add_member("kid"))
+    rows = test_db.read_rows()
+    refusal = ann.remove(bob)
+    expect refusal.status() == 409 and refusal.text_at("code") == "replace_your_token"
+    expect test_db.read_rows() == rows and access_of([ann, bob, kid]) == [200, 200, 200]
+    expect ann.delete("/members/{kid.id + 1}").status() == 404
+
+    expect ann.remove(kid).status() == 204 and access_of([bob]) == [200]
+    expect ann.renew(ann).remove(bob).status() == 204
+  })
+}
+
 // ## Contracts
 
 test "a contract reads back as it was last saved, until it's deleted" {

@@ -6,8 +6,11 @@ import server/scenarios { Reply, TestClient, anonymous, as_user }
 pub data Person { id: Int, home: Text, client: TestClient }
 
 fn person(name: Str, home: Str, reply: Reply) -> Person {
-  client = as_user(name).with_header("authorization", "Bearer {reply.text_at("token")}")
-  Person { id: reply.int_at("member_id"), home, client }
+  Person { id: reply.int_at("member_id"), home, client: signed_in(name, reply) }
+}
+
+fn signed_in(name: Str, reply: Reply) -> TestClient {
+  as_user(name).with_header("authorization", "Bearer {reply.text_at("token")}")
 }
 
 pub fn Person.get(self, path: Str) -> Reply { @client.get("{@home}{path}") }
@@ -25,6 +28,20 @@ pub fn Person.add_member(self, name: Str, role: Str = "member") -> Person {
   body = json.object().put("name", name).put("role", role).finish()
   person(name, @home, @post("/members", body))
 }
+
+// The same member, with the token that's in this reply.
+pub fn Person.with_token(self, reply: Reply) -> Person {
+  Person { ..self, client: signed_in(@client.name, reply) }
+}
+
+pub fn Person.replace_token(self, member: Person) -> Reply {
+  @post("/members/{member.id}/token", "")
+}
+
+pub fn Person.remove(self, member: Person) -> Reply { @delete("/members/{member.id}") }
+
+// Replaces a member's token, and returns them with the new one.
+pub fn Person.renew(self, member: Person) -> Person { member.with_token(@replace_token(member)) }
 
 // Makes a JSON object from members whose quotes are written as apostrophes.
 pub fn object(members: Str) -> Text { "\{{members.replace("'", `"`)}}" }
