@@ -12,9 +12,10 @@ import server/scenarios { Call, Reply, anonymous, as_user, move_clock, served_ro
 import server/test_db
 import server/two_worlds
 import ./drawn_family
+import ./drawn_members
 import ./model
 import ./people { Person, object, sign_up }
-import ./writes { every_write }
+import ./writes { every_write, held_back }
 
 with scenarios
 
@@ -157,6 +158,50 @@ test "a parent is only removed with a token that nobody else was shown" {
 
     expect ann.remove(kid).status() == 204 and access_of([bob]) == [200]
     expect ann.renew(ann).remove(bob).status() == 204
+  })
+}
+
+test "just the right tokens work, whoever keeps and uses those that they're shown" (
+  seed: sim.Seed,
+) {
+  set_time_limit(2m)
+  with_server(() => {
+    var rng = random.new(seed), members = drawn_members.found()
+    for _ in 0..25 { members.change(edit rng) }
+  })
+}
+
+test "a token that a removed parent kept can't finish sending a request" {
+  with_server(() => {
+    ann = sign_up("ann")
+    bob = ann.add_member("bob", "parent")
+    calls = held_back(every_write(bob.add_member("spare", "parent")))
+    (statuses, rows) = tasks.all(
+      () => tasks.map_index(calls.size, i => calls[i].send().status()),
+      () => {
+        wait(1s)
+        expect ann.remove(bob).status() == 204
+        test_db.read_rows()
+      },
+    )
+
+    expect statuses == List.filled(calls.size, 401) and test_db.read_rows() == rows
+  })
+}
+
+test "nor can it make another token as that parent is being removed" {
+  path = each("/members", "/members/KID/token", "/members/SPARE/token")
+  with_server(() => {
+    ann = sign_up("ann")
+    (bob, kid) = (ann.add_member("bob", "parent"), ann.add_member("kid"))
+    spare = bob.add_member("spare", "parent")
+    target = path.replace("KID", "{kid.id}").replace("SPARE", "{spare.id}")
+    body = if path == "/members" { `{"name":"lou","role":"parent"}` } else { "" }
+    ann.open_connections()
+    (made, removal) =
+      simulate(only: [], () => tasks.all(() => spare.post(target, body), () => ann.remove(bob)))
+    expect removal.status() == 204
+    expect made.status() == 401 or access_of([spare.with_token(made)]) == [401]
   })
 }
 
@@ -1414,12 +1459,7 @@ test "no write that's under way is saved once its sender has lost access" {
     ann = sign_up("ann")
     bo = ann.add_member("bo", "parent")
     writes = every_write(bo)
-
-    // A body can be held back even from a route that takes none. Its sender is checked first.
-    calls = writes.map(call => {
-      Call { ..call, body: if call.body.is_empty() { `{}` } else { call.body }, send_duration: 2s }
-    })
-
+    calls = held_back(writes)
     (statuses, rows) = tasks.all(
       () => tasks.map_index(calls.size, i => calls[i].send().status()),
       () => {

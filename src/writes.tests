@@ -40,3 +40,11 @@ pub fn every_write(parent: Person) -> List<Call> {
     parent.client.new_request(method, "{parent.home}{path}", body)
   })
 }
+
+// Each of these takes 2 s to send its body. That can be held back even from a route that takes
+// none, since the sender is checked first.
+pub fn held_back(writes: [Call]) -> List<Call> {
+  writes.map(call => {
+    Call { ..call, body: if call.body.is_empty() { `{}` } else { call.body }, send_duration: 2s }
+  })
+}
