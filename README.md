@@ -56,7 +56,7 @@ case.
 |-|-|-|
 | `GET` of the family itself | Anyone in it | Its name and members |
 | `POST /members` | A parent | Takes `name` and `role` (`parent` or `member`), and returns `member_id` and `token` |
-| `DELETE /members/ID` | A parent | Removes a member |
+| `DELETE /members/ID` | A parent | Removes a member. Removing another parent stops every token but yours |
 | `POST /members/ID/token` | They, or a parent | Replaces a member's token |
 | `GET /contracts`, `/perks`, `/discounts`, `/marks` | Anyone | Lists them |
 | `POST /contracts`, `/perks`, `/discounts` | A parent | Adds one, and returns its `id` |
@@ -106,9 +106,14 @@ only sent once, so a retry of a write that made one gets 409 `already_done`. Use
 another. A replaced token stops working at once, so have another parent replace yours if you can. If
 you replace your own and the reply is lost, only another parent can let you back in.
 
-If you remove another parent, replace every token that they made, since they were shown those and can
-still use them. That's the token of each member whom they added, or whose token they replaced, which
-may include your own. If you don't know which those are, replace everyone's.
+**Removing another parent stops every token in the family, except the one that sent the request,** since
+they may have kept any that they were shown. The other members and their marks stay, and a parent gives
+them new tokens. Your own has to be one that nobody else was shown, so it came from signing up or from
+replacing your own. Otherwise the reply is 409 `replace_your_token`, and nothing changes. A token that was
+made before the service kept track of this counts as shown to someone else.
+
+Removing a member who isn't a parent, or yourself, stops no other token. So a parent who removes themself
+can still use any other member's token that they were shown. Have another parent remove them instead.
 
 A family can have 50 members, 100 contracts, 300 perks and 300 discounts, with 20 sources for each. An
 amount is at most 100,000,000 cents, a notice 1,200 months and a name 100 characters.
@@ -262,6 +267,9 @@ priced replacement, however late, or something used that isn't in `may_lose`, th
 - That a replaced token or a removed member can't finish sending a write (8), and that a retry isn't
   done twice (9). Both are tried on every route that changes a family (src/writes.tests). A write that
   the database has already begun may still be saved.
+- That a removed parent is left with no token that works (16). Random families add and remove members and
+  replace tokens, while everyone uses each one that they're shown (src/drawn_members.tests). It's also
+  tried with requests that are still being sent, and in races to make a new token.
 - That generated requests get no 500, and that writes which race can't pass a quota, or delete a
   source or something essential.
 - The quotas, and that records outlast a crash.

@@ -42,7 +42,7 @@ type Family = owned.TenantOf<FamilyTenant>
 pub data InFamily { family: Uuid }
 
 // Anyone in the family that the path names. Others get 404, as if it didn't exist.
-pub check Relative { family: Family, me: auth.Owner, role: Role }
+pub check Relative { family: Family, me: auth.Owner, id: Int, role: Role, has_private_token: Bool }
 
 pub Relative is verbs.Caller<Bearer> {
   checks = ["in the family"]
@@ -54,11 +54,14 @@ pub Relative is verbs.Caller<Bearer> {
 fn admit_relative(by: SignedIn<Bearer>, given: InFamily, edit tx: Tx) -> Relative {
   (family, seat) = Members.admit_in(edit tx, by.owner(), "{given.family}")
 
-  // Sign-in comes before the body, which a caller can hold back while their token is replaced.
+  // Sign-in comes before the body, which a caller can hold back while their token is replaced
+  // or stopped.
   holders = Members.readable(family).where("token_hash = {by.id.token_hash}")
-  if tx.one<Int>("select id from {holders}") is none { fail error.new(401, "sign in to do this") }
+  has_private_token = tx.one<Bool>(
+    "select token_hash is not distinct from private_token_hash from {holders}"
+  ) else fail error.new(401, "sign in to do this")
 
-  Relative { family, me: by.owner(), role: seat.role }
+  Relative { family, me: by.owner(), id: by.id.id, role: seat.role, has_private_token }
 }
 
 pub check Parent { pub relative: Relative }
@@ -120,8 +123,32 @@ pub fn editable_members(caller: Parent) -> sql.Writable<Members> {
 
 // A parent may replace anyone's token, and others only their own.
 pub fn replace_token(caller: Relative, id: Int, hash: [u8; 32]) -> sql.Statement {
-  if caller.role is not :parent and caller.me.id != "{id}" { fail error.forbidden() }
-  "update {Members.writable(caller.family)} set token_hash = {hash} where id = {id}"
+  members = Members.writable(caller.family)
+  if id == caller.id {
+    return "update {members} set token_hash = {hash}, private_token_hash = {hash} where id = {id}"
+  }
+
+  if caller.role is not :parent { fail error.forbidden() }
+  "update {members} set token_hash = {hash} where id = {id}"
+}
+
+// Another parent may have been shown any token but a private one, and may have used one to make
+// others that are. So only the caller's is left working, which has to be private.
+pub fn remove_member(edit tx: Tx, parent: Parent, id: Int) {
+  (caller, members) = (parent.relative, editable_members(parent))
+  leaver = error.found(tx.one<Seat>("select role from {members} where id = {id}"))
+  if leaver.role is :parent and id != caller.id {
+    if not caller.has_private_token {
+      fail error.conflict(
+        "Someone else may have seen your token. Replace it yourself, and use the new one.",
+        code: "replace_your_token",
+      )
+    }
+
+    tx.execute("update {members} set token_hash = null where id <> {caller.id}")
+  }
+
+  tx.must_change("delete from {members} where id = {id}")
 }
 
 // ## Records

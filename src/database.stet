@@ -110,5 +110,13 @@ pub Migrations is db.Schema {
           foreign key (family_id, member_id) references member (family_id, id) on delete cascade)
         """,
     ),
+
+    // A member whose token was stopped has no hash. A token is private, and was shown to nobody
+    // else, if it's the one in `private_token_hash`. So whatever sets only `token_hash`, as an
+    // older build does, makes one that isn't.
+    db.step(
+      "add_private_token",
+      "alter table member alter column token_hash drop not null, add column private_token_hash bytea",
+    ),
   ]
 }

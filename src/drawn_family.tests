@@ -153,11 +153,12 @@ fn Family.mark(edit self, item_id: Int, edit rng: Rng) {
   if need != :unused { @marks.push(Mark { item_id, member_id: member.id, need }) }
 }
 
+// Everyone then gets a new token, since removing a parent stops the others'.
 fn Family.replace_member(edit self, at: Int) {
-  leaver = @others[at].id
-  expect @parent.delete("/members/{leaver}").status() == 204
-  @marks.retain(mark => mark.member_id != leaver)
-  @others[at] = @parent.add_member("lou")
+  leaver = @others.remove(at)
+  expect @parent.remove(leaver).status() == 204
+  @marks.retain(mark => mark.member_id != leaver.id)
+  @others = @others.map(member => @parent.renew(member)) + [@parent.add_member("lou")]
 }
 
 // ## What the lists say

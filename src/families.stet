@@ -29,8 +29,8 @@ data Founded is Json { family_id: Uuid, member_id: Int }
 fn sign_up(_: Anyone<SignUps>, edit tx: Tx, _: NoOptions, new: NewFamily) -> http.Response {
   (family_id, members) = access.found_family(edit tx, new.name)
   token = auth.new_token()
-  member_id =
-    insert_member(edit tx, members, NewMember { name: new.parent_name, role: :parent }, token.hash)
+  founder = NewMember { name: new.parent_name, role: :parent }
+  member_id = insert_member(edit tx, members, founder, token.hash, private_hash: token.hash)
   http.json(201, json.encode(Founded { family_id, member_id })).with_token("token", token)
 }
 
@@ -50,9 +50,11 @@ fn insert_member(
   members: sql.Writable<Members>,
   new: NewMember,
   hash: [u8; 32],
+  private_hash: [u8; 32]? = none,
 ) -> Int {
   row.required(tx.execute_one<Int>("""
-    insert into {members} (name, role, token_hash) values ({new.name}, {new.role}, {hash})
+    insert into {members} (name, role, token_hash, private_token_hash)
+    values ({new.name}, {new.role}, {hash}, {private_hash})
     returning id
     """))
 }
@@ -69,7 +71,7 @@ fn show_family(caller: Relative, edit tx: Tx, _: NoOptions) -> Family {
 
 // The database refuses to leave a family without a parent.
 fn remove_member(parent: Parent, edit tx: Tx, id: Int, _: NoOptions, _: NoBody) {
-  tx.must_change("delete from {access.editable_members(parent)} where id = {id}")
+  access.remove_member(edit tx, parent, id)
 }
 
 // The member's last token stops working.

@@ -97,12 +97,14 @@ test "a family keeps a parent, even if two remove each other or themselves at on
   with_server(() => {
     ann = sign_up("ann")
     expect ann.delete("/members/{ann.id}").status() == 409
-    (parents, kit) = ([copy ann, ann.add_member("bo", "parent")], ann.add_member("kit"))
+    bo = ann.add_member("bo", "parent")
+    parents = [copy ann, bo.renew(bo)]
     shift = each(0, 1)
     statuses =
       tasks.map_index(2, i => parents[i].delete("/members/{parents[(i + shift) % 2].id}").status())
     expect statuses.count(status => status == 204) == 1
-    expect kit.get("").int_at("members.size") == 2
+    left = parents.map(parent => parent.get("")).filter(reply => reply.status() == 200)
+    expect left.map(family => family.int_at("members.size")) == [1]
   })
 }
 
@@ -158,6 +160,28 @@ test "a parent is only removed with a token that nobody else was shown" {
 
     expect ann.remove(kid).status() == 204 and access_of([bob]) == [200]
     expect ann.renew(ann).remove(bob).status() == 204
+  })
+}
+
+test "a token from an older build still works, and counts as shown to someone else" {
+  family = "00000000-0000-4000-8000-000000000000"
+  inserts: List<Sql> = [
+    """
+      with founded as (
+        insert into family values ('00000000-0000-4000-8000-000000000000', 'Old') returning id)
+      insert into member (family_id, name, role, token_hash)
+      select founded.id, name, 'parent', sha256(repeat(name, 16)::bytea)
+      from founded, unnest(array['ann', 'bob']) as name
+      """,
+  ]
+
+  // Those are the steps that it had.
+  test_db.run(main, database.Migrations.steps[..10], inserts: inserts, () => {
+    client = as_user("ann").with_header("authorization", "Bearer {"ann".repeat(16)}")
+    ann = Person { id: 1, home: "/families/{family}", client }
+    expect ann.get("").text_at("members.1.name") == "bob"
+    expect ann.delete("/members/2").text_at("code") == "replace_your_token"
+    expect ann.renew(ann).delete("/members/2").status() == 204
   })
 }
 
