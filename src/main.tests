@@ -229,6 +229,45 @@ test "nor can it make another token as that parent is being removed" {
   })
 }
 
+// ## Lockouts
+
+fn expect_only_parent(parent: Person) {
+  rows = test_db.read_rows()
+  (replacement, removal) = (parent.replace_token(parent), parent.remove(parent))
+  expect replacement.status() == 409 and replacement.text_at("code") == "only_parent"
+  expect (removal.status(), removal.body) == (409, `{"error":"A family needs a parent."}`)
+  expect test_db.read_rows() == rows and access_of([parent]) == [200]
+}
+
+test "an only parent can't replace their own token until they've added another" {
+  with_server(() => {
+    ann = sign_up("ann")
+    kid = ann.add_member("kid")
+    _ = sign_up("zed")
+    expect_only_parent(ann)
+    expect kid.replace_token(kid).status() == 201
+
+    spare = ann.add_member("spare", "parent")
+    expect ann.replace_token(ann).status() == 201
+    expect access_of([ann, spare.renew(ann)]) == [401, 200]
+  })
+}
+
+test "a parent whose token was stopped doesn't count as another" {
+  with_server(() => {
+    ann = sign_up("ann")
+    bob = ann.add_member("bob", "parent")
+    (kid, spare) = (ann.add_member("kid"), bob.add_member("spare", "parent"))
+    expect ann.remove(bob).status() == 204
+    expect_only_parent(ann)
+    expect access_of([ann.renew(kid)]) == [200]
+    expect_only_parent(ann)
+
+    _ = ann.renew(spare)
+    expect ann.renew(ann).remove(ann).status() == 204
+  })
+}
+
 // ## Contracts
 
 test "a contract reads back as it was last saved, until it's deleted" {
