@@ -22,7 +22,8 @@ pub fn found() -> Members {
 
 pub fn Members.change(edit self, edit rng: Rng) {
   // Parents do most of it, since the others are refused nearly everything.
-  sender = copy rng.choice(@working.filter(token => token.is_parent or rng.chance(0.3))) else return
+  sender = copy rng.choice(@working.filter(token => token.is_parent or rng.chance(0.3)))
+    else panic("a parent's token works")
   user = rng.choice(sender.shown_to) else panic("someone was shown it")
   id = if rng.chance(0.25) {
     sender.holder.id
@@ -36,6 +37,7 @@ pub fn Members.change(edit self, edit rng: Rng) {
     else => @remove(sender, user, id)
   }
 
+  expect @working.any(token => token.is_parent)
   for token in @working { expect token.holder.get("").status() == 200 }
   for token in @stopped { expect token.holder.get("").status() == 401 }
 }
@@ -57,7 +59,13 @@ fn Members.add(edit self, sender: Token, user: Int, is_parent: Bool) {
 fn Members.replace(edit self, sender: Token, user: Int, id: Int) {
   is_own = id == sender.holder.id
   reply = sender.holder.post("/members/{id}/token", "")
-  expect reply.status() == if is_own or sender.is_parent { 201 } else { 403 }
+
+  // Even if that reply were lost, a parent could get in.
+  expect @working.any(token => token.is_parent and token.holder.get("").status() == 200)
+
+  is_refused = is_own and @is_only_parent(sender)
+  expect reply.status()
+    == if not is_own and not sender.is_parent { 403 } else if is_refused { 409 } else { 201 }
   if reply.status() != 201 { return }
 
   @stop(token => token.holder.id == id)
@@ -82,7 +90,7 @@ fn Members.remove(edit self, sender: Token, user: Int, id: Int) {
   }
 
   is_refused = if is_own {
-    @parent_ids.size == 1
+    @is_only_parent(sender)
   } else {
     is_other_parent and not sender.is_private
   }
@@ -93,6 +101,10 @@ fn Members.remove(edit self, sender: Token, user: Int, id: Int) {
   @ids.retain(other => other != id)
   @parent_ids.retain(other => other != id)
   @stop(token => token.holder.id == id or (is_other_parent and token.holder.id != sender.holder.id))
+}
+
+fn Members.is_only_parent(self, sender: Token) -> Bool {
+  sender.is_parent and @working.count(token => token.is_parent) == 1
 }
 
 fn Members.stop(edit self, is_stopped: fn(Token) -> Bool) {

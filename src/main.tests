@@ -268,6 +268,34 @@ test "a parent whose token was stopped doesn't count as another" {
   })
 }
 
+// No route sends this, so only this test would notice a migration that let it through.
+test "the database refuses to stop the last parent's token" {
+  with_server(() => {
+    ann = sign_up("ann")
+    (bo, kit) = (ann.add_member("bo", "parent"), ann.add_member("kit"))
+    with db.Pool = db.new_pool(), db.Db = test_db.of_scene() {
+      for (id, expected) in [(bo.id, 1), (ann.id, 0)] {
+        statement: Sql = "update member set token_hash = null where id = {id}"
+        expect (db.execute(db.unchecked(statement)) catch _ { 0 }) == expected
+      }
+    }
+
+    expect access_of([ann, bo, kit]) == [200, 401, 200]
+  })
+}
+
+test "two parents can't leave at once, if a third one's token is stopped" {
+  with_server(() => {
+    ann = sign_up("ann")
+    _ = ann.add_member("spare", "parent")
+    expect ann.remove(ann.add_member("bob", "parent")).status() == 204
+    bo = ann.add_member("bo", "parent")
+    statuses = ann.race(() => ann.remove(ann), () => bo.remove(bo))
+    expect (statuses == (204, 409) and access_of([bo]) == [200])
+      or (statuses == (409, 204) and access_of([ann]) == [200])
+  })
+}
+
 // ## Contracts
 
 test "a contract reads back as it was last saved, until it's deleted" {
