@@ -28,6 +28,7 @@ None.
 15. A contract is cleared away whole, or nothing changes.
 16. Once we've removed another parent, no token that they were ever shown works, even in a request that
     was still being sent.
+17. A family always has a parent whose token works.
 
 ## Other rules
 - Every contract is billed monthly, and all of a family's amounts are in one currency.
@@ -66,12 +67,12 @@ None.
 - A retry of that request under its idempotency key gets the first reply, with the deleted records' names.
 - Deleting a contract deletes the discounts on it.
 - Removing a member deletes their marks, even essential ones, with no warning.
-- A family always has a parent.
 - Parents are trusted with tokens. A parent is shown each one that they make, and can replace anyone's,
   so they can act as anyone, despite rule 7. Whoever has a token counts as its member. So a parent can
   replace another's "own" token with one that they were shown, or remove the others first.
 - Removing another parent stops the other tokens even if that parent's own was already stopped.
-- An only parent who loses their token has no way back in.
+- A token counts as working until it's replaced or stopped, whether or not anyone still has it. So an only
+  parent who mislays theirs has no way back in.
 - A caller who isn't let in gets 401, 403 or 404 before any 400 for an option or a body. Of several unknown
   options, the first is named. A `GET`'s body is ignored.
 - A family's records are limited, but its requests aren't.

@@ -103,8 +103,12 @@ in some month of the year even if you cancel nothing. It has the oldest record f
 
 A write may have an `idempotency-key` header, so that a retry within a day isn't done twice. A token is
 only sent once, so a retry of a write that made one gets 409 `already_done`. Use a new key to get
-another. A replaced token stops working at once, so have another parent replace yours if you can. If
-you replace your own and the reply is lost, only another parent can let you back in.
+another. A replaced token stops working at once. If you replace your own and the reply is lost, only
+another parent can let you back in.
+
+**To replace your own token as the only parent, add a second parent first,** and keep their token safe.
+Unless another parent has a working token, you get 409 `only_parent`, and yours keeps working. You can't
+remove yourself then either, which also gets 409.
 
 **Removing another parent stops every token in the family, except the one that sent the request,** since
 they may have kept any that they were shown. The other members and their marks stay, and a parent gives
@@ -231,9 +235,9 @@ all. The numbers are those of the rules in NOTES.md.
   deleted like anything else, with no replacement added.
 
 ## What's checked at run time
-The database refuses a write that leaves a family without a parent, or that ties a source, a discount or
-a mark to another family's record or member. Tests see that it does. It also refuses to delete an item
-that's still named as a source (14).
+The database refuses a write that leaves a family without a parent whose token works (17), or that ties a
+source, a discount or a mark to another family's record or member. Tests see that it does. It also refuses
+to delete an item that's still named as a source (14).
 
 Every plan is checked against its own comparison before it's sent. If it took away an essential with no
 priced replacement, however late, or something used that isn't in `may_lose`, the reply would be a 500 (12).
@@ -270,6 +274,7 @@ priced replacement, however late, or something used that isn't in `may_lose`, th
 - That a removed parent is left with no token that works (16). Random families add and remove members and
   replace tokens, while everyone uses each one that they're shown (src/drawn_members.tests). It's also
   tried with requests that are still being sent, and in races to make a new token.
+- That a parent who loses the reply to replacing their own token can be let back in, in those same families.
 - That generated requests get no 500, and that writes which race can't pass a quota, or delete a
   source or something essential.
 - The quotas, and that records outlast a crash.

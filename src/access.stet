@@ -122,14 +122,28 @@ pub fn editable_members(caller: Parent) -> sql.Writable<Members> {
 }
 
 // A parent may replace anyone's token, and others only their own.
-pub fn replace_token(caller: Relative, id: Int, hash: [u8; 32]) -> sql.Statement {
+pub fn replace_token(edit tx: Tx, caller: Relative, id: Int, hash: [u8; 32]) {
   members = Members.writable(caller.family)
   if id == caller.id {
-    return "update {members} set token_hash = {hash}, private_token_hash = {hash} where id = {id}"
+    if caller.role is :parent { check_for_other_parent(edit tx, caller) }
+    tx.must_change(
+      "update {members} set token_hash = {hash}, private_token_hash = {hash} where id = {id}"
+    )
+  } else {
+    if caller.role is not :parent { fail error.forbidden() }
+    tx.must_change("update {members} set token_hash = {hash} where id = {id}")
   }
+}
 
-  if caller.role is not :parent { fail error.forbidden() }
-  "update {members} set token_hash = {hash} where id = {id}"
+// If the reply with a parent's new token is lost, only another parent can let them back in.
+fn check_for_other_parent(edit tx: Tx, caller: Relative) {
+  others = members(caller).where("role = 'parent' and token_hash is not null and id <> {caller.id}")
+  if tx.one<Int>("select id from {others} limit 1") is none {
+    fail error.conflict(
+      "Add a second parent first, who can let you back in if the reply is lost.",
+      code: "only_parent",
+    )
+  }
 }
 
 // Another parent may have been shown any token but a private one, and may have used one to make

@@ -118,5 +118,17 @@ pub Migrations is db.Schema {
       "add_private_token",
       "alter table member alter column token_hash drop not null, add column private_token_hash bytea",
     ),
+
+    // A parent who can't get in doesn't count, so this is refused in the same words as above.
+    db_rules.always(
+      "family_has_parent_with_token",
+      "family",
+      """
+        exists (
+          select 1 from member
+          where member.family_id = family.id and member.role = 'parent' and member.token_hash is not null)
+        """,
+      message: "A family needs a parent.",
+    ),
   ]
 }

@@ -69,7 +69,7 @@ fn show_family(caller: Relative, edit tx: Tx, _: NoOptions) -> Family {
   }
 }
 
-// The database refuses to leave a family without a parent.
+// The database refuses to leave a family without a parent whose token works.
 fn remove_member(parent: Parent, edit tx: Tx, id: Int, _: NoOptions, _: NoBody) {
   access.remove_member(edit tx, parent, id)
 }
@@ -77,6 +77,6 @@ fn remove_member(parent: Parent, edit tx: Tx, id: Int, _: NoOptions, _: NoBody) 
 // The member's last token stops working.
 fn replace_token(caller: Relative, edit tx: Tx, id: Int, _: NoOptions, _: NoBody) -> http.Response {
   token = auth.new_token()
-  tx.must_change(access.replace_token(caller, id, token.hash))
+  access.replace_token(edit tx, caller, id, token.hash)
   http.json_with_token(201, "token", token)
 }

@@ -57,6 +57,7 @@ test "a token is replaced by its member or a parent, which ends the last one" {
 test "a stolen token adds no parent once it's replaced, even by a request that had begun" {
   with_server(() => {
     ann = sign_up("ann")
+    _ = ann.add_member("bo", "parent")
     thief = ann.client.with_slow_body(2s)
     (stolen, replaced) = tasks.all(
       () => thief.post("{ann.home}/members", `{"name":"thief","role":"parent"}`),
@@ -73,6 +74,7 @@ test "a stolen token adds no parent once it's replaced, even by a request that h
 test "of requests that replace their own token at once, only one gets a new one" {
   with_server(() => {
     ann = sign_up("ann")
+    _ = ann.add_member("bo", "parent")
     ann.open_connections()
     replies =
       simulate(only: [], () => tasks.map_index(3, _ => ann.post("/members/{ann.id}/token", "")))
