@@ -8,7 +8,9 @@ import tasks
 import server/access_test { Customer }
 import server/db { Schema }
 import server/request_search
-import server/scenarios { Call, Reply, anonymous, as_user, move_clock, served_routes, wait }
+import server/scenarios {
+  Call, Reply, anonymous, as_user, becomes_true, move_clock, served_routes, set_peer, wait,
+}
 import server/test_db
 import server/two_worlds
 import ./drawn_family
@@ -1464,6 +1466,20 @@ test "every write that works without a body refuses one, and nothing changes" {
 
     expect test_db.read_rows() == rows
     for call in calls { expect call.send().status() == success_of(call) }
+  })
+}
+
+// ## Health
+
+fn health() -> Int { anonymous().get("/healthz").status() }
+
+test "the health check fails while the database is down, and passes once it's back" {
+  with_server(() => {
+    expect health() == 200
+    set_peer("sql", :down)
+    expect becomes_true(10s, () => health() == 503)
+    set_peer("sql", :ok)
+    expect becomes_true(10s, () => health() == 200)
   })
 }
 
