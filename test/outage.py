@@ -1,0 +1,121 @@
+#!/usr/bin/env python3
+"""Cuts the built program off from its database in several ways, and watches its health check."""
+import json
+import os
+import socket
+import subprocess
+import threading
+import time
+import urllib.error
+import urllib.parse
+import urllib.request
+from concurrent.futures import ThreadPoolExecutor
+
+SECONDS = 10
+DATABASE = urllib.parse.urlsplit(os.environ["DATABASE_URL"])
+
+
+class Network:
+    """Passes connections on to the database. In an outage they're `reset`, `stalled` until it's
+    over, or `lost`, which leaves them open and silent for good, as a failover can."""
+
+    def __init__(self):
+        self.outage, self.sockets, self.lost = None, [], set()
+        self.listener = socket.create_server(("127.0.0.1", 0))
+        threading.Thread(target=self.accept, daemon=True).start()
+
+    def url(self):
+        user = DATABASE.netloc.rpartition("@")[0]
+        return DATABASE._replace(netloc=f"{user}@127.0.0.1:{self.listener.getsockname()[1]}").geturl()
+
+    def accept(self):
+        while True:
+            client, _ = self.listener.accept()
+            if self.outage == "reset":
+                client.close()
+            elif self.outage == "lost":
+                self.lost.add(client)
+            else:
+                server = socket.create_connection((DATABASE.hostname, DATABASE.port))
+                self.sockets += [client, server]
+                for ends in [(client, server), (server, client)]:
+                    threading.Thread(target=self.relay, args=ends, daemon=True).start()
+
+    def relay(self, source, sink):
+        try:
+            while data := source.recv(65536):
+                while self.outage == "stalled":
+                    time.sleep(0.05)
+                if source not in self.lost:
+                    sink.sendall(data)
+        except OSError:
+            pass
+        if source not in self.lost:
+            hang_up(sink)
+
+    def cut(self, outage):
+        self.outage = outage
+        if outage == "lost":
+            self.lost.update(self.sockets)
+        if outage == "reset":
+            for each in self.sockets:
+                hang_up(each)
+
+
+def hang_up(connection):
+    try:
+        connection.shutdown(socket.SHUT_RDWR)
+    except OSError:
+        pass
+
+
+def call(path, body=None, token=""):
+    data = None if body is None else json.dumps(body).encode()
+    headers = {"authorization": f"Bearer {token}"} if token else {}
+    request = urllib.request.Request(os.environ["URL"] + path, data, headers)
+    try:
+        with urllib.request.urlopen(request, timeout=60) as response:
+            return response.status, response.read()
+    except urllib.error.HTTPError as refusal:
+        return refusal.code, refusal.read()
+    except OSError:
+        return None, b""
+
+
+def await_health(status, seconds=SECONDS):
+    began = time.monotonic()
+    while call("/healthz")[0] != status and time.monotonic() - began < seconds:
+        time.sleep(0.1)
+    waited = time.monotonic() - began
+    assert waited < seconds, f"no {status} in {seconds} s"
+    return waited
+
+
+def expect_steady(status):
+    for _ in range(3):
+        time.sleep(0.3)
+        assert call("/healthz")[0] == status
+
+
+network = Network()
+settings = os.environ | {"DATABASE_URL": network.url()}
+server = subprocess.Popen([os.environ["PROGRAM"]], env=settings, stderr=open("server.log", "a"))
+try:
+    await_health(200, seconds=60)
+    family = json.loads(call("/families", {"name": "Okafor", "parent_name": "Ann"})[1])
+    home = f"/families/{family['family_id']}"
+    for outage in ["reset", "stalled", "lost"]:
+        # This fills the pool, so that the outage leaves it with many connections that don't work.
+        with ThreadPoolExecutor(32) as pool:
+            replies = pool.map(lambda _: call(home, token=family["token"])[0], range(200))
+            assert set(replies) == {200}
+
+        network.cut(outage)
+        print(f"{outage}: 503 after {await_health(503):.1f} s")
+        expect_steady(503)
+        network.outage = None
+        print(f"{outage}: 200 after {await_health(200):.1f} s")
+        expect_steady(200)
+finally:
+    server.kill()
+    server.wait()
