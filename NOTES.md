@@ -78,5 +78,7 @@ None.
 - A family's records are limited, but its requests aren't.
 - All ids come from one counter. So the gaps between a family's own show how many members and records
   other families added meanwhile, though not whose or what.
+- `/healthz` only says whether the database answers a read. It opens a connection beyond the pool's if those
+  don't answer in a second, so it can say `ok` while requests are still waiting on dead ones.
 - One address can sign up 60 families an hour. Each copy of the server counts for itself, from when
   it starts.

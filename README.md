@@ -11,6 +11,9 @@ Build it with `stet build`, and give it a database on Postgres 14 or later. It c
 It listens on 127.0.0.1:8080, unless you set HOST or PORT, and HOSTS lists the names that it answers
 to. To try it on a development database, run `kit/bin/with-database tmp/main`.
 
+`GET /healthz` needs no token. It gets 503 within 10 seconds of the database becoming unreachable, and 200
+within 10 seconds of its coming back. It can take 3 seconds to answer, so give a probe at least 5.
+
 ## An example
 The phone plan discounts the internet, which includes video, which comes with free delivery.
 
@@ -277,6 +280,8 @@ priced replacement, however late, or something used that isn't in `may_lose`, th
 - That a parent who loses the reply to replacing their own token can be let back in, in those same families.
 - That generated requests get no 500, and that writes which race can't pass a quota, or delete a
   source or something essential.
+- That `/healthz` follows the database, when its connections are refused, stalled or silently lost
+  (test/outage.py).
 - The quotas, and that records outlast a crash.
 - How long an answer takes (test/largest.py). At every quota, after `stet build`, a ranking takes about
   0.2 s and a plan under 1 s. The slowest family that we could make, whose 100 contracts are all free

@@ -1,4 +1,5 @@
-// The tables.
+// The tables, and whether they can be reached.
+import tasks
 import server/db
 import server/db_rules
 import server/idempotency_sql
@@ -131,4 +132,18 @@ pub Migrations is db.Schema {
       message: "A family needs a parent.",
     ),
   ]
+}
+
+// After an outage the pool's connections may be dead, or all be held by requests that are still
+// waiting. So if the pool gives no answer, a new connection decides.
+pub fn is_reachable(opened: db.Database) -> Bool {
+  if answers_within(1s) { return true }
+  with db.Pool = db.new_pool(), db.Db = opened { answers_within(2s) }
+}
+
+// A read outside a snapshot could share a round trip with another request's, and wait for that.
+fn answers_within(time: Duration) -> Bool {
+  tasks.limit_waits(time, () => db.snapshot(tx => tx.one<Int>("select 1")) is not none) catch _ {
+    false
+  }
 }

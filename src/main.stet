@@ -17,7 +17,9 @@ import ./marks
 import ./perks
 import ./savings
 
-fn add_routes(edit router: http.Router<Bearer>) {
+fn add_routes(edit router: http.Router<Bearer>, opened: db.Database) {
+  from opened
+
   families.add_routes(edit router)
   contracts.add_routes(edit router)
   cancellations.add_routes(edit router)
@@ -25,7 +27,7 @@ fn add_routes(edit router: http.Router<Bearer>) {
   discounts.add_routes(edit router)
   marks.add_routes(edit router)
   savings.add_routes(edit router)
-  router.health("/healthz", () => true)
+  router.health("/healthz", () => database.is_reachable(opened))
 }
 
 // HOSTS lists the names that the server answers to, and DATABASE_URL names the database.
@@ -51,7 +53,7 @@ fn main() {
         http_config,
         request => access.sign_in(request),
         http.json_errors,
-        add_routes,
+        router => add_routes(edit router, opened),
       )
     }
   })

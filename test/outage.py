@@ -110,7 +110,11 @@ try:
             replies = pool.map(lambda _: call(home, token=family["token"])[0], range(200))
             assert set(replies) == {200}
 
+        # These hold every place in the pool, and may still be waiting once the outage is over.
         network.cut(outage)
+        for _ in range(32):
+            threading.Thread(target=call, args=(home, None, family["token"]), daemon=True).start()
+
         print(f"{outage}: 503 after {await_health(503):.1f} s")
         expect_steady(503)
         network.outage = None
