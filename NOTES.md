@@ -68,8 +68,8 @@ None.
 - Deleting a contract deletes the discounts on it.
 - Removing a member deletes their marks, even essential ones, with no warning.
 - Parents are trusted with tokens. A parent is shown each one that they make, and can replace anyone's,
-  so they can act as anyone, despite rule 7. Whoever has a token counts as its member. So a parent can
-  replace another's "own" token with one that they were shown, or remove the others first.
+  so they can act as anyone, despite rule 7. Whoever has a token counts as its member, even when they
+  use it to replace that member's own. So a parent who acts before being removed can remove the others.
 - Removing another parent stops the other tokens even if that parent's own was already stopped.
 - A token counts as working until it's replaced or stopped, whether or not anyone still has it. So an only
   parent who mislays theirs has no way back in.

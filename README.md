@@ -89,11 +89,11 @@ replacement), `running_out` and twelve `months`. Each of those has both bills li
 best first, and those that are `blocked`. Their savings don't add up, since two contracts may share a
 perk, so compare them together or ask for a plan.
 
-**An essential with no priced replacement is never taken away, however late.** It would be if, in any month
-from the start on, you'd have it without the cancellation and not with it. That may be after a notice that
-runs past the year, or when a trial ends years from now. The comparison is then 409 `essential_unpriced`,
-which lists it as `unpriced`, and the ranking has the contract as `blocked`. Bills, fees, `running_out` and
-what's only used cover just the twelve months.
+**A cancellation is refused if it takes away an essential with no priced replacement, however late.** It does
+that if, in any month from the start on, you'd have the essential without the cancellation and not with it.
+That may be after a notice that runs past the year, or when a trial ends years from now. The comparison is
+then 409 `essential_unpriced`, which lists it as `unpriced`, and the ranking has the contract as `blocked`.
+Bills, fees, `running_out` and what's only used cover just the twelve months.
 
 With `cancel=12@2027-05`, notice on contract 12 is given as May starts, and its notice months count from
 then. The two forms can be mixed, and the plain one means the first month. The reply is a 400 if a month

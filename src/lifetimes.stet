@@ -174,6 +174,7 @@ pub fn Outlook.loses_any(self, before: Lifetimes, endings: Endings) -> Bool {
   not lost.is_empty()
 }
 
+// Each lifetime is exactly the months in which the family has the item.
 pub spec fn Lifetimes.are_of(self, items: [Item], start: YearMonth, endings: Endings) -> Bool {
   every elapsed in 0..for_good {
     every id: Int {
