@@ -183,10 +183,11 @@ pub fn Year.compare(self, canceled: Map<Int, Elapsed>) -> Outcome {
     prove every item in items {
       if item.need is :essential and item.replacement is none {
         @lifetimes.of(item.id) <= shortened.of(item.id)
+          and (not before.held.has(item.id) or after.held.has(item.id))
       }
     }
 
-    prove keeps_essentials(items, before, after)
+    proof held_is_kept(items, before, after)
     months.push(ComparedMonth(items, before, after, leaving(items, canceled, elapsed)))
   }
 
@@ -361,6 +362,18 @@ spec fn keeps_essentials(items: [Item], before: Holdings, after: Holdings) -> Bo
       after.standing(item) is not :gone
     }
   }
+}
+
+// An essential is gone just when it has no price and isn't held.
+proof fn held_is_kept(items: [Item], before: Holdings, after: Holdings) {
+  require before.are_exact(items) and after.are_exact(items)
+  require every item in items {
+    if item.need is :essential and item.replacement is none and before.held.has(item.id) {
+      after.held.has(item.id)
+    }
+  }
+
+  claim keeps_essentials(items, before, after)
 }
 
 // It has exactly the essentials that are gone in some month, each with the first such month.

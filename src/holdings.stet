@@ -263,7 +263,9 @@ spec fn has_no_more(held: Set<Int>, items: [Item], month: YearMonth, ended: Set<
 
 pub spec fn Holdings.are_exact(self, items: [Item]) -> Bool {
   opaque
-  is_enough(@held.keys(), items, @month, @ended) and has_no_more(@held, items, @month, @ended)
+  is_enough(@held.keys(), items, @month, @ended)
+    and has_no_more(@held, items, @month, @ended)
+    and every item in items { @held.has(item.id) == @standing(item).qualifies() }
 }
 
 // Each replacement is the best way to get its item, and nothing else that's paid for brings that.
