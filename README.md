@@ -259,7 +259,7 @@ priced replacement, however late, or something used that isn't in `may_lose`, th
   groups have a model of their own, and the 409 and the options' 400s have examples.
 - Storing the records and reading them back, taking the strongest mark, and writing the replies. Random
   families add, edit and delete records through the routes, while their members mark things and leave.
-  Their replies have to match the same model (src/drawn_family.tests).
+  Their replies have to match the same model (src/scenes/helpers/drawn_family.tests).
 - That clearing away a contract deletes what was chosen, lists it oldest first and changes nothing else
   but the sources. Those same families do it too, and their records then have to match the model's. That
   it's done whole or not at all (15) is tried with crashes and lost replies, and in races with another
@@ -272,10 +272,10 @@ priced replacement, however late, or something used that isn't in `may_lose`, th
   also compared, byte for byte, in two worlds where our records differ. Those have the same number of
   records, since the gaps between ids do give that away (NOTES.md).
 - That a replaced token or a removed member can't finish sending a write (8), and that a retry isn't
-  done twice (9). Both are tried on every route that changes a family (src/writes.tests). A write that
+  done twice (9). Both are tried on every route that changes a family (src/scenes/helpers/writes.tests). A write that
   the database has already begun may still be saved.
 - That a removed parent is left with no token that works (16). Random families add and remove members and
-  replace tokens, while everyone uses each one that they're shown (src/drawn_members.tests). It's also
+  replace tokens, while everyone uses each one that they're shown (src/scenes/helpers/drawn_members.tests). It's also
   tried with requests that are still being sent, and in races to make a new token.
 - That a parent who loses the reply to replacing their own token can be let back in, in those same families.
 - That generated requests get no 500, and that writes which race can't pass a quota, or delete a

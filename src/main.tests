@@ -13,11 +13,17 @@ import server/scenarios {
 }
 import server/test_db
 import server/two_worlds
-import ./drawn_family
-import ./drawn_members
+import ./scenes/helpers/drawn_family
+import ./scenes/helpers/drawn_members
 import ./model
-import ./people { Person, object, sign_up }
-import ./writes { every_write, held_back }
+import ./scenes/helpers/examples {
+  add_backup, add_bundle, add_cloud, add_streaming, add_tv, replaced_for,
+}
+import ./scenes/helpers/people { Person, access_of, sign_up }
+import ./scenes/helpers/replies {
+  expect_cleared, expect_unpriced, list_of, named, notices_in, object, saves, summary_of,
+}
+import ./scenes/helpers/writes { every_write, held_back }
 
 with scenarios
 
@@ -25,9 +31,6 @@ with scenarios
 with Keys, KeyChecks = FakeKeys.with_keys([("DATABASE_URL", "".bytes)])
 
 fn with_server(scene: fn()) { test_db.run(main, database.Migrations.steps, scene) }
-
-// Without this, one request of a race is over before the other has connected to the database.
-fn Person.open_connections(self) { _ = tasks.map_index(8, _ => @get("")) }
 
 // ## Families
 
@@ -126,9 +129,6 @@ test "members who are added at once don't pass the quota" {
 }
 
 // ## Removing a parent
-
-// The status that each gets for a request that anyone in the family may send.
-fn access_of(people: [Person]) -> List<Int> { people.map(person => Int(person.get("").status())) }
 
 test "removing a parent stops every token but the sender's, and keeps the members and their marks" {
   with_server(() => {
@@ -531,32 +531,10 @@ test "an essential mark that races a deletion either stops it, or is refused" {
 
 // ## Savings
 
-data Bundle { phone: Int, internet: Int, video: Int, delivery: Int }
-
-// The phone plan discounts the internet, which includes video, which comes with free delivery.
-fn Person.add_bundle(self) -> Bundle {
-  phone = @add("/contracts", "'name':'Phone','monthly_cents':4000,'exit_fee_cents':5000")
-  internet = @add("/contracts", "'name':'Internet','monthly_cents':6000")
-  _ = @add(
-    "/discounts",
-    "'name':'Deal','contract_id':{internet},'cents_off':1000,'sources':[{phone}]",
-  )
-  video = @add(
-    "/perks",
-    "'name':'Video','sources':[{internet}],'replacement':{object("'monthly_cents':1500")}",
-  )
-  Bundle {
-    phone,
-    internet,
-    video,
-    delivery: @add("/perks", "'name':'Delivery','sources':[{video}]"),
-  }
-}
-
 test "a comparison starts next month, and its saving is the difference between its bills" {
   with_server(() => {
     ann = sign_up("ann")
-    bundle = ann.add_bundle()
+    bundle = add_bundle(ann)
     reply = ann.add_member("kit").get("/comparison?cancel={bundle.phone}")
     expect reply.text_at("months.0.month") == "2027-04"
       and reply.text_at("months.11.month") == "2028-03"
@@ -581,7 +559,7 @@ test "a comparison starts next month, and its saving is the difference between i
 test "the year starts next month in UTC, even on New Year's Eve" {
   with_server(() => {
     ann = sign_up("ann")
-    path = "/comparison?cancel={ann.add_bundle().phone}"
+    path = "/comparison?cancel={add_bundle(ann).phone}"
     move_clock(305 * 24h + 14h + 50m)  // to 23:50 on 2027-12-31
     expect ann.get(path).text_at("months.0.month") == "2028-01"
     expect ann.get("/ranking").body == ann.get("/ranking?start=2028-01").body
@@ -593,7 +571,7 @@ test "the year starts next month in UTC, even on New Year's Eve" {
 test "the strongest mark counts, and an essential holds up a saving until it's priced" {
   with_server(() => {
     ann = sign_up("ann")
-    (kit, bundle) = (ann.add_member("kit"), ann.add_bundle())
+    (kit, bundle) = (ann.add_member("kit"), add_bundle(ann))
     path = "/comparison?cancel={bundle.internet}"
     expect ann.get(path).int_at("saving_cents") == 12 * 5000
 
@@ -608,8 +586,7 @@ test "the strongest mark counts, and an essential holds up a saving until it's p
       and ann.get(path).int_at("unpriced.0.id") == bundle.delivery
     expect ann.get("/ranking").int_at("blocked.0.id") == bundle.internet
 
-    priced =
-      "'name':'Delivery','sources':[{bundle.video}],'replacement':{object("'monthly_cents':1000")}"
+    priced = "'name':'Delivery','sources':[{bundle.video}],{replaced_for(1000)}"
     expect ann.put("/perks/{bundle.delivery}", object(priced)).status() == 204
     ranked = ann.get("/ranking")
     expect ranked.int_at("worthwhile.0.saving_cents") == 31_000
@@ -618,97 +595,59 @@ test "the strongest mark counts, and an essential holds up a saving until it's p
   })
 }
 
-data Plans { phone: Int, gym: Int, cloud: Int }
-
-// The phone plan includes cloud storage, which is essential. The gym has nothing to do with either.
-fn Person.add_plans(self, cloud_terms: Str, notice_months: Int = 0) -> Plans {
-  phone = @add("/contracts", "'name':'Phone','monthly_cents':4000,'notice_months':{notice_months}")
-  gym = @add("/contracts", "'name':'Gym','monthly_cents':5000")
-  cloud = @add("/perks", "'name':'Cloud','sources':[{phone}],{cloud_terms}")
-  @mark(cloud, "essential")
-  Plans { phone, gym, cloud }
-}
-
-fn Person.cancel(self, id: Int) -> Reply { @get("/comparison?cancel={id}&start=2027-02") }
-fn Person.ranking(self) -> Reply { @get("/ranking?start=2027-02") }
-
-fn list_of(records: [Text]) -> Text { "[{records.map(each => object(each)).join(",")}]" }
-
-fn Plans.cloud_missing_from(self, month: Str) -> Text {
-  list_of(["'id':{@cloud},'name':'Cloud','month':'{month}'"])
-}
-
-fn saves(id: Int, name: Str, cents: Int) -> Text {
-  "'id':{id},'name':'{name}','saving_cents':{cents},'given_up':[]"
-}
-
 test "an essential that runs out anyway only blocks the contract that it comes with" {
   with_server(() => {
     ann = sign_up("ann")
-    plans = ann.add_plans("'last_month':'2027-10'")
-    (gym, phone, ranking) = (ann.cancel(plans.gym), ann.cancel(plans.phone), ann.ranking())
+    ids = add_cloud(ann, "'last_month':'2027-10'")
+    (gym, phone, ranking) =
+      (ann.compare("cancel={ids.gym}"), ann.compare("cancel={ids.phone}"), ann.ranking())
     expect gym.status() == 200
     expect gym.int_at("saving_cents") == 60_000 and gym.json_at("given_up") == "[]"
-    expect gym.json_at("running_out") == plans.cloud_missing_from("2027-11")
-    expect ranking.json_at("running_out") == plans.cloud_missing_from("2027-11")
+    expect gym.json_at("running_out") == ids.missing_from("2027-11")
+    expect ranking.json_at("running_out") == ids.missing_from("2027-11")
 
-    cloud = list_of(["'id':{plans.cloud},'name':'Cloud'"])
+    cloud = list_of(["'id':{ids.cloud},'name':'Cloud'"])
     expect phone.status() == 409 and phone.json_at("unpriced") == cloud
-    expect ranking.json_at("worthwhile") == list_of([saves(plans.gym, "Gym", 60_000)])
+    expect ranking.json_at("worthwhile") == list_of([saves(ids.gym, "Gym", 60_000)])
     expect ranking.json_at("blocked")
-      == list_of(["'id':{plans.phone},'name':'Phone','unpriced':{cloud}"])
+      == list_of(["'id':{ids.phone},'name':'Phone','unpriced':{cloud}"])
   })
 }
 
 test "an essential that has already run out blocks nothing" {
   with_server(() => {
     ann = sign_up("ann")
-    plans = ann.add_plans("'last_month':'2026-12'")
+    ids = add_cloud(ann, "'last_month':'2026-12'")
     ranking = ann.ranking()
     expect ranking.json_at("worthwhile")
-      == list_of([saves(plans.gym, "Gym", 60_000), saves(plans.phone, "Phone", 48_000)])
+      == list_of([saves(ids.gym, "Gym", 60_000), saves(ids.phone, "Phone", 48_000)])
     expect ranking.json_at("blocked") == "[]"
-    expect ranking.json_at("running_out") == plans.cloud_missing_from("2027-02")
+    expect ranking.json_at("running_out") == ids.missing_from("2027-02")
   })
 }
 
 test "a cancellation isn't refused if its notice lasts as long as the essential does" {
   with_server(() => {
     (ann, zed) = (sign_up("ann"), sign_up("zed"))
-    plans = ann.add_plans("'last_month':'2027-10'", notice_months: 9)
-    phone = ann.cancel(plans.phone)
+    ids = add_cloud(ann, "'last_month':'2027-10'", notice_months: 9)
+    phone = ann.compare("cancel={ids.phone}")
     expect phone.status() == 200 and phone.int_at("saving_cents") == 12_000
-    expect phone.json_at("running_out") == plans.cloud_missing_from("2027-11")
+    expect phone.json_at("running_out") == ids.missing_from("2027-11")
 
-    sooner = zed.add_plans("'last_month':'2027-10'", notice_months: 8)
-    expect zed.cancel(sooner.phone).status() == 409
+    sooner = add_cloud(zed, "'last_month':'2027-10'", notice_months: 8)
+    expect zed.compare("cancel={sooner.phone}").status() == 409
   })
 }
 
 test "an essential that runs out is replaced in both years, if it has a price" {
   with_server(() => {
     ann = sign_up("ann")
-    plans = ann.add_plans("'last_month':'2027-10','replacement':{object("'monthly_cents':300")}")
+    ids = add_cloud(ann, "'last_month':'2027-10',{replaced_for(300)}")
     ranking = ann.ranking()
     expect ranking.json_at("worthwhile")
-      == list_of([saves(plans.gym, "Gym", 60_000), saves(plans.phone, "Phone", 45_300)])
+      == list_of([saves(ids.gym, "Gym", 60_000), saves(ids.phone, "Phone", 45_300)])
     expect ranking.json_at("running_out") == "[]"
   })
-}
-
-fn Person.add_percent_off(self, name: Str, contract_id: Int, percent: Int, terms: Str) -> Int {
-  @add("/discounts", "'name':'{name}','contract_id':{contract_id},'percent_off':{percent},{terms}")
-}
-
-data Streaming { internet: Int, video: Int }
-
-// Video is a contract that's discounted with the internet or with delivery, which comes with video.
-fn Person.add_streaming(self, percent: Int) -> Streaming {
-  internet = @add("/contracts", "'name':'Internet','monthly_cents':6000")
-  video = @add("/contracts", "'name':'Video','monthly_cents':1500")
-  delivery = @add("/perks", "'name':'Delivery','sources':[{video}]")
-  _ = @add_percent_off("Free video", video, percent, "'sources':[{internet},{delivery}]")
-  Streaming { internet, video }
 }
 
 // Each month's two bills, and the names of the discounts that it loses.
@@ -722,7 +661,7 @@ fn months_of(reply: Reply) -> List<(Int, Int, Text)> {
 test "a free contract doesn't keep itself free through its own perk" {
   with_server(() => {
     ann = sign_up("ann")
-    reply = ann.cancel(ann.add_streaming(100).internet)
+    reply = ann.compare("cancel={add_streaming(ann, 100).internet}")
     expect reply.int_at("saving_cents") == 54_000
     expect months_of(reply) == List.filled(12, (6000, 1500, "Free video"))
     expect not reply.contains("Delivery")
@@ -732,7 +671,7 @@ test "a free contract doesn't keep itself free through its own perk" {
 test "a contract that isn't free keeps a discount from its own perk" {
   with_server(() => {
     ann = sign_up("ann")
-    reply = ann.cancel(ann.add_streaming(50).internet)
+    reply = ann.compare("cancel={add_streaming(ann, 50).internet}")
     expect reply.int_at("saving_cents") == 72_000
     expect months_of(reply) == List.filled(12, (6750, 750, ""))
   })
@@ -741,14 +680,9 @@ test "a contract that isn't free keeps a discount from its own perk" {
 test "an introductory offer keeps a contract free while it lasts" {
   with_server(() => {
     ann = sign_up("ann")
-    ids = ann.add_streaming(100)
-    _ = ann.add_percent_off(
-      "Trial",
-      ids.video,
-      100,
-      "'sources':[{ids.video}],'last_month':'2027-04'",
-    )
-    reply = ann.cancel(ids.internet)
+    ids = add_streaming(ann, 100)
+    _ = ann.add_discount("Trial", ids.video, :percent(100), [ids.video], "'last_month':'2027-04'")
+    reply = ann.compare("cancel={ids.internet}")
     expect reply.int_at("saving_cents") == 58_500
     expect months_of(reply)[..3] == List.filled(3, (6000, 0, ""))
     expect months_of(reply)[3..] == List.filled(9, (6000, 1500, "Free video"))
@@ -758,9 +692,9 @@ test "an introductory offer keeps a contract free while it lasts" {
 test "a contract that's only half free by an introductory offer pays the other half" {
   with_server(() => {
     ann = sign_up("ann")
-    ids = ann.add_streaming(50)
-    _ = ann.add_percent_off("Intro", ids.video, 50, "'sources':[{ids.video}]")
-    reply = ann.cancel(ids.internet)
+    ids = add_streaming(ann, 50)
+    _ = ann.add_discount("Intro", ids.video, :percent(50), [ids.video])
+    reply = ann.compare("cancel={ids.internet}")
     expect reply.int_at("saving_cents") == 63_000
     expect months_of(reply) == List.filled(12, (6000, 750, "Free video"))
   })
@@ -773,11 +707,11 @@ test "the cheapest contract in a ring is billed, and keeps the others free" {
     video = ann.add("/contracts", "'name':'Video','monthly_cents':1500")
     delivery = ann.add("/contracts", "'name':'Delivery','monthly_cents':1000")
     music = ann.add("/contracts", "'name':'Music','monthly_cents':500")
-    _ = ann.add_percent_off("Free video", video, 100, "'sources':[{internet},{delivery}]")
-    _ = ann.add_percent_off("Free delivery", delivery, 100, "'sources':[{video}]")
-    _ = ann.add_percent_off("Free music", music, 100, "'sources':[{video}]")
+    _ = ann.add_discount("Free video", video, :percent(100), [internet, delivery])
+    _ = ann.add_discount("Free delivery", delivery, :percent(100), [video])
+    _ = ann.add_discount("Free music", music, :percent(100), [video])
 
-    reply = ann.cancel(internet)
+    reply = ann.compare("cancel={internet}")
     expect reply.int_at("saving_cents") == 60_000
     expect months_of(reply) == List.filled(12, (6000, 1000, "Free delivery"))
     for month in json.decode<model.Comparison>(reply.body).months {
@@ -797,7 +731,7 @@ test "each stored term reaches the bills" {
     )
     sauna = ann.add(
       "/perks",
-      "'name':'Sauna','sources':[{gym}],'last_month':'2030-03','replacement':{object("'monthly_cents':50")}",
+      "'name':'Sauna','sources':[{gym}],'last_month':'2030-03',{replaced_for(50)}",
     )
     _ = ann.add(
       "/discounts",
@@ -823,7 +757,7 @@ test "each stored term reaches the bills" {
 test "only the family's own contracts can be canceled, in a year that exists" {
   with_server(() => {
     ann = sign_up("ann")
-    (bundle, theirs) = (ann.add_bundle(), sign_up("zed").add_bundle())
+    (bundle, theirs) = (add_bundle(ann), add_bundle(sign_up("zed")))
     for query in [
       "",
       "cancel={bundle.video}",
@@ -840,22 +774,10 @@ test "only the family's own contracts can be canceled, in a year that exists" {
 
 // ## Giving notice later
 
-fn Person.compare(self, query: Str) -> Reply { @get("/comparison?start=2027-02&{query}") }
-
-fn Person.add_contract(self, name: Str, monthly_cents: Int, terms: Str = "") -> Int {
-  more = if terms.is_empty() { "" } else { ",{terms}" }
-  @add("/contracts", "'name':'{name}','monthly_cents':{monthly_cents}{more}")
-}
-
-fn Person.add_tv(self, notice_months: Int, fee_cents: Int, fee_last_month: Str) -> Int {
-  fee = "'exit_fee_cents':{fee_cents},'exit_fee_last_month':'{fee_last_month}'"
-  @add_contract("TV", 2000, "'notice_months':{notice_months},{fee}")
-}
-
 test "waiting a month avoids a fee, which the ranking doesn't try" {
   with_server(() => {
     ann = sign_up("ann")
-    tv = ann.add_tv(0, 30_000, "2027-02")
+    tv = add_tv(ann, 0, 30_000, "2027-02")
     expect ann.compare("cancel={tv}").int_at("saving_cents") == -6000
     expect ann.compare("cancel={tv}@2027-03").int_at("saving_cents") == 22_000
     expect ann.compare("cancel={tv}%402027-03").int_at("saving_cents") == 22_000
@@ -867,7 +789,7 @@ test "waiting a month avoids a fee, which the ranking doesn't try" {
 test "notice is given in one month, from which the contract ends within the year" {
   with_server(() => {
     ann = sign_up("ann")
-    tv = ann.add_tv(2, 6000, "2027-06")
+    tv = add_tv(ann, 2, 6000, "2027-06")
     expect ann.compare("cancel={tv}@2027-11").int_at("saving_cents") == 2000
     expect ann.compare("cancel={tv}@2027-11&cancel={tv}@2027-11").int_at("saving_cents") == 2000
     for month in ["2027-12", "2027-01", "2027-13", "9999-12", "2027-3", "2027-03@2027-03", ""] {
@@ -894,39 +816,16 @@ test "notice is given in one month, from which the contract ends within the year
 test "a later notice is refused until the essential has run out" {
   with_server(() => {
     ann = sign_up("ann")
-    plans = ann.add_plans("'last_month':'2027-10'")
-    early = ann.compare("cancel={plans.phone}@2027-10")
+    ids = add_cloud(ann, "'last_month':'2027-10'")
+    early = ann.compare("cancel={ids.phone}@2027-10")
     expect early.status() == 409
-    expect early.json_at("unpriced") == list_of(["'id':{plans.cloud},'name':'Cloud'"])
-    expect ann.compare("cancel={plans.gym}&cancel={plans.phone}@2027-11").int_at("saving_cents")
+    expect early.json_at("unpriced") == list_of(["'id':{ids.cloud},'name':'Cloud'"])
+    expect ann.compare("cancel={ids.gym}&cancel={ids.phone}@2027-11").int_at("saving_cents")
       == 72_000
   })
 }
 
 // ## The plan
-
-// Also sees that comparing the plan's notices gives the same reply, but for those.
-fn Person.plan(self, query: Str = "") -> Reply {
-  reply = @get("/plan?start=2027-02&{query}")
-  expect reply.status() == 200
-  cancels = notices_in(reply).map(notice => "cancel={notice.id}@{notice.month}")
-  if not cancels.is_empty() {
-    compared = @compare(cancels.join("&")).body
-    expect reply.body == "{compared.trim_suffix("}")},\"notices\":{reply.json_at("notices")}}"
-  }
-
-  reply
-}
-
-fn notices_in(plan: Reply) -> List<model.Notice> {
-  json.decode<List<model.Notice>>(plan.json_at("notices"))
-}
-
-// The saving, and each notice's contract and month.
-fn summary_of(plan: Reply) -> (Int, Text) {
-  notices = notices_in(plan).map(notice => "{notice.name} {notice.month}")
-  (plan.int_at("saving_cents"), notices.join(", "))
-}
 
 test "the plan waits for a fee to end, unless paying it saves more" {
   with_server(() => {
@@ -936,7 +835,7 @@ test "the plan waits for a fee to end, unless paying it saves more" {
       (2, 6000, "2027-06", 14_000, "'month':'2027-05','ends':'2027-07','exit_fee_cents':0"),
     ] {
       ann = sign_up("ann")
-      tv = ann.add_tv(notice_months, fee, fee_last_month)
+      tv = add_tv(ann, notice_months, fee, fee_last_month)
       plan = ann.add_member("kit").plan()
       expect plan.int_at("saving_cents") == saving
       expect plan.json_at("notices") == list_of(["'id':{tv},'name':'TV',{expected}"])
@@ -944,15 +843,11 @@ test "the plan waits for a fee to end, unless paying it saves more" {
   })
 }
 
-fn Person.add_cents_off(self, contract_id: Int, cents: Int, terms: Str) -> Int {
-  @add("/discounts", "'name':'Deal','contract_id':{contract_id},'cents_off':{cents},{terms}")
-}
-
 test "the plan cancels two contracts that only save money together" {
   with_server(() => {
     ann = sign_up("ann")
     (a, b) = (ann.add_contract("A", 2000), ann.add_contract("B", 2000))
-    for (id, other) in [(a, b), (b, a)] { _ = ann.add_cents_off(id, 1000, "'sources':[{other}]") }
+    for (id, other) in [(a, b), (b, a)] { _ = ann.add_discount("Deal", id, :cents(1000), [other]) }
     expect summary_of(ann.plan()) == (24_000, "A 2027-02, B 2027-02")
 
     plan = ann.plan("keep={a}")
@@ -975,7 +870,7 @@ test "the plan only gives up what it may, and never an essential" {
     expect summary_of(plan) == (48_000, "Phone 2027-02")
     expect plan.json_at("given_up") == list_of(["'id':{phone},'name':'Phone'"])
 
-    priced = object("{terms},'replacement':{object("'monthly_cents':900")}")
+    priced = object("{terms},{replaced_for(900)}")
     expect ann.put("/perks/{music}", priced).status() == 204
     expect summary_of(ann.plan("may_lose={phone}")) == (50_400, "Phone 2027-02, Music Plan 2027-02")
     for option in ["may_lose", "keep"] { expect ann.get("/plan?{option}={music}").status() == 400 }
@@ -988,8 +883,8 @@ test "the plan keeps what's free while it's free, and a contract while it pays f
     internet = ann.add_contract("Internet", 6000)
     (phone, video) = (ann.add_contract("Phone", 1000), ann.add_contract("Video", 1500))
     ann.mark(internet, "used")
-    _ = ann.add_cents_off(internet, 2500, "'sources':[{phone}],'last_month':'2027-07'")
-    _ = ann.add_percent_off("Trial", video, 100, "'sources':[{video}],'last_month':'2027-04'")
+    _ = ann.add_discount("Deal", internet, :cents(2500), [phone], "'last_month':'2027-07'")
+    _ = ann.add_discount("Trial", video, :percent(100), [video], "'last_month':'2027-04'")
     expect summary_of(ann.plan()) == (19_500, "Video 2027-05, Phone 2027-08")
     expect ann.compare("cancel={phone}@2027-08&cancel={video}@2027-05").body
       == json.encode(json.decode<model.Comparison>(ann.plan().body))
@@ -999,18 +894,17 @@ test "the plan keeps what's free while it's free, and a contract while it pays f
 test "the plan keeps a contract until its essential runs out" {
   with_server(() => {
     ann = sign_up("ann")
-    plans = ann.add_plans("'last_month':'2027-10'")
+    ids = add_cloud(ann, "'last_month':'2027-10'")
     plan = ann.plan()
     expect summary_of(plan) == (72_000, "Gym 2027-02, Phone 2027-11")
-    expect plan.json_at("running_out") == plans.cloud_missing_from("2027-11")
+    expect plan.json_at("running_out") == ids.missing_from("2027-11")
   })
 }
 
 test "the plan knows that a contract doesn't keep itself free" {
   with_server(() => {
     ann = sign_up("ann")
-    _ = ann.add_streaming(100)
-    delivery = ann.get("/perks").int_at("perks.0.id")
+    delivery = add_streaming(ann, 100).delivery
     ann.mark(delivery, "used")
     expect summary_of(ann.plan()) == (54_000, "Internet 2027-02")
 
@@ -1050,13 +944,12 @@ test "a plan's options name the family's own records, of the right kind" {
     expect summary_of(ann.plan()) == (0, "")
     expect ann.get("/plan").text_at("months.0.month") == "2027-04"
 
-    (ours, theirs) = (ann.add_bundle(), sign_up("zed").add_bundle())
-    deal = ann.get("/discounts").int_at("discounts.0.id")
+    (ours, theirs) = (add_bundle(ann), add_bundle(sign_up("zed")))
     for query in [
       "keep={ours.phone}&keep={theirs.phone}",
       "may_lose={ours.phone}&may_lose={theirs.video}",
-      "keep={deal}",
-      "may_lose={deal}",
+      "keep={ours.deal}",
+      "may_lose={ours.deal}",
       "keep={ours.phone}@2027-05",
       "may_lose=",
       "start=9999-02",
@@ -1072,65 +965,27 @@ test "a plan's options name the family's own records, of the right kind" {
 
 // ## Clearing away a contract
 
-fn Person.clear_away(self, id: Int) -> Reply { @post("/contracts/{id}/cancel", "") }
-
-fn Person.add_perk(self, name: Str, sources: List<Int>) -> Int {
-  @add("/perks", "'name':'{name}','sources':{json.encode(sources)}")
-}
-
-fn Person.add_discount(self, name: Str, contract_id: Int, cents: Int, sources: List<Int>) -> Int {
-  terms = "'contract_id':{contract_id},'cents_off':{cents},'sources':{json.encode(sources)}"
-  @add("/discounts", "'name':'{name}',{terms}")
-}
-
-fn named(records: [(Int, Text)]) -> Text {
-  list_of(records.map(((id, name)) => "'id':{id},'name':'{name}'"))
-}
-
-fn expect_cleared(reply: Reply, perks: List<(Int, Text)>, discounts: List<(Int, Text)>) {
-  expect (reply.status(), reply.body)
-    == (200, object("'perks':{named(perks)},'discounts':{named(discounts)}"))
-}
-
-// How many contracts, perks, discounts and marks the family has.
-fn Person.counts(self) -> List<Int> {
-  kinds: List<Text> = ["contracts", "perks", "discounts", "marks"]
-  kinds.map(kind => @get("/{kind}").int_at("{kind}.size"))
-}
-
-fn Person.records(self) -> List<Text> {
-  ["/contracts", "/perks", "/discounts", "/marks"].map(path => @get(path).body)
-}
-
-data Chain { phone: Int, internet: Int, bundle: Int, video: Int, delivery: Int }
-
-fn Person.add_chain(self) -> Chain {
-  (phone, internet) = (@add_contract("Phone", 4000), @add_contract("Internet", 6000))
-  bundle = @add_discount("Bundle", internet, 1000, [phone])
-  video = @add_perk("Video", [internet])
-  Chain { phone, internet, bundle, video, delivery: @add_perk("Delivery", [video]) }
-}
-
 test "a canceled contract takes its discounts, and its perks at any depth" {
   with_server(() => {
     ann = sign_up("ann")
-    ids = ann.add_chain()
+    ids = add_bundle(ann)
     expect_cleared(
       ann.clear_away(ids.internet),
       [(ids.video, "Video"), (ids.delivery, "Delivery")],
-      [(ids.bundle, "Bundle")],
+      [(ids.deal, "Deal")],
     )
     expect ann.counts() == [1, 0, 0, 0]
-    expect ann.ranking().json_at("worthwhile") == list_of([saves(ids.phone, "Phone", 48_000)])
+    expect ann.ranking().json_at("worthwhile")
+      == list_of([saves(ids.phone, "Phone", 48_000 - 5000)])
   })
 }
 
 test "a canceled contract takes a discount that it gave, and leaves the other's perks" {
   with_server(() => {
     ann = sign_up("ann")
-    ids = ann.add_chain()
+    ids = add_bundle(ann)
     perks = ann.get("/perks").body
-    expect_cleared(ann.clear_away(ids.phone), [], [(ids.bundle, "Bundle")])
+    expect_cleared(ann.clear_away(ids.phone), [], [(ids.deal, "Deal")])
     expect ann.get("/perks").body == perks
     expect ann.ranking().json_at("worthwhile") == list_of([saves(ids.internet, "Internet", 72_000)])
   })
@@ -1175,13 +1030,13 @@ test "a discount stays with the sources that it has left" {
     (gym, phone) = (ann.add_contract("Gym", 5000), ann.add_contract("Phone", 4000))
     internet = ann.add_contract("Internet", 6000)
     video = ann.add_perk("Video", [internet])
-    partner = ann.add_discount("Partner", gym, 500, [video, phone])
-    promo = ann.add_discount("Promo", gym, 1000, [video])
+    partner = ann.add_discount("Partner", gym, :cents(500), [video, phone])
+    promo = ann.add_discount("Promo", gym, :cents(1000), [video])
     expect_cleared(ann.clear_away(internet), [(video, "Video")], [(promo, "Promo")])
     expect ann.get("/discounts").json_at("discounts") == list_of([
       "'id':{partner},'name':'Partner','contract_id':{gym},'cents_off':500,'sources':[{phone}]",
     ])
-    expect ann.cancel(gym).int_at("saving_cents") == 54_000
+    expect ann.compare("cancel={gym}").int_at("saving_cents") == 54_000
   })
 }
 
@@ -1206,7 +1061,7 @@ test "only a parent clears away a contract, which has to be one that the family 
 test "anyone's essential stops a contract from being cleared away, until it's priced" {
   with_server(() => {
     ann = sign_up("ann")
-    (kit, ids) = (ann.add_member("kit"), ann.add_chain())
+    (kit, ids) = (ann.add_member("kit"), add_bundle(ann))
     kit.mark(ids.delivery, "essential")
     rows = test_db.read_rows()
     refusal = ann.clear_away(ids.internet)
@@ -1214,7 +1069,7 @@ test "anyone's essential stops a contract from being cleared away, until it's pr
     expect refusal.json_at("unpriced") == named([(ids.delivery, "Delivery")])
     expect test_db.read_rows() == rows
 
-    priced = "'name':'Delivery','sources':[{ids.video}],'replacement':{object("'monthly_cents':1")}"
+    priced = "'name':'Delivery','sources':[{ids.video}],{replaced_for(1)}"
     expect ann.put("/perks/{ids.delivery}", object(priced)).status() == 204
     expect ann.clear_away(ids.internet).status() == 200
     expect ann.counts() == [1, 0, 0, 0]
@@ -1224,17 +1079,17 @@ test "anyone's essential stops a contract from being cleared away, until it's pr
 test "a contract can be cleared away once its essential has run out" {
   with_server(() => {
     ann = sign_up("ann")
-    plans = ann.add_plans("'last_month':'2027-03'")
-    expect ann.clear_away(plans.phone).status() == 409
+    ids = add_cloud(ann, "'last_month':'2027-03'")
+    expect ann.clear_away(ids.phone).status() == 409
     move_clock(31 * 24h)  // to 2027-04-01
-    expect_cleared(ann.clear_away(plans.phone), [(plans.cloud, "Cloud")], [])
+    expect_cleared(ann.clear_away(ids.phone), [(ids.cloud, "Cloud")], [])
   })
 }
 
 test "whatever fails, a contract is cleared away whole or not at all, and a retry is told what went" {
   with_server(() => {
     var ann = sign_up("ann")
-    ids = ann.add_chain()
+    ids = add_bundle(ann)
     _ = ann.add_perk("Music", [ids.phone, ids.video])
     ann.mark(ids.delivery, "used")
     before = ann.records()
@@ -1245,22 +1100,11 @@ test "whatever fails, a contract is cleared away whole or not at all, and a retr
     expect_cleared(
       ann.clear_away(ids.internet),
       [(ids.video, "Video"), (ids.delivery, "Delivery")],
-      [(ids.bundle, "Bundle")],
+      [(ids.deal, "Deal")],
     )
     expect ann.counts() == [1, 1, 0, 0]
     expect found == ann.records() or (found == before and first.end is not :status(200))
   })
-}
-
-// Sends both at once, and returns their statuses.
-fn Person.race(
-  self,
-  first: concurrent fn() -> Reply,
-  second: concurrent fn() -> Reply,
-) -> (Int, Int) {
-  @open_connections()
-  replies = simulate(only: [], () => tasks.all(first, second))
-  (replies.0.status(), replies.1.status())
 }
 
 test "of two contracts that are cleared away at once, the later takes the perk that they shared" {
@@ -1276,7 +1120,7 @@ test "of two contracts that are cleared away at once, the later takes the perk t
 test "a perk that gets another source as its contract is cleared away either stays, or was gone" {
   with_server(() => {
     ann = sign_up("ann")
-    ids = ann.add_chain()
+    ids = add_bundle(ann)
     shared_perk = object("'name':'Video','sources':[{ids.phone},{ids.internet}]")
     statuses =
       ann.race(() => ann.put("/perks/{ids.video}", shared_perk), () => ann.clear_away(ids.internet))
@@ -1288,7 +1132,7 @@ test "a perk that gets another source as its contract is cleared away either sta
 test "an essential mark that races a contract being cleared away either stops it, or is refused" {
   with_server(() => {
     ann = sign_up("ann")
-    (kit, ids) = (ann.add_member("kit"), ann.add_chain())
+    (kit, ids) = (ann.add_member("kit"), add_bundle(ann))
     statuses = ann.race(
       () => kit.put("/marks/{ids.delivery}", `{"need":"essential"}`),
       () => ann.clear_away(ids.internet),
@@ -1300,30 +1144,13 @@ test "an essential mark that races a contract being cleared away either stops it
 
 // ## Essentials after the year
 
-data Backed { internet: Int, phone: Int, backup: Int }
-
-// Backup is essential. It comes with the phone, or with a trial that comes with the internet.
-fn Person.add_backup(self, trial_last_month: Str, backup_terms: Str = "") -> Backed {
-  (internet, phone) = (@add_contract("Internet", 6000), @add_contract("Phone", 1000))
-  trial = @add("/perks", "'name':'Trial','sources':[{internet}],'last_month':'{trial_last_month}'")
-  backup = @add("/perks", "'name':'Backup','sources':[{trial},{phone}]{backup_terms}")
-  @mark(internet, "used")
-  @mark(backup, "essential")
-  Backed { internet, phone, backup }
-}
-
-fn expect_unpriced(reply: Reply, unpriced: Str) {
-  expect reply.status() == 409 and reply.text_at("code") == "essential_unpriced"
-  expect reply.json_at("unpriced") == unpriced
-}
-
 test "a contract isn't canceled if an essential would go when a trial ends, however late" {
   trial_last_month = each("2028-01", "2040-06", "9999-12")
   with_server(() => {
     ann = sign_up("ann")
-    ids = ann.add_backup(trial_last_month)
+    ids = add_backup(ann, trial_last_month)
     backup = named([(ids.backup, "Backup")])
-    expect_unpriced(ann.cancel(ids.phone), backup)
+    expect_unpriced(ann.compare("cancel={ids.phone}"), backup)
 
     ranking = ann.ranking()
     given_up = named([(ids.internet, "Internet")])
@@ -1343,12 +1170,12 @@ test "a contract isn't canceled if an essential would go when a trial ends, howe
 }
 
 test "it is canceled if the essential has a price, or ends with the trial anyway" {
-  terms = each(`,'replacement':{'monthly_cents':5000}`, ",'last_month':'2028-01'")
+  terms = each(replaced_for(5000), "'last_month':'2028-01'")
   with_server(() => {
     ann = sign_up("ann")
-    phone = ann.add_backup("2028-01", terms).phone
-    expect ann.cancel(phone).int_at("saving_cents") == 12_000
-    expect ann.cancel(phone).json_at("running_out") == "[]"
+    phone = add_backup(ann, "2028-01", terms).phone
+    expect ann.compare("cancel={phone}").int_at("saving_cents") == 12_000
+    expect ann.compare("cancel={phone}").json_at("running_out") == "[]"
     expect_cleared(ann.clear_away(phone), [], [])
   })
 }
@@ -1360,13 +1187,13 @@ test "a notice that runs past the year hides a fee and what's used, but not an e
     backup = ann.add_perk("Backup", [phone])
     ann.mark(backup, "essential")
     unpriced = named([(backup, "Backup")])
-    expect_unpriced(ann.cancel(phone), unpriced)
+    expect_unpriced(ann.compare("cancel={phone}"), unpriced)
     expect ann.ranking().json_at("blocked")
       == list_of(["'id':{phone},'name':'Phone','unpriced':{unpriced}"])
 
     ann.mark(backup, "used")
-    expect ann.cancel(phone).int_at("saving_cents") == 0
-    expect ann.cancel(phone).json_at("given_up") == "[]"
+    expect ann.compare("cancel={phone}").int_at("saving_cents") == 0
+    expect ann.compare("cancel={phone}").json_at("given_up") == "[]"
   })
 }
 
@@ -1514,9 +1341,9 @@ test "drawn families get the model's answers, as their records and marks change"
 test "the database refuses a record that reaches into another family" {
   with_server(() => {
     (ann, zed) = (sign_up("ann"), sign_up("zed"))
-    (ours, theirs) = (ann.add_bundle(), zed.add_bundle())
+    (ours, theirs) = (add_bundle(ann), add_bundle(zed))
     ann.mark(ours.video, "used")
-    (deal, video) = (ann.get("/discounts").int_at("discounts.0.id"), ours.video)
+    (deal, video) = (ours.deal, ours.video)
     with db.Pool = db.new_pool(), db.Db = test_db.of_scene() {
       for (id, member, is_ours) in [(theirs.phone, zed.id, false), (ours.phone, ann.id, true)] {
         statements: List<Sql> = [
@@ -1676,7 +1503,7 @@ test "no reply to another family depends on what's in ours" {
   set_time_limit(5m)
   two_worlds.run(with_server, worlds => {
     (ann, zed) = (sign_up("ann"), sign_up("zed"))
-    (ours, theirs) = (ann.add_bundle(), zed.add_bundle())
+    (ours, theirs) = (add_bundle(ann), add_bundle(zed))
 
     // The test can't make up a `cancel`. With none to copy, it tries every word in every input at
     // once.

@@ -1,7 +1,8 @@
 // A family whose members add and remove one another and replace tokens at random. Everyone keeps
 // each token that they're ever shown, and uses it as if it were their own.
 import random { Rng }
-import ./people { Person, object, sign_up }
+import ./people { Person, sign_up }
+import ./replies { object }
 
 // `shown_to` has members' ids. One that `is_private` came from signing up or replacing their own.
 data Token { holder: Person, is_parent: Bool, shown_to: List<Int>, is_private: Bool }

@@ -1,6 +1,7 @@
 // A request that works for each of a family's routes that write, for rules that they all keep.
 import server/scenarios { Call, fill_in_path, served_routes }
-import ./people { Person, object }
+import ./people { Person }
+import ./replies { object }
 
 // Adds the records that the requests need. They work in any order, and have a body only where the
 // route takes one.

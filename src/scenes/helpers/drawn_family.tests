@@ -3,10 +3,11 @@
 import json
 import random { Rng }
 import time { YearMonth }
-import ./household { Condition, Discount, Item, Need }
-import ./model
-import ./people { Person, object, sign_up }
-import ./samples
+import ../../household { Condition, Discount, Item, Need }
+import ../../model
+import ./people { Person, sign_up }
+import ./replies { object }
+import ../../samples
 
 data Deal { contract_id: Int, discount: Discount }
 data Mark { item_id: Int, member_id: Int, need: Need }
