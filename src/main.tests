@@ -50,12 +50,10 @@ test "a token is replaced by its member or a parent, which ends the last one" {
   with_server(() => {
     ann = sign_up("ann")
     (kit, lou) = (ann.add_member("kit"), ann.add_member("lou"))
-    expect kit.post("/members/{ann.id}/token", "").status() == 403
-    token = kit.post("/members/{kit.id}/token", "").text_at("token")
-    expect as_user("kit").with_header("authorization", "Bearer {token}").get(ann.home).status()
-      == 200
-    expect ann.post("/members/{lou.id}/token", "").status() == 201
-    expect kit.get("").status() == 401 and lou.get("").status() == 401
+    expect kit.replace_token(ann).status() == 403
+    expect access_of([kit.renew(kit)]) == [200]
+    expect ann.replace_token(lou).status() == 201
+    expect access_of([kit, lou]) == [401, 401]
   })
 }
 
@@ -68,7 +66,7 @@ test "a stolen token adds no parent once it's replaced, even by a request that h
       () => thief.post("{ann.home}/members", `{"name":"thief","role":"parent"}`),
       () => {
         wait(1s)
-        ann.post("/members/{ann.id}/token", "")
+        ann.replace_token(ann)
       },
     )
 
@@ -81,8 +79,7 @@ test "of requests that replace their own token at once, only one gets a new one"
     ann = sign_up("ann")
     _ = ann.add_member("bo", "parent")
     ann.open_connections()
-    replies =
-      simulate(only: [], () => tasks.map_index(3, _ => ann.post("/members/{ann.id}/token", "")))
+    replies = simulate(only: [], () => tasks.map_index(3, _ => ann.replace_token(ann)))
     expect replies.map(reply => reply.status()).sorted() == [201, 401, 401]
   })
 }
@@ -90,12 +87,11 @@ test "of requests that replace their own token at once, only one gets a new one"
 test "a repeat of a replacement doesn't end the token that it gave" {
   with_server(() => {
     var ann = sign_up("ann")
-    path = "/members/{ann.add_member("kit").id}/token"
+    kit = ann.add_member("kit")
     ann.client = ann.client.with_header("idempotency-key", "k")
-    token = ann.post(path, "").text_at("token")
-    repeat = ann.post(path, "")
-    expect as_user("kit").with_header("authorization", "Bearer {token}").get(ann.home).status()
-      == 200
+    renewed = ann.renew(kit)
+    repeat = ann.replace_token(kit)
+    expect access_of([renewed]) == [200]
     expect repeat.text_at("code") == "already_done"
   })
 }
@@ -103,12 +99,11 @@ test "a repeat of a replacement doesn't end the token that it gave" {
 test "a family keeps a parent, even if two remove each other or themselves at once" {
   with_server(() => {
     ann = sign_up("ann")
-    expect ann.delete("/members/{ann.id}").status() == 409
+    expect ann.remove(ann).status() == 409
     bo = ann.add_member("bo", "parent")
     parents = [copy ann, bo.renew(bo)]
     shift = each(0, 1)
-    statuses =
-      tasks.map_index(2, i => parents[i].delete("/members/{parents[(i + shift) % 2].id}").status())
+    statuses = tasks.map_index(2, i => parents[i].remove(parents[(i + shift) % 2]).status())
     expect statuses.count(status => status == 204) == 1
     left = parents.map(parent => parent.get("")).filter(reply => reply.status() == 200)
     expect left.map(family => family.int_at("members.size")) == [1]
@@ -354,7 +349,7 @@ test "a retry doesn't add a contract twice, even if a reply is lost" {
 test "a perk reads back as it was last saved, with each source once" {
   with_server(() => {
     ann = sign_up("ann")
-    phone = ann.add("/contracts", "'name':'Phone','monthly_cents':4000")
+    phone = ann.add_contract("Phone", 4000)
     terms = "'name':'Video','sources':[{phone}],'last_month':'2027-09',"
       + `'replacement':{'monthly_cents':900,'keeps_perks':true}`
     id = ann.add("/perks", terms)
@@ -372,7 +367,7 @@ test "a perk reads back as it was last saved, with each source once" {
 test "a perk needs a source, which has to be the family's own" {
   with_server(() => {
     ann = sign_up("ann")
-    theirs = sign_up("zed").add("/contracts", "'name':'Phone','monthly_cents':4000")
+    theirs = sign_up("zed").add_contract("Phone", 4000)
     expect ann.post("/perks", object("'name':'Video','sources':[]")).status() == 400
     for id in [theirs, theirs + 1] {
       expect ann.post("/perks", object("'name':'Video','sources':[{id}]")).text_at("code")
@@ -398,21 +393,14 @@ test "a perk's id isn't a contract's, nor the other way around" {
 test "a source can't be deleted from under a perk, even as the perk is added" {
   with_server(() => {
     ann = sign_up("ann")
-    phone = ann.add("/contracts", "'name':'Phone','monthly_cents':4000")
+    phone = ann.add_contract("Phone", 4000)
     perk = object("'name':'Video','sources':[{phone}]")
     video = ann.post("/perks", perk).int_at("id")
     expect ann.delete("/contracts/{phone}").text_at("code") == "still_a_source"
     expect ann.delete("/perks/{video}").status() == 204
 
-    statuses = tasks.map_index(2, i => {
-      if i == 0 {
-        ann.post("/perks", perk).status()
-      } else {
-        ann.delete("/contracts/{phone}").status()
-      }
-    })
-
-    expect statuses == [201, 409] or statuses == [400, 204]
+    statuses = ann.race(() => ann.post("/perks", perk), () => ann.delete("/contracts/{phone}"))
+    expect statuses == (201, 409) or statuses == (400, 204)
   })
 }
 
@@ -421,8 +409,8 @@ test "a source can't be deleted from under a perk, even as the perk is added" {
 test "a discount reads back as it was last saved, until it's deleted" {
   with_server(() => {
     ann = sign_up("ann")
-    phone = ann.add("/contracts", "'name':'Phone','monthly_cents':4000")
-    internet = ann.add("/contracts", "'name':'Internet','monthly_cents':6000")
+    phone = ann.add_contract("Phone", 4000)
+    internet = ann.add_contract("Internet", 6000)
     first = "'name':'Bundle','contract_id':{internet},'cents_off':1000,'sources':[{phone}]"
     id = ann.add("/discounts", first)
     expect ann.get("/discounts").json_at("discounts.0") == object("'id':{id},{first}")
@@ -439,8 +427,8 @@ test "a discount reads back as it was last saved, until it's deleted" {
 test "a discount has one amount, and is on a contract" {
   with_server(() => {
     ann = sign_up("ann")
-    phone = ann.add("/contracts", "'name':'Phone','monthly_cents':4000")
-    video = ann.add("/perks", "'name':'Video','sources':[{phone}]")
+    phone = ann.add_contract("Phone", 4000)
+    video = ann.add_perk("Video", [phone])
     for terms in [
       "'contract_id':{phone}",
       "'contract_id':{phone},'cents_off':1,'percent_off':1",
@@ -457,12 +445,9 @@ test "a discount has one amount, and is on a contract" {
 test "a contract takes its own discounts with it, but not those that it's a source of" {
   with_server(() => {
     ann = sign_up("ann")
-    phone = ann.add("/contracts", "'name':'Phone','monthly_cents':4000")
-    internet = ann.add("/contracts", "'name':'Internet','monthly_cents':6000")
-    _ = ann.add(
-      "/discounts",
-      "'name':'Deal','contract_id':{internet},'cents_off':1,'sources':[{phone},{internet}]",
-    )
+    phone = ann.add_contract("Phone", 4000)
+    internet = ann.add_contract("Internet", 6000)
+    _ = ann.add_discount("Deal", internet, :cents(1), [phone, internet])
     expect ann.delete("/contracts/{phone}").text_at("code") == "still_a_source"
     expect ann.delete("/contracts/{internet}").status() == 204
     expect ann.get("/discounts").int_at("discounts.size") == 0
@@ -474,7 +459,7 @@ test "a contract takes its own discounts with it, but not those that it's a sour
 test "members mark at the same time, and each changes only their own mark" {
   with_server(() => {
     ann = sign_up("ann")
-    phone = ann.add("/contracts", "'name':'Phone','monthly_cents':4000")
+    phone = ann.add_contract("Phone", 4000)
     kit = ann.add_member("kit")
     _ = tasks.map_index(3, i => if i == 0 {
       ann.mark(phone, "used")
@@ -489,7 +474,7 @@ test "members mark at the same time, and each changes only their own mark" {
       == "[{object("'item_id':{phone},'member_id':{kit.id},'need':'essential'")}]"
     expect kit.put("/marks/{phone + 100}", `{"need":"used"}`).status() == 404
 
-    expect ann.delete("/members/{kit.id}").status() == 204
+    expect ann.remove(kit).status() == 204
     expect ann.get("/marks").int_at("marks.size") == 0
   })
 }
@@ -498,8 +483,8 @@ test "what's marked essential is only deleted on purpose" {
   with_server(() => {
     ann = sign_up("ann")
     kit = ann.add_member("kit")
-    phone = ann.add("/contracts", "'name':'Phone','monthly_cents':4000")
-    video = ann.add("/perks", "'name':'Video','sources':[{phone}]")
+    phone = ann.add_contract("Phone", 4000)
+    video = ann.add_perk("Video", [phone])
     for (id, path) in [(video, "/perks/{video}"), (phone, "/contracts/{phone}")] {
       kit.mark(id, "essential")
       expect ann.delete(path).text_at("code") == "marked_essential"
@@ -514,18 +499,13 @@ test "an essential mark that races a deletion either stops it, or is refused" {
   with_server(() => {
     ann = sign_up("ann")
     kit = ann.add_member("kit")
-    phone = ann.add("/contracts", "'name':'Phone','monthly_cents':4000")
-    ann.open_connections()
-    statuses = simulate(only: [], () => tasks.map_index(2, i => {
-      if i == 0 {
-        kit.put("/marks/{phone}", `{"need":"essential"}`).status()
-      } else {
-        ann.delete("/contracts/{phone}").status()
-      }
-    }))
-
+    phone = ann.add_contract("Phone", 4000)
+    statuses = ann.race(
+      () => kit.put("/marks/{phone}", `{"need":"essential"}`),
+      () => ann.delete("/contracts/{phone}"),
+    )
     left = ann.get("/contracts").int_at("contracts.size")
-    expect (statuses == [204, 409] and left == 1) or (statuses == [404, 204] and left == 0)
+    expect (statuses == (204, 409) and left == 1) or (statuses == (404, 204) and left == 0)
   })
 }
 
@@ -606,8 +586,8 @@ test "an essential that runs out anyway only blocks the contract that it comes w
     expect gym.json_at("running_out") == ids.missing_from("2027-11")
     expect ranking.json_at("running_out") == ids.missing_from("2027-11")
 
-    cloud = list_of(["'id':{ids.cloud},'name':'Cloud'"])
-    expect phone.status() == 409 and phone.json_at("unpriced") == cloud
+    cloud = named([(ids.cloud, "Cloud")])
+    expect_unpriced(phone, cloud)
     expect ranking.json_at("worthwhile") == list_of([saves(ids.gym, "Gym", 60_000)])
     expect ranking.json_at("blocked")
       == list_of(["'id':{ids.phone},'name':'Phone','unpriced':{cloud}"])
@@ -703,10 +683,10 @@ test "a contract that's only half free by an introductory offer pays the other h
 test "the cheapest contract in a ring is billed, and keeps the others free" {
   with_server(() => {
     ann = sign_up("ann")
-    internet = ann.add("/contracts", "'name':'Internet','monthly_cents':6000")
-    video = ann.add("/contracts", "'name':'Video','monthly_cents':1500")
-    delivery = ann.add("/contracts", "'name':'Delivery','monthly_cents':1000")
-    music = ann.add("/contracts", "'name':'Music','monthly_cents':500")
+    internet = ann.add_contract("Internet", 6000)
+    video = ann.add_contract("Video", 1500)
+    delivery = ann.add_contract("Delivery", 1000)
+    music = ann.add_contract("Music", 500)
     _ = ann.add_discount("Free video", video, :percent(100), [internet, delivery])
     _ = ann.add_discount("Free delivery", delivery, :percent(100), [video])
     _ = ann.add_discount("Free music", music, :percent(100), [video])
@@ -724,19 +704,14 @@ test "the cheapest contract in a ring is billed, and keeps the others free" {
 test "each stored term reaches the bills" {
   with_server(() => {
     ann = sign_up("ann")
-    gym = ann.add(
-      "/contracts",
-      `'name':'Gym','monthly_cents':1000,'notice_months':1,'exit_fee_cents':7,`
+    gym = ann.add_contract(
+      "Gym",
+      1000,
+      `'notice_months':1,'exit_fee_cents':7,`
         + `'exit_fee_last_month':'2030-02','replacement':{'monthly_cents':300,'keeps_perks':true}`,
     )
-    sauna = ann.add(
-      "/perks",
-      "'name':'Sauna','sources':[{gym}],'last_month':'2030-03',{replaced_for(50)}",
-    )
-    _ = ann.add(
-      "/discounts",
-      "'name':'Intro','contract_id':{gym},'percent_off':12.5,'sources':[{gym}],'last_month':'2030-02'",
-    )
+    sauna = ann.add_perk("Sauna", [gym], "'last_month':'2030-03',{replaced_for(50)}")
+    _ = ann.add_discount("Intro", gym, :percent(12.5), [gym], "'last_month':'2030-02'")
     for id in [gym, sauna] { ann.mark(id, "used") }
 
     reply = ann.get("/comparison?cancel={gym}&start=2030-01")
@@ -817,9 +792,7 @@ test "a later notice is refused until the essential has run out" {
   with_server(() => {
     ann = sign_up("ann")
     ids = add_cloud(ann, "'last_month':'2027-10'")
-    early = ann.compare("cancel={ids.phone}@2027-10")
-    expect early.status() == 409
-    expect early.json_at("unpriced") == list_of(["'id':{ids.cloud},'name':'Cloud'"])
+    expect_unpriced(ann.compare("cancel={ids.phone}@2027-10"), named([(ids.cloud, "Cloud")]))
     expect ann.compare("cancel={ids.gym}&cancel={ids.phone}@2027-11").int_at("saving_cents")
       == 72_000
   })
@@ -868,7 +841,7 @@ test "the plan only gives up what it may, and never an essential" {
 
     plan = ann.plan("may_lose={phone}")
     expect summary_of(plan) == (48_000, "Phone 2027-02")
-    expect plan.json_at("given_up") == list_of(["'id':{phone},'name':'Phone'"])
+    expect plan.json_at("given_up") == named([(phone, "Phone")])
 
     priced = object("{terms},{replaced_for(900)}")
     expect ann.put("/perks/{music}", priced).status() == 204
@@ -910,7 +883,7 @@ test "the plan knows that a contract doesn't keep itself free" {
 
     plan = ann.plan("may_lose={delivery}")
     expect summary_of(plan) == (72_000, "Internet 2027-02, Video 2027-02")
-    expect plan.json_at("given_up") == list_of(["'id':{delivery},'name':'Delivery'"])
+    expect plan.json_at("given_up") == named([(delivery, "Delivery")])
   })
 }
 
@@ -918,13 +891,13 @@ test "a group of eleven is refused until one is kept or unlinked" {
   with_server(() => {
     ann = sign_up("ann")
     linked = List.filled_by(11, _ => ann.add_contract("Linked", 1000))
-    perk = ann.add("/perks", "'name':'Perk','sources':{json.encode(linked)}")
+    perk = ann.add_perk("Perk", linked)
     ann.mark(perk, "used")
     others = List.filled_by(20, _ => ann.add_contract("Other", 100))
 
     refusal = ann.get("/plan?start=2027-02")
     expect refusal.status() == 409 and refusal.text_at("code") == "too_many_linked"
-    expect refusal.json_at("contracts") == list_of(linked.map(id => "'id':{id},'name':'Linked'"))
+    expect refusal.json_at("contracts") == named(linked.map(id => (id, "Linked")))
 
     kept = ann.plan("keep={linked[10]}")
     expect kept.int_at("saving_cents") == 144_000
@@ -1064,9 +1037,7 @@ test "anyone's essential stops a contract from being cleared away, until it's pr
     (kit, ids) = (ann.add_member("kit"), add_bundle(ann))
     kit.mark(ids.delivery, "essential")
     rows = test_db.read_rows()
-    refusal = ann.clear_away(ids.internet)
-    expect refusal.status() == 409 and refusal.text_at("code") == "essential_unpriced"
-    expect refusal.json_at("unpriced") == named([(ids.delivery, "Delivery")])
+    expect_unpriced(ann.clear_away(ids.internet), named([(ids.delivery, "Delivery")]))
     expect test_db.read_rows() == rows
 
     priced = "'name':'Delivery','sources':[{ids.video}],{replaced_for(1)}"
@@ -1402,9 +1373,9 @@ test "no write that's under way is saved once its sender has lost access" {
         wait(1s)
         match meanwhile {
           :nothing => {}
-          :replaces_own_token => expect bo.post("/members/{bo.id}/token", "").status() == 201
-          :has_token_replaced => expect ann.post("/members/{bo.id}/token", "").status() == 201
-          :is_removed => expect ann.delete("/members/{bo.id}").status() == 204
+          :replaces_own_token => expect bo.replace_token(bo).status() == 201
+          :has_token_replaced => expect ann.replace_token(bo).status() == 201
+          :is_removed => expect ann.remove(bo).status() == 204
         }
 
         test_db.read_rows()
@@ -1529,6 +1500,6 @@ test "no reply to another family depends on what's in ours" {
       _ = zed.clear_away(id)
     }
 
-    _ = zed.delete("/members/{ann.id}")
+    _ = zed.remove(ann)
   })
 }

@@ -6,7 +6,7 @@ import time { YearMonth }
 import ../../household { Condition, Discount, Item, Need }
 import ../../model
 import ./people { Person, sign_up }
-import ./replies { object }
+import ./replies { list_of, object }
 import ../../samples
 
 data Deal { contract_id: Int, discount: Discount }
@@ -125,7 +125,7 @@ fn Family.delete_discount(edit self, id: Int) {
 pub fn Family.clear_away(edit self, edit rng: Rng) {
   id = rng.choice(@contract_ids()) else return
   items = @household()
-  reply = @parent.post("/contracts/{id}/cancel", "")
+  reply = @parent.clear_away(id)
 
   // That's the month in which a scene begins.
   unpriced = model.lost_by_clearing(items, id, samples.month("2027-03"))
@@ -252,7 +252,7 @@ pub fn Family.check_listings(self) {
 }
 
 fn Family.expect_listing(self, path: Str, records: [Text]) {
-  expect @parent.get(path).json_at(path[1..]) == "[{records.map(each => object(each)).join(",")}]"
+  expect @parent.get(path).json_at(path[1..]) == list_of(records)
 }
 
 // ## Records as JSON

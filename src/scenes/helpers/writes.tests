@@ -18,7 +18,7 @@ pub fn every_write(parent: Person) -> List<Call> {
   ]
 
   canceled = parent.add("/contracts", contract)
-  _ = parent.add("/perks", "'name':'Music','sources':[{canceled}]")
+  _ = parent.add_perk("Music", [canceled])
   writes.push(("POST", "/contracts/:id/cancel", canceled, ""))
 
   for (path, members) in [("/contracts", contract), ("/perks", perk), ("/discounts", discount)] {
