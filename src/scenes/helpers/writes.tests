@@ -49,3 +49,8 @@ pub fn held_back(writes: [Call]) -> List<Call> {
     Call { ..call, body: if call.body.is_empty() { `{}` } else { call.body }, send_duration: 2s }
   })
 }
+
+// The status that one of those gets when it works.
+pub fn success_of(write: Call) -> Int {
+  if write.method != "POST" { 204 } else if write.path.ends_with("/cancel") { 200 } else { 201 }
+}
