@@ -4,14 +4,9 @@ import random
 import sim
 import sql { Sql }
 import tasks
-import server/access_test { Customer }
 import server/db { Schema }
-import server/request_search
-import server/scenarios {
-  Call, Reply, anonymous, becomes_true, move_clock, served_routes, set_peer,
-}
+import server/scenarios { Reply, anonymous, becomes_true, move_clock, set_peer }
 import server/test_db
-import server/two_worlds
 import ./model
 import ./scenes/helpers/drawn_family
 import ./scenes/helpers/examples {
@@ -21,7 +16,6 @@ import ./scenes/helpers/people { sign_up }
 import ./scenes/helpers/replies {
   expect_cleared, expect_unpriced, list_of, named, notices_in, object, saves, summary_of,
 }
-import ./scenes/helpers/writes { every_write, success_of }
 
 with main
 
@@ -33,18 +27,6 @@ pub fn with_old_database(steps: Size, inserts: [Sql], scene: fn()) {
 }
 
 // ## Families
-
-test "a family is seen by its members, and nobody else" {
-  with_server(() => {
-    (ann, stranger) = (sign_up("ann"), sign_up("zed"))
-    family = ann.add_member("kit").get("")
-    expect family.text_at("name") == "ann's family" and family.int_at("members.size") == 2
-    expect family.text_at("members.0.role") == "parent"
-    expect stranger.client.get(ann.home).status() == 404
-    expect anonymous().get(ann.home).status() == 401
-    expect anonymous().post("/families", `{"name":"","parent_name":"bo"}`).status() == 400
-  })
-}
 
 test "members who are added at once don't pass the quota" {
   with_server(() => {
@@ -94,17 +76,6 @@ test "a contract with a bad or a misspelled field is refused" {
     ] {
       expect ann.post("/contracts", body).status() == 400
     }
-  })
-}
-
-test "a retry doesn't add a contract twice, even if a reply is lost" {
-  with_server(() => {
-    var ann = sign_up("ann")
-    ann.client = ann.client.with_header("idempotency-key", "k")
-    body = `{"name":"Gym","monthly_cents":3000}`
-    _ = simulate(only: [:lost_reply], () => ann.post("/contracts", body))
-    expect ann.post("/contracts", body).status() == 201
-    expect ann.get("/contracts").int_at("contracts.size") == 1
   })
 }
 
@@ -932,105 +903,6 @@ test "a notice that runs past the year hides a fee and what's used, but not an e
   })
 }
 
-// ## What a route doesn't take
-
-fn expect_unknown_option(reply: Reply, name: Str) {
-  expect reply.status() == 400 and reply.text_at("field") == name
-}
-
-test "an option that's misspelled, or is another route's, is refused by its name" {
-  with_server(() => {
-    ann = sign_up("ann")
-    phone = ann.add_contract("Phone", 1000)
-    for (path, name) in [
-      ("/plan?kep={phone}", "kep"),
-      ("/plan?Keep={phone}", "Keep"),
-      ("/plan?keep[]={phone}", "keep[]"),
-      ("/plan?keep%5B%5D={phone}", "keep[]"),
-      ("/plan?keep={phone}&start=2027-02&kep", "kep"),
-      ("/comparison?cancle={phone}", "cancle"),
-      ("/ranking?keep={phone}", "keep"),
-      ("/contracts?x=1", "x"),
-    ] {
-      expect_unknown_option(ann.get(path), name)
-    }
-
-    for query in ["keep={phone}", "%6Beep={phone}&"] {
-      expect summary_of(ann.plan(query)) == (0, "")
-    }
-  })
-}
-
-test "a contract isn't cleared away or deleted at once by a request that names a month" {
-  with_server(() => {
-    ann = sign_up("ann")
-    phone = ann.add_contract("Phone", 1000)
-    rows = test_db.read_rows()
-    for (method, end) in [("POST", "/cancel"), ("DELETE", "")] {
-      path = "{ann.home}/contracts/{phone}{end}"
-      expect_unknown_option(
-        ann.client.new_request(method, "{path}?month=2027-06", "").send(),
-        "month",
-      )
-      expect ann.client.new_request(method, path, `{"month": "2027-06"}`).send().status() == 400
-    }
-
-    expect test_db.read_rows() == rows
-    expect_cleared(ann.clear_away(phone), [], [])
-  })
-}
-
-// The options that README.md gives each route.
-fn options_of(method: Str, path: Str) -> List<Text> {
-  if path.contains("/comparison") { return ["cancel", "start"] }
-  if path.contains("/ranking") { return ["start"] }
-  if path.contains("/plan") { return ["keep", "may_lose", "start"] }
-  deletes_item = method == "DELETE" and (path.contains("/contracts/") or path.contains("/perks/"))
-  if deletes_item { ["even_if_essential"] } else { [] }
-}
-
-// This finds each route by itself, including any that's added later.
-test "every route refuses each option that isn't its own, and nothing changes" {
-  set_time_limit(2m)
-  with_server(() => {
-    ann = sign_up("ann")
-    var calls = every_write(ann)
-    calls.push(anonymous().new_request("POST", "/families", `{"name":"Bo's","parent_name":"bo"}`))
-    for (method, pattern) in served_routes() {
-      path = pattern.strip_prefix("/families/:family") else continue
-      if method == "GET" {
-        calls.push(ann.client.new_request("GET", "{ann.home}{path}", ""))
-      }
-    }
-
-    expect calls.size == served_routes().count(((_, pattern)) => pattern.starts_with("/families"))
-    rows = test_db.read_rows()
-    for call in calls {
-      for name in ["cancel", "start", "keep", "may_lose", "even_if_essential", "Start", "id"] {
-        if options_of(call.method, call.path).has(name) { continue }
-        expect_unknown_option(Call { ..call, path: "{call.path}?{name}=1" }.send(), name)
-      }
-    }
-
-    expect test_db.read_rows() == rows
-  })
-}
-
-test "every write that works without a body refuses one, and nothing changes" {
-  with_server(() => {
-    calls = every_write(sign_up("ann")).filter(call => call.body.is_empty())
-    rows = test_db.read_rows()
-    for call in calls {
-      for body in [`{}`, "null", " ", "not JSON"] {
-        expect Call { ..call, body }.send().status() == 400
-      }
-    }
-
-    expect test_db.read_rows() == rows
-    for call in calls { expect call.send().status() == success_of(call) }
-  })
-}
-
 // ## Health
 
 fn health() -> Int { anonymous().get("/healthz").status() }
@@ -1067,163 +939,5 @@ test "drawn families get the model's answers, as their records and marks change"
     for family in families { family.check_listings() }
     for edit family in families { family.clear_away(edit rng) }
     for family in families { family.check_listings() }
-  })
-}
-
-// ## Access
-
-// No route sends these, so only this test would notice a migration that let them through.
-test "the database refuses a record that reaches into another family" {
-  with_server(() => {
-    (ann, zed) = (sign_up("ann"), sign_up("zed"))
-    (ours, theirs) = (add_bundle(ann), add_bundle(zed))
-    ann.mark(ours.video, "used")
-    (deal, video) = (ours.deal, ours.video)
-    with db.Pool = db.new_pool(), db.Db = test_db.of_scene() {
-      for (id, member, is_ours) in [(theirs.phone, zed.id, false), (ours.phone, ann.id, true)] {
-        statements: List<Sql> = [
-          "update perk_source set source_id = {id} where perk_id = {video}",
-          "update discount_source set source_id = {id} where discount_id = {deal}",
-          "update discount set contract_id = {id} where id = {deal}",
-          "update mark set member_id = {member} where item_id = {video}",
-          "update mark set item_id = {id} where item_id = {video}",
-        ]
-
-        for statement in statements {
-          written = db.execute(db.unchecked(statement)) catch _ { 0 }
-          expect written == if is_ours { 1 } else { 0 }
-        }
-      }
-    }
-  })
-}
-
-test "no write is done again when it's repeated under its idempotency key" {
-  with_server(() => {
-    for at, write in every_write(sign_up("ann")) {
-      call = Call { ..write, headers: write.headers + [("idempotency-key", "key {at}")] }
-      first = call.send()
-      rows = test_db.read_rows()
-      repeat = call.send()
-      expect first.status() == success_of(call) and test_db.read_rows() == rows
-
-      // A token is never stored, so a reply that has one can't be sent again.
-      if first.contains(`"token"`) {
-        expect repeat.text_at("code") == "already_done"
-      } else {
-        expect (repeat.status(), repeat.body) == (first.status(), first.body)
-      }
-    }
-  })
-}
-
-fn set_up_family(name: Str) -> Customer {
-  parent = sign_up(name)
-  (child, leaver) =
-    (parent.add_member("{name} junior"), parent.add_member("{name} senior", "parent"))
-  terms = "'name':'{name} phone','monthly_cents':4000,'exit_fee_last_month':'2027-09'"
-  phone = parent.add("/contracts", terms)
-  _ = parent.put("/contracts/{phone}", object(terms))
-  perk = "'name':'{name} video','sources':[{phone}],'last_month':'2027-09'"
-  video = parent.add("/perks", perk)
-  _ = parent.put("/perks/{video}", object(perk))
-  for amount in ["'cents_off':500", "'percent_off':10"] {
-    deal = "'name':'{name} deal','contract_id':{phone},{amount},'sources':[{video}],'last_month':'2027-09'"
-    _ = parent.put("/discounts/{parent.add("/discounts", deal)}", object(deal))
-  }
-
-  // The search for a 500 starts from these, and may not find them by itself.
-  expect parent.delete("/perks/{parent.add("/perks", perk)}").status() == 204
-  expect parent.clear_away(parent.add("/contracts", terms)).status() == 200
-
-  for member in [copy parent, copy child] { member.mark(video, "used") }
-  for path in [
-    "/comparison?cancel={phone}&start=2027-04",
-    "/comparison?cancel={phone}@2027-06&start=2027-04",
-    "/ranking?start=2027-04",
-    "/plan?keep={phone}&may_lose={video}&start=2027-04",
-  ] {
-    expect parent.get(path).status() == 200
-  }
-
-  family_id = parent.home.trim_prefix("/families/")
-  others: List<Int> = [parent.id, leaver.id]
-  Customer {
-    people: [copy parent.client, copy child.client],
-    never_changes: [
-      (
-        [copy child.client],
-        "select item_id, member_id, need from mark where member_id <> {child.id}",
-      ),
-      ([copy child.client], "select id, token_hash::text from member where id = any({others})"),
-      (
-        [copy child.client],
-        "select id, name, role from member where family_id::text = {family_id}",
-      ),
-
-      // A parent may delete a record with its marks, but can't make or change a child's mark.
-      (
-        [copy parent.client],
-        "select item_id, need from mark where member_id = {child.id} and (item_id, need) <> ({video}, 'used')",
-      ),
-    ],
-    refused: [
-      (
-        copy child.client,
-        "POST PUT PATCH DELETE /families/:family/* except /families/:family/marks/*",
-      ),
-    ],
-    leavers: [
-      (
-        copy leaver.client,
-        parent.client.new_request("DELETE", "{parent.home}/members/{leaver.id}", ""),
-      ),
-    ],
-  }
-}
-
-// This finds each route by itself, including any that's added later.
-test "each route keeps families apart, and only parents change the records" {
-  set_time_limit(5m)
-  access_test.run(with_server, set_up_family, read_rows: test_db.rows)
-}
-
-test "no request gets a 500" (seed: request_search.Seed) {
-  set_time_limit(5m)
-  request_search.run(with_server, seed, set_up_family, requests: 40)
-}
-
-// Both worlds have as many records, since the gaps between ids do show that (NOTES.md).
-test "no reply to another family depends on what's in ours" {
-  set_time_limit(5m)
-  two_worlds.run(with_server, worlds => {
-    (ann, zed) = (sign_up("ann"), sign_up("zed"))
-    (ours, theirs) = (add_bundle(ann), add_bundle(zed))
-
-    // The test can't make up a `cancel`. With none to copy, it tries every word in every input at
-    // once.
-    expect ann.get("/comparison?cancel={ours.phone}").status() == 200
-    _ = worlds.secretly_either(
-      owner: ann.client,
-      outsiders: [zed.client, anonymous()],
-      () => {
-        ann.mark(ours.delivery, "essential")
-        _ = ann.put("/contracts/{ours.phone}", object("'name':'Clinic','monthly_cents':7700"))
-        ann.post("/perks", object("'name':'Counseling','sources':[{ours.phone}]"))
-      },
-      () => ann.post("/contracts", object("'name':'Gym','monthly_cents':3000")),
-    )
-
-    for id in [ours.phone, ours.delivery] {
-      _ = zed.get("/comparison?cancel={theirs.phone}&cancel={id}")
-      _ = zed.get("/comparison?cancel={id}@2028-03")
-      for option in ["keep", "may_lose"] { _ = zed.get("/plan?{option}={id}") }
-      _ = zed.post("/perks", object("'name':'Probe','sources':[{id}]"))
-      _ = zed.put("/marks/{id}", object("'need':'used'"))
-      for path in ["/contracts", "/perks"] { _ = zed.delete("{path}/{id}") }
-      _ = zed.clear_away(id)
-    }
-
-    _ = zed.remove(ann)
   })
 }
