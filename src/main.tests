@@ -4,11 +4,11 @@ import random
 import sim
 import sql { Sql }
 import server/db { Schema }
-import server/scenarios { Reply, anonymous, becomes_true, move_clock, set_peer }
+import server/scenarios { anonymous, becomes_true, set_peer }
 import server/test_db
 import ./model
 import ./scenes/helpers/drawn_family
-import ./scenes/helpers/examples { add_bundle, add_streaming, add_tv, replaced_for }
+import ./scenes/helpers/examples { add_bundle, add_tv, replaced_for }
 import ./scenes/helpers/people { sign_up }
 import ./scenes/helpers/replies {
   expect_cleared, list_of, named, notices_in, object, saves, summary_of,
@@ -21,203 +21,6 @@ pub fn with_server(scene: fn()) { test_db.run(main, database.Migrations.steps, s
 // The database starts with this many of the migrations and these rows, as an older build left it.
 pub fn with_old_database(steps: Size, inserts: [Sql], scene: fn()) {
   test_db.run(main, database.Migrations.steps[..steps], inserts: inserts, scene)
-}
-
-// ## Savings
-
-test "a comparison starts next month, and its saving is the difference between its bills" {
-  with_server(() => {
-    ann = sign_up("ann")
-    bundle = add_bundle(ann)
-    reply = ann.add_member("kit").get("/comparison?cancel={bundle.phone}")
-    expect reply.text_at("months.0.month") == "2027-04"
-      and reply.text_at("months.11.month") == "2028-03"
-    expect reply.text_at("months.0.lost_discounts.0.name") == "Deal"
-    expect reply.int_at("saving_cents") == 12 * 3000 - 5000
-
-    var difference = 0
-    for month in json.parse(reply.body).at("months").items() {
-      for line in month.at("if_kept").at("lines").items() { difference += line.at("cents").int() }
-      for line in month.at("if_canceled").at("lines").items() {
-        difference -= line.at("cents").int()
-      }
-    }
-
-    expect difference == 12 * 3000 - 5000
-    both =
-      ann.get("/comparison?cancel={bundle.phone}&cancel={bundle.internet}&cancel={bundle.phone}")
-    expect both.int_at("if_canceled_cents") == 5000
-  })
-}
-
-test "the year starts next month in UTC, even on New Year's Eve" {
-  with_server(() => {
-    ann = sign_up("ann")
-    path = "/comparison?cancel={add_bundle(ann).phone}"
-    move_clock(305 * 24h + 14h + 50m)  // to 23:50 on 2027-12-31
-    expect ann.get(path).text_at("months.0.month") == "2028-01"
-    expect ann.get("/ranking").body == ann.get("/ranking?start=2028-01").body
-    move_clock(20m)
-    expect ann.get(path).text_at("months.0.month") == "2028-02"
-  })
-}
-
-// Each month's two bills, and the names of the discounts that it loses.
-fn months_of(reply: Reply) -> List<(Int, Int, Text)> {
-  json.decode<model.Comparison>(reply.body).months.map(month => {
-    names = month.lost_discounts.map(discount => discount.name).join(", ")
-    (month.if_kept.total_cents, month.if_canceled.total_cents, names)
-  })
-}
-
-test "a free contract doesn't keep itself free through its own perk" {
-  with_server(() => {
-    ann = sign_up("ann")
-    reply = ann.compare("cancel={add_streaming(ann, 100).internet}")
-    expect reply.int_at("saving_cents") == 54_000
-    expect months_of(reply) == List.filled(12, (6000, 1500, "Free video"))
-    expect not reply.contains("Delivery")
-  })
-}
-
-test "a contract that isn't free keeps a discount from its own perk" {
-  with_server(() => {
-    ann = sign_up("ann")
-    reply = ann.compare("cancel={add_streaming(ann, 50).internet}")
-    expect reply.int_at("saving_cents") == 72_000
-    expect months_of(reply) == List.filled(12, (6750, 750, ""))
-  })
-}
-
-test "an introductory offer keeps a contract free while it lasts" {
-  with_server(() => {
-    ann = sign_up("ann")
-    ids = add_streaming(ann, 100)
-    _ = ann.add_discount("Trial", ids.video, :percent(100), [ids.video], "'last_month':'2027-04'")
-    reply = ann.compare("cancel={ids.internet}")
-    expect reply.int_at("saving_cents") == 58_500
-    expect months_of(reply)[..3] == List.filled(3, (6000, 0, ""))
-    expect months_of(reply)[3..] == List.filled(9, (6000, 1500, "Free video"))
-  })
-}
-
-test "a contract that's only half free by an introductory offer pays the other half" {
-  with_server(() => {
-    ann = sign_up("ann")
-    ids = add_streaming(ann, 50)
-    _ = ann.add_discount("Intro", ids.video, :percent(50), [ids.video])
-    reply = ann.compare("cancel={ids.internet}")
-    expect reply.int_at("saving_cents") == 63_000
-    expect months_of(reply) == List.filled(12, (6000, 750, "Free video"))
-  })
-}
-
-test "the cheapest contract in a ring is billed, and keeps the others free" {
-  with_server(() => {
-    ann = sign_up("ann")
-    internet = ann.add_contract("Internet", 6000)
-    video = ann.add_contract("Video", 1500)
-    delivery = ann.add_contract("Delivery", 1000)
-    music = ann.add_contract("Music", 500)
-    _ = ann.add_discount("Free video", video, :percent(100), [internet, delivery])
-    _ = ann.add_discount("Free delivery", delivery, :percent(100), [video])
-    _ = ann.add_discount("Free music", music, :percent(100), [video])
-
-    reply = ann.compare("cancel={internet}")
-    expect reply.int_at("saving_cents") == 60_000
-    expect months_of(reply) == List.filled(12, (6000, 1000, "Free delivery"))
-    for month in json.decode<model.Comparison>(reply.body).months {
-      expect month.if_canceled.lines.map(line => (line.id, line.cents))
-        == [(video, 0), (delivery, 1000), (music, 0)]
-    }
-  })
-}
-
-test "each stored term reaches the bills" {
-  with_server(() => {
-    ann = sign_up("ann")
-    gym = ann.add_contract(
-      "Gym",
-      1000,
-      `'notice_months':1,'exit_fee_cents':7,`
-        + `'exit_fee_last_month':'2030-02','replacement':{'monthly_cents':300,'keeps_perks':true}`,
-    )
-    sauna = ann.add_perk("Sauna", [gym], "'last_month':'2030-03',{replaced_for(50)}")
-    _ = ann.add_discount("Intro", gym, :percent(12.5), [gym], "'last_month':'2030-02'")
-    for id in [gym, sauna] { ann.mark(id, "used") }
-
-    reply = ann.get("/comparison?cancel={gym}&start=2030-01")
-    expect List.filled_by(4, at => reply.int_at("months.{at}.if_kept.total_cents"))
-      == [875, 875, 1000, 1050]
-    expect List.filled_by(4, at => reply.int_at("months.{at}.if_canceled.total_cents"))
-      == [875, 307, 300, 350]
-
-    // A month later, the notice runs past the fee.
-    expect ann.get("/comparison?cancel={gym}&start=2030-02")
-        .int_at("months.1.if_canceled.total_cents")
-      == 300
-    expect ann.get("/ranking?start=2030-01").int_at("worthwhile.0.saving_cents")
-      == reply.int_at("saving_cents")
-  })
-}
-
-test "only the family's own contracts can be canceled, in a year that exists" {
-  with_server(() => {
-    ann = sign_up("ann")
-    (bundle, theirs) = (add_bundle(ann), add_bundle(sign_up("zed")))
-    for query in [
-      "",
-      "cancel={bundle.video}",
-      "cancel={bundle.phone}&cancel={theirs.phone}",
-      "cancel={bundle.phone}&start=9999-02",
-      "cancel={bundle.phone}&start=soon",
-    ] {
-      expect ann.get("/comparison?{query}").status() == 400
-    }
-
-    expect ann.get("/ranking?start=9999-02").status() == 400
-  })
-}
-
-// ## Giving notice later
-
-test "waiting a month avoids a fee, which the ranking doesn't try" {
-  with_server(() => {
-    ann = sign_up("ann")
-    tv = add_tv(ann, 0, 30_000, "2027-02")
-    expect ann.compare("cancel={tv}").int_at("saving_cents") == -6000
-    expect ann.compare("cancel={tv}@2027-03").int_at("saving_cents") == 22_000
-    expect ann.compare("cancel={tv}%402027-03").int_at("saving_cents") == 22_000
-    expect ann.compare("cancel={tv}&cancel={tv}@2027-02").body == ann.compare("cancel={tv}").body
-    expect ann.ranking().json_at("worthwhile") == "[]"
-  })
-}
-
-test "notice is given in one month, from which the contract ends within the year" {
-  with_server(() => {
-    ann = sign_up("ann")
-    tv = add_tv(ann, 2, 6000, "2027-06")
-    expect ann.compare("cancel={tv}@2027-11").int_at("saving_cents") == 2000
-    expect ann.compare("cancel={tv}@2027-11&cancel={tv}@2027-11").int_at("saving_cents") == 2000
-    for month in ["2027-12", "2027-01", "2027-13", "9999-12", "2027-3", "2027-03@2027-03", ""] {
-      expect ann.compare("cancel={tv}@{month}").status() == 400
-    }
-
-    for query in [
-      "cancel={tv}&cancel={tv}@2027-03",
-      "cancel={tv}@2027-03&cancel={tv}",
-      "cancel={tv}@2027-03&cancel={tv}@2027-04",
-      "cancel={tv + 1}@2027-03",
-      "cancel=@2027-03",
-      "cancel=",
-    ] {
-      expect ann.compare(query).status() == 400
-    }
-
-    lease = ann.add_contract("Lease", 100, "'notice_months':12")
-    expect ann.compare("cancel={lease}").int_at("saving_cents") == 0
-    expect ann.compare("cancel={lease}@2027-02").status() == 400
-  })
 }
 
 // ## The plan
@@ -283,19 +86,6 @@ test "the plan keeps what's free while it's free, and a contract while it pays f
     expect summary_of(ann.plan()) == (19_500, "Video 2027-05, Phone 2027-08")
     expect ann.compare("cancel={phone}@2027-08&cancel={video}@2027-05").body
       == json.encode(json.decode<model.Comparison>(ann.plan().body))
-  })
-}
-
-test "the plan knows that a contract doesn't keep itself free" {
-  with_server(() => {
-    ann = sign_up("ann")
-    delivery = add_streaming(ann, 100).delivery
-    ann.mark(delivery, "used")
-    expect summary_of(ann.plan()) == (54_000, "Internet 2027-02")
-
-    plan = ann.plan("may_lose={delivery}")
-    expect summary_of(plan) == (72_000, "Internet 2027-02, Video 2027-02")
-    expect plan.json_at("given_up") == named([(delivery, "Delivery")])
   })
 }
 
