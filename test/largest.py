@@ -1,12 +1,9 @@
 #!/usr/bin/env python3
 """Fills a family to every quota, and reads all of it back from the built program."""
-import json
-import os
-import subprocess
 import time
-import urllib.error
-import urllib.request
 from concurrent.futures import ThreadPoolExecutor
+
+from server import call, running, sign_up
 
 MEMBERS, CONTRACTS, PERKS, DISCOUNTS, SOURCES = 50, 100, 300, 300, 20
 MOST_CENTS = 100_000_000
@@ -15,41 +12,12 @@ MONTHS = [f"2030-{month:02}" for month in range(1, 13)]
 NAME = "\N{TELEVISION}" * 100
 
 
-def call(token, method, path, body=None):
-    data = None if body is None else json.dumps(body).encode()
-    request = urllib.request.Request(os.environ["URL"] + path, data, method=method)
-    request.add_header("content-type", "application/json")
-    if token:
-        request.add_header("authorization", f"Bearer {token}")
-    try:
-        response = urllib.request.urlopen(request, timeout=60)
-    except urllib.error.HTTPError as refusal:
-        response = refusal
-    with response:
-        text = response.read()
-        return response.status, json.loads(text) if text else None
-
-
-def start():
-    server = subprocess.Popen([os.environ["PROGRAM"]], stderr=open("server.log", "a"))
-    for _ in range(600):
-        try:
-            urllib.request.urlopen(os.environ["URL"] + "/healthz", timeout=5).close()
-            return server
-        except OSError:
-            time.sleep(0.1)
-    server.kill()
-    raise SystemExit("the server didn't start")
-
-
 class Family:
     def __init__(self):
-        status, reply = call(None, "POST", "/families", {"name": NAME, "parent_name": NAME})
-        assert status == 201, reply
-        self.token, self.home = reply["token"], f"/families/{reply['family_id']}"
+        self.home, self.token = sign_up(NAME)
 
     def send(self, expected, method, path, body=None, token=None):
-        status, reply = call(token or self.token, method, self.home + path, body)
+        status, reply = call(method, self.home + path, body, token or self.token)
         assert status == expected, (method, path[:80], status, str(reply)[:200])
         return reply
 
@@ -315,15 +283,12 @@ def check_clearing(family):
         assert family.send(200, "GET", f"/{path}")[path] == []
 
 
-server = start()
-try:
+with running():
     family = Family()
     contracts, perks = build(family)
 
-    # All that was answered has to outlast a crash.
-    server.kill()
-    server.wait()
-    server = start()
+# That server was killed, and all that it answered has to outlast it.
+with running():
     check_savings(family, contracts)
     check_longest_replies(family, contracts, perks)
     check_rings(Family())
@@ -331,6 +296,3 @@ try:
     check_late_losses(Family())
     check_slowest_plan(Family())
     check_clearing(Family())
-finally:
-    server.kill()
-    server.wait()

@@ -1,15 +1,13 @@
 #!/usr/bin/env python3
 """Cuts the built program off from its database in several ways, and watches its health check."""
-import json
 import os
 import socket
-import subprocess
 import threading
 import time
-import urllib.error
 import urllib.parse
-import urllib.request
 from concurrent.futures import ThreadPoolExecutor
+
+from server import await_health, call, health, running, sign_up
 
 SECONDS = 10
 DATABASE = urllib.parse.urlsplit(os.environ["DATABASE_URL"])
@@ -69,57 +67,28 @@ def hang_up(connection):
         pass
 
 
-def call(path, body=None, token=""):
-    data = None if body is None else json.dumps(body).encode()
-    headers = {"authorization": f"Bearer {token}"} if token else {}
-    request = urllib.request.Request(os.environ["URL"] + path, data, headers)
-    try:
-        with urllib.request.urlopen(request, timeout=60) as response:
-            return response.status, response.read()
-    except urllib.error.HTTPError as refusal:
-        return refusal.code, refusal.read()
-    except OSError:
-        return None, b""
-
-
-def await_health(status, seconds=SECONDS):
-    began = time.monotonic()
-    while call("/healthz")[0] != status and time.monotonic() - began < seconds:
-        time.sleep(0.1)
-    waited = time.monotonic() - began
-    assert waited < seconds, f"no {status} in {seconds} s"
-    return waited
-
-
 def expect_steady(status):
     for _ in range(3):
         time.sleep(0.3)
-        assert call("/healthz")[0] == status
+        assert health() == status
 
 
 network = Network()
-settings = os.environ | {"DATABASE_URL": network.url()}
-server = subprocess.Popen([os.environ["PROGRAM"]], env=settings, stderr=open("server.log", "a"))
-try:
-    await_health(200, seconds=60)
-    family = json.loads(call("/families", {"name": "Okafor", "parent_name": "Ann"})[1])
-    home = f"/families/{family['family_id']}"
+with running(DATABASE_URL=network.url()):
+    home, token = sign_up("Okafor")
     for outage in ["reset", "stalled", "lost"]:
         # This fills the pool, so that the outage leaves it with many connections that don't work.
         with ThreadPoolExecutor(32) as pool:
-            replies = pool.map(lambda _: call(home, token=family["token"])[0], range(200))
+            replies = pool.map(lambda _: call("GET", home, token=token)[0], range(200))
             assert set(replies) == {200}
 
         # These hold every place in the pool, and may still be waiting once the outage is over.
         network.cut(outage)
         for _ in range(32):
-            threading.Thread(target=call, args=(home, None, family["token"]), daemon=True).start()
+            threading.Thread(target=call, args=("GET", home, None, token), daemon=True).start()
 
-        print(f"{outage}: 503 after {await_health(503):.1f} s")
+        print(f"{outage}: 503 after {await_health(503, SECONDS):.1f} s")
         expect_steady(503)
         network.outage = None
-        print(f"{outage}: 200 after {await_health(200):.1f} s")
+        print(f"{outage}: 200 after {await_health(200, SECONDS):.1f} s")
         expect_steady(200)
-finally:
-    server.kill()
-    server.wait()
