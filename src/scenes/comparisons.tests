@@ -72,6 +72,19 @@ test "each stored term reaches the bills" {
   })
 }
 
+test "what nobody uses isn't bought, even if that would bring back a dearer perk" {
+  with_server(() => {
+    ann = sign_up("ann")
+    internet = ann.add_contract("Internet", 6000)
+    video =
+      ann.add_perk("Video", [internet], `'replacement':{'monthly_cents':500,'keeps_perks':true}`)
+    ann.mark(ann.add_perk("Delivery", [video], replaced_for(7000)), "used")
+    expect ann.compare("cancel={internet}").int_at("saving_cents") == -12_000
+    ann.mark(video, "used")
+    expect ann.compare("cancel={internet}").int_at("saving_cents") == 66_000
+  })
+}
+
 test "only the family's own contracts can be canceled, in a year that exists" {
   with_server(() => {
     ann = sign_up("ann")

@@ -53,6 +53,24 @@ test "anyone's essential stops a contract from being cleared away, until it's pr
   })
 }
 
+test "a comparison lists the soonest loss first, and clearing away the oldest" {
+  with_server(() => {
+    ann = sign_up("ann")
+    trial = ann.add_perk("Trial", [ann.add_contract("Internet", 6000)], "'last_month':'2027-08'")
+    phone = ann.add_contract("Phone", 1000)
+    (backup, alarm) = (ann.add_perk("Backup", [trial, phone]), ann.add_perk("Alarm", [phone]))
+    for id in [phone, backup, alarm] { ann.mark(id, "essential") }
+    expect_unpriced(
+      ann.compare("cancel={phone}"),
+      named([(phone, "Phone"), (alarm, "Alarm"), (backup, "Backup")]),
+    )
+    expect_unpriced(
+      ann.clear_away(phone),
+      named([(phone, "Phone"), (backup, "Backup"), (alarm, "Alarm")]),
+    )
+  })
+}
+
 test "an essential mark that races a contract being cleared away either stops it, or is refused" {
   with_server(() => {
     ann = sign_up("ann")

@@ -22,6 +22,7 @@ test "an option that's misspelled, or is another route's, is refused by its name
       ("/plan?keep[]={phone}", "keep[]"),
       ("/plan?keep%5B%5D={phone}", "keep[]"),
       ("/plan?keep={phone}&start=2027-02&kep", "kep"),
+      ("/plan?zz=1&aa=1", "zz"),
       ("/comparison?cancle={phone}", "cancle"),
       ("/ranking?keep={phone}", "keep"),
       ("/contracts?x=1", "x"),
@@ -51,6 +52,25 @@ test "a contract isn't cleared away or deleted at once by a request that names a
 
     expect test_db.read_rows() == rows
     expect_cleared(ann.clear_away(phone), [], [])
+  })
+}
+
+test "a caller who isn't let in is told that, and not what the route doesn't take" {
+  with_server(() => {
+    ann = sign_up("ann")
+    path = "{ann.home}/contracts/{ann.add_contract("Phone", 1000)}?x=1"
+    clients = [anonymous(), ann.add_member("kit").client, sign_up("zed").client, copy ann.client]
+    expect clients.map(client => client.new_request("DELETE", path, `{}`).send().status())
+      == [401, 403, 404, 400]
+  })
+}
+
+test "the body of a read is ignored" {
+  with_server(() => {
+    ann = sign_up("ann")
+    _ = ann.add_contract("Phone", 1000)
+    reply = ann.client.new_request("GET", "{ann.home}/contracts", `{}`).send()
+    expect (reply.status(), reply.body) == (200, ann.get("/contracts").body)
   })
 }
 

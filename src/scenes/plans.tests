@@ -72,6 +72,23 @@ test "the plan keeps what's free while it's free, and a contract while it pays f
   })
 }
 
+test "the plan cancels in its last month for a small gain, whatever that costs the year after" {
+  with_server(() => {
+    ann = sign_up("ann")
+    internet = ann.add_contract("Internet", 6000)
+    phone =
+      ann.add_contract("Phone", 1000, "'exit_fee_cents':20000,'exit_fee_last_month':'2027-12'")
+    trial = ann.add_perk("Trial", [internet], "'last_month':'2028-01'")
+    ann.mark(internet, "used")
+    ann.mark(ann.add_perk("Backup", [trial, phone], replaced_for(5000)), "essential")
+
+    plan = ann.plan()
+    expect summary_of(plan) == (1000, "Phone 2028-01")
+    expect plan.int_at("notices.0.exit_fee_cents") == 0
+    expect ann.get("/comparison?start=2028-02&cancel={phone}").int_at("saving_cents") == -48_000
+  })
+}
+
 test "a group of eleven is refused until one is kept or unlinked" {
   with_server(() => {
     ann = sign_up("ann")
@@ -93,6 +110,23 @@ test "a group of eleven is refused until one is kept or unlinked" {
     cut = ann.plan()
     expect cut.int_at("saving_cents") == 144_000
     expect notices_in(cut).map(notice => notice.id) == linked[1..] + others
+  })
+}
+
+test "a contract that the plan couldn't cancel counts toward its group's ten, unless it's kept" {
+  with_server(() => {
+    ann = sign_up("ann")
+    ten = List.filled_by(10, _ => ann.add_contract("Linked", 1000))
+    lease = ann.add_contract("Lease", 1000, "'notice_months':12")
+    _ = ann.add_perk("Perk", ten + [lease])
+
+    refusal = ann.get("/plan?start=2027-02")
+    expect refusal.status() == 409 and refusal.text_at("code") == "too_many_linked"
+    expect refusal.json_at("contracts") == named(ten.map(id => (id, "Linked")) + [(lease, "Lease")])
+
+    kept = ann.plan("keep={lease}")
+    expect kept.int_at("saving_cents") == 120_000
+    expect notices_in(kept).map(notice => notice.id) == ten
   })
 }
 

@@ -73,6 +73,29 @@ test "removing a parent stops every token but the sender's, and keeps the member
   })
 }
 
+test "it does that even if the removed parent's own token was already stopped" {
+  with_server(() => {
+    ann = sign_up("ann")
+    (bob, cy) = (ann.add_member("bob", "parent"), ann.add_member("cy", "parent"))
+    kid = ann.add_member("kid")
+    expect ann.remove(bob).status() == 204
+    renewed = ann.renew(kid)
+    expect access_of([cy, renewed]) == [401, 200]
+
+    expect ann.remove(cy).status() == 204
+    expect access_of([renewed, ann]) == [401, 200]
+  })
+}
+
+test "a parent who removes themself stops no other token" {
+  with_server(() => {
+    ann = sign_up("ann")
+    (bob, kid) = (ann.add_member("bob", "parent"), ann.add_member("kid"))
+    expect bob.remove(bob).status() == 204
+    expect access_of([bob, ann, kid]) == [401, 200, 200]
+  })
+}
+
 test "a parent is only removed with a token that nobody else was shown" {
   with_server(() => {
     bob = sign_up("bob")
