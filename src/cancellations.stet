@@ -6,7 +6,7 @@ import server/http
 import server/verbs { Verbs }
 import ./access { Bearer, Parent }
 import ./clearing { Clearing, clearing_of, unpriced_losses }
-import ./comparison { Named }
+import ./household { Named }
 import ./inputs { NoBody, NoOptions }
 import ./savings
 

@@ -2,8 +2,7 @@
 
 import time { YearMonth }
 import ./chains { Chains, is_perk_of }
-import ./comparison { Named }
-import ./household { Household, Item }
+import ./household { Household, Item, Named }
 import ./lifetimes { Outlook, essentials_lost, is_all_unpriced }
 
 // `items` has the ids of the contract and of `perks`. Both lists have the oldest first.

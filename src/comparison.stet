@@ -3,14 +3,10 @@
 import json { Json }
 import time { YearMonth }
 import ./bills { Bill, is_earned }
+import ./calendar { Elapsed, months_in_year }
 import ./holdings { Holdings, Offers }
-import ./household { Household, Item, Need }
+import ./household { Household, Item, Named, Need }
 import ./lifetimes { Endings, Lifetimes, Outlook, essentials_lost, holdings_agree, is_all_unpriced }
-
-pub data Named is Json { id: Int, name: Text }
-
-// One of the year's months, as the number of months before it.
-pub type Elapsed = Int where 0 <= it < 12
 
 // An item that the family has in this month if it cancels nothing, and otherwise doesn't.
 pub data Loss is Json { id: Int, name: Text, need: Need, is_replaced: Bool }
@@ -39,7 +35,7 @@ pub type Comparison {
   pub readonly running_out: List<RunningOut>,
   pub readonly months: List<ComparedMonth>,
 }
-  claim @months.size == 12
+  claim @months.size == 12  // This is spelled out, so that a slip in the constant isn't proved.
   claim @if_kept_cents == @months.sum(month => month.if_kept.total_cents)
   claim @if_canceled_cents == @months.sum(month => month.if_canceled.total_cents)
   claim @saving_cents == @if_kept_cents - @if_canceled_cents
@@ -58,7 +54,7 @@ pub type Year {
   outlook: Outlook,
   lifetimes: Lifetimes,  // How long it has each item if it cancels nothing.
 }
-  claim @months.size == 12 and @kept.size == 12
+  claim @months.size == months_in_year and @kept.size == months_in_year
   claim every offers in @months { identical(offers.home, @home) }
   claim every elapsed, offers in @months { identical(@kept[elapsed], offers.holdings(Set())) }
   claim is_all_running_out(@running_out, @home.items, @kept)
@@ -79,7 +75,7 @@ pub fn Year.new(home: Household, start: YearMonth) -> Year? {
   }
 
   var months = List<Offers>()
-  for elapsed in 0..12 { months.push(Offers(home, try start.plus_months(elapsed))) }
+  for elapsed in 0..months_in_year { months.push(Offers(home, try start.plus_months(elapsed))) }
   kept = months.map(offers => offers.holdings(Set()))
   running_out = running_out_in(home.items, kept)
   outlook = Outlook(home.items, start)
@@ -312,7 +308,7 @@ fn Comparison.new(
   take months: List<ComparedMonth>,
   take running_out: List<RunningOut>,
 ) -> Comparison {
-  require months.size == 12
+  require months.size == months_in_year
 
   if_kept_cents = months.sum(month => month.if_kept.total_cents)
   if_canceled_cents = months.sum(month => month.if_canceled.total_cents)

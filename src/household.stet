@@ -7,6 +7,9 @@ import time { YearMonth }
 // Up to a million dollars.
 pub type Cents = Int where 0 <= it <= 100_000_000
 
+// An item or a discount, as a reply names it.
+pub data Named is Json { id: Int, name: Text }
+
 // How much an item matters to the member who cares most about it.
 pub type Need = unused | used | essential
 pub Need is Json

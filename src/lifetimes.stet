@@ -6,9 +6,8 @@ part proofs/lifetimes
 
 import time { YearMonth }
 import ./chains { comes_with }
-import ./comparison { Named }
 import ./holdings { Holdings, can_be_rebought, is_enough }
-import ./household { Condition, Item }
+import ./household { Condition, Item, Named }
 
 // Months are counted from a start, and not named, since a loss can come after the calendar's end.
 pub const for_good = Int.max_value()

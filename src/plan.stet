@@ -5,10 +5,11 @@ import format { Flat }
 import json { Json }
 import time { YearMonth }
 import ./bills { Bill, exit_fee, owed_for }
-import ./comparison { Comparison, Elapsed, Named, Year }
+import ./calendar { Elapsed, months_in_year }
+import ./comparison { Comparison, Year }
 import ./groups { groups_of }
 import ./holdings { Holdings, Offers }
-import ./household { Cents, Contract, Household, Item, Need }
+import ./household { Cents, Contract, Household, Item, Named, Need }
 import ./lifetimes { Endings, Outlook }
 import ./schedule { Ended, Prices, every_ended, no_end }
 
@@ -102,16 +103,9 @@ fn add_cancellations(
   claim every id in wishes.keep { canceled.has(id) == (old canceled).has(id) }
 
   choices = choices_in(group, wishes)
-  var prices = List.filled_by(months.size, elapsed => Prices {
-    fees: choices.map(choice => {
-      if elapsed < choice.contract.notice_months { return none }
-      exit_fee(choice.contract, months[elapsed])
-    }),
-    bills: allowed_bills(Offers(group, months[elapsed]), choices, wishes),
+  prices = List.filled_by(months.size, elapsed => {
+    prices_in(group, months[elapsed], Elapsed(elapsed), choices, wishes)
   })
-
-  // Whatever is canceled has ended by the last month, so that month decides what's lost later.
-  drop_later_losses(edit prices[11].bills, Outlook(group.items, months[11]), choices)
 
   best = schedule.cheapest(choices.size, prices) else panic("canceling nothing is always allowed")
   for at, end in best.ends {
@@ -119,6 +113,29 @@ fn add_cancellations(
       canceled[choices[at].id] = end - choices[at].contract.notice_months
     }
   }
+}
+
+// What the search may choose from in one of the year's months.
+fn prices_in(
+  group: Household,
+  month: YearMonth,
+  elapsed: Elapsed,
+  choices: [Choice],
+  wishes: Wishes,
+) -> Prices {
+  fees = choices.map(choice => {
+    if elapsed < choice.contract.notice_months { return none }
+    exit_fee(choice.contract, month)
+  })
+
+  var bills = allowed_bills(Offers(group, month), choices, wishes)
+
+  // Whatever is canceled has ended by the last month, so that month decides what's lost later.
+  if elapsed == months_in_year - 1 {
+    drop_later_losses(edit bills, Outlook(group.items, month), choices)
+  }
+
+  Prices { fees, bills }
 }
 
 // The group's bill in one month, for each set of choices that it can do without.
@@ -252,7 +269,7 @@ spec fn Notice.describes(self, item: Item, canceled: Map<Int, Elapsed>, year: Ye
     and @name == item.name
     and item.terms is :contract(contract)
     and canceled.get(item.id) is some(given)
-    and given + contract.notice_months < 12
+    and given + contract.notice_months < months_in_year
     and @month == year.months[given].month
     and @ends == year.months[given + contract.notice_months].month
     and @exit_fee_cents

@@ -1,8 +1,9 @@
 // Ranks the contracts by what canceling each one, by itself, would save in the coming year.
 
 import json { Json }
-import ./comparison { Elapsed, Named, Outcome, RunningOut, Year }
-import ./household { Item }
+import ./calendar { Elapsed }
+import ./comparison { Outcome, RunningOut, Year }
+import ./household { Item, Named }
 
 pub data Worthwhile is Json { id: Int, name: Text, saving_cents: Int, given_up: List<Named> }
 

@@ -7,10 +7,11 @@ import server/db { Tx }
 import server/http { Request }
 import server/verbs { Verbs }
 import ./access { Bearer, Relative }
-import ./comparison { Elapsed, Named, Outcome, Year }
+import ./calendar { Elapsed, months_in_year }
+import ./comparison { Outcome, Year }
 import ./contracts
 import ./discounts
-import ./household { Condition, Contract, Discount, Household, Item, Need, Terms }
+import ./household { Condition, Contract, Discount, Household, Item, Named, Need, Terms }
 import ./inputs { Only }
 import ./items { ItemRow }
 import ./marks
@@ -88,13 +89,13 @@ fn months_of_notice(cancels: [Cancel], home: Household, start: YearMonth) -> Map
 
 // The contract has to end within the year, so that waiting can't hide a fee or a lost essential.
 fn month_of_notice(contract: Contract, month: YearMonth, start: YearMonth) -> Elapsed {
-  claim succeeds == (0 <= start.months_until(month) < 12 - contract.notice_months)
+  claim succeeds == (0 <= start.months_until(month) < months_in_year - contract.notice_months)
   claim if succeeds { result == start.months_until(month) }
 
   given = start.months_until(month)
   error.check(given >= 0, "Notice can't be given before the year starts.", code: "month_too_early")
   error.check(
-    given + contract.notice_months < 12,
+    given + contract.notice_months < months_in_year,
     "With notice in that month, the contract wouldn't end within the year.",
     code: "month_too_late",
   )

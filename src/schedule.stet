@@ -6,12 +6,12 @@
 
 part proofs/schedule
 
-import ./comparison { Elapsed }
+import ./calendar { Elapsed, months_in_year }
 import ./household { Cents }
 
 // A contract's first unbilled month. One that isn't canceled has `no_end`, which is latest of all.
 pub type End = Int where 0 <= it <= no_end
-pub const no_end = 12
+pub const no_end = months_in_year
 
 // For each contract, whether it has ended.
 pub type Ended = List<Bool>
@@ -32,7 +32,7 @@ fn Schedule.beats(self, other: Schedule) -> Bool {
 
 // Returns none if no schedule is allowed.
 pub fn cheapest(count: Size, year: [Prices]) -> Schedule? {
-  require year.size == 12, every prices in year { prices.fees.size == count }
+  require year.size == months_in_year, every prices in year { prices.fees.size == count }
   claim if result is some(chosen) {
     chosen.ends.size == count and cost(chosen.ends, year) == chosen.cents
   }

@@ -2,7 +2,7 @@
 part of schedule
 
 // The year's bills and fees, or none if one of them isn't allowed.
-spec fn cost(ends: [End], year: [Prices]) -> Int? { spent(ends, year, 12, 0) }
+spec fn cost(ends: [End], year: [Prices]) -> Int? { spent(ends, year, months_in_year, 0) }
 
 // What the months before `month` cost, plus that month's fees for the first `at` contracts.
 spec fn spent(ends: [End], year: [Prices], month: Int, at: Int) -> Int? {
@@ -146,7 +146,7 @@ proof fn after_endings(
   month: Elapsed,
   at: Int,
 ) {
-  require year.size == 12, year[month].fees.size == count, 0 <= at < count
+  require year.size == months_in_year, year[month].fees.size == count, 0 <= at < count
   require are_best(before, count, year, month, at)
   require if year[month].fees[at] is some(fee) {
     has_endings(after, before, at, month, fee)
@@ -180,7 +180,7 @@ proof fn after_bill(
   year: [Prices],
   month: Elapsed,
 ) {
-  require year.size == 12, count >= 0
+  require year.size == months_in_year, count >= 0
   require are_best(before, count, year, month, count), is_billed(after, before, year[month].bills)
   claim are_best(after, count, year, month + 1, 0)
 }
