@@ -8,7 +8,7 @@ import server/config
 import server/db { Db }
 import server/http
 import ./access { Bearer }
-import ./cancellations
+import ./clearing_route
 import ./contracts
 import ./database
 import ./discounts
@@ -22,7 +22,7 @@ fn add_routes(edit router: http.Router<Bearer>, opened: db.Database) {
 
   families.add_routes(edit router)
   contracts.add_routes(edit router)
-  cancellations.add_routes(edit router)
+  clearing_route.add_routes(edit router)
   perks.add_routes(edit router)
   discounts.add_routes(edit router)
   marks.add_routes(edit router)

@@ -1,23 +1,20 @@
 // The routes that say what canceling would save. They read the family's records as they were at one
 // moment, and give the database's connection back before they work out the answer.
 import error
-import json { Json }
+import json
 import time { YearMonth }
-import server/db { Tx }
+import server/db
 import server/http { Request }
 import server/verbs { Verbs }
 import ./access { Bearer, Relative }
-import ./calendar { Elapsed, months_in_year }
+import ./calendar { Elapsed, months_in_year, next_month }
 import ./comparison { Outcome, Year }
-import ./contracts
-import ./discounts
-import ./household { Condition, Contract, Discount, Household, Item, Named, Need, Terms }
+import ./household { Contract, Household }
 import ./inputs { Only }
-import ./items { ItemRow }
-import ./marks
-import ./perks
+import ./loading { load_household }
 import ./plan { Advice, Wishes }
 import ./ranking
+import ./refusals
 
 pub fn add_routes(edit router: http.Router<Bearer>) {
   // The slowest family's plan takes about 4 s. Nearly all of that is in `compute`, so other
@@ -53,7 +50,6 @@ Cancel is FromText {
 type Canceled = List<Cancel> where not it.is_empty(), "has to name a contract, as in ?cancel=1"
 
 data Proposal is http.Query { cancel: Canceled, start: YearMonth? = none }
-data Refusal is Json { error: Text, code: Text, unpriced: List<Named> }
 
 fn compare(
   caller: Relative,
@@ -61,7 +57,7 @@ fn compare(
   _: Only<Proposal>,
   proposal: Proposal,
 ) -> http.Response {
-  home = db.snapshot(tx => load(edit tx, caller))
+  home = db.snapshot(tx => load_household(edit tx, caller))
   start = proposal.start else next_month()
   canceled = months_of_notice(proposal.cancel, home, start)
   (status, body) = request.compute(() => encode_outcome(year_from(start, home).compare(canceled)))
@@ -106,19 +102,14 @@ fn month_of_notice(contract: Contract, month: YearMonth, start: YearMonth) -> El
 fn encode_outcome(outcome: Outcome) -> (u16, Text) {
   match outcome {
     :compared(compared) => (200, json.encode(compared))
-    :unpriced(unpriced) => (409, encode_refusal(unpriced))
+    :unpriced(unpriced) => (409, refusals.essential_unpriced(unpriced))
   }
-}
-
-pub fn encode_refusal(unpriced: List<Named>) -> Text {
-  why = "Something essential would be lost, and it has no priced replacement."
-  json.encode(Refusal { error: why, code: "essential_unpriced", unpriced })
 }
 
 data Period is http.Query { start: YearMonth? = none }
 
 fn rank(caller: Relative, request: Request, _: Only<Period>, period: Period) -> http.Response {
-  home = db.snapshot(tx => load(edit tx, caller))
+  home = db.snapshot(tx => load_household(edit tx, caller))
   start = period.start else next_month()
   body = request.compute(() => json.encode(ranking.rank(year_from(start, home))))
   http.json(200, body)
@@ -130,15 +121,13 @@ data PlanQuery is http.Query {
   start: YearMonth? = none,
 }
 
-data TooManyLinked is Json { error: Text, code: Text, contracts: List<Named> }
-
 fn advise(
   caller: Relative,
   request: Request,
   _: Only<PlanQuery>,
   query: PlanQuery,
 ) -> http.Response {
-  home = db.snapshot(tx => load(edit tx, caller))
+  home = db.snapshot(tx => load_household(edit tx, caller))
   wishes = checked_wishes(query, home)
   start = query.start else next_month()
   (status, body) = request.compute(() => encode_advice(plan.advise(year_from(start, home), wishes)))
@@ -171,70 +160,10 @@ fn checked_wishes(query: PlanQuery, home: Household) -> Wishes {
 fn encode_advice(advice: Advice) -> (u16, Text) {
   match advice {
     :planned(planned) => (200, json.encode(planned))
-    :too_many_linked(linked) => {
-      why = "More than {plan.max_linked} contracts are linked. Keep some of them, and ask again."
-      (409, json.encode(TooManyLinked { error: why, code: "too_many_linked", contracts: linked }))
-    }
+    :too_many_linked(linked) => (409, refusals.too_many_linked(linked))
   }
-}
-
-pub fn this_month() -> YearMonth {
-  today = time.date(Clock.now())
-  YearMonth { year: today.year, month: today.month }
-}
-
-// This month's bills are taken to be due already.
-fn next_month() -> YearMonth {
-  this_month().plus_months(1) else panic("the calendar has ended")
 }
 
 fn year_from(start: YearMonth, home: Household) -> Year {
   error.check_field("start", Year(home, start), "leaves less than a year of the calendar")
-}
-
-// ## From rows to a household
-
-pub fn load(edit tx: Tx, caller: Relative) -> Household {
-  needs = marks.load_needs(edit tx, caller)
-  all_discounts = discounts.load(edit tx, caller)
-  paid = contracts.load(edit tx, caller).map(stored => {
-    item_from(stored.item, needs, :contract(contract_from(stored, all_discounts)))
-  })
-
-  free = perks.load(edit tx, caller).map(stored => {
-    condition = Condition { sources: stored.sources, last_month: stored.last_month }
-    item_from(stored.item, needs, :perk(condition))
-  })
-
-  // allow(slow-guard): the quotas keep this test of the ids to a fraction of a millisecond.
-  Household { items: paid + free }
-}
-
-fn item_from(row: ItemRow, needs: Map<Int, Need>, take terms: Terms) -> Item {
-  need = needs.get(row.id) else :unused
-  Item { id: row.id, name: row.name, terms, need, replacement: row.replacement() }
-}
-
-fn contract_from(stored: contracts.Stored, all_discounts: [discounts.Stored]) -> Contract {
-  prices = stored.prices
-  Contract {
-    monthly_cents: prices.monthly_cents,
-    notice_months: prices.notice_months,
-    exit_fee_cents: prices.exit_fee_cents,
-    exit_fee_last_month: prices.exit_fee_last_month,
-    discounts: all_discounts.filter(each => each.contract_id == stored.item.id).map(discount_from),
-  }
-}
-
-fn discount_from(stored: discounts.Stored) -> Discount {
-  Discount {
-    id: stored.id,
-    name: stored.name,
-    reduction: if stored.cents_off is some(cents) {
-      :cents(cents)
-    } else {
-      :percent(stored.percent_off else panic("the table has one amount for each discount"))
-    },
-    condition: Condition { sources: stored.sources, last_month: stored.last_month },
-  }
 }

@@ -5,23 +5,25 @@ import server/db { Tx }
 import server/http
 import server/verbs { Verbs }
 import ./access { Bearer, Parent }
+import ./calendar { this_month }
 import ./clearing { Clearing, clearing_of, unpriced_losses }
 import ./household { Named }
 import ./inputs { NoBody, NoOptions }
-import ./savings
+import ./loading { load_household }
+import ./refusals
 
 pub fn add_routes(edit router: http.Router<Bearer>) {
-  router.change("POST /families/:family/contracts/:id/cancel", cancel)
+  router.change("POST /families/:family/contracts/:id/cancel", clear_away)
 }
 
 data Cleared is Json { perks: List<Named>, discounts: List<Named> }
 
-fn cancel(parent: Parent, edit tx: Tx, id: Int, _: NoOptions, _: NoBody) -> http.Response {
-  home = savings.load(edit tx, parent.relative)
+fn clear_away(parent: Parent, edit tx: Tx, id: Int, _: NoOptions, _: NoBody) -> http.Response {
+  home = load_household(edit tx, parent.relative)
   _ = error.found(home.contract(id))
   going = clearing_of(home, id)
-  unpriced = unpriced_losses(home, going.items, savings.this_month())
-  if not unpriced.is_empty() { return http.json(409, savings.encode_refusal(unpriced)) }
+  unpriced = unpriced_losses(home, going.items, this_month())
+  if not unpriced.is_empty() { return http.json(409, refusals.essential_unpriced(unpriced)) }
 
   delete(edit tx, parent, going)
 
