@@ -220,7 +220,7 @@ all. The numbers are those of the rules in NOTES.md.
   listed twice. (src/ranking.stet)
 - A canceled contract is billed until its notice months have passed, counting from the month of its
   notice, and its fee falls in the next. A month of notice is accepted if, and only if, it isn't before
-  the year and the contract then ends within it. (src/savings.stet)
+  the year and the contract then ends within it. (src/proposals.stet)
 - A plan's reply is the comparison of its own notices (11). Each notice has the right end and fee, and
   none is for a contract in `keep`. (src/plan.stet)
 - That the plan saves the most (10) is only tested, but two steps of it are proved. Within a group, each

@@ -7,12 +7,13 @@ import server/db
 import server/http { Request }
 import server/verbs { Verbs }
 import ./access { Bearer, Relative }
-import ./calendar { Elapsed, months_in_year, next_month }
+import ./calendar { next_month }
 import ./comparison { Outcome, Year }
-import ./household { Contract, Household }
+import ./household { Household }
 import ./inputs { Only }
 import ./loading { load_household }
-import ./plan { Advice, Wishes }
+import ./plan { Advice }
+import ./proposals { Cancel, checked_wishes, months_of_notice }
 import ./ranking
 import ./refusals
 
@@ -24,26 +25,6 @@ pub fn add_routes(edit router: http.Router<Bearer>) {
     group.read("GET /families/:family/ranking", rank)
     group.read("GET /families/:family/plan", advise)
   })
-}
-
-// A contract to give notice on, written as `12` or `12@2027-05`.
-data Cancel { id: Int, month: YearMonth? }
-
-Cancel is Shown {
-  fn text(self) -> Text {
-    if @month is some(month) { "{@id}@{month}" } else { "{@id}" }
-  }
-}
-
-Cancel is FromText {
-  misfit = "must be an id, or an id and a month, as in 12@2027-05"
-
-  fn read(text: Str) -> Cancel? {
-    (before, after) = text.cut('@')
-    id = try before.to_int()
-    month = after else return Cancel { id, month: none }
-    Cancel { id, month: try YearMonth.parse(month) }
-  }
 }
 
 // The access test goes by this type. If `cancel` looked optional, it would try `start` without it.
@@ -62,41 +43,6 @@ fn compare(
   canceled = months_of_notice(proposal.cancel, home, start)
   (status, body) = request.compute(() => encode_outcome(year_from(start, home).compare(canceled)))
   http.json(status, body)
-}
-
-fn months_of_notice(cancels: [Cancel], home: Household, start: YearMonth) -> Map<Int, Elapsed> {
-  var canceled = Map<Int, Elapsed>()
-  for cancel in cancels {
-    contract = home.contract(cancel.id) else fail error.bad_request(
-      "Only this family's contracts can be canceled.",
-      code: "unknown_contract",
-    )
-
-    given = if cancel.month is some(month) { month_of_notice(contract, month, start) } else { 0 }
-    error.check(
-      canceled.get_or_insert(cancel.id, given) == given,
-      "A contract can only be given notice in one month.",
-      code: "two_months",
-    )
-  }
-
-  canceled
-}
-
-// The contract has to end within the year, so that waiting can't hide a fee or a lost essential.
-fn month_of_notice(contract: Contract, month: YearMonth, start: YearMonth) -> Elapsed {
-  claim succeeds == (0 <= start.months_until(month) < months_in_year - contract.notice_months)
-  claim if succeeds { result == start.months_until(month) }
-
-  given = start.months_until(month)
-  error.check(given >= 0, "Notice can't be given before the year starts.", code: "month_too_early")
-  error.check(
-    given + contract.notice_months < months_in_year,
-    "With notice in that month, the contract wouldn't end within the year.",
-    code: "month_too_late",
-  )
-
-  given
 }
 
 fn encode_outcome(outcome: Outcome) -> (u16, Text) {
@@ -128,33 +74,10 @@ fn advise(
   query: PlanQuery,
 ) -> http.Response {
   home = db.snapshot(tx => load_household(edit tx, caller))
-  wishes = checked_wishes(query, home)
+  wishes = checked_wishes(query.keep, query.may_lose, home)
   start = query.start else next_month()
   (status, body) = request.compute(() => encode_advice(plan.advise(year_from(start, home), wishes)))
   http.json(status, body)
-}
-
-fn checked_wishes(query: PlanQuery, home: Household) -> Wishes {
-  error.check(
-    query.keep.all(id => home.contract(id) is not none),
-    "Only this family's contracts can be kept.",
-    code: "unknown_contract",
-  )
-
-  for id in query.may_lose {
-    item = home.item(id) else fail error.bad_request(
-      "Only this family's contracts and perks can be given up.",
-      code: "unknown_item",
-    )
-
-    error.check(
-      item.need is not :essential,
-      "What's marked essential can't be given up.",
-      code: "marked_essential",
-    )
-  }
-
-  Wishes { keep: Set.of(query.keep), may_lose: Set.of(query.may_lose) }
 }
 
 fn encode_advice(advice: Advice) -> (u16, Text) {
