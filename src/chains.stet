@@ -81,14 +81,14 @@ pub spec fn Chains.is_complete(self, held: Set<Int>) -> Bool {
 }
 
 // The same, of a list, which unlike a Set is something that a proof can build.
-pub spec fn Chains.is_closed(self, ids: [Int]) -> Bool {
+pub spec fn Chains.is_complete_list(self, ids: [Int]) -> Bool {
   every source: Int, perk: Int {
     if ids.has(source) and @links(source, perk) { ids.has(perk) }
   }
 }
 
 // The items in `ring` have no sources but one another.
-pub spec fn Chains.is_ring(self, ring: Set<Int>) -> Bool {
+pub spec fn Chains.has_all_sources(self, ring: Set<Int>) -> Bool {
   every source: Int, perk: Int {
     if ring.has(perk) and @links(source, perk) { ring.has(source) }
   }
@@ -115,13 +115,13 @@ pub fn Chains.follow(self, start: Int, edit held: Set<Int>) {
   }
 
   claim every ids: List<Int> {
-    if @is_closed(ids) and ids.has(start) {
+    if @is_complete_list(ids) and ids.has(start) {
       every id in held { (old held).has(id) or ids.has(id) }
     }
   }
 
   claim every ring: Set<Int> {
-    if @is_ring(ring) and not ring.has(start) {
+    if @has_all_sources(ring) and not ring.has(start) {
       every id in ring { held.has(id) == (old held).has(id) }
     }
   }
@@ -144,14 +144,14 @@ pub fn Chains.follow(self, start: Int, edit held: Set<Int>) {
     }
 
     invariant every ids: List<Int> {
-      if @is_closed(ids) and ids.has(start) {
+      if @is_complete_list(ids) and ids.has(start) {
         (every next in waiting { ids.has(next) })
           and every found in held { (old held).has(found) or ids.has(found) }
       }
     }
 
     invariant every ring: Set<Int> {
-      if @is_ring(ring) and not ring.has(start) {
+      if @has_all_sources(ring) and not ring.has(start) {
         every member in ring {
           not waiting.has(member) and held.has(member) == (old held).has(member)
         }

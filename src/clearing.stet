@@ -23,7 +23,7 @@ pub fn clearing_of(home: Household, contract_id: Int) -> Clearing {
 
   claim every named: Named {
     result.discounts.has(named)
-      == any item in home.items { loses_discount(item, named, result.items) }
+      == any item in home.items { is_discount_going(item, named, result.items) }
   }
 
   // No other contract goes, and a perk that stays doesn't lose its last source.
@@ -135,7 +135,7 @@ fn items_going_with(home: Household, contract_id: Int) -> Set<Int> {
   going
 }
 
-spec fn loses_discount(item: Item, named: Named, going: Set<Int>) -> Bool {
+spec fn is_discount_going(item: Item, named: Named, going: Set<Int>) -> Bool {
   item.terms is :contract(contract) and any discount in contract.discounts {
     named == Named { id: discount.id, name: discount.name }
       and (going.has(item.id) or every source in discount.condition.sources { going.has(source) })
@@ -144,7 +144,7 @@ spec fn loses_discount(item: Item, named: Named, going: Set<Int>) -> Bool {
 
 // A discount goes with the contract that it's on, or with the last of its sources.
 fn discounts_going(item: Item, going: Set<Int>) -> List<Named> {
-  claim every named: Named { result.has(named) == loses_discount(item, named, going) }
+  claim every named: Named { result.has(named) == is_discount_going(item, named, going) }
 
   :contract(contract) = item.terms else return []
   contract.discounts

@@ -236,7 +236,7 @@ spec fn Offers.is_consistent(self, holdings: Holdings) -> Bool {
       if holdings.rebought.has(item.id) { can_be_rebought(item) and holdings.held.has(item.id) }
     }
     and every ring: Set<Int> {
-      if @chains.is_ring(ring) and holdings.pays_for_none(ring, @home.items) {
+      if @chains.has_all_sources(ring) and holdings.pays_for_none(ring, @home.items) {
         every id in ring { not holdings.held.has(id) }
       }
     }

@@ -33,7 +33,7 @@ pub type Outlook {
   pub readonly start: YearMonth,
   perks_of: Map<Int, List<Span>>,
 }
-  claim are_offers(@perks_of, @items, @start)
+  claim are_perks_of(@perks_of, @items, @start)
 
 pub fn Outlook.new(items: [Item], start: YearMonth) -> Outlook {
   claim identical(result.items, items) and result.start == start
@@ -41,26 +41,26 @@ pub fn Outlook.new(items: [Item], start: YearMonth) -> Outlook {
   var perks_of = Map<Int, List<Span>>()
   for item in items {
     :perk(condition) = item.terms else continue
-    offer = Span { id: item.id, months: months_on_offer(condition, start) }
-    add_offer(edit perks_of, offer, condition.sources)
+    span = Span { id: item.id, months: months_on_offer(condition, start) }
+    add_perk(edit perks_of, span, condition.sources)
   }
 
   Outlook { items, start, perks_of }
 }
 
-fn add_offer(edit perks_of: Map<Int, List<Span>>, offer: Span, sources: [Int]) {
+fn add_perk(edit perks_of: Map<Int, List<Span>>, span: Span, sources: [Int]) {
   claim every source: Int, perk: Span {
     links(perks_of, source, perk)
-      == (links(old perks_of, source, perk) or (perk == offer and sources.has(source)))
+      == (links(old perks_of, source, perk) or (perk == span and sources.has(source)))
   }
 
   for at, each in sources {
     invariant every source: Int, perk: Span {
       links(perks_of, source, perk)
-        == (links(old perks_of, source, perk) or (perk == offer and sources[..at].has(source)))
+        == (links(old perks_of, source, perk) or (perk == span and sources[..at].has(source)))
     }
 
-    perks_of.get_or_insert(each, []).push(offer)
+    perks_of.get_or_insert(each, []).push(span)
   }
 }
 

@@ -11,7 +11,7 @@ import ./groups { groups_of }
 import ./holdings { Holdings, Offers }
 import ./household { Cents, Contract, Household, Item, Named, Need }
 import ./lifetimes { Endings, Outlook }
-import ./schedule { Ended, Prices, every_ended, no_end }
+import ./schedule { Ended, MonthCosts, every_ended, no_end }
 
 // The most contracts that a group can leave to the plan. Each one more would double the work.
 pub const max_linked = 10
@@ -103,11 +103,11 @@ fn add_cancellations(
   claim every id in wishes.keep { canceled.has(id) == (old canceled).has(id) }
 
   choices = choices_in(group, wishes)
-  prices = List.filled_by(months.size, elapsed => {
-    prices_in(group, months[elapsed], Elapsed(elapsed), choices, wishes)
+  costs = List.filled_by(months.size, elapsed => {
+    costs_in(group, months[elapsed], Elapsed(elapsed), choices, wishes)
   })
 
-  best = schedule.cheapest(choices.size, prices) else panic("canceling nothing is always allowed")
+  best = schedule.cheapest(choices.size, costs) else panic("canceling nothing is always allowed")
   for at, end in best.ends {
     if end != no_end {
       canceled[choices[at].id] = end - choices[at].contract.notice_months
@@ -116,13 +116,13 @@ fn add_cancellations(
 }
 
 // What the search may choose from in one of the year's months.
-fn prices_in(
+fn costs_in(
   group: Household,
   month: YearMonth,
   elapsed: Elapsed,
   choices: [Choice],
   wishes: Wishes,
-) -> Prices {
+) -> MonthCosts {
   fees = choices.map(choice => {
     if elapsed < choice.contract.notice_months { return none }
     exit_fee(choice.contract, month)
@@ -135,7 +135,7 @@ fn prices_in(
     drop_later_losses(edit bills, Outlook(group.items, month), choices)
   }
 
-  Prices { fees, bills }
+  MonthCosts { fees, bills }
 }
 
 // The group's bill in one month, for each set of choices that it can do without.

@@ -116,7 +116,7 @@ fn bringers_of(items: [Item], month: YearMonth, chains: Chains) -> Map<Int, BitS
     var brought = Set<Int>()
     chains.follow(item.id, edit brought)
     prove every ring: Set<Int> {
-      if is_closed(ring, items, month) { chains.is_ring(ring) }
+      if has_all_sources(ring, items, month) { chains.has_all_sources(ring) }
     }
 
     prove every id in brought { is_in_every_ring_of(item.id, id, items, month) }

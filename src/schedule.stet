@@ -17,7 +17,7 @@ pub const no_end = months_in_year
 pub type Ended = List<Bool>
 
 // What one month can cost. Anything that has no price here isn't allowed.
-pub data Prices {
+pub data MonthCosts {
   fees: List<Cents?>,      // For each contract, what's due if this is its first unbilled month.
   bills: Map<Ended, Int>,  // These leave out the fees.
 }
@@ -31,8 +31,8 @@ fn Schedule.beats(self, other: Schedule) -> Bool {
 }
 
 // Returns none if no schedule is allowed.
-pub fn cheapest(count: Size, year: [Prices]) -> Schedule? {
-  require year.size == months_in_year, every prices in year { prices.fees.size == count }
+pub fn cheapest(count: Size, year: [MonthCosts]) -> Schedule? {
+  require year.size == months_in_year, every costs in year { costs.fees.size == count }
   claim if result is some(chosen) {
     chosen.ends.size == count and cost(chosen.ends, year) == chosen.cents
   }
@@ -45,21 +45,21 @@ pub fn cheapest(count: Size, year: [Prices]) -> Schedule? {
   }
 
   var best = Map<Ended, Schedule>()
-  offer(edit best, Schedule { ends: List.filled(count, End(no_end)), cents: 0 })
-  for month, prices in year {
+  keep_if_best(edit best, Schedule { ends: List.filled(count, End(no_end)), cents: 0 })
+  for month, costs in year {
     invariant are_best(best, count, year, month, 0)
 
-    for at, fee in prices.fees {
+    for at, fee in costs.fees {
       // Contracts get their turns one at a time, which still lets any set of them end together.
       invariant are_best(best, count, year, month, at)
 
       spec before = best
-      if fee is some(cents) { offer_endings(edit best, at, month, cents) }
+      if fee is some(cents) { try_ending(edit best, at, month, cents) }
       proof after_endings(before, best, count, year, month, at)
     }
 
     spec unbilled = best
-    best = billed(best, prices.bills)
+    best = billed(best, costs.bills)
     proof after_bill(unbilled, best, count, year, month)
   }
 
@@ -80,7 +80,8 @@ pub fn cheapest(count: Size, year: [Prices]) -> Schedule? {
   winner
 }
 
-fn offer(edit best: Map<Ended, Schedule>, take schedule: Schedule) {
+// Keeps the schedule if it beats the best so far that has ended the same contracts.
+fn keep_if_best(edit best: Map<Ended, Schedule>, take schedule: Schedule) {
   claim has_as_cheap(best, ended_in(schedule.ends), schedule.cents)
   claim every ended, each in old best { has_as_cheap(best, ended, each.cents) }
   claim every ended, each in best {
@@ -92,8 +93,8 @@ fn offer(edit best: Map<Ended, Schedule>, take schedule: Schedule) {
   best[ended] = schedule
 }
 
-// Offers each schedule in which this contract is still running again, with it ended in this month.
-fn offer_endings(edit best: Map<Ended, Schedule>, at: Size, month: Elapsed, fee: Cents) {
+// Tries each schedule in which this contract is still running again, with it ended in this month.
+fn try_ending(edit best: Map<Ended, Schedule>, at: Size, month: Elapsed, fee: Cents) {
   claim has_endings(best, old best, at, month, fee)
 
   schedules = best.values()
@@ -103,7 +104,7 @@ fn offer_endings(edit best: Map<Ended, Schedule>, at: Size, month: Elapsed, fee:
     if schedule.ends[at] == no_end {
       var ends = copy schedule.ends
       ends[at] = month
-      offer(edit best, Schedule { ends, cents: schedule.cents + fee })
+      keep_if_best(edit best, Schedule { ends, cents: schedule.cents + fee })
     }
   }
 }

@@ -2,9 +2,9 @@ import random
 import sim
 
 // Each month has the same bills, and nothing has a fee.
-fn steady(count: Size, bill: fn(Ended) -> Int) -> List<Prices> {
+fn steady(count: Size, bill: fn(Ended) -> Int) -> List<MonthCosts> {
   bills = Map.of(every_ended(count), ended => (ended, bill(ended)))
-  List.filled(12, Prices { fees: List.filled(count, some(Cents(0))), bills })
+  List.filled(12, MonthCosts { fees: List.filled(count, some(Cents(0))), bills })
 }
 
 expect every_ended(0).size == 1 and Set.of(every_ended(10)).size == 1024
@@ -15,7 +15,7 @@ test "nothing ends for no gain" {
 
 test "two can end together, though neither may alone" {
   var year = steady(2, ended => if ended[0] { 0 } else { 5 })
-  for edit prices in year { prices.bills.retain((ended, _) => ended[0] == ended[1]) }
+  for edit costs in year { costs.bills.retain((ended, _) => ended[0] == ended[1]) }
   expect cheapest(2, year) == Schedule { ends: [0, 0], cents: 0 }
 }
 
@@ -24,12 +24,12 @@ test "in a tie, the oldest contract lasts longest" {
   expect cheapest(2, year) == Schedule { ends: [no_end, 0], cents: 48 }
 }
 
-fn cost_of(ends: [End], year: [Prices]) -> Int? {
+fn cost_of(ends: [End], year: [MonthCosts]) -> Int? {
   var cents = 0
-  for month, prices in year {
-    cents += try prices.bills.get(ends.map(end => end <= month))
+  for month, costs in year {
+    cents += try costs.bills.get(ends.map(end => end <= month))
     for at, end in ends {
-      if end == month { cents += try prices.fees[at] }
+      if end == month { cents += try costs.fees[at] }
     }
   }
 
@@ -40,7 +40,7 @@ fn cost_of(ends: [End], year: [Prices]) -> Int? {
 test "it's the best of all schedules, for any prices" (seed: sim.Seed) {
   var rng = random.new(seed)
   count = Size(rng.between(0, 3))
-  year = List.filled_by(12, _ => Prices {
+  year = List.filled_by(12, _ => MonthCosts {
     fees: List.filled_by(count, _ => if rng.chance(0.2) { none } else { Cents(rng.below(3)) }),
     bills: Map.of(every_ended(count).filter(_ => rng.chance(0.85)), ended => (ended, rng.below(3))),
   })

@@ -5,7 +5,7 @@ spec fn links(perks_of: Map<Int, List<Span>>, source: Int, perk: Span) -> Bool {
   perks_of.get(source) is some(perks) and perks.has(perk)
 }
 
-spec fn are_offers(perks_of: Map<Int, List<Span>>, items: [Item], start: YearMonth) -> Bool {
+spec fn are_perks_of(perks_of: Map<Int, List<Span>>, items: [Item], start: YearMonth) -> Bool {
   every source: Int, perk: Span {
     links(perks_of, source, perk) == any item in items {
       item.id == perk.id
@@ -60,8 +60,8 @@ proof fn none_lasts_longer(outlook: Outlook, found: Lifetimes, endings: Endings,
     }
   } by {
     if item.terms is :perk(condition) and condition.sources.has(source) {
-      spec offer = Span { id: item.id, months: months_on_offer(condition, outlook.start) }
-      prove links(outlook.perks_of, source, offer)
+      spec span = Span { id: item.id, months: months_on_offer(condition, outlook.start) }
+      prove links(outlook.perks_of, source, span)
     }
   }
 

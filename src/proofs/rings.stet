@@ -1,8 +1,8 @@
 // The terms and lemmas for the proof that no ring is left.
 part of rings
 
-// The perks in `ring` have no sources outside it.
-spec fn is_closed(ring: Set<Int>, items: [Item], month: YearMonth) -> Bool {
+// The perks in `ring` have no sources outside it. This is `Chains.has_all_sources`, said of items.
+spec fn has_all_sources(ring: Set<Int>, items: [Item], month: YearMonth) -> Bool {
   every item in items {
     every source: Int {
       if ring.has(item.id) and comes_with(item, source, month) { ring.has(source) }
@@ -12,7 +12,7 @@ spec fn is_closed(ring: Set<Int>, items: [Item], month: YearMonth) -> Bool {
 
 spec fn is_in_every_ring_of(backer: Int, id: Int, items: [Item], month: YearMonth) -> Bool {
   every ring: Set<Int> {
-    if is_closed(ring, items, month) and ring.has(id) { ring.has(backer) }
+    if has_all_sources(ring, items, month) and ring.has(id) { ring.has(backer) }
   }
 }
 
@@ -57,7 +57,7 @@ spec fn Giveaway.relies_on(self, ring: Set<Int>, month: YearMonth) -> Bool {
 
 // Nothing in `ring` would be free without the rest of it.
 spec fn Rings.is_ring(self, ring: Set<Int>, free: [Frozen<Giveaway>]) -> Bool {
-  is_closed(ring, @home.items, @month) and every each in free {
+  has_all_sources(ring, @home.items, @month) and every each in free {
     if ring.has(each.id) { each.relies_on(ring, @month) }
   }
 }
@@ -77,7 +77,7 @@ spec fn Rings.needs_only(self, paid: BitSet, all: BitSet, free: [Frozen<Giveaway
 
 proof fn stays_outside(rings: Rings, giveaway: Giveaway, backed: BitSet, ring: Set<Int>) {
   require giveaway.describes(rings.home.items, rings.month), giveaway.leads_back(backed)
-  require is_closed(ring, rings.home.items, rings.month), rings.is_outside(backed, ring)
+  require has_all_sources(ring, rings.home.items, rings.month), rings.is_outside(backed, ring)
   claim not giveaway.relies_on(ring, rings.month)
 
   sum_le(

@@ -2,10 +2,10 @@
 part of schedule
 
 // The year's bills and fees, or none if one of them isn't allowed.
-spec fn cost(ends: [End], year: [Prices]) -> Int? { spent(ends, year, months_in_year, 0) }
+spec fn cost(ends: [End], year: [MonthCosts]) -> Int? { spent(ends, year, months_in_year, 0) }
 
 // What the months before `month` cost, plus that month's fees for the first `at` contracts.
-spec fn spent(ends: [End], year: [Prices], month: Int, at: Int) -> Int? {
+spec fn spent(ends: [End], year: [MonthCosts], month: Int, at: Int) -> Int? {
   decreases (max(month, 0), max(at, 0))
 
   if at > 0 {
@@ -40,7 +40,7 @@ spec fn Schedule.is_right(
   self,
   ended: [Bool],
   count: Int,
-  year: [Prices],
+  year: [MonthCosts],
   month: Int,
   at: Int,
 ) -> Bool {
@@ -54,7 +54,7 @@ spec fn Schedule.is_right(
 spec fn are_best(
   best: Map<Ended, Schedule>,
   count: Int,
-  year: [Prices],
+  year: [MonthCosts],
   month: Int,
   at: Int,
 ) -> Bool {
@@ -121,7 +121,7 @@ spec fn is_billed(
 }
 
 // What's been spent doesn't depend on the ends that are still to come.
-proof fn same_so_far(first: [End], second: [End], year: [Prices], month: Int, at: Int) {
+proof fn same_so_far(first: [End], second: [End], year: [MonthCosts], month: Int, at: Int) {
   require first.size == second.size, 0 <= month, 0 <= at <= first.size
   require every i in 0..first.size {
     first[i] == second[i]
@@ -142,7 +142,7 @@ proof fn after_endings(
   before: Map<Ended, Schedule>,
   after: Map<Ended, Schedule>,
   count: Int,
-  year: [Prices],
+  year: [MonthCosts],
   month: Elapsed,
   at: Int,
 ) {
@@ -177,7 +177,7 @@ proof fn after_bill(
   before: Map<Ended, Schedule>,
   after: Map<Ended, Schedule>,
   count: Int,
-  year: [Prices],
+  year: [MonthCosts],
   month: Elapsed,
 ) {
   require year.size == months_in_year, count >= 0
