@@ -6,7 +6,9 @@ import ./bills { Bill, is_earned }
 import ./calendar { Elapsed, months_in_year }
 import ./holdings { Holdings, Offers }
 import ./household { Household, Item, Named, Need }
-import ./lifetimes { Endings, Lifetimes, Outlook, essentials_lost, holdings_agree, is_all_unpriced }
+import ./lifetimes {
+  PaidMonths, Lifetimes, Outlook, essentials_lost, holdings_agree, is_all_unpriced,
+}
 
 // An item that the family has in this month if it cancels nothing, and otherwise doesn't.
 pub data Loss is Json { id: Int, name: Text, need: Need, is_replaced: Bool }
@@ -61,7 +63,7 @@ pub type Year {
   claim every elapsed, offers in @months { @outlook.start.months_until(offers.month) == elapsed }
   claim every elapsed, holdings in @kept {
     holdings.month == @months[elapsed].month
-      and holdings.ended.is_empty()
+      and holdings.ended_ids.is_empty()
       and holdings.are_exact(@home.items)
   }
   claim identical(@outlook.items, @home.items)
@@ -137,8 +139,8 @@ pub fn Year.compare(self, canceled: Map<Int, Elapsed>) -> Outcome {
   }
 
   items = @home.items
-  endings = endings_of(@home, canceled)
-  shortened = @outlook.lifetimes(endings)
+  paid_months = paid_months_of(@home, canceled)
+  shortened = @outlook.lifetimes(paid_months)
   unpriced = essentials_lost(items, @lifetimes, shortened)
   prove @are_unpriced(unpriced, canceled)
   if not unpriced.is_empty() {
@@ -175,7 +177,7 @@ pub fn Year.compare(self, canceled: Map<Int, Elapsed>) -> Outcome {
 
     (before, after) = (@kept[elapsed], holdings_after(offers, canceled, elapsed))
     proof holdings_agree(before, items, @outlook.start, Map(), elapsed)
-    proof holdings_agree(after, items, @outlook.start, endings, elapsed)
+    proof holdings_agree(after, items, @outlook.start, paid_months, elapsed)
     prove every item in items {
       if item.need is :essential and item.replacement is none {
         @lifetimes.of(item.id) <= shortened.of(item.id)
@@ -190,7 +192,7 @@ pub fn Year.compare(self, canceled: Map<Int, Elapsed>) -> Outcome {
   :compared(Comparison(months, @running_out))
 }
 
-fn endings_of(home: Household, canceled: Map<Int, Elapsed>) -> Endings {
+fn paid_months_of(home: Household, canceled: Map<Int, Elapsed>) -> PaidMonths {
   claim every item in home.items {
     if item.terms is :contract(contract) {
       match canceled.get(item.id) {
@@ -200,14 +202,14 @@ fn endings_of(home: Household, canceled: Map<Int, Elapsed>) -> Endings {
     }
   }
 
-  var endings = Endings()
+  var paid_months = PaidMonths()
   for item in home.items {
     if canceled.get(item.id) is some(given) and item.terms is :contract(contract) {
-      endings[item.id] = given + contract.notice_months
+      paid_months[item.id] = given + contract.notice_months
     }
   }
 
-  endings
+  paid_months
 }
 
 fn holdings_after(offers: Offers, canceled: Map<Int, Elapsed>, elapsed: Int) -> Holdings {
@@ -221,17 +223,17 @@ fn holdings_after(offers: Offers, canceled: Map<Int, Elapsed>, elapsed: Int) -> 
     }
   }
 
-  ended = with_end(offers.home.items, canceled, end => end <= elapsed)
+  ended_ids = with_end(offers.home.items, canceled, end => end <= elapsed)
 
   // No two items share an id, so a contract isn't ended by another's notice.
   prove every item in offers.home.items {
     if item.terms is :contract(contract) {
-      ended.has(item.id)
+      ended_ids.has(item.id)
         == (canceled.get(item.id) is some(given) and given + contract.notice_months <= elapsed)
     }
   }
 
-  offers.holdings(ended)
+  offers.holdings(ended_ids)
 }
 
 fn leaving(items: [Item], canceled: Map<Int, Elapsed>, elapsed: Int) -> Set<Int> {
@@ -348,7 +350,13 @@ fn given_up_in(months: [ComparedMonth]) -> List<Named> {
 }
 
 spec fn Year.are_unpriced(self, unpriced: [Named], canceled: Map<Int, Elapsed>) -> Bool {
-  is_all_unpriced(unpriced, @home.items, @home.items, @months[0].month, endings_of(@home, canceled))
+  is_all_unpriced(
+    unpriced,
+    @home.items,
+    @home.items,
+    @months[0].month,
+    paid_months_of(@home, canceled),
+  )
 }
 
 // The family still has each essential that it would have in this month if it canceled nothing.

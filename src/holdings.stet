@@ -95,7 +95,7 @@ fn price_of(item: Item) -> Int { item.replacement?.monthly_cents else 0 }
 // `held` has each item that qualifies the family for perks, which includes all that are `rebought`.
 pub type Holdings {
   pub readonly month: YearMonth,
-  pub readonly ended: Set<Int>,
+  pub readonly ended_ids: Set<Int>,  // The contracts that the family no longer pays for.
   rebought: Set<Int>,
   pub readonly held: Set<Int>,
   // The contract and id of each discount that's lost to a ring.
@@ -115,8 +115,8 @@ pub fn Holdings.without(take self, take left_off: Set<(Int, Int)>) -> Holdings {
   Holdings { ..self, left_off }
 }
 
-fn is_running(item: Item, ended: Set<Int>) -> Bool {
-  item.terms is :contract(_) and not ended.has(item.id)
+fn is_running(item: Item, ended_ids: Set<Int>) -> Bool {
+  item.terms is :contract(_) and not ended_ids.has(item.id)
 }
 
 pub fn Holdings.standing(self, item: Item) -> Standing {
@@ -124,21 +124,21 @@ pub fn Holdings.standing(self, item: Item) -> Standing {
   claim if result is :gone { item.need is :unused or item.replacement is none }
   claim if result is :replaced(bought) { item.need is not :unused and item.replacement == bought }
 
-  if is_running(item, @ended) { return :paid }
+  if is_running(item, @ended_ids) { return :paid }
   if @held.has(item.id) and not @rebought.has(item.id) { return :free }
   :replaced(item.wanted_replacement() else return :gone)
 }
 
-// `ended` has the ids of the contracts that the family no longer pays for.
-pub fn Offers.holdings(self, ended: Set<Int>) -> Holdings {
-  claim result.month == @month and result.ended == ended
+// What the family has in this month, once the contracts with these ids have ended.
+pub fn Offers.holdings(self, ended_ids: Set<Int>) -> Holdings {
+  claim result.month == @month and result.ended_ids == ended_ids
   claim every item in @home.items {
     result.held.has(item.id) == result.standing(item).qualifies()
   }
 
   // A contract is paid for until it has ended.
   claim every item in @home.items {
-    (result.standing(item) is :paid) == (item.terms is :contract(_) and not ended.has(item.id))
+    (result.standing(item) is :paid) == (item.terms is :contract(_) and not ended_ids.has(item.id))
   }
 
   // A perk survives as long as any one of its sources does.
@@ -198,24 +198,31 @@ pub fn Offers.holdings(self, ended: Set<Int>) -> Holdings {
     if is_chain(chain, @home.items, @month) and chain.size > 0 { chain_brings(self, chain) }
   }
 
-  var holdings = Holdings { month: @month, ended, rebought: Set(), held: Set(), left_off: Set() }
+  var holdings = Holdings {
+    month: @month,
+    ended_ids,
+    rebought: Set(),
+    held: Set(),
+    left_off: Set(),
+  }
+
   for at, item in @home.items {
     invariant @is_consistent(holdings)
     invariant holdings.rebought.is_empty()
-    invariant has_no_more(holdings.held, @home.items, @month, ended)
+    invariant has_no_more(holdings.held, @home.items, @month, ended_ids)
     invariant every done in @home.items[..at] {
-      if is_running(done, ended) { holdings.held.has(done.id) }
+      if is_running(done, ended_ids) { holdings.held.has(done.id) }
     }
 
-    if is_running(item, ended) { @chains.follow(item.id, edit holdings.held) }
+    if is_running(item, ended_ids) { @chains.follow(item.id, edit holdings.held) }
   }
 
   for at, item in @buying_order {
     invariant @is_consistent(holdings)
     invariant @wastes_nothing(holdings)
-    invariant has_no_more(holdings.held, @home.items, @month, ended)
+    invariant has_no_more(holdings.held, @home.items, @month, ended_ids)
     invariant every other in @home.items {
-      if is_running(other, ended) { holdings.held.has(other.id) }
+      if is_running(other, ended_ids) { holdings.held.has(other.id) }
     }
 
     invariant every done in @buying_order[..at] { holdings.held.has(done.id) }
@@ -244,18 +251,18 @@ spec fn Offers.is_consistent(self, holdings: Holdings) -> Bool {
 
 // `held` has each running contract, each replacement that keeps its perks, and all that comes with
 // those.
-pub spec fn is_enough(held: [Int], items: [Item], month: YearMonth, ended: Set<Int>) -> Bool {
+pub spec fn is_enough(held: [Int], items: [Item], month: YearMonth, ended_ids: Set<Int>) -> Bool {
   every item in items {
-    (if is_running(item, ended) or can_be_rebought(item) { held.has(item.id) })
+    (if is_running(item, ended_ids) or can_be_rebought(item) { held.has(item.id) })
       and every source: Int {
         if held.has(source) and comes_with(item, source, month) { held.has(item.id) }
       }
   }
 }
 
-spec fn has_no_more(held: Set<Int>, items: [Item], month: YearMonth, ended: Set<Int>) -> Bool {
+spec fn has_no_more(held: Set<Int>, items: [Item], month: YearMonth, ended_ids: Set<Int>) -> Bool {
   every enough: List<Int> {
-    if is_enough(enough, items, month, ended) {
+    if is_enough(enough, items, month, ended_ids) {
       every id in held { enough.has(id) }
     }
   }
@@ -263,8 +270,8 @@ spec fn has_no_more(held: Set<Int>, items: [Item], month: YearMonth, ended: Set<
 
 pub spec fn Holdings.are_exact(self, items: [Item]) -> Bool {
   opaque
-  is_enough(@held.keys(), items, @month, @ended)
-    and has_no_more(@held, items, @month, @ended)
+  is_enough(@held.keys(), items, @month, @ended_ids)
+    and has_no_more(@held, items, @month, @ended_ids)
     and every item in items { @held.has(item.id) == @standing(item).qualifies() }
 }
 
@@ -274,7 +281,7 @@ spec fn Offers.wastes_nothing(self, holdings: Holdings) -> Bool {
     if holdings.rebought.has(item.id) {
       (every other in @buying_order { is_as_good_a_buy(item, other, @chains) })
         and every other in @home.items {
-          if is_running(other, holdings.ended) or holdings.rebought.has(other.id) {
+          if is_running(other, holdings.ended_ids) or holdings.rebought.has(other.id) {
             other.id == item.id or not @chains.brings(other.id, item.id)
           }
         }
@@ -291,7 +298,7 @@ proof fn chain_brings(offers: Offers, chain: [Item]) {
 
 spec fn Holdings.pays_for_none(self, ids: Set<Int>, items: [Item]) -> Bool {
   every item in items {
-    if is_running(item, @ended) or @rebought.has(item.id) { not ids.has(item.id) }
+    if is_running(item, @ended_ids) or @rebought.has(item.id) { not ids.has(item.id) }
   }
 }
 

@@ -12,8 +12,9 @@ import ./household { Condition, Item, Named }
 // Months are counted from a start, and not named, since a loss can come after the calendar's end.
 pub const for_good = Int.max_value()
 
-// For each canceled contract's id, how many more months it's paid for.
-pub type Endings = Map<Int, Int>
+// For each canceled contract's id, how many more months it's paid for. That's also its first
+// unbilled month, counted from the same start.
+pub type PaidMonths = Map<Int, Int>
 
 // An item, and a number of months.
 data Span { id: Int, months: Int }
@@ -70,32 +71,32 @@ fn months_on_offer(condition: Condition, start: YearMonth) -> Int {
 
 // A perk lasts as long as its longest-lived source, while it's on offer. Taking the longest first
 // follows each item once, however many dates there are.
-pub fn Outlook.lifetimes(self, endings: Endings = Map()) -> Lifetimes {
-  claim result.are_of(@items, @start, endings)
+pub fn Outlook.lifetimes(self, paid_months: PaidMonths = Map()) -> Lifetimes {
+  claim result.are_of(@items, @start, paid_months)
 
   var found = Lifetimes { months: Map() }, waiting = Heap<Span>()
   for at, item in @items {
-    invariant every id: Int { @lasts(id, found.of(id), endings) }
+    invariant every id: Int { @lasts(id, found.of(id), paid_months) }
     invariant every span in waiting.items() { span.months <= found.of(span.id) }
     invariant every id: Int { found.of(id) == 0 or is_waiting(id, found, waiting.items()) }
-    invariant every done in @items[..at] { months_paid_for(done, endings) <= found.of(done.id) }
+    invariant every done in @items[..at] { months_paid_for(done, paid_months) <= found.of(done.id) }
 
-    found.lengthen(Span { id: item.id, months: months_paid_for(item, endings) }, edit waiting)
+    found.lengthen(Span { id: item.id, months: months_paid_for(item, paid_months) }, edit waiting)
   }
 
   while waiting.pop(Span.outlasts) is some(source) {
-    invariant every id: Int { @lasts(id, found.of(id), endings) }
+    invariant every id: Int { @lasts(id, found.of(id), paid_months) }
     invariant every span in waiting.items() { span.months <= found.of(span.id) }
     invariant every id: Int {
       @is_followed(id, found) or is_waiting(id, found, waiting.items())
     }
 
-    invariant every item in @items { months_paid_for(item, endings) <= found.of(item.id) }
+    invariant every item in @items { months_paid_for(item, paid_months) <= found.of(item.id) }
 
     if source.months < found.of(source.id) { continue }
     perks = @perks_of.get(source.id) else continue
     for at, perk in perks {
-      invariant every id: Int { @lasts(id, found.of(id), endings) }
+      invariant every id: Int { @lasts(id, found.of(id), paid_months) }
       invariant every span in waiting.items() { span.months <= found.of(span.id) }
       invariant every id: Int {
         @is_followed(id, found)
@@ -103,7 +104,7 @@ pub fn Outlook.lifetimes(self, endings: Endings = Map()) -> Lifetimes {
           or (id == source.id and found.of(id) == source.months)
       }
 
-      invariant every item in @items { months_paid_for(item, endings) <= found.of(item.id) }
+      invariant every item in @items { months_paid_for(item, paid_months) <= found.of(item.id) }
       invariant source.months <= found.of(source.id)
       invariant every done in perks[..at] { min(done.months, source.months) <= found.of(done.id) }
 
@@ -111,16 +112,16 @@ pub fn Outlook.lifetimes(self, endings: Endings = Map()) -> Lifetimes {
     }
   }
 
-  prove every elapsed in 0..for_good { found.covers(@items, @start, endings, elapsed) } by {
-    none_lasts_longer(self, found, endings, elapsed)
+  prove every elapsed in 0..for_good { found.covers(@items, @start, paid_months, elapsed) } by {
+    none_lasts_longer(self, found, paid_months, elapsed)
   }
 
   found
 }
 
-fn months_paid_for(item: Item, endings: Endings) -> Int {
+fn months_paid_for(item: Item, paid_months: PaidMonths) -> Int {
   if can_be_rebought(item) { return for_good }
-  if item.terms is :contract(_) { endings.get(item.id) else for_good } else { 0 }
+  if item.terms is :contract(_) { paid_months.get(item.id) else for_good } else { 0 }
 }
 
 fn Lifetimes.lengthen(edit self, span: Span, edit waiting: Heap<Span>) {
@@ -141,13 +142,13 @@ fn Lifetimes.lengthen(edit self, span: Span, edit waiting: Heap<Span>) {
 
 // The essentials with no priced replacement that end sooner `after` a cancellation than `before`.
 pub fn essentials_lost(items: [Item], before: Lifetimes, after: Lifetimes) -> List<Named> {
-  claim every left: List<Item>, start: YearMonth, endings: Endings {
-    if before.are_of(items, start, Map()) and after.are_of(left, start, endings) {
-      is_all_unpriced(result, items, left, start, endings)
+  claim every left: List<Item>, start: YearMonth, paid_months: PaidMonths {
+    if before.are_of(items, start, Map()) and after.are_of(left, start, paid_months) {
+      is_all_unpriced(result, items, left, start, paid_months)
     }
   } by {
     prove every id: Int {
-      (after.of(id) < before.of(id)) == is_taken_away(id, items, left, start, endings)
+      (after.of(id) < before.of(id)) == is_taken_away(id, items, left, start, paid_months)
     } by {
       if after.of(id) < before.of(id) { prove is_had(id, items, start, Map(), after.of(id)) }
     }
@@ -159,13 +160,14 @@ pub fn essentials_lost(items: [Item], before: Lifetimes, after: Lifetimes) -> Li
     .map(item => Named { id: item.id, name: item.name })
 }
 
-// Whether these endings take one of those away. `before` has the lifetimes with nothing canceled.
-pub fn Outlook.loses_any(self, before: Lifetimes, endings: Endings) -> Bool {
-  claim if before.are_of(@items, @start, Map()) { result == @loses_essential(endings) }
+// Whether these cancellations take one of those away. `before` has the lifetimes with nothing
+// canceled.
+pub fn Outlook.loses_any(self, before: Lifetimes, paid_months: PaidMonths) -> Bool {
+  claim if before.are_of(@items, @start, Map()) { result == @loses_essential(paid_months) }
 
-  lost = essentials_lost(@items, before, @lifetimes(endings))
+  lost = essentials_lost(@items, before, @lifetimes(paid_months))
   prove if before.are_of(@items, @start, Map()) {
-    is_all_unpriced(lost, @items, @items, @start, endings)
+    is_all_unpriced(lost, @items, @items, @start, paid_months)
   }
 
   prove if lost.size > 0 { lost.has(lost[0]) }
@@ -174,10 +176,15 @@ pub fn Outlook.loses_any(self, before: Lifetimes, endings: Endings) -> Bool {
 }
 
 // Each lifetime is exactly the months in which the family has the item.
-pub spec fn Lifetimes.are_of(self, items: [Item], start: YearMonth, endings: Endings) -> Bool {
+pub spec fn Lifetimes.are_of(
+  self,
+  items: [Item],
+  start: YearMonth,
+  paid_months: PaidMonths,
+) -> Bool {
   every elapsed in 0..for_good {
     every id: Int {
-      (elapsed < @of(id)) == is_had(id, items, start, endings, elapsed)
+      (elapsed < @of(id)) == is_had(id, items, start, paid_months, elapsed)
     }
   }
 }
@@ -187,20 +194,21 @@ pub spec fn lacks_nothing(
   held: [Int],
   items: [Item],
   start: YearMonth,
-  endings: Endings,
+  paid_months: PaidMonths,
   elapsed: Int,
 ) -> Bool {
   every item in items {
-    (if is_paid_for(item, endings, elapsed) { held.has(item.id) }) and every source: Int {
+    (if is_paid_for(item, paid_months, elapsed) { held.has(item.id) }) and every source: Int {
       if held.has(source) and still_comes_with(item, source, start, elapsed) { held.has(item.id) }
     }
   }
 }
 
 // It's a contract that hasn't ended, or has a replacement that keeps its perks.
-spec fn is_paid_for(item: Item, endings: Endings, elapsed: Int) -> Bool {
+spec fn is_paid_for(item: Item, paid_months: PaidMonths, elapsed: Int) -> Bool {
   can_be_rebought(item)
-    or (item.terms is :contract(_) and not (endings.get(item.id) is some(end) and end <= elapsed))
+    or (item.terms is :contract(_)
+      and not (paid_months.get(item.id) is some(end) and end <= elapsed))
 }
 
 spec fn still_comes_with(item: Item, source: Int, start: YearMonth, elapsed: Int) -> Bool {
@@ -214,27 +222,27 @@ pub spec fn is_had(
   id: Int,
   items: [Item],
   start: YearMonth,
-  endings: Endings,
+  paid_months: PaidMonths,
   elapsed: Int,
 ) -> Bool {
   opaque
   every held: List<Int> {
-    if lacks_nothing(held, items, start, endings, elapsed) { held.has(id) }
+    if lacks_nothing(held, items, start, paid_months, elapsed) { held.has(id) }
   }
 }
 
 // In some month, however late, the family has it if nothing is canceled, and doesn't have it with
-// these endings and only the items that are `left`.
+// these cancellations and only the items that are `left`.
 pub spec fn is_taken_away(
   id: Int,
   items: [Item],
   left: [Item],
   start: YearMonth,
-  endings: Endings,
+  paid_months: PaidMonths,
 ) -> Bool {
   opaque
   any elapsed in 0..for_good {
-    is_had(id, items, start, Map(), elapsed) and not is_had(id, left, start, endings, elapsed)
+    is_had(id, items, start, Map(), elapsed) and not is_had(id, left, start, paid_months, elapsed)
   }
 }
 
@@ -244,22 +252,22 @@ pub spec fn is_all_unpriced(
   items: [Item],
   left: [Item],
   start: YearMonth,
-  endings: Endings,
+  paid_months: PaidMonths,
 ) -> Bool {
   every named: Named {
     unpriced.has(named) == any item in items {
       named == Named { id: item.id, name: item.name }
         and item.need is :essential
         and item.replacement is none
-        and is_taken_away(item.id, items, left, start, endings)
+        and is_taken_away(item.id, items, left, start, paid_months)
     }
   }
 }
 
-pub spec fn Outlook.loses_essential(self, endings: Endings) -> Bool {
+pub spec fn Outlook.loses_essential(self, paid_months: PaidMonths) -> Bool {
   any item in @items {
     item.need is :essential
       and item.replacement is none
-      and is_taken_away(item.id, @items, @items, @start, endings)
+      and is_taken_away(item.id, @items, @items, @start, paid_months)
   }
 }

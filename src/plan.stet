@@ -10,8 +10,8 @@ import ./comparison { Comparison, Year }
 import ./groups { groups_of }
 import ./holdings { Holdings, Offers }
 import ./household { Cents, Contract, Household, Item, Named, Need }
-import ./lifetimes { Endings, Outlook }
-import ./schedule { Ended, MonthCosts, every_ended, no_end }
+import ./lifetimes { PaidMonths, Outlook }
+import ./schedule { Combination, MonthCosts, every_combination, no_end }
 
 // The most contracts that a group can leave to the plan. Each one more would double the work.
 pub const max_linked = 10
@@ -139,19 +139,19 @@ fn costs_in(
 }
 
 // The group's bill in one month, for each set of choices that it can do without.
-fn allowed_bills(offers: Offers, choices: [Choice], wishes: Wishes) -> Map<Ended, Int> {
-  claim every ended: Ended {
-    if ended.size == choices.size { is_priced(result, ended, offers, choices, wishes) }
+fn allowed_bills(offers: Offers, choices: [Choice], wishes: Wishes) -> Map<Combination, Int> {
+  claim every combination: Combination {
+    if combination.size == choices.size { is_priced(result, combination, offers, choices, wishes) }
   }
 
   items = offers.home.items
   before = offers.holdings(Set())
   needed =
     items.filter(item => wishes.protects(item.id, item.need) and before.standing(item) is not :gone)
-  var bills = Map<Ended, Int>()
-  all = every_ended(choices.size)
-  for done, ended in all {
-    invariant every other: Ended {
+  var bills = Map<Combination, Int>()
+  all = every_combination(choices.size)
+  for done, combination in all {
+    invariant every other: Combination {
       if all[..done].has(other) {
         is_priced(bills, other, offers, choices, wishes)
       } else {
@@ -159,11 +159,11 @@ fn allowed_bills(offers: Offers, choices: [Choice], wishes: Wishes) -> Map<Ended
       }
     }
 
-    after = offers.holdings(ids_of(choices, ended))
+    after = offers.holdings(ids_of(choices, combination))
     prove needed.all(item => after.standing(item) is not :gone)
       == is_allowed(items, before, after, wishes)
     if needed.all(item => after.standing(item) is not :gone) {
-      bills[ended] = Bill(items, after, Set()).total_cents
+      bills[combination] = Bill(items, after, Set()).total_cents
     }
   }
 
@@ -171,40 +171,40 @@ fn allowed_bills(offers: Offers, choices: [Choice], wishes: Wishes) -> Map<Ended
 }
 
 // Rules out each set of choices whose end would take away an essential, however long afterward.
-fn drop_later_losses(edit bills: Map<Ended, Int>, outlook: Outlook, choices: [Choice]) {
-  claim every ended: Ended {
-    if ended.size == choices.size {
-      bills.get(ended)
-        == if outlook.loses_essential(ended_now(choices, ended)) {
+fn drop_later_losses(edit bills: Map<Combination, Int>, outlook: Outlook, choices: [Choice]) {
+  claim every combination: Combination {
+    if combination.size == choices.size {
+      bills.get(combination)
+        == if outlook.loses_essential(ending_now(choices, combination)) {
           none
         } else {
-          (old bills).get(ended)
+          (old bills).get(combination)
         }
     }
   }
 
   before = outlook.lifetimes()
-  bills.retain((ended, _) => not outlook.loses_any(before, ended_now(choices, ended)))
+  bills.retain((combination, _) => not outlook.loses_any(before, ending_now(choices, combination)))
 }
 
-fn ended_now(choices: [Choice], ended: Ended) -> Endings {
-  require ended.size == choices.size
+fn ending_now(choices: [Choice], combination: Combination) -> PaidMonths {
+  require combination.size == choices.size
   claim every id: Int {
-    result.get(id) == if ids_of(choices, ended).has(id) { some(0) } else { none }
+    result.get(id) == if ids_of(choices, combination).has(id) { some(0) } else { none }
   }
 
-  Map.of(ids_of(choices, ended).keys(), id => (id, 0))
+  Map.of(ids_of(choices, combination).keys(), id => (id, 0))
 }
 
-fn ids_of(choices: [Choice], ended: Ended) -> Set<Int> {
-  require ended.size == choices.size
+fn ids_of(choices: [Choice], combination: Combination) -> Set<Int> {
+  require combination.size == choices.size
   claim every id: Int {
-    result.has(id) == any at in 0..choices.size { ended[at] and choices[at].id == id }
+    result.has(id) == any at in 0..choices.size { combination[at] and choices[at].id == id }
   }
 
   var ids = Set<Int>()
   for at, choice in choices {
-    if ended[at] { ids.add(choice.id) }
+    if combination[at] { ids.add(choice.id) }
   }
 
   ids
@@ -233,17 +233,17 @@ fn notices_of(canceled: Map<Int, Elapsed>, year: Year) -> List<Notice> {
 // With these choices ended, `bills` has the month's real bill if that's allowed, and otherwise
 // none.
 spec fn is_priced(
-  bills: Map<Ended, Int>,
-  ended: Ended,
+  bills: Map<Combination, Int>,
+  combination: Combination,
   offers: Offers,
   choices: [Choice],
   wishes: Wishes,
 ) -> Bool {
-  after = offers.holdings(ids_of(choices, ended))
+  after = offers.holdings(ids_of(choices, combination))
   if is_allowed(offers.home.items, offers.holdings(Set()), after, wishes) {
-    bills.get(ended) == offers.home.items.sum(item => owed_for(item, after, Set()))
+    bills.get(combination) == offers.home.items.sum(item => owed_for(item, after, Set()))
   } else {
-    not bills.has(ended)
+    not bills.has(combination)
   }
 }
 

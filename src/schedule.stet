@@ -10,20 +10,20 @@ import ./calendar { Elapsed, months_in_year }
 import ./household { Cents }
 
 // A contract's first unbilled month. One that isn't canceled has `no_end`, which is latest of all.
-pub type End = Int where 0 <= it <= no_end
+pub type EndMonth = Int where 0 <= it <= no_end
 pub const no_end = months_in_year
 
-// For each contract, whether it has ended.
-pub type Ended = List<Bool>
+// A combination of canceled contracts. It says of each, in order, whether it has ended.
+pub type Combination = List<Bool>
 
 // What one month can cost. Anything that has no price here isn't allowed.
 pub data MonthCosts {
-  fees: List<Cents?>,      // For each contract, what's due if this is its first unbilled month.
-  bills: Map<Ended, Int>,  // These leave out the fees.
+  fees: List<Cents?>,  // For each contract, what's due if this is its first unbilled month.
+  bills: Map<Combination, Int>,  // These leave out the fees.
 }
 
 // `ends` has the oldest contract's first, and `cents` is the cost of the months so far.
-pub data Schedule { ends: List<End>, cents: Int }
+pub data Schedule { ends: List<EndMonth>, cents: Int }
 
 // In a tie, the later end wins, for the oldest contract that the two treat differently.
 fn Schedule.beats(self, other: Schedule) -> Bool {
@@ -38,14 +38,14 @@ pub fn cheapest(count: Size, year: [MonthCosts]) -> Schedule? {
   }
 
   // No schedule that's allowed costs less.
-  claim every ends: List<End> {
+  claim every ends: List<EndMonth> {
     if ends.size == count and cost(ends, year) is some(cents) {
       result is some(chosen) and chosen.cents <= cents
     }
   }
 
-  var best = Map<Ended, Schedule>()
-  keep_if_best(edit best, Schedule { ends: List.filled(count, End(no_end)), cents: 0 })
+  var best = Map<Combination, Schedule>()
+  keep_if_best(edit best, Schedule { ends: List.filled(count, EndMonth(no_end)), cents: 0 })
   for month, costs in year {
     invariant are_best(best, count, year, month, 0)
 
@@ -69,8 +69,8 @@ pub fn cheapest(count: Size, year: [MonthCosts]) -> Schedule? {
       any _, each in best { each == chosen }
     }
 
-    invariant every ended, each in best {
-      _rest.has(ended) or (winner is some(chosen) and chosen.cents <= each.cents)
+    invariant every combination, each in best {
+      _rest.has(combination) or (winner is some(chosen) and chosen.cents <= each.cents)
     }
 
     if winner is some(other) and not schedule.beats(other) { continue }
@@ -81,20 +81,21 @@ pub fn cheapest(count: Size, year: [MonthCosts]) -> Schedule? {
 }
 
 // Keeps the schedule if it beats the best so far that has ended the same contracts.
-fn keep_if_best(edit best: Map<Ended, Schedule>, take schedule: Schedule) {
-  claim has_as_cheap(best, ended_in(schedule.ends), schedule.cents)
-  claim every ended, each in old best { has_as_cheap(best, ended, each.cents) }
-  claim every ended, each in best {
-    (old best).get(ended) == each or (each == schedule and ended == ended_in(each.ends))
+fn keep_if_best(edit best: Map<Combination, Schedule>, take schedule: Schedule) {
+  claim has_as_cheap(best, combination_of(schedule.ends), schedule.cents)
+  claim every combination, each in old best { has_as_cheap(best, combination, each.cents) }
+  claim every combination, each in best {
+    (old best).get(combination) == each
+      or (each == schedule and combination == combination_of(each.ends))
   }
 
-  ended = schedule.ends.map(end => end != no_end)
-  if best.get(ended) is some(other) and not schedule.beats(other) { return }
-  best[ended] = schedule
+  combination = schedule.ends.map(end => end != no_end)
+  if best.get(combination) is some(other) and not schedule.beats(other) { return }
+  best[combination] = schedule
 }
 
 // Tries each schedule in which this contract is still running again, with it ended in this month.
-fn try_ending(edit best: Map<Ended, Schedule>, at: Size, month: Elapsed, fee: Cents) {
+fn try_ending(edit best: Map<Combination, Schedule>, at: Size, month: Elapsed, fee: Cents) {
   claim has_endings(best, old best, at, month, fee)
 
   schedules = best.values()
@@ -110,13 +111,16 @@ fn try_ending(edit best: Map<Ended, Schedule>, at: Size, month: Elapsed, fee: Ce
 }
 
 // Adds a month's bill to each schedule, and drops those that the month doesn't allow.
-fn billed(best: Map<Ended, Schedule>, bills: Map<Ended, Int>) -> Map<Ended, Schedule> {
+fn billed(
+  best: Map<Combination, Schedule>,
+  bills: Map<Combination, Int>,
+) -> Map<Combination, Schedule> {
   claim is_billed(result, best, bills)
 
-  var allowed = Map<Ended, Schedule>()
-  for ended, schedule in best {
-    if bills.get(ended) is some(cents) {
-      allowed[ended] = Schedule { ..schedule, cents: schedule.cents + cents }
+  var allowed = Map<Combination, Schedule>()
+  for combination, schedule in best {
+    if bills.get(combination) is some(cents) {
+      allowed[combination] = Schedule { ..schedule, cents: schedule.cents + cents }
     }
   }
 
@@ -124,20 +128,20 @@ fn billed(best: Map<Ended, Schedule>, bills: Map<Ended, Int>) -> Map<Ended, Sche
 }
 
 // Every way that some of this many contracts could have ended.
-pub fn every_ended(count: Size) -> List<Ended> {
-  claim every ended: Ended { result.has(ended) == (ended.size == count) }
+pub fn every_combination(count: Size) -> List<Combination> {
+  claim every combination: Combination { result.has(combination) == (combination.size == count) }
 
-  var all: List<Ended> = [[]]
+  var all: List<Combination> = [[]]
   for done in 0..count {
-    invariant every ended: Ended { all.has(ended) == (ended.size == done) }
+    invariant every combination: Combination { all.has(combination) == (combination.size == done) }
 
-    prove every ended: Ended {
-      if ended.size == done + 1 {
-        all.has(ended[..done]) and ended == ended[..done] + [ended[done]]
+    prove every combination: Combination {
+      if combination.size == done + 1 {
+        all.has(combination[..done]) and combination == combination[..done] + [combination[done]]
       }
     }
 
-    all = all.flat_map(some_ended => [some_ended + [false], some_ended + [true]])
+    all = all.flat_map(shorter => [shorter + [false], shorter + [true]])
   }
 
   all

@@ -17,8 +17,8 @@ spec fn are_perks_of(perks_of: Map<Int, List<Span>>, items: [Item], start: YearM
 }
 
 // The family has the item for at least this many months.
-spec fn Outlook.lasts(self, id: Int, months: Int, endings: Endings) -> Bool {
-  every elapsed in 0..months { is_had(id, @items, @start, endings, elapsed) }
+spec fn Outlook.lasts(self, id: Int, months: Int, paid_months: PaidMonths) -> Bool {
+  every elapsed in 0..months { is_had(id, @items, @start, paid_months, elapsed) }
 }
 
 spec fn is_waiting(id: Int, found: Lifetimes, waiting: [Span]) -> Bool {
@@ -36,20 +36,25 @@ spec fn Lifetimes.covers(
   self,
   items: [Item],
   start: YearMonth,
-  endings: Endings,
+  paid_months: PaidMonths,
   elapsed: Int,
 ) -> Bool {
   every id: Int {
-    if is_had(id, items, start, endings, elapsed) { elapsed < @of(id) }
+    if is_had(id, items, start, paid_months, elapsed) { elapsed < @of(id) }
   }
 }
 
 // Once every source is followed, what's left in any month lacks nothing. So that's all there is.
-proof fn none_lasts_longer(outlook: Outlook, found: Lifetimes, endings: Endings, elapsed: Int) {
+proof fn none_lasts_longer(
+  outlook: Outlook,
+  found: Lifetimes,
+  paid_months: PaidMonths,
+  elapsed: Int,
+) {
   require 0 <= elapsed < for_good
   require every id: Int { outlook.is_followed(id, found) }
-  require every item in outlook.items { months_paid_for(item, endings) <= found.of(item.id) }
-  claim found.covers(outlook.items, outlook.start, endings, elapsed)
+  require every item in outlook.items { months_paid_for(item, paid_months) <= found.of(item.id) }
+  claim found.covers(outlook.items, outlook.start, paid_months, elapsed)
 
   held = found.months.keys().filter(id => elapsed < found.of(id))
   prove every item in outlook.items {
@@ -65,7 +70,7 @@ proof fn none_lasts_longer(outlook: Outlook, found: Lifetimes, endings: Endings,
     }
   }
 
-  prove lacks_nothing(held, outlook.items, outlook.start, endings, elapsed)
+  prove lacks_nothing(held, outlook.items, outlook.start, paid_months, elapsed)
 }
 
 // A month's holdings have just what the family has then, if the same contracts have ended.
@@ -73,18 +78,18 @@ pub proof fn holdings_agree(
   holdings: Holdings,
   items: [Item],
   start: YearMonth,
-  endings: Endings,
+  paid_months: PaidMonths,
   elapsed: Int,
 ) {
   require start.months_until(holdings.month) == elapsed and holdings.are_exact(items)
   require every item in items {
     if item.terms is :contract(_) {
       (holdings.standing(item) is :paid)
-        == not (endings.get(item.id) is some(end) and end <= elapsed)
+        == not (paid_months.get(item.id) is some(end) and end <= elapsed)
     }
   }
 
   claim every id: Int {
-    holdings.held.has(id) == is_had(id, items, start, endings, elapsed)
+    holdings.held.has(id) == is_had(id, items, start, paid_months, elapsed)
   }
 }

@@ -2,10 +2,10 @@
 part of schedule
 
 // The year's bills and fees, or none if one of them isn't allowed.
-spec fn cost(ends: [End], year: [MonthCosts]) -> Int? { spent(ends, year, months_in_year, 0) }
+spec fn cost(ends: [EndMonth], year: [MonthCosts]) -> Int? { spent(ends, year, months_in_year, 0) }
 
 // What the months before `month` cost, plus that month's fees for the first `at` contracts.
-spec fn spent(ends: [End], year: [MonthCosts], month: Int, at: Int) -> Int? {
+spec fn spent(ends: [EndMonth], year: [MonthCosts], month: Int, at: Int) -> Int? {
   decreases (max(month, 0), max(at, 0))
 
   if at > 0 {
@@ -16,14 +16,14 @@ spec fn spent(ends: [End], year: [MonthCosts], month: Int, at: Int) -> Int? {
   }
 
   if month <= 0 { return 0 }
-  bill = try (try year.get(month - 1)).bills.get(ended_by(ends, month, 0))
+  bill = try (try year.get(month - 1)).bills.get(combination_by(ends, month, 0))
   bill + try spent(ends, year, month - 1, ends.size)
 }
 
-spec fn ended_in(ends: [End]) -> [Bool] { ends.map(end => end != no_end) }
+spec fn combination_of(ends: [EndMonth]) -> [Bool] { ends.map(end => end != no_end) }
 
 // Which contracts have ended by that point in the search.
-spec fn ended_by(ends: [End], month: Int, at: Int) -> [Bool] {
+spec fn combination_by(ends: [EndMonth], month: Int, at: Int) -> [Bool] {
   claim result.size == ends.size
   claim every i in 0..ends.size {
     result[i] == (ends[i] < month or (ends[i] == month and i < at))
@@ -32,41 +32,41 @@ spec fn ended_by(ends: [End], month: Int, at: Int) -> [Bool] {
   range_list(0, ends.size).map(i => ends[i] < month or (ends[i] == month and i < at))
 }
 
-spec fn has_as_cheap(best: Map<Ended, Schedule>, ended: [Bool], cents: Int) -> Bool {
-  best.get(ended) is some(schedule) and schedule.cents <= cents
+spec fn has_as_cheap(best: Map<Combination, Schedule>, combination: [Bool], cents: Int) -> Bool {
+  best.get(combination) is some(schedule) and schedule.cents <= cents
 }
 
 spec fn Schedule.is_right(
   self,
-  ended: [Bool],
+  combination: [Bool],
   count: Int,
   year: [MonthCosts],
   month: Int,
   at: Int,
 ) -> Bool {
   @ends.size == count
-    and ended == ended_in(@ends)
-    and ended == ended_by(@ends, month, at)
+    and combination == combination_of(@ends)
+    and combination == combination_by(@ends, month, at)
     and spent(@ends, year, month, at) == @cents
 }
 
 // Each of `best` has its true cost so far, and no schedule that has ended the same ones costs less.
 spec fn are_best(
-  best: Map<Ended, Schedule>,
+  best: Map<Combination, Schedule>,
   count: Int,
   year: [MonthCosts],
   month: Int,
   at: Int,
 ) -> Bool {
-  (every ended, each in best { each.is_right(ended, count, year, month, at) })
-    and every ends: List<End> {
+  (every combination, each in best { each.is_right(combination, count, year, month, at) })
+    and every ends: List<EndMonth> {
       if ends.size == count and spent(ends, year, month, at) is some(cents) {
-        has_as_cheap(best, ended_by(ends, month, at), cents)
+        has_as_cheap(best, combination_by(ends, month, at), cents)
       }
     }
 }
 
-spec fn Schedule.is_ending_of(self, earlier: Schedule, at: Int, month: End, fee: Int) -> Bool {
+spec fn Schedule.is_ending_of(self, earlier: Schedule, at: Int, month: EndMonth, fee: Int) -> Bool {
   0 <= at < earlier.ends.size
     and earlier.ends[at] == no_end
     and @ends == earlier.ends.with_item_at(at, month)
@@ -74,58 +74,64 @@ spec fn Schedule.is_ending_of(self, earlier: Schedule, at: Int, month: End, fee:
 }
 
 spec fn has_ending(
-  best: Map<Ended, Schedule>,
+  best: Map<Combination, Schedule>,
   earlier: Schedule,
   at: Int,
-  month: End,
+  month: EndMonth,
   fee: Int,
 ) -> Bool {
   if 0 <= at < earlier.ends.size and earlier.ends[at] == no_end {
-    has_as_cheap(best, ended_in(earlier.ends.with_item_at(at, month)), earlier.cents + fee)
+    has_as_cheap(best, combination_of(earlier.ends.with_item_at(at, month)), earlier.cents + fee)
   } else {
     true
   }
 }
 
 spec fn has_endings(
-  after: Map<Ended, Schedule>,
-  before: Map<Ended, Schedule>,
+  after: Map<Combination, Schedule>,
+  before: Map<Combination, Schedule>,
   at: Int,
-  month: End,
+  month: EndMonth,
   fee: Int,
 ) -> Bool {
-  (every ended, each in before {
-    has_as_cheap(after, ended, each.cents) and has_ending(after, each, at, month, fee)
+  (every combination, each in before {
+    has_as_cheap(after, combination, each.cents) and has_ending(after, each, at, month, fee)
   })
-    and every ended, each in after {
-      before.get(ended) == each
-        or (ended == ended_in(each.ends)
+    and every combination, each in after {
+      before.get(combination) == each
+        or (combination == combination_of(each.ends)
           and any _, earlier in before { each.is_ending_of(earlier, at, month, fee) })
     }
 }
 
 spec fn is_billed(
-  after: Map<Ended, Schedule>,
-  before: Map<Ended, Schedule>,
-  bills: Map<Ended, Int>,
+  after: Map<Combination, Schedule>,
+  before: Map<Combination, Schedule>,
+  bills: Map<Combination, Int>,
 ) -> Bool {
-  every ended: Ended {
-    if before.get(ended) is some(earlier) and bills.get(ended) is some(bill) {
-      after.get(ended) is some(each)
+  every combination: Combination {
+    if before.get(combination) is some(earlier) and bills.get(combination) is some(bill) {
+      after.get(combination) is some(each)
         and each.ends == earlier.ends
         and each.cents == earlier.cents + bill
     } else {
-      not after.has(ended)
+      not after.has(combination)
     }
   }
 }
 
 // What's been spent doesn't depend on the ends that are still to come.
-proof fn same_so_far(first: [End], second: [End], year: [MonthCosts], month: Int, at: Int) {
+proof fn same_so_far(
+  first: [EndMonth],
+  second: [EndMonth],
+  year: [MonthCosts],
+  month: Int,
+  at: Int,
+) {
   require first.size == second.size, 0 <= month, 0 <= at <= first.size
   require every i in 0..first.size {
     first[i] == second[i]
-      or (not ended_by(first, month, at)[i] and not ended_by(second, month, at)[i])
+      or (not combination_by(first, month, at)[i] and not combination_by(second, month, at)[i])
   }
 
   decreases (month, at)
@@ -139,8 +145,8 @@ proof fn same_so_far(first: [End], second: [End], year: [MonthCosts], month: Int
 }
 
 proof fn after_endings(
-  before: Map<Ended, Schedule>,
-  after: Map<Ended, Schedule>,
+  before: Map<Combination, Schedule>,
+  after: Map<Combination, Schedule>,
   count: Int,
   year: [MonthCosts],
   month: Elapsed,
@@ -156,15 +162,19 @@ proof fn after_endings(
 
   claim are_best(after, count, year, month, at + 1)
 
-  prove every ended, each in before { each.is_right(ended, count, year, month, at + 1) } by {
-    prove ended_in(each.ends)[at] == ended_by(each.ends, month, at)[at]
+  prove every combination, each in before {
+    each.is_right(combination, count, year, month, at + 1)
+  } by {
+    prove combination_of(each.ends)[at] == combination_by(each.ends, month, at)[at]
   }
 
-  prove every ended, each in after { each.is_right(ended, count, year, month, at + 1) } by {
+  prove every combination, each in after {
+    each.is_right(combination, count, year, month, at + 1)
+  } by {
     if year[month].fees[at] is some(fee) {
       prove every key, earlier in before {
         if each.is_ending_of(earlier, at, month, fee) {
-          each.is_right(ended_in(each.ends), count, year, month, at + 1)
+          each.is_right(combination_of(each.ends), count, year, month, at + 1)
         }
       } by {
         same_so_far(each.ends, earlier.ends, year, month, at)
@@ -174,8 +184,8 @@ proof fn after_endings(
 }
 
 proof fn after_bill(
-  before: Map<Ended, Schedule>,
-  after: Map<Ended, Schedule>,
+  before: Map<Combination, Schedule>,
+  after: Map<Combination, Schedule>,
   count: Int,
   year: [MonthCosts],
   month: Elapsed,
