@@ -7,7 +7,7 @@ import ./calendar { Elapsed, months_in_year }
 import ./holdings { Holdings, Offers }
 import ./household { Household, Item, Named, Need }
 import ./lifetimes {
-  PaidMonths, Lifetimes, Outlook, essentials_lost, holdings_agree, is_all_unpriced,
+  Lifetimes, Outlook, PaidMonths, essentials_lost, holdings_agree, is_all_unpriced,
 }
 
 // An item that the family has in this month if it cancels nothing, and otherwise doesn't.
@@ -107,7 +107,11 @@ pub fn Year.compare(self, canceled: Map<Int, Elapsed>) -> Outcome {
   // So the bills that are stated never leave out an essential that the family would otherwise have.
   claim if result is :compared(_) {
     every elapsed, offers in @months {
-      keeps_essentials(@home.items, @kept[elapsed], holdings_after(offers, canceled, elapsed))
+      keeps_essentials(
+        @home.items,
+        @kept[elapsed],
+        holdings_after(offers, paid_months_of(@home, canceled), elapsed),
+      )
     }
   }
 
@@ -116,8 +120,8 @@ pub fn Year.compare(self, canceled: Map<Int, Elapsed>) -> Outcome {
       comparison.months[elapsed].has_bills_of(
         @home.items,
         @kept[elapsed],
-        holdings_after(offers, canceled, elapsed),
-        leaving(@home.items, canceled, elapsed),
+        holdings_after(offers, paid_months_of(@home, canceled), elapsed),
+        leaving(paid_months_of(@home, canceled), elapsed),
       )
     }
   }
@@ -128,7 +132,7 @@ pub fn Year.compare(self, canceled: Map<Int, Elapsed>) -> Outcome {
       comparison.months[elapsed].has_losses_of(
         @home.items,
         @kept[elapsed],
-        holdings_after(offers, canceled, elapsed),
+        holdings_after(offers, paid_months_of(@home, canceled), elapsed),
       )
     }
   }
@@ -153,7 +157,7 @@ pub fn Year.compare(self, canceled: Map<Int, Elapsed>) -> Outcome {
       keeps_essentials(
         @home.items,
         @kept[earlier],
-        holdings_after(@months[earlier], canceled, earlier),
+        holdings_after(@months[earlier], paid_months, earlier),
       )
     }
 
@@ -162,8 +166,8 @@ pub fn Year.compare(self, canceled: Map<Int, Elapsed>) -> Outcome {
       months[earlier].has_bills_of(
         @home.items,
         @kept[earlier],
-        holdings_after(@months[earlier], canceled, earlier),
-        leaving(@home.items, canceled, earlier),
+        holdings_after(@months[earlier], paid_months, earlier),
+        leaving(paid_months, earlier),
       )
     }
 
@@ -171,11 +175,11 @@ pub fn Year.compare(self, canceled: Map<Int, Elapsed>) -> Outcome {
       months[earlier].has_losses_of(
         @home.items,
         @kept[earlier],
-        holdings_after(@months[earlier], canceled, earlier),
+        holdings_after(@months[earlier], paid_months, earlier),
       )
     }
 
-    (before, after) = (@kept[elapsed], holdings_after(offers, canceled, elapsed))
+    (before, after) = (@kept[elapsed], holdings_after(offers, paid_months, elapsed))
     proof holdings_agree(before, items, @outlook.start, Map(), elapsed)
     proof holdings_agree(after, items, @outlook.start, paid_months, elapsed)
     prove every item in items {
@@ -186,12 +190,13 @@ pub fn Year.compare(self, canceled: Map<Int, Elapsed>) -> Outcome {
     }
 
     proof held_is_kept(items, before, after)
-    months.push(ComparedMonth(items, before, after, leaving(items, canceled, elapsed)))
+    months.push(ComparedMonth(items, before, after, leaving(paid_months, elapsed)))
   }
 
   :compared(Comparison(months, @running_out))
 }
 
+// Only what's canceled stops being paid for, and only once its notice is over.
 fn paid_months_of(home: Household, canceled: Map<Int, Elapsed>) -> PaidMonths {
   claim every item in home.items {
     if item.terms is :contract(contract) {
@@ -200,6 +205,10 @@ fn paid_months_of(home: Household, canceled: Map<Int, Elapsed>) -> PaidMonths {
         none => not result.has(item.id)
       }
     }
+  }
+
+  claim every id, _ in result {
+    any item in home.items { item.id == id and item.terms is :contract(_) }
   }
 
   var paid_months = PaidMonths()
@@ -212,52 +221,25 @@ fn paid_months_of(home: Household, canceled: Map<Int, Elapsed>) -> PaidMonths {
   paid_months
 }
 
-fn holdings_after(offers: Offers, canceled: Map<Int, Elapsed>, elapsed: Int) -> Holdings {
+fn holdings_after(offers: Offers, paid_months: PaidMonths, elapsed: Int) -> Holdings {
   claim result.month == offers.month and result.are_exact(offers.home.items)
-
-  // Only what's canceled stops being paid for, and only once its notice is over.
   claim every item in offers.home.items {
-    if item.terms is :contract(contract) {
+    if item.terms is :contract(_) {
       (result.standing(item) is :paid)
-        == not (canceled.get(item.id) is some(given) and given + contract.notice_months <= elapsed)
+        == not (paid_months.get(item.id) is some(end) and end <= elapsed)
     }
   }
 
-  ended_ids = with_end(offers.home.items, canceled, end => end <= elapsed)
-
-  // No two items share an id, so a contract isn't ended by another's notice.
-  prove every item in offers.home.items {
-    if item.terms is :contract(contract) {
-      ended_ids.has(item.id)
-        == (canceled.get(item.id) is some(given) and given + contract.notice_months <= elapsed)
-    }
-  }
-
-  offers.holdings(ended_ids)
+  offers.holdings(Set.of(paid_months.filter((_, end) => end <= elapsed).keys()))
 }
 
-fn leaving(items: [Item], canceled: Map<Int, Elapsed>, elapsed: Int) -> Set<Int> {
+// The contracts whose first unbilled month this is.
+fn leaving(paid_months: PaidMonths, elapsed: Int) -> Set<Int> {
   claim every id: Int {
-    result.has(id) == any item in items {
-      item.id == id
-        and canceled.get(id) is some(given)
-        and item.terms is :contract(contract)
-        and given + contract.notice_months == elapsed
-    }
+    result.has(id) == (paid_months.get(id) is some(end) and end == elapsed)
   }
 
-  with_end(items, canceled, end => end == elapsed)
-}
-
-// The canceled contracts whose first unbilled month fits.
-fn with_end(items: [Item], canceled: Map<Int, Elapsed>, fits: fn(Int) -> Bool) -> Set<Int> {
-  ending = items.filter(item => {
-    canceled.get(item.id) is some(given)
-      and item.terms is :contract(contract)
-      and fits(given + contract.notice_months)
-  })
-
-  Set.of(ending.map(item => item.id))
+  Set.of(paid_months.filter((_, end) => end == elapsed).keys())
 }
 
 fn ComparedMonth.new(

@@ -10,7 +10,7 @@ import ./comparison { Comparison, Year }
 import ./groups { groups_of }
 import ./holdings { Holdings, Offers }
 import ./household { Cents, Contract, Household, Item, Named, Need }
-import ./lifetimes { PaidMonths, Outlook }
+import ./lifetimes { Outlook, PaidMonths }
 import ./schedule { Combination, MonthCosts, every_combination, no_end }
 
 // The most contracts that a group can leave to the plan. Each one more would double the work.
