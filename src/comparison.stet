@@ -1,5 +1,7 @@
 // Compares the coming year with and without some contracts, month by month.
 
+part proofs/comparison
+
 import json { Json }
 import time { YearMonth }
 import ./bills { Bill, is_earned }
@@ -100,100 +102,52 @@ pub fn Year.compare(self, canceled: Map<Int, Elapsed>) -> Outcome {
   // A saving is stated if, and only if, the cancellation takes away no unpriced essential in any
   // month, however late. A refusal names those that it would take away, and nothing else.
   claim match result {
-    :compared(_) => @are_unpriced([], canceled)
-    :unpriced(unpriced) => @are_unpriced(unpriced, canceled) and not unpriced.is_empty()
+    :compared(_) => @are_unpriced([], paid_months_of(@home, canceled))
+    :unpriced(unpriced) =>
+      @are_unpriced(unpriced, paid_months_of(@home, canceled)) and not unpriced.is_empty()
   }
 
   // So the bills that are stated never leave out an essential that the family would otherwise have.
   claim if result is :compared(_) {
     every elapsed, offers in @months {
-      keeps_essentials(
-        @home.items,
-        @kept[elapsed],
-        holdings_after(offers, paid_months_of(@home, canceled), elapsed),
-      )
+      after = holdings_after(offers, paid_months_of(@home, canceled), elapsed)
+      keeps_essentials(@home.items, @kept[elapsed], after)
     }
   }
 
   claim if result is :compared(comparison) {
-    every elapsed, offers in @months {
-      comparison.months[elapsed].has_bills_of(
-        @home.items,
-        @kept[elapsed],
-        holdings_after(offers, paid_months_of(@home, canceled), elapsed),
-        leaving(paid_months_of(@home, canceled), elapsed),
-      )
-    }
-  }
-
-  // Each month names what the cancellation takes away, and nothing else.
-  claim if result is :compared(comparison) {
-    every elapsed, offers in @months {
-      comparison.months[elapsed].has_losses_of(
-        @home.items,
-        @kept[elapsed],
-        holdings_after(offers, paid_months_of(@home, canceled), elapsed),
-      )
-    }
-  }
-
-  claim if result is :compared(comparison) {
-    is_all_given_up(comparison.given_up, comparison.months)
+    @are_compared(comparison.months, paid_months_of(@home, canceled))
+      and is_all_given_up(comparison.given_up, comparison.months)
       and comparison.running_out == @running_out
   }
 
-  items = @home.items
   paid_months = paid_months_of(@home, canceled)
+  unpriced = @unpriced(paid_months)
+  if not unpriced.is_empty() { return :unpriced(unpriced) }
+
+  :compared(Comparison(@compared_months(paid_months), @running_out))
+}
+
+// The essentials with no priced replacement that would be taken away, with the soonest loss first.
+fn Year.unpriced(self, paid_months: PaidMonths) -> List<Named> {
+  claim @are_unpriced(result, paid_months)
+
   shortened = @outlook.lifetimes(paid_months)
-  unpriced = essentials_lost(items, @lifetimes, shortened)
-  prove @are_unpriced(unpriced, canceled)
-  if not unpriced.is_empty() {
-    return :unpriced(unpriced.sorted_by(lost => shortened.of(lost.id)))
+  essentials_lost(@home.items, @lifetimes, shortened).sorted_by(lost => shortened.of(lost.id))
+}
+
+fn Year.compared_months(self, paid_months: PaidMonths) -> List<ComparedMonth> {
+  proved require @are_unpriced([], paid_months)
+  claim @are_compared(result, paid_months)
+  claim every elapsed, offers in @months {
+    keeps_essentials(@home.items, @kept[elapsed], holdings_after(offers, paid_months, elapsed))
   }
 
-  var months = List<ComparedMonth>()
-  for elapsed, offers in @months {
-    invariant every earlier in 0..elapsed {
-      keeps_essentials(
-        @home.items,
-        @kept[earlier],
-        holdings_after(@months[earlier], paid_months, earlier),
-      )
-    }
-
-    invariant months.size == elapsed
-    invariant every earlier in 0..elapsed {
-      months[earlier].has_bills_of(
-        @home.items,
-        @kept[earlier],
-        holdings_after(@months[earlier], paid_months, earlier),
-        leaving(paid_months, earlier),
-      )
-    }
-
-    invariant every earlier in 0..elapsed {
-      months[earlier].has_losses_of(
-        @home.items,
-        @kept[earlier],
-        holdings_after(@months[earlier], paid_months, earlier),
-      )
-    }
-
-    (before, after) = (@kept[elapsed], holdings_after(offers, paid_months, elapsed))
-    proof holdings_agree(before, items, @outlook.start, Map(), elapsed)
-    proof holdings_agree(after, items, @outlook.start, paid_months, elapsed)
-    prove every item in items {
-      if item.need is :essential and item.replacement is none {
-        @lifetimes.of(item.id) <= shortened.of(item.id)
-          and (not before.held.has(item.id) or after.held.has(item.id))
-      }
-    }
-
-    proof held_is_kept(items, before, after)
-    months.push(ComparedMonth(items, before, after, leaving(paid_months, elapsed)))
-  }
-
-  :compared(Comparison(months, @running_out))
+  List.filled_by(months_in_year, elapsed => {
+    after = holdings_after(@months[elapsed], paid_months, elapsed)
+    proof month_agrees(self, paid_months, elapsed, after)
+    ComparedMonth(@home.items, @kept[elapsed], after, leaving(paid_months, elapsed))
+  })
 }
 
 // Only what's canceled stops being paid for, and only once its notice is over.
@@ -329,118 +283,4 @@ fn given_up_in(months: [ComparedMonth]) -> List<Named> {
   }
 
   given_up.into_list()
-}
-
-spec fn Year.are_unpriced(self, unpriced: [Named], canceled: Map<Int, Elapsed>) -> Bool {
-  is_all_unpriced(
-    unpriced,
-    @home.items,
-    @home.items,
-    @months[0].month,
-    paid_months_of(@home, canceled),
-  )
-}
-
-// The family still has each essential that it would have in this month if it canceled nothing.
-spec fn keeps_essentials(items: [Item], before: Holdings, after: Holdings) -> Bool {
-  every item in items {
-    if item.need is :essential and before.standing(item) is not :gone {
-      after.standing(item) is not :gone
-    }
-  }
-}
-
-// An essential is gone just when it has no price and isn't held.
-proof fn held_is_kept(items: [Item], before: Holdings, after: Holdings) {
-  require before.are_exact(items) and after.are_exact(items)
-  require every item in items {
-    if item.need is :essential and item.replacement is none and before.held.has(item.id) {
-      after.held.has(item.id)
-    }
-  }
-
-  claim keeps_essentials(items, before, after)
-}
-
-// It has exactly the essentials that are gone in some month, each with the first such month.
-spec fn is_all_running_out(running_out: [RunningOut], items: [Item], kept: [Holdings]) -> Bool {
-  opaque
-  every entry: RunningOut {
-    running_out.has(entry) == any item in items { entry.describes(item, kept) }
-  }
-}
-
-spec fn RunningOut.describes(self, item: Item, kept: [Holdings]) -> Bool {
-  @id == item.id and @name == item.name and item.need is :essential and any first in 0..kept.size {
-    @month == kept[first].month
-      and kept[first].standing(item) is :gone
-      and every earlier in 0..first { kept[earlier].standing(item) is not :gone }
-  }
-}
-
-// It has exactly those losses that someone uses, and that aren't replaced.
-spec fn is_all_given_up(given_up: [Named], months: [ComparedMonth]) -> Bool {
-  every named: Named {
-    given_up.has(named) == any month in months { gives_up(month.lost, named) }
-  }
-}
-
-spec fn gives_up(lost: [Loss], named: Named) -> Bool {
-  any loss in lost {
-    loss.id == named.id
-      and loss.name == named.name
-      and loss.need is not :unused
-      and not loss.is_replaced
-  }
-}
-
-spec fn ComparedMonth.has_losses_of(
-  self,
-  items: [Item],
-  before: Holdings,
-  after: Holdings,
-) -> Bool {
-  opaque
-  (every loss: Loss {
-    @lost.has(loss) == any item in items { loss.describes(item, before, after) }
-  })
-    and every named: Named {
-      @lost_discounts.has(named) == any item in items { loses_discount(named, item, before, after) }
-    }
-}
-
-spec fn Loss.describes(self, item: Item, before: Holdings, after: Holdings) -> Bool {
-  @id == item.id
-    and @name == item.name
-    and @need == item.need
-    and before.standing(item) is :paid | :free
-    and if @is_replaced {
-      after.standing(item) is :replaced(_)
-    } else {
-      after.standing(item) is :gone
-    }
-}
-
-spec fn loses_discount(named: Named, item: Item, before: Holdings, after: Holdings) -> Bool {
-  item.terms is :contract(contract)
-    and after.standing(item) is :paid
-    and any discount in contract.discounts {
-      named.id == discount.id
-        and named.name == discount.name
-        and is_earned(item.id, discount, before)
-        and not is_earned(item.id, discount, after)
-    }
-}
-
-spec fn ComparedMonth.has_bills_of(
-  self,
-  items: [Item],
-  before: Holdings,
-  after: Holdings,
-  ending: Set<Int>,
-) -> Bool {
-  opaque
-  @month == before.month
-    and @if_kept == Bill(items, before, Set())
-    and @if_canceled == Bill(items, after, ending)
 }
