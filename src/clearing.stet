@@ -156,7 +156,7 @@ fn discounts_going(item: Item, going: Set<Int>) -> List<Named> {
 
 // The essentials with no priced replacement that the family has in some month from `now` on, and
 // wouldn't have then without the items that are `going`. One may stay in the records and still be
-// lost, if its other sources run out.
+// lost, if its other sources run out. They're in the household's order, however soon each would go.
 pub fn unpriced_losses(home: Household, going: Set<Int>, now: YearMonth) -> List<Named> {
   claim is_all_unpriced(
     result,

@@ -86,7 +86,7 @@ pub fn Year.new(home: Household, start: YearMonth) -> Year? {
   Year { home, months, kept, running_out, lifetimes: outlook.lifetimes(), outlook }
 }
 
-// Only perks can run out, and `items` has those oldest first.
+// Only perks can run out, and the household's order has those oldest first.
 fn running_out_in(items: [Item], kept: [Holdings]) -> List<RunningOut> {
   claim is_all_running_out(result, items, kept)
 
@@ -129,6 +129,7 @@ pub fn Year.compare(self, canceled: Map<Int, Elapsed>) -> Outcome {
 }
 
 // The essentials with no priced replacement that would be taken away, with the soonest loss first.
+// The sort is stable, so those that go in one month stay in the household's order.
 fn Year.unpriced(self, paid_months: PaidMonths) -> List<Named> {
   claim @are_unpriced(result, paid_months)
 

@@ -51,7 +51,8 @@ pub fn Offers.new(home: Household, month: YearMonth) -> Offers {
 }
 
 // An item brings more than any of its own perks does, so this order buys it first, and they then
-// come free. Items that bring one another tie, and the cheapest of them is bought.
+// come free. Items that bring one another tie, and the cheapest of them is bought. The sort is
+// stable, so the household's order decides between equal prices.
 fn buying_order(items: [Item], chains: Chains) -> List<Item> {
   claim is_thrifty(result, chains)
 

@@ -56,7 +56,7 @@ pub data Contract {
   notice_months: Months = 0,  // How many more bills there are once it's canceled.
   exit_fee_cents: Cents = 0,
   exit_fee_last_month: YearMonth? = none,  // Leaving any later is free.
-  discounts: List<Discount> = [],
+  discounts: List<Discount> = [],          // The oldest is first.
 }
 
 pub type Terms = contract(Contract) | perk(Condition)
@@ -75,10 +75,34 @@ pub fn Item.wanted_replacement(self) -> Replacement? {
   if @need is :unused { none } else { @replacement }
 }
 
+// The order of `items` is the household's order, which `Household.new` makes: contracts before
+// perks, and each oldest first. Replies list items in it, and it settles ties. The rules go by an
+// item's place here, and not by its id, so wherever they say "oldest" they mean "earliest in this".
 pub data Household { items: List<Item> }
   where every i in 0..items.size {
     every j in 0..items.size { i == j or items[i].id != items[j].id }
   }
+
+// Ids come from one counter, so the lower is the older.
+pub fn Household.new(take items: List<Item>) -> Household {
+  claim is_permutation(result.items, old items)
+  claim every later in 0..result.items.size {
+    every earlier in 0..later { comes_before(result.items[earlier], result.items[later]) }
+  }
+
+  items.sort_by(item => (item.terms is :perk(_), item.id))
+
+  // allow(slow-guard): the quotas keep this test of the ids to a fraction of a millisecond.
+  Household { items }
+}
+
+spec fn comes_before(first: Item, second: Item) -> Bool {
+  match (first.terms, second.terms) {
+    (:contract(_), :perk(_)) => true
+    (:perk(_), :contract(_)) => false
+    else => first.id < second.id
+  }
+}
 
 pub fn Household.item(self, id: Int) -> read Item? { @items.first_where(item => item.id == id) }
 

@@ -141,6 +141,7 @@ fn Lifetimes.lengthen(edit self, span: Span, edit waiting: Heap<Span>) {
 }
 
 // The essentials with no priced replacement that end sooner `after` a cancellation than `before`.
+// They're in the order of `items`.
 pub fn essentials_lost(items: [Item], before: Lifetimes, after: Lifetimes) -> List<Named> {
   claim every left: List<Item>, start: YearMonth, paid_months: PaidMonths {
     if before.are_of(items, start, Map()) and after.are_of(left, start, paid_months) {

@@ -21,8 +21,7 @@ pub fn load_household(edit tx: Tx, caller: Relative) -> Household {
     item_from(stored.item, needs, :perk(condition))
   })
 
-  // allow(slow-guard): the quotas keep this test of the ids to a fraction of a millisecond.
-  Household { items: paid + free }
+  Household(paid + free)
 }
 
 fn item_from(row: ItemRow, needs: Map<Int, Need>, take terms: Terms) -> Item {

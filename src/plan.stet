@@ -38,7 +38,8 @@ pub data Notice is Json {
 
 pub data Plan is Json { comparison: Flat<Comparison>, notices: List<Notice> }
 
-// `too_many_linked` has the contracts that aren't kept, from each group that has too many.
+// `too_many_linked` has the contracts that aren't kept, from each group that has too many, in the
+// household's order.
 pub type Advice = planned(Plan) | too_many_linked(List<Named>)
 
 pub fn advise(year: Year, wishes: Wishes) -> Advice {
@@ -87,6 +88,7 @@ fn Plan.new(year: Year, canceled: Map<Int, Elapsed>, wishes: Wishes) -> Plan {
 // A contract that the plan may cancel.
 data Choice { id: Int, contract: Contract }
 
+// They're in the household's order, since a tie between schedules goes by the earliest choice.
 fn choices_in(group: Household, wishes: Wishes) -> List<Choice> {
   group.items.filter_map(item => {
     :contract(contract) = item.terms else return none
@@ -226,6 +228,7 @@ fn notices_of(canceled: Map<Int, Elapsed>, year: Year) -> List<Notice> {
     }
   })
 
+  // The sort is stable, so the notices of one month stay in the household's order.
   notices.sort_by(notice => notice.month)
   notices
 }

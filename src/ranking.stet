@@ -82,6 +82,7 @@ pub fn rank(year: Year) -> Ranking {
     }
   }
 
+  // The sort is stable, so any other tie stays in the household's order, as all of `blocked` does.
   worthwhile.sort_by(entry => (-entry.saving_cents, entry.given_up.size))
   Ranking { worthwhile, blocked, running_out: year.running_out }
 }

@@ -72,6 +72,7 @@ pub fn Rings.new(home: Household, month: YearMonth, chains: Chains) -> Rings {
     }
   }
 
+  // In the household's order, the later of two contracts is the newer.
   giveaways.sort_by(each => (-each.price, -each.at))
   Rings { home, month, cascade: Cascade(giveaways), giveaways }
 }
