@@ -1,5 +1,8 @@
 // Who is calling, and which rows they may reach. A statement takes each table from one of these
 // functions, and the library adds the family's condition, so a handler can't forget it.
+// Signing in, and the rules for replacing and stopping tokens, are in tokens.stet.
+
+part tokens
 
 import error
 import json { Json }
@@ -19,21 +22,6 @@ pub type Role = parent | member
 pub Role is Json
 pub Role is Row
 
-// A member, and the token that they signed in with. A token is stored as its hash.
-pub type Bearer { id: Int, token_hash: [u8; 32] }
-
-data TokenOwner is Row { id: Int }
-
-// The role is read later, in the request's own transaction.
-pub fn sign_in(request: http.SignInRequest) -> auth.SignIn<Bearer> {
-  auth.by_hash_with_id(request.bearer(), find_bearer, bearer => "{bearer.id}")
-}
-
-fn find_bearer(take token_hash: [u8; 32]) -> auth.LookupResult<Bearer> {
-  owner = Members.whole().find_by_token<TokenOwner>("token_hash", token_hash) else return :unknown
-  :found(Bearer { id: owner.id, token_hash }, 0)
-}
-
 pub type FamilyTenant {}
 pub FamilyTenant is auth.TenantKind { name = "family" }
 
@@ -42,7 +30,7 @@ type Family = owned.TenantOf<FamilyTenant>
 pub data InFamily { family: Uuid }
 
 // Anyone in the family that the path names. Others get 404, as if it didn't exist.
-pub check Relative { family: Family, me: auth.Owner, id: Int, role: Role, has_private_token: Bool }
+pub check Relative { family: Family, me: auth.Owner, id: Int, role: Role, token: Secrecy }
 
 pub Relative is verbs.Caller<Bearer> {
   checks = ["in the family"]
@@ -53,15 +41,8 @@ pub Relative is verbs.Caller<Bearer> {
 
 fn admit_relative(by: SignedIn<Bearer>, given: InFamily, edit tx: Tx) -> Relative {
   (family, seat) = Members.admit_in(edit tx, by.owner(), "{given.family}")
-
-  // Sign-in comes before the body, which a caller can hold back while their token is replaced
-  // or stopped.
-  holders = Members.readable(family).where("token_hash = {by.id.token_hash}")
-  has_private_token = tx.one<Bool>(
-    "select token_hash is not distinct from private_token_hash from {holders}"
-  ) else fail error.new(401, "sign in to do this")
-
-  Relative { family, me: by.owner(), id: by.id.id, role: seat.role, has_private_token }
+  token = recheck_token(edit tx, family, by.id)
+  Relative { family, me: by.owner(), id: by.id.id, role: seat.role, token }
 }
 
 pub check Parent { pub relative: Relative }
@@ -119,50 +100,6 @@ pub fn members(caller: Relative) -> sql.Rows<Members> { Members.readable(caller.
 
 pub fn editable_members(caller: Parent) -> sql.Writable<Members> {
   Members.writable(caller.relative.family)
-}
-
-// A parent may replace anyone's token, and others only their own.
-pub fn replace_token(edit tx: Tx, caller: Relative, id: Int, hash: [u8; 32]) {
-  members = Members.writable(caller.family)
-  if id == caller.id {
-    if caller.role is :parent { check_for_other_parent(edit tx, caller) }
-    tx.must_change(
-      "update {members} set token_hash = {hash}, private_token_hash = {hash} where id = {id}"
-    )
-  } else {
-    if caller.role is not :parent { fail error.forbidden() }
-    tx.must_change("update {members} set token_hash = {hash} where id = {id}")
-  }
-}
-
-// If the reply with a parent's new token is lost, only another parent can let them back in.
-fn check_for_other_parent(edit tx: Tx, caller: Relative) {
-  others = members(caller).where("role = 'parent' and token_hash is not null and id <> {caller.id}")
-  if tx.one<Int>("select id from {others} limit 1") is none {
-    fail error.conflict(
-      "Add a second parent first, who can let you back in if the reply is lost.",
-      code: "only_parent",
-    )
-  }
-}
-
-// Another parent may have been shown any token but a private one, and may have used one to make
-// others that are. So only the caller's is left working, which has to be private.
-pub fn remove_member(edit tx: Tx, parent: Parent, id: Int) {
-  (caller, members) = (parent.relative, editable_members(parent))
-  leaver = error.found(tx.one<Seat>("select role from {members} where id = {id}"))
-  if leaver.role is :parent and id != caller.id {
-    if not caller.has_private_token {
-      fail error.conflict(
-        "Someone else may have seen your token. Replace it yourself, and use the new one.",
-        code: "replace_your_token",
-      )
-    }
-
-    tx.execute("update {members} set token_hash = null where id <> {caller.id}")
-  }
-
-  tx.must_change("delete from {members} where id = {id}")
 }
 
 // ## Records

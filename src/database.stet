@@ -112,9 +112,7 @@ pub Migrations is db.Schema {
         """,
     ),
 
-    // A member whose token was stopped has no hash. A token is private, and was shown to nobody
-    // else, if it's the one in `private_token_hash`. So whatever sets only `token_hash`, as an
-    // older build does, makes one that isn't.
+    // tokens.stet explains these two columns.
     db.step(
       "add_private_token",
       "alter table member alter column token_hash drop not null, add column private_token_hash bytea",

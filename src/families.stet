@@ -1,4 +1,4 @@
-// The routes for families and their members.
+// The routes for families and their members. tokens.stet has the rules for their tokens.
 import json { Json }
 import sql { Row }
 import uuid { Uuid }
@@ -45,6 +45,7 @@ fn add_member(parent: Parent, edit tx: Tx, _: NoOptions, new: NewMember) -> http
   http.json(201, json.encode(Added { member_id })).with_token("token", token)
 }
 
+// `private_hash` is the same as `hash` if nobody else is shown the token.
 fn insert_member(
   edit tx: Tx,
   members: sql.Writable<Members>,
@@ -71,12 +72,13 @@ fn show_family(caller: Relative, edit tx: Tx, _: NoOptions) -> Family {
 
 // The database refuses to leave a family without a parent whose token works.
 fn remove_member(parent: Parent, edit tx: Tx, id: Int, _: NoOptions, _: NoBody) {
-  access.remove_member(edit tx, parent, id)
+  access.stop_tokens_for_removal(edit tx, parent, id)
+  tx.must_change("delete from {access.editable_members(parent)} where id = {id}")
 }
 
 // The member's last token stops working.
 fn replace_token(caller: Relative, edit tx: Tx, id: Int, _: NoOptions, _: NoBody) -> http.Response {
   token = auth.new_token()
-  access.replace_token(edit tx, caller, id, token.hash)
+  access.set_token_hash(edit tx, caller, id, token.hash)
   http.json_with_token(201, "token", token)
 }
