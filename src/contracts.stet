@@ -6,7 +6,6 @@ import sql { Row }
 import time { YearMonth }
 import server/db { Tx }
 import server/http { Created }
-import server/row
 import server/verbs { Verbs }
 import ./access { Bearer, Parent, Relative }
 import ./household { Cents, Months, Replacement }
@@ -57,10 +56,7 @@ data ContractRow is Row { id: Int, prices: Prices }
 
 fn add(parent: Parent, edit tx: Tx, _: NoOptions, form: Form) -> Created<Added> {
   contracts = access.editable_contracts(parent)
-  quotas.check_room(
-    row.required(tx.one<Int>("select count(*) from {contracts}")),
-    quotas.max_contracts,
-  )
+  quotas.check_room(edit tx, contracts, quotas.max_contracts)
   id = items.insert(edit tx, parent, form.name, form.replacement)
   tx.insert(contracts, ContractRow { id, prices: form.prices.value })
   Created(Added { id })

@@ -60,10 +60,7 @@ fn list(caller: Relative, edit tx: Tx, _: NoOptions) -> Listing {
 fn add(parent: Parent, edit tx: Tx, _: NoOptions, form: Form) -> Created<Added> {
   check_form(edit tx, parent.relative, form)
   discounts = access.editable_discounts(parent)
-  quotas.check_room(
-    row.required(tx.one<Int>("select count(*) from {discounts}")),
-    quotas.max_discounts,
-  )
+  quotas.check_room(edit tx, discounts, quotas.max_discounts)
   id = row.required(tx.execute_one<Int>("""
     insert into {discounts} (name, contract_id, cents_off, percent_off, last_month)
     values ({form.name}, {form.contract_id}, {form.cents_off}, {form.percent_off}, {form.last_month})

@@ -39,7 +39,7 @@ data Added is Json { member_id: Int }
 
 fn add_member(parent: Parent, edit tx: Tx, _: NoOptions, new: NewMember) -> http.Response {
   members = access.editable_members(parent)
-  quotas.check_room(row.required(tx.one<Int>("select count(*) from {members}")), quotas.max_members)
+  quotas.check_room(edit tx, members, quotas.max_members)
   token = auth.new_token()
   member_id = insert_member(edit tx, members, new, token.hash)
   http.json(201, json.encode(Added { member_id })).with_token("token", token)

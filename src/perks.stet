@@ -4,7 +4,6 @@ import sql { Row }
 import time { YearMonth }
 import server/db { Tx }
 import server/http { Created }
-import server/row
 import server/verbs { Verbs }
 import ./access { Bearer, Parent, Relative }
 import ./household { Replacement }
@@ -62,7 +61,7 @@ fn list(caller: Relative, edit tx: Tx, _: NoOptions) -> Listing {
 
 fn add(parent: Parent, edit tx: Tx, _: NoOptions, form: Form) -> Created<Added> {
   perks = access.editable_perks(parent)
-  quotas.check_room(row.required(tx.one<Int>("select count(*) from {perks}")), quotas.max_perks)
+  quotas.check_room(edit tx, perks, quotas.max_perks)
   sources = items.checked_sources(edit tx, parent.relative, form.sources)
   id = items.insert(edit tx, parent, form.name, form.replacement)
   tx.execute("insert into {perks} (id, last_month) values ({id}, {form.last_month})")

@@ -2,6 +2,9 @@
 // test/largest.py times.
 
 import error
+import sql
+import server/db { Tx }
+import server/row
 
 pub type Name = Text where 1 <= it.char_count() <= 100
 
@@ -11,9 +14,9 @@ pub const max_perks = 300
 pub const max_discounts = 300
 pub const max_sources = 20  // for each perk or discount
 
-// `count` is how many the family has already.
-pub fn check_room(count: Int, most: Int) {
-  if count >= most {
+// Fails unless the family has room for one more of these rows.
+pub fn check_room<T: sql.Named>(edit tx: Tx, rows: sql.Writable<T>, most: Int) {
+  if row.required(tx.one<Int>("select count(*) from {rows}")) >= most {
     fail error.conflict("A family can have {most} of those at most.", code: "quota")
   }
 }
