@@ -1,24 +1,34 @@
 # What Canceling Really Saves
 
-An HTTP service on Postgres. It follows the perks and discounts that link a family's subscriptions,
-and shows what a cancellation would save once everything that depends on it unravels.
+A family's subscriptions depend on one another. The phone plan discounts the internet, which includes a video
+service, which comes with free delivery. So canceling one of them seldom saves what's on its bill.
+
+This HTTP service works out what it does save. Parents enter their contracts, perks and discounts, and every
+member marks what they use. The service then compares the coming year with and without a contract, ranks the
+cancellations that are worthwhile, and plans which to make and when. It keeps its data in Postgres.
 
 ## Running it
-Build it with `stet build`, and give it a database on Postgres 14 or later. It creates its own tables.
+To try it, build it and start it on a development database. This needs Stet and Postgres 14 or later to be
+installed.
 
-    DATABASE_URL=postgres://… tmp/main
+```sh
+stet build
+kit/bin/with-database tmp/main
+```
 
-It listens on 127.0.0.1:8080, unless you set HOST or PORT, and HOSTS lists the names that it answers
-to. To try it on a development database, run `kit/bin/with-database tmp/main`.
+To use a database of your own, run `DATABASE_URL=postgres://… tmp/main` instead. The service creates its own
+tables. It listens on 127.0.0.1:8080, unless you set HOST or PORT, and HOSTS lists the names that it answers to.
 
 `GET /healthz` needs no token. It gets 503 within 10 seconds of the database becoming unreachable, and 200
 within 10 seconds of its coming back. It can take 3 seconds to answer, so give a probe at least 5.
 
 ## An example
-The phone plan discounts the internet, which includes video, which comes with free delivery.
+Leave the server running, and paste this into another shell. It needs Python 3, and curl 7.82 or later. It signs
+up a family, enters the subscriptions above, and asks what the family could save.
 
 ```sh
 field() { python3 -c "import json, sys; print(json.load(sys.stdin)['$1'])"; }
+rows() { python3 -c "import json, sys; [print(row['name'], row['$2']) for row in json.load(sys.stdin)['$1']]"; }
 family=$(curl -s 127.0.0.1:8080/families --json '{"name": "Okafor", "parent_name": "Ann"}')
 home=127.0.0.1:8080/families/$(echo "$family" | field family_id)
 auth="Authorization: Bearer $(echo "$family" | field token)"
@@ -26,25 +36,32 @@ add() { curl -s "$home/$1" -H "$auth" --json "$2" | field id; }
 
 phone=$(add contracts '{"name": "Phone", "monthly_cents": 4000, "exit_fee_cents": 5000}')
 internet=$(add contracts '{"name": "Internet", "monthly_cents": 6000}')
-add discounts '{"name": "Bundle", "contract_id": '$internet', "cents_off": 1000, "sources": ['$phone']}'
+bundle=$(add discounts '{"name": "Bundle", "contract_id": '$internet', "cents_off": 1000, "sources": ['$phone']}')
 video=$(add perks '{"name": "Video", "sources": ['$internet'], "replacement": {"monthly_cents": 1500}}')
 delivery=$(add perks '{"name": "Delivery", "sources": ['$video'], "replacement": {"monthly_cents": 1000}}')
 curl -s -X PUT "$home/marks/$video" -H "$auth" --json '{"need": "used"}'
 curl -s -X PUT "$home/marks/$delivery" -H "$auth" --json '{"need": "essential"}'
 
 curl -s "$home/comparison?cancel=$internet" -H "$auth" | field saving_cents
-curl -s "$home/ranking" -H "$auth"
-curl -s "$home/plan?start=2027-02" -H "$auth" | field notices
+curl -s "$home/ranking" -H "$auth" | rows worthwhile saving_cents
+curl -s "$home/plan?start=2027-02" -H "$auth" | rows notices month
+curl -s "$home/plan?start=2027-02" -H "$auth" | field saving_cents
+```
+
+It prints this, with amounts in cents:
+
+```text
+30000
+Phone 31000
+Internet 30000
+Phone 2027-02
+Internet 2027-02
+73000
 ```
 
 The internet's bills come to $600 a year, but canceling it saves $300, once the video and the delivery
-are paid for. So the cheaper phone plan ranks first, at $310. The plan cancels both, and saves $730,
-which is more than those two added up. It has these `notices`:
-
-```json
-[{"id": 2, "name": "Phone", "month": "2027-02", "ends": "2027-02", "exit_fee_cents": 5000},
- {"id": 3, "name": "Internet", "month": "2027-02", "ends": "2027-02", "exit_fee_cents": 0}]
-```
+are paid for. So the cheaper phone plan ranks first, at $310. The plan gives notice on both in its first
+month, and saves $730, which is more than those two added up.
 
 ## The API
 Bodies are JSON, amounts are whole cents, and months look like `2027-03`. A field in brackets may be
@@ -70,6 +87,7 @@ case.
 | `GET /ranking` | Anyone | Ranks the contracts by what canceling each would save |
 | `GET /plan` | Anyone | Chooses which contracts to cancel, and when, to save the most. Takes `keep=ID` and `may_lose=ID` |
 
+### Records
 - **A contract** has `name`, `monthly_cents`, [`notice_months`], [`exit_fee_cents`],
   [`exit_fee_last_month`] and [`replacement`]. Once it's canceled, it's billed and keeps its perks for
   `notice_months` more. The fee is due in the month after those, unless that's past its last month.
@@ -80,34 +98,48 @@ case.
   Discounts add up, to the contract's price at most. A percentage is of the full price, to the nearest
   cent, with a half rounded up. For an introductory price, make the contract its own source.
 - **A replacement** has `monthly_cents` and [`keeps_perks`], which says that it still counts as a
-  source for perks and for other contracts' discounts. Its own price is never discounted.
+  source for perks and for other contracts' discounts. Without that, the original's perks need
+  replacements of their own, and the discounts that it gave are lost. Its own price is never discounted.
 
+**A `PUT` replaces the whole record, so it can undo another parent's edit.** If two parents read a record and
+each saves a change, both get 204. The later one's copy is kept, and the earlier change is lost with no warning.
+
+### Comparisons
 The year starts next month, or at `?start=2027-09`, and notice is given as it starts. A comparison has
 `saving_cents`, `if_kept_cents`, `if_canceled_cents`, `given_up` (what's used, but lost with no
 replacement), `running_out` and twelve `months`. Each of those has both bills line by line, its
-`saving_cents`, and what's `lost` and the `lost_discounts`. A ranking has the `worthwhile` cancellations,
-best first, and those that are `blocked`. Their savings don't add up, since two contracts may share a
-perk, so compare them together or ask for a plan.
+`saving_cents`, and what's `lost` and the `lost_discounts`.
 
+With `cancel=12@2027-05`, notice on contract 12 is given as May starts, and its notice months count from
+then. That can be mixed with a plain `cancel=13`, which means the first month. The reply is a 400 if a month
+that you name is before the year, if the contract's first unbilled month would then be after it, or if one
+contract is given two different months.
+
+### The ranking
+A ranking has the `worthwhile` cancellations, best first, and those that are `blocked`. In a tie, the one that
+gives up fewer things is first, and then the older contract. Their savings don't add up, since two contracts may
+share a perk, so compare them together or ask for a plan.
+
+### Essentials
 **A cancellation is refused if it takes away an essential with no priced replacement, however late.** It does
 that if, in any month from the start on, you'd have the essential without the cancellation and not with it.
 That may be after a notice that runs past the year, or when a trial ends years from now. The comparison is
 then 409 `essential_unpriced`, which lists it as `unpriced`, and the ranking has the contract as `blocked`.
+`unpriced` has the soonest loss first. In a tie, contracts come before perks, and then the oldest.
+
 Bills, fees, `running_out` and what's only used cover just the twelve months.
 
-With `cancel=12@2027-05`, notice on contract 12 is given as May starts, and its notice months count from
-then. The two forms can be mixed, and the plain one means the first month. The reply is a 400 if a month
-is before the year, if the contract's first unbilled month would be after it, or if one contract is given
-two different months.
+A comparison and a ranking both have `running_out`. It warns of each essential with no priced replacement
+that's missing in some month of the year even if you cancel nothing. It has the oldest record first, each as
+`id`, `name` and the first such `month`.
 
-A ranking has `running_out` too. It warns of each essential with no priced replacement that's missing
-in some month of the year even if you cancel nothing. It has the oldest record first, each as `id`,
-`name` and the first such `month`.
-
+### Retries
 A write may have an `idempotency-key` header, so that a retry within a day isn't done twice. A token is
-only sent once, so a retry of a write that made one gets 409 `already_done`. Use a new key to get
-another. A replaced token stops working at once. If you replace your own and the reply is lost, only
-another parent can let you back in.
+only sent once, so a retry of a write that made one gets 409 `already_done`. Use a new key to get another.
+
+### Tokens
+A replaced token stops working at once. If you replace your own and the reply is lost, only another parent
+can let you back in.
 
 **To replace your own token as the only parent, add a second parent first,** and keep their token safe.
 Unless another parent has a working token, you get 409 `only_parent`, and yours keeps working. You can't
@@ -122,6 +154,7 @@ made before the service kept track of this counts as shown to someone else.
 Removing a member who isn't a parent, or yourself, stops no other token. So a parent who removes themself
 can still use any other member's token that they were shown. Have another parent remove them instead.
 
+### Quotas
 A family can have 50 members, 100 contracts, 300 perks and 300 discounts, with 20 sources for each. An
 amount is at most 100,000,000 cents, a notice 1,200 months and a name 100 characters.
 
@@ -159,10 +192,13 @@ first.
 
 **It won't take away an essential that has no priced replacement.** If you have one in this month or any
 later one, and then wouldn't, nothing changes, and the reply is 409 `essential_unpriced` with
-`unpriced`, as for a comparison. That includes a perk that would stay in your records with only sources
+`unpriced`. That includes a perk that would stay in your records with only sources
 that run out. It also includes one that a comparison keeps through a deleted item's `keeps_perks`, since
 that replacement isn't added. Give the essential a price or another source, or have its mark lowered.
 No flag gets past this.
+
+Here `unpriced` has contracts before perks, and each oldest first, however soon it would be lost. So its order
+can differ from a comparison's.
 
 ## Contracts that are free
 In a month when its discounts would bring a contract to $0, it's as free as a perk. So enough of them
@@ -183,13 +219,25 @@ contract is billed only if it's the cheapest in some ring, and never if the othe
 it free.
 
 ## What's proved
-These hold for any records. Each proof starts once the request and the records have been read, and stops
-before the answer is written as JSON or anything is saved. None says that an answer comes in time, or at
-all. The numbers are those of the rules in NOTES.md.
+A family can rely on these, whatever records it has entered:
+- The saving that it's told is the difference between the two years' bills, to the cent.
+- It keeps a perk that's still on offer while it keeps any one of its sources, and free things never keep one
+  another alive.
+- It's never told a saving that comes from losing an essential with no priced replacement, however late.
+- It's never charged to replace something that nobody uses, or a perk that still comes free.
+- The ranking has every contract that saves money when it's canceled alone, and no other, with the best first.
+- A plan's bills and saving are those of comparing its own notices.
 
-**In comparisons, rankings and plans,** for the twelve months that are compared, unless it says otherwise:
+The proofs cover the calculation. They start once the request and the records have been read, and stop before
+the answer is written as JSON or anything is saved. None says that an answer comes in time, or at all. That the
+plan is the best one, that families are kept apart, and the rules for tokens and retries are only tested.
+
+The rest of this section says exactly what's proved, and where. It's about the twelve months that are compared,
+unless it says otherwise. The numbers in brackets, here and below, are those of the rules in NOTES.md.
+
+### What the family has in each month
+These are in src/holdings.stet.
 - A perk that's still on offer survives while any one of its sources does, at any depth (1).
-  (src/holdings.stet)
 - Every perk, and every contract whose discounts bring it to $0, leads back to something that's paid
   for or to an introductory offer (2). No discount is left off a contract that would still cost
   something with all of them. That a free contract is billed only if it's in a ring, which one is, and
@@ -199,90 +247,110 @@ all. The numbers are those of the rules in NOTES.md.
 - A perk that comes with a running contract, or with a replacement that keeps its perks, is free at any
   depth, and so is never replaced (5). Of used perks whose replacements would bring one another back,
   only the cheapest is bought.
+
+### The bills and the saving
+These are in src/bills.stet, src/comparison.stet and src/proposals.stet.
 - A month's bill is the sum of its lines. It comes to the running contracts less the discounts that
   they keep, and never less than nothing for any, plus the replacements and the exit fees due. Each line
   has the right name, kind, price and discount, and each running contract and replacement has one.
-  (src/bills.stet)
-- The stated saving is the difference between the two years' bills, and the sum of the twelve months'
-  savings, to the cent (3). (src/comparison.stet)
-- A saving is stated if, and only if, the cancellation takes away no unpriced essential in any month from
-  the start on, however late (4). Otherwise `unpriced` names exactly those that are taken away. The twelve
-  months' bills agree with that, so a stated saving never comes from going without one.
-  (src/lifetimes.stet)
-- `running_out`, in a comparison and in the ranking, names exactly the essentials that are gone in some
-  month with nothing canceled, each with the first such month (4).
-- `lost` names exactly the contracts and perks that the cancellation takes away in a month, and
-  `given_up` those of them that someone uses and that aren't replaced. `lost_discounts` names exactly
-  the discounts that it takes off the contracts that are still running.
-- The ranking has every contract whose own comparison saves money and no other, with that saving and
-  what it gives up, best first (6). In a tie, whichever gives up fewer things is first. `blocked` has
-  every contract whose comparison is refused and no other, with what needs a price. No contract is
-  listed twice. (src/ranking.stet)
 - A canceled contract is billed until its notice months have passed, counting from the month of its
   notice, and its fee falls in the next. A month of notice is accepted if, and only if, it isn't before
-  the year and the contract then ends within it. (src/proposals.stet)
-- A plan's reply is the comparison of its own notices (11). Each notice has the right end and fee, and
-  none is for a contract in `keep`. (src/plan.stet)
-- That the plan saves the most (10) is only tested, but two steps of it are proved. Within a group, each
-  combination of canceled contracts is given its real bill for each month, and is ruled out just when it
-  takes away something that it mustn't (12). In the last month, that includes an essential that would be
-  lost at any later time. And for the bills and fees that it's given, the search finds the cheapest months
-  to cancel in. (src/plan.stet, src/schedule.stet)
+  the year and the contract then ends within it.
+- The stated saving is the difference between the two years' bills, and the sum of the twelve months'
+  savings, to the cent (3).
+- A comparison names exactly the contracts and perks that the cancellation takes away in each month
+  (`lost`), and those of them that someone uses and that aren't replaced (`given_up`). It also names exactly
+  the discounts that are taken off the contracts that are still running (`lost_discounts`).
 
-**In clearing away a contract,** the choices are proved. Deleting or refusing as chosen is only tested.
-- What's chosen to go is exactly the contract, the perks that lead back to it and to no other (13), the
+### Losing an essential
+These are in src/comparison.stet and src/lifetimes.stet.
+- A saving is stated if, and only if, the cancellation takes away no unpriced essential in any month from
+  the start on, however late (4). Otherwise the refusal names exactly those that are taken away. The twelve
+  months' bills agree with that, so a stated saving never comes from going without one.
+- A comparison and the ranking warn of exactly the essentials that are gone in some month with nothing
+  canceled, each with the first such month (4).
+
+### The ranking and the plan
+These are in src/ranking.stet, src/plan.stet and src/schedule.stet.
+- The ranking has every contract whose own comparison saves money and no other, with that saving and
+  what it gives up, best first (6). In a tie, whichever gives up fewer things is first. It lists as blocked
+  every contract whose comparison is refused and no other, with what needs a price. No contract is
+  listed twice.
+- A plan's reply is the comparison of its own notices (8). Each notice has the right end and fee, and
+  none is for a contract that the family asked to keep.
+- That the plan saves the most (7) is only tested, but two steps of it are proved. Within a group, each
+  combination of canceled contracts is given its real bill for each month, and is ruled out just when it
+  takes away something that it mustn't (4, 7). In the last month, that includes an essential that would be
+  lost at any later time. And for the bills and fees that it's given, the search finds the cheapest months
+  to cancel in.
+
+### What's cleared away
+The choices are proved, in src/clearing.stet. Deleting or refusing as chosen is only tested.
+- What's chosen to go is exactly the contract, the perks that lead back to it and to no other (9), the
   discounts on it, and the discounts whose sources all go. A perk that stays keeps a source, though that
-  may be one that has run out. (src/clearing.stet)
+  may be one that has run out.
 - The essentials that stop it are exactly those with no priced replacement that the family has in this
   month or any later one, and then wouldn't (4). One that has a price doesn't stop it, and is
   deleted like anything else, with no replacement added.
 
 ## What's checked at run time
-The database refuses a write that leaves a family without a parent whose token works (17), or that ties a
+The database refuses a write that leaves a family without a parent whose token works (14), or that ties a
 source, a discount or a mark to another family's record or member. Tests see that it does. It also refuses
-to delete an item that's still named as a source (14).
+to delete an item that's still named as a source (10).
 
 Every plan is checked against its own comparison before it's sent. If it took away an essential with no
-priced replacement, however late, or something used that isn't in `may_lose`, the reply would be a 500 (12).
+priced replacement, however late, or something used that isn't in `may_lose`, the reply would be a 500 (4, 7).
 
 ## What's only tested
-- That a month's replacements are the cheapest set of those that someone uses, that the older wins a
-  tie, and the order and repeats in a comparison's lists and in `running_out`. For random households of
-  up to seven items, starting in any month, whole comparisons and rankings have to match a plain model
-  that tries every such set (src/model.tests). Some have trials and notices that outlast the year.
-- That only rings are billed, that the right contract in each is, and which discounts it keeps. The same
-  model tries every set of free contracts to bill, for random households that are full of rings.
-- That the whole plan saves the most (10), which needs the groups to be right and not to affect one
-  another, and the search to be given the right contracts, months and fees. Also the rule for ties, and
-  the order of `notices`. For random households with up to three contracts that aren't kept, the plan
-  has to match a model that tries every month for every contract, and knows nothing of groups. The
-  groups have a model of their own, and the 409 and the options' 400s have examples.
-- Storing the records and reading them back, taking the strongest mark, and writing the replies. Random
-  families add, edit and delete records through the routes, while their members mark things and leave.
+The tests check each of these, but nothing proves it. `stet prove` checks the proofs, and `stet test --scripts`
+runs the tests. Those that run the server are in src/scenes/, by subject.
+
+### The answers
+- A month's replacements are the cheapest set of those that someone uses, and the older wins a tie. Each list
+  in a comparison is in the right order, with no repeats, and the older contract wins a last tie in the
+  ranking. For random households of up to seven items, starting in any month, whole comparisons and rankings
+  have to match a plain model that tries every such set (src/model.tests). Some have trials and notices that
+  outlast the year.
+- Only rings are billed, and the right contract in each is, with the right discounts. The same model tries
+  every set of free contracts to bill, for random households that are full of rings.
+- The whole plan saves the most (7), which needs the groups to be right and not to affect one another, and the
+  search to be given the right contracts, months and fees. It follows the rule for ties, and its `notices` are
+  in order. For random households with up to three contracts that aren't kept, the plan has to match a model
+  that tries every month for every contract, and knows nothing of groups. The groups have a model of their
+  own, and the 409 and the options' 400s have examples.
+
+### Records and requests
+- The records read back as they were stored, the strongest mark counts, and the replies are written correctly.
+  Random families add, edit and delete records through the routes, while their members mark things and leave.
   Their replies have to match the same model (src/scenes/helpers/drawn_family.tests).
-- That clearing away a contract deletes what was chosen, lists it oldest first and changes nothing else
-  but the sources. Those same families do it too, and their records then have to match the model's. That
-  it's done whole or not at all (15) is tried with crashes and lost replies, and in races with another
-  cancellation, a new source and an essential mark.
-- Reading `cancel`, `keep`, `may_lose` and `start`, and that the year otherwise starts next month.
-- That an option which a route doesn't take is refused, and so is a body on a write that takes none. Both
-  are tried on every route.
-- That families are kept apart, that only parents change the records, and that each member changes
-  only their own marks (7). Every route is tried as each kind of caller. Another family's replies are
-  also compared, byte for byte, in two worlds where our records differ. Those have the same number of
-  records, since the gaps between ids do give that away (NOTES.md).
-- That a replaced token or a removed member can't finish sending a write (8), and that a retry isn't
-  done twice (9). Both are tried on every route that changes a family (src/scenes/helpers/writes.tests). A write that
-  the database has already begun may still be saved.
-- That a removed parent is left with no token that works (16). Random families add and remove members and
-  replace tokens, while everyone uses each one that they're shown (src/scenes/helpers/drawn_members.tests). It's also
+- Clearing away a contract deletes what was chosen, lists it oldest first and changes nothing else but the
+  sources. Those same families do it too, and their records then have to match the model's. That it's done
+  whole or not at all (11) is tried with crashes and lost replies, and in races with another cancellation, a
+  new source and an essential mark.
+- `cancel`, `keep`, `may_lose` and `start` are read correctly, and the year otherwise starts next month.
+- An option which a route doesn't take is refused, and so is a body on a write that takes none. Both are tried
+  on every route.
+
+### Access, tokens and retries
+- Families are kept apart, only parents change the records, and each member changes only their own marks (12).
+  Every route is tried as each kind of caller. Another family's replies are also compared, byte for byte, in
+  two worlds where our records differ. Those have the same number of records, since the gaps between ids do
+  give that away (NOTES.md).
+- A replaced token or a removed member can't finish sending a write (13), and a retry isn't done twice (15).
+  Both are tried on every route that changes a family (src/scenes/helpers/writes.tests). A write that the
+  database has already begun may still be saved.
+- A removed parent is left with no token that works (13). Random families add and remove members and replace
+  tokens, while everyone uses each one that they're shown (src/scenes/helpers/drawn_members.tests). It's also
   tried with requests that are still being sent, and in races to make a new token.
-- That a parent who loses the reply to replacing their own token can be let back in, in those same families.
-- That generated requests get no 500, and that writes which race can't pass a quota, or delete a
-  source or something essential.
-- That `/healthz` follows the database, when its connections are refused, stalled or silently lost
+- A parent who loses the reply to replacing their own token can be let back in, in those same families.
+
+### Faults, races and speed
+- Generated requests get no 500, and writes which race can't pass a quota, or delete a source or something
+  essential.
+- `/healthz` follows the database, when its connections are refused, stalled or silently lost
   (test/outage.py).
-- The quotas, and that records outlast a crash.
-- How long an answer takes (test/largest.py). At every quota, after `stet build`, a ranking takes about
-  0.2 s and a plan under 1 s. The slowest family that we could make, whose 100 contracts are all free
-  through rings, gets its plan in about 4 s. Clearing away a contract takes under 0.1 s.
+- The quotas and the limit on sign-ups hold, and records outlast a crash.
+- Answers come in time (test/largest.py). At every quota, after `stet build`, a ranking takes about 0.2 s and
+  a plan under 1 s. The slowest family that we could make, whose 100 contracts are all free through rings,
+  gets its plan in about 4 s. On a slower machine, variants of it have taken up to 12 s, which is past the 10
+  that are promised above. Clearing away a contract takes under 0.1 s.
