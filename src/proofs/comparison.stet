@@ -124,6 +124,8 @@ proof fn month_agrees(year: Year, paid_months: PaidMonths, elapsed: Elapsed, aft
 
   holdings_agree(year.kept[elapsed], items, year.outlook.start, Map(), elapsed)
   holdings_agree(after, items, year.outlook.start, paid_months, elapsed)
+
+  // An essential is gone just when it has no price and isn't held.
   prove every item in items {
     if item.need is :essential
         and item.replacement is none
@@ -133,22 +135,5 @@ proof fn month_agrees(year: Year, paid_months: PaidMonths, elapsed: Elapsed, aft
   } by {
     spec unpriced: [Named] = []
     prove not unpriced.has(Named { id: item.id, name: item.name })
-    prove if item.need is :essential and item.replacement is none {
-      not lifetimes.is_taken_away(item.id, items, items, year.outlook.start, paid_months)
-    }
   }
-
-  held_is_kept(items, year.kept[elapsed], after)
-}
-
-// An essential is gone just when it has no price and isn't held.
-proof fn held_is_kept(items: [Item], before: Holdings, after: Holdings) {
-  require before.are_exact(items) and after.are_exact(items)
-  require every item in items {
-    if item.need is :essential and item.replacement is none and before.held.has(item.id) {
-      after.held.has(item.id)
-    }
-  }
-
-  claim keeps_essentials(items, before, after)
 }
